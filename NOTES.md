@@ -1,0 +1,17 @@
+# Notes
+
+## Open questions about the spec
+- **May a gift pay for a month that it covers only in part?** Usage is known by the month, so nothing shows which days it fell on. We took the reading that can't break a donor's terms: a gift pays only for months that lie wholly within its dates. One that expires on 15 March pays through February. If providers prorate, the plan shows cash a little early.
+- **Which plan is wanted when several owe the same total?** We take the one that puts cash off longest, so credit is never held back while an earlier bill that it could pay goes to cash.
+- **May a month be closed before it has ended?** It may. The server never looks at the calendar, and only closing a month moves the books forward.
+
+## Rules that must always hold
+1. No credit is spent outside its gift's dates or purpose.
+2. No gift pays out more than its amount, over closed and planned months together.
+3. We're asked for cash only when no reassignment of eligible credits could reduce the total owed.
+4. A closed month never changes, whatever gift arrives later.
+5. A proposal changes nothing until it's accepted.
+6. What the server has confirmed is never lost, and a refused command changes nothing.
+7. Nobody without the administrator's token can read or change the books.
+
+## Other rules
