@@ -1,0 +1,32 @@
+// Helpers that run commands on a State as talk.stet does, but with no network or disk.
+import ./commands
+import ./protocol
+import ./queries
+import ./state { State }
+
+// Returns the body of the reply, or else the error line. A refused command's draft is discarded.
+pub fn send(edit state: State, line: Str) -> Text {
+  var draft = copy state
+  body = run(edit draft, line) catch reason { return protocol.failure(reason).trim_end() }
+  state = draft
+  body.trim_end()
+}
+
+fn run(edit state: State, line: Str) -> Text {
+  match protocol.parse(line) {
+    :query(query) => queries.run(state, query)
+    :command(command) => commands.run(edit state, command)
+    :quit => ""
+  }
+}
+
+// Runs commands that all have to succeed.
+pub fn enter(edit state: State, lines: [Str]) {
+  for line in lines { expect not send(edit state, line).starts_with("error ") }
+}
+
+pub fn books_with(lines: [Str]) -> State {
+  var state = State.new()
+  enter(edit state, lines)
+  state
+}
