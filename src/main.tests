@@ -4,11 +4,18 @@ import server/scenarios { checkpoint, power_loss, send_sigterm, start, write_byt
 
 with scenarios
 
+const token = "0123456789abcdef0123456789abcdef"
 const add_cloud = "gift add cloud 250 2027-01-01 2027-06-30 */*"
 
+// The scenario starts with the connections a, b and c logged in.
 fn with_server(scenario: fn()) {
-  scenarios.run(main, settings: ["--listen", "127.0.0.1:8090"], scenario)
+  scenarios.run(main, settings: ["RUNWAY_TOKEN={token}", "--listen", "127.0.0.1:8090"], () => {
+    for connection in ["a", "b", "c"] { log_in(connection) }
+    scenario()
+  })
 }
+
+fn log_in(connection: Str) { expect send(connection, "login {token}") == "ok\n" }
 
 // Sends a line on the named connection, which stays open. The reply is empty if none came.
 fn send(connection: Str, line: Str) -> Text {
@@ -16,6 +23,18 @@ fn send(connection: Str, line: Str) -> Text {
 }
 
 fn is_ok(reply: Str) -> Bool { reply.lines().last() == "ok" }
+
+test "without the token, the connection ends and nothing is read or changed" {
+  with_server(() => {
+    for line in ["gifts", add_cloud, "", "login", "login wrong", "login {token}x"] {
+      reply = write_bytes("stranger {line}", "{line}\n{add_cloud}\ngifts\n", 1s)
+      expect reply.bytes().starts_with("error denied") and reply.is_closed()
+      expect reply.bytes().utf8_lossy().lines().size == 1
+    }
+
+    expect not send("a", "gifts").contains("cloud")
+  })
+}
 
 test "a typing mistake keeps the connection, and quit ends it" {
   with_server(() => {
@@ -37,7 +56,8 @@ test "a confirmed gift survives a power failure" {
     expect is_ok(send("a", add_cloud))
     power_loss()
     start([])
-    expect send("b", "gifts").contains("cloud  250.00")
+    log_in("after")
+    expect send("after", "gifts").contains("cloud  250.00")
   })
 }
 

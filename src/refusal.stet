@@ -1,6 +1,7 @@
 // Why a command was refused. The code is for scripts, and the message is for people.
 
 pub type Code =
+  | denied       // The client hasn't given the token.
   | syntax       // The line isn't a command, or one of its words is malformed.
   | missing      // It names something that doesn't exist.
   | conflict     // It doesn't fit what's in the books.

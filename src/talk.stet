@@ -2,6 +2,8 @@
 import error
 import net
 import tasks
+import server/auth_throttle
+import server/config
 import server/listener
 import server/rules
 import ./commands
@@ -17,10 +19,36 @@ pub const options: listener.Options = listener.Options {
   shutdown_timeout: 10s,
 }
 
-pub fn handle_connection(edit connection: listener.Connection) {
+pub fn handle_connection(edit connection: listener.Connection, tokens: config.Tokens) {
+  // No request is carried out until the connection's token has been accepted.
+  claim before respond(_) { auth_throttle.verify_token_text returned :valid(_) }
+
+  line = next_line(edit connection)
+  check_login(connection.socket, line, tokens) catch reason {
+    return connection.send(protocol.failure(reason))
+  }
+
+  connection.send(protocol.success(""))
+  answer_requests(edit connection)
+}
+
+fn next_line(edit connection: listener.Connection) -> Text {
+  connection.mark_idle()  // A shutdown doesn't wait for a connection that is between requests.
+  connection.read_line(max_line_size).utf8_lossy()
+}
+
+fn check_login(socket: net.Conn, line: Str, tokens: config.Tokens) {
+  ["login", token] = line.words().list()[..] else fail Refusal(:denied, "begin with login TOKEN")
+  match auth_throttle.verify_token_text(socket, token, tokens) {
+    :valid(_) => {}
+    :invalid => fail Refusal(:denied, "wrong token")
+    :try_later => fail Refusal(:unavailable, "too many wrong tokens; try later")
+  }
+}
+
+fn answer_requests(edit connection: listener.Connection) {
   loop {
-    connection.mark_idle()  // A shutdown doesn't wait for a connection that is between requests.
-    line = connection.read_line(max_line_size).utf8_lossy()
+    line = next_line(edit connection)
     if line.is_blank() { continue }
     reply = respond(line) else return connection.send(protocol.success(""))
     connection.send(reply)
