@@ -5,7 +5,10 @@ import ./state { State }
 // Returns the body of the reply.
 pub fn run(edit state: State, command: Command) -> Text {
   match command {
+    :begin(month) => state.begin(month)
     :add_gift(name, gift) => state.add_gift(name, gift)
+    :set_usage(service, estimate) => state.set_usage(service, estimate)
+    :remove_service(service) => state.remove_service(service)
   }
 
   ""

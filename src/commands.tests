@@ -1,4 +1,4 @@
-import ./console { books_with, send }
+import ./console { books_with, enter, send }
 
 test "gifts are listed by name, with their terms" {
   var state = books_with([
@@ -29,4 +29,51 @@ test "a bad gift is refused, with the reason" {
 
   expect send(edit state, "gift add new 1 2027-01-01 2027-12-31{" a/b".repeat(33)}")
     == "error limit: a gift has 32 patterns at most"
+}
+
+test "the first month is chosen before anything else, and then stays" {
+  var state = State.new()
+  expect send(edit state, "service set web/site 1 2027-01")
+    == "error conflict: choose the first month with begin MONTH"
+  expect send(edit state, "begin 9999-12").starts_with("error limit")
+  enter(edit state, ["begin 2072-01", "begin 2027-01", "service set web/site 1 2027-01"])
+  expect send(edit state, "begin 2027-02") == "error conflict: the books have already begun"
+}
+
+test "services are listed with this month's estimate and the changes to come" {
+  var state = books_with([
+    "service set web/site 100 2027-01",
+    "service set web/site 300 2027-11 2027-12",
+    "service set clinic/db 50 2027-03",
+    "service set old/mail 5 2027-01",
+    "service remove old/mail",
+  ])
+  expect send(edit state, "services") == """
+    service    2027-01  later
+    clinic/db     0.00  50.00 from 2027-03
+    web/site    100.00  300.00 from 2027-11, 100.00 from 2028-01
+    """
+}
+
+test "a bad estimate is refused, with the reason" {
+  var state = books_with(["service set web/site 1 2037-01 2037-01"])
+  for (rest, reason) in [
+    ("set web/site 1 2026-12", "closed"),
+    ("set web/site 1 2037-02", "limit"),
+    ("set web/site 1 2027-01 9999-12", "limit"),
+    ("set web/site 1 2027-02 2027-01", "syntax: usage can't end"),
+    ("set web/site 1 2027-13", "syntax: a month"),
+    ("set web/site 1 2027-01 2027-02 2027-03", "syntax: write service set"),
+    ("set web/* 1 2027-01", "syntax: a service"),
+    ("remove web/shop", "missing"),
+  ] {
+    expect send(edit state, "service {rest}").starts_with("error {reason}")
+  }
+}
+
+test "with the most services, one can be resized but not added" {
+  var state = books_with([])
+  for n in 0..200 { enter(edit state, ["service set web/{n} 1 2027-01"]) }
+  enter(edit state, ["service set web/0 2 2027-01"])
+  expect send(edit state, "service set web/200 1 2027-01").starts_with("error limit")
 }

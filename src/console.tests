@@ -25,8 +25,10 @@ pub fn enter(edit state: State, lines: [Str]) {
   for line in lines { expect not send(edit state, line).starts_with("error ") }
 }
 
+// Books that begin in January 2027.
 pub fn books_with(lines: [Str]) -> State {
   var state = State.new()
+  enter(edit state, ["begin 2027-01"])
   enter(edit state, lines)
   state
 }

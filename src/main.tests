@@ -7,10 +7,11 @@ with scenarios
 const token = "0123456789abcdef0123456789abcdef"
 const add_cloud = "gift add cloud 250 2027-01-01 2027-06-30 */*"
 
-// The scenario starts with the connections a, b and c logged in.
+// The scenario starts in January 2027, with the connections a, b and c logged in.
 fn with_server(scenario: fn()) {
   scenarios.run(main, settings: ["RUNWAY_TOKEN={token}", "--listen", "127.0.0.1:8090"], () => {
     for connection in ["a", "b", "c"] { log_in(connection) }
+    expect is_ok(send("a", "begin 2027-01"))
     scenario()
   })
 }

@@ -7,6 +7,18 @@ fn is_name(text: Str) -> Bool {
   1 <= text.size <= 40 and text.bytes.all(c => c is 'a'..='z' | '0'..='9' | '-' | '_' | '.')
 }
 
+// A service belongs to one project, and is written project/name.
+pub data ServiceId { project: Name, name: Name }
+
+pub ServiceId is Ordered
+
+pub fn ServiceId.parse(word: Str) -> ServiceId? {
+  pattern = try Pattern.parse(word)
+  ServiceId { project: try pattern.project, name: try pattern.name }
+}
+
+pub fn ServiceId.text(self) -> Text { "{@project}/{@name}" }
+
 // Picks out some services. A part that's none is written `*`, and matches any name.
 pub data Pattern { project: Name?, name: Name? }
 
@@ -26,3 +38,5 @@ test "a pattern reads back as it was written" {
 }
 
 expect Pattern.parse(each("", "*", "clinic", "clinic/", "a/b/c", "Clinic/*", "cl*/db")) is none
+expect ServiceId.parse("clinic/db")?.text() == "clinic/db"
+expect ServiceId.parse(each("clinic/*", "*/db", "db")) is none

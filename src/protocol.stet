@@ -1,22 +1,31 @@
 // Parses a line into a request, and lays out a reply.
-import time { Date }
+import time { Date, YearMonth }
 import unicode
 import ./gifts { Gift }
 import ./money { Cents }
-import ./names { Name, Pattern }
+import ./names { Name, Pattern, ServiceId }
 import ./refusal { Refusal }
+import ./usage { Estimate }
 
 const max_patterns = 32
 
 pub type Request = query(Query) | command(Command) | quit
 
-pub type Query = help | gifts
+pub type Query = help | gifts | services
 
-pub type Command = | add_gift(name: Name, gift: Gift)
+pub type Command =
+  | begin(month: YearMonth)
+  | add_gift(name: Name, gift: Gift)
+  | set_usage(service: ServiceId, estimate: Estimate)
+  | remove_service(service: ServiceId)
 
 const forms: List<(Text, Text)> = [
+  ("begin MONTH", "choose the first month of the books"),
   ("gift add NAME AMOUNT STARTS EXPIRES PATTERN...", "enter a gift"),
   ("gifts", "list the gifts"),
+  ("service set SERVICE AMOUNT FROM [THROUGH]", "enter its expected monthly usage"),
+  ("service remove SERVICE", "drop it from the open months"),
+  ("services", "list the services"),
   ("help", "list the commands"),
   ("quit", "disconnect"),
 ]
@@ -30,9 +39,14 @@ pub fn help() -> Text {
 pub fn parse(line: Str) -> Request {
   words = line.words().list()
   match words[..] {
+    ["begin", month] => :command(:begin(parse_month(month)))
     ["gift", "add", name, amount, starts, expires, ..] =>
       :command(:add_gift(parse_name(name), parse_gift(amount, starts, expires, words[6..])))
     ["gifts"] => :query(:gifts)
+    ["service", "set", service, amount, from, ..] if words.size <= 6 =>
+      :command(:set_usage(parse_service(service), parse_estimate(amount, from, words.get(5))))
+    ["service", "remove", service] => :command(:remove_service(parse_service(service)))
+    ["services"] => :query(:services)
     ["help"] => :query(:help)
     ["quit"] => :quit
     else => fail Refusal(:syntax, hint(line))
@@ -62,6 +76,16 @@ fn parse_gift(amount: Str, first_day: Str, last_day: Str, patterns: [Str]) -> Gi
   Gift { amount: parse_amount(amount), starts, expires, purpose: patterns.map(parse_pattern) }
 }
 
+fn parse_estimate(amount: Str, first: Str, last: Str?) -> Estimate {
+  (from, through) = (parse_month(first), last.map(word => parse_month(word)))
+  if (through else from) < from { fail Refusal(:syntax, "usage can't end before it starts") }
+  Estimate { amount: parse_amount(amount), from, through }
+}
+
+fn parse_service(word: Str) -> ServiceId {
+  ServiceId.parse(word) else fail Refusal(:syntax, "a service is project/name, like clinic/db")
+}
+
 fn parse_name(word: Str) -> Name {
   Name.of(word) else fail Refusal(:syntax, "a name is 1 to 40 of a-z 0-9 - _ .")
 }
@@ -78,6 +102,10 @@ fn parse_amount(word: Str) -> Cents {
 
 fn parse_date(word: Str) -> Date {
   Date.parse(word) else fail Refusal(:syntax, "a date is a real day, written like 2027-01-31")
+}
+
+fn parse_month(word: Str) -> YearMonth {
+  YearMonth.parse(word) else fail Refusal(:syntax, "a month is written like 2027-01")
 }
 
 // ## Replies

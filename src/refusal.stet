@@ -5,6 +5,7 @@ pub type Code =
   | syntax       // The line isn't a command, or one of its words is malformed.
   | missing      // It names something that doesn't exist.
   | conflict     // It doesn't fit what's in the books.
+  | closed       // It would change a closed month.
   | limit        // It would go past one of the server's quotas.
   | unavailable  // The server can't do it now.
   | uncertain    // Saving failed partway. Only with this code may the books have changed.

@@ -1,14 +1,22 @@
 // The charity's books as they're stored, and the changes that can be made to them. A change runs on
 // a draft, which is discarded if it's refused.
+import time { YearMonth }
 import server/saved_state
 import server/store
 import ./gifts { Gift }
-import ./names { Name }
+import ./months
+import ./names { Name, ServiceId }
 import ./refusal { Refusal }
+import ./usage { Estimate, Schedule }
 
 const max_gifts = 5_000
+const max_services = 200
 
-pub type State { pub readonly gifts: store.Table<Name, Gift> = store.Table(max_rows: max_gifts) }
+pub type State {
+  first_month: YearMonth? = none,
+  pub readonly gifts: store.Table<Name, Gift> = store.Table(max_rows: max_gifts),
+  pub readonly services: store.Table<ServiceId, Schedule> = store.Table(max_rows: max_services),
+}
 
 pub State is store.Tables
 
@@ -20,9 +28,41 @@ pub State is saved_state.Stored {
   fn rules(_before: State, _after: State, edit _tx: saved_state.Tx) {}
 }
 
+// ## Months
+
+// A mistake here can be put right until something else is entered.
+pub fn State.begin(edit self, month: YearMonth) {
+  if not months.can_begin_in(month) { fail Refusal(:limit, "the year must be from 2000 to 2999") }
+  if @gifts.size() + @services.size() > 0 {
+    fail Refusal(:conflict, "the books have already begun")
+  }
+
+  @first_month = month
+}
+
+// The earliest month that isn't closed.
+pub fn State.open_month(self) -> YearMonth {
+  @first_month else fail Refusal(:conflict, "choose the first month with begin MONTH")
+}
+
+fn State.check_in_reach(self, month: YearMonth) {
+  furthest = months.after(@open_month(), months.max_ahead)
+  if month > furthest {
+    fail Refusal(:limit, "nothing can be planned later than {furthest}")
+  }
+}
+
+fn State.check_open(self, month: YearMonth) {
+  open = @open_month()
+  if month < open {
+    fail Refusal(:closed, "{month} is before the open month, {open}")
+  }
+}
+
 // ## Gifts
 
 pub fn State.add_gift(edit self, name: Name, gift: Gift) {
+  @check_in_reach(gift.expires.year_month())
   if @gifts.has(name) {
     fail Refusal(:conflict, "there is already a gift named {name}")
   }
@@ -32,4 +72,33 @@ pub fn State.add_gift(edit self, name: Name, gift: Gift) {
   }
 
   @gifts.insert(name, gift)
+}
+
+// ## Services
+
+pub fn State.set_usage(edit self, service: ServiceId, estimate: Estimate) {
+  @check_estimate(estimate)
+  if not @services.has(service) and @services.size() >= max_services {
+    fail Refusal(:limit, "the books hold {max_services} services at most")
+  }
+
+  var schedule = @services.get(service) else Schedule.new()
+  schedule.apply(estimate)
+  @services.put(service, schedule)
+}
+
+fn State.check_estimate(self, estimate: Estimate) {
+  @check_open(estimate.from)
+  @check_in_reach(estimate.through else estimate.from)
+}
+
+pub fn State.remove_service(edit self, service: ServiceId) {
+  @check_service(service)
+  @services.remove(service)
+}
+
+fn State.check_service(self, service: ServiceId) {
+  if not @services.has(service) {
+    fail Refusal(:missing, "there is no service {service.text()}")
+  }
 }

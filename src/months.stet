@@ -1,0 +1,12 @@
+// Arithmetic on the months that the books can hold.
+import time { YearMonth }
+
+// How far past the open month a gift may expire, or an estimate may start or end.
+pub const max_ahead = 120
+
+// This catches a mistyped year, and keeps every month far from the ends of the calendar.
+pub fn can_begin_in(month: YearMonth) -> Bool { 2000 <= month.year <= 2999 }
+
+pub fn after(month: YearMonth, count: Int = 1) -> YearMonth {
+  month.plus_months(count) else panic("the books stay far from the end of the calendar")
+}
