@@ -1,0 +1,118 @@
+// Shares gifts among charges, as a maximum flow. Gifts and charges are known only by position.
+//
+// Charges are taken in order. When a charge's own gifts are spent, the solver looks for a chain in
+// which each gift hands some earlier charges to the next, and the last has credit to spare. Earlier
+// charges change payers but never lose credit, so cash falls as late as it can. Among gifts that
+// would do equally well, the first is used.
+//
+// graph.Network's flows don't serve here: they have 32-bit amounts, and don't give the cut for each
+// run of leading charges that `exhausted_at` does.
+
+pub data Payment { gift: Size, charge: Size, amount: Int }
+
+pub data Solution {
+  payments: List<Payment>,
+  // For each gift, the charge at which it turned out that no chain could free any more of it. If
+  // that never happened, it's the number of charges.
+  exhausted_at: List<Size>,
+}
+
+type Search {
+  eligible: [List<Bool>],  // By charge, and then by gift.
+  spare: List<Int>,
+  paid: List<Map<Size, Int>>,  // By gift, and then by charge.
+  movable: List<List<Int>>,    // `movable[a][b]` is how much of what a pays, b may pay instead.
+  exhausted_at: List<Size>,
+}
+
+// `eligible[charge][gift]` is whether the gift may pay the charge.
+pub fn solve(balances: [Int], costs: [Int], eligible: [List<Bool>]) -> Solution {
+  var search = Search {
+    eligible,
+    spare: balances,
+    paid: List.filled(balances.size, Map<Size, Int>()),
+    movable: List.filled(balances.size, List.filled(balances.size, 0)),
+    exhausted_at: List.filled(balances.size, Size(costs.size)),
+  }
+
+  for charge, cost in costs { search.cover(charge, cost) }
+
+  var payments = List<Payment>()
+  for gift, paid in search.paid {
+    for charge, amount in paid { payments.push(Payment { gift, charge, amount }) }
+  }
+
+  Solution { payments, exhausted_at: search.exhausted_at }
+}
+
+fn Search.cover(edit self, charge: Size, cost: Int) {
+  var unpaid = cost
+  while unpaid > 0 {
+    chain = @find_chain(charge) else return
+    var amount = min(unpaid, @spare[chain[chain.size - 1]])
+    for i in 1..chain.size { amount = min(amount, @movable[chain[i - 1]][chain[i]]) }
+
+    for i in reverse 1..chain.size { @hand_over(chain[i - 1], chain[i], amount) }
+    @pay(chain[0], charge, amount)
+    unpaid -= amount
+  }
+}
+
+// Returns a shortest chain from a gift that may pay the charge to one with credit to spare. If
+// there's none, every gift that was reached is exhausted for good, and later searches skip it.
+fn Search.find_chain(edit self, charge: Size) -> List<Size>? {
+  var reached = List<Size>(), unreached = List<Size>()
+  for gift, is_eligible in @eligible[charge] {
+    if @exhausted_at[gift] < charge { continue }
+    if is_eligible and @spare[gift] > 0 { return [gift] }
+    if is_eligible { reached.push(gift) } else { unreached.push(gift) }
+  }
+
+  var previous = List.filled<Size?>(@spare.size, none), visited = 0
+  while visited < reached.size {
+    from = reached[visited]
+    visited += 1
+    for to in unreached {
+      if @movable[from][to] == 0 { continue }
+      previous[to] = from
+      if @spare[to] > 0 { return chain_to(to, previous) }
+      reached.push(to)
+    }
+
+    unreached.retain(gift => previous[gift] is none)
+  }
+
+  for gift in reached { @exhausted_at[gift] = charge }
+  none
+}
+
+fn chain_to(last: Size, previous: [Size?]) -> List<Size> {
+  var chain: List<Size> = [last]
+  while previous[chain[chain.size - 1]] is some(gift) { chain.push(gift) }
+  chain.reversed()
+}
+
+fn Search.hand_over(edit self, from: Size, to: Size, amount: Int) {
+  // This goes backward because removing an entry moves the last one into its place.
+  var left = amount, position = @paid[from].size
+  while left > 0 {
+    position -= 1
+    charge = @paid[from].key_at(position)
+    if not @eligible[charge][to] { continue }
+    share = min(left, @paid[from].value_at(position))
+    @pay(from, charge, -share)
+    @pay(to, charge, share)
+    left -= share
+  }
+}
+
+// A negative amount takes a payment back.
+fn Search.pay(edit self, gift: Size, charge: Size, amount: Int) {
+  @spare[gift] -= amount
+  total = (@paid[gift].get(charge) else 0) + amount
+  if total == 0 { @paid[gift].swap_remove(charge) } else { @paid[gift][charge] = total }
+
+  for other, is_eligible in @eligible[charge] {
+    if is_eligible { @movable[gift][other] += amount }
+  }
+}
