@@ -1,11 +1,39 @@
 // A gift of credit, and the donor's terms for spending it.
-import time { Date }
+import time { Date, YearMonth }
 import ./money { Cents }
-import ./names { Pattern }
+import ./names { Pattern, ServiceId }
 
 pub data Gift {
   amount: Cents,
   starts: Date,
   expires: Date,           // The last day on which it's good.
   purpose: List<Pattern>,  // It covers a service that matches any of these.
-} where starts <= expires
+  spent: Cents = 0,        // What it has paid in closed months.
+} where starts <= expires and spent <= amount
+
+// What one service costs in one month.
+pub data Charge { service: ServiceId, month: YearMonth, amount: Cents }
+
+pub fn Gift.balance(self) -> Int { @amount - @spent }
+
+pub fn Gift.may_pay(self, service: ServiceId, month: YearMonth) -> Bool {
+  // Whichever day of the month the service ran on, the gift was good that day.
+  claim every day: Date {
+    if result and day.year == month.year and day.month == month.month { @starts <= day <= @expires }
+  }
+
+  // A gift never pays for a project, or for a kind of service, that its donor left out.
+  claim if @purpose.all(pattern => pattern.project is some(other) and other != service.project) {
+    not result
+  }
+
+  claim if @purpose.all(pattern => pattern.name is some(other) and other != service.name) {
+    not result
+  }
+
+  @starts <= month.first_day()
+    and @lasts_through(month)
+    and @purpose.any(pattern => pattern.matches(service))
+}
+
+pub fn Gift.lasts_through(self, month: YearMonth) -> Bool { month.last_day() <= @expires }

@@ -30,6 +30,10 @@ pub fn Pattern.parse(word: Str) -> Pattern? {
   }
 }
 
+pub fn Pattern.matches(self, service: ServiceId) -> Bool {
+  (@project is none or @project == service.project) and (@name is none or @name == service.name)
+}
+
 pub fn Pattern.text(self) -> Text { "{@project else "*"}/{@name else "*"}" }
 
 test "a pattern reads back as it was written" {
