@@ -1,7 +1,9 @@
 // Decides which gifts pay which charges. The solver proposes the payments, and nothing uses them
 // until they've passed the checks here.
+part least_cash
+
 import ./gifts { Charge, Gift }
-import ./solver { Payment }
+import ./solver { Payment, Solution }
 
 // ## What an allocation has to be
 
@@ -30,11 +32,32 @@ spec fn is_allowed(credits: [Gift], charges: [Charge], payments: [Payment]) -> B
     and (every charge in 0..charges.size { paid_for(payments, charge) <= charges[charge].amount })
 }
 
+// The cash that's owed for the first `count` charges.
+spec fn cash_owed(charges: [Charge], payments: [Payment], count: Int) -> Int {
+  require 0 <= count <= charges.size
+
+  charges[..count].sum(charge => charge.amount) - credit_for_first(payments, count)
+}
+
+spec fn credit_for_first(payments: [Payment], count: Int) -> Int {
+  payments.sum(payment => if payment.charge < count { payment.amount } else { 0 })
+}
+
 // ## Making one
 
 // Where it makes no difference to the cash, earlier gifts are spent first.
 pub fn allocate(credits: [Gift], charges: [Charge]) -> List<Payment> {
   claim is_allowed(credits, charges, result)
+
+  // No other allowed way of paying owes less cash, in total or up to any charge. So if the charges
+  // are in order of time, no other way has a later first cash bill either.
+  claim every other: List<Payment> {
+    every count in 0..=charges.size {
+      if is_allowed(credits, charges, other) {
+        cash_owed(charges, result, count) <= cash_owed(charges, other, count)
+      }
+    }
+  }
 
   eligible = charges.map(charge => credits.map(gift => gift.may_pay(charge.service, charge.month)))
   solution = solver.solve(
@@ -44,6 +67,22 @@ pub fn allocate(credits: [Gift], charges: [Charge]) -> List<Payment> {
   )
   if not check_allowed(credits, charges, solution.payments) {
     panic("the solver broke a gift's terms")
+  }
+
+  stranded_at = eligible.map(row => last_exhausted(row, solution.exhausted_at))
+  if not check_tight(credits, charges, solution, stranded_at) {
+    panic("the solver couldn't show that its plan owes the least cash")
+  }
+
+  prove is_stranding(credits, charges, solution.exhausted_at, stranded_at)
+  prove every other: List<Payment> {
+    every count in 0..=charges.size {
+      if is_allowed(credits, charges, other) {
+        credit_for_first(other, count) <= credit_for_first(solution.payments, count)
+      }
+    }
+  } by {
+    tight_is_best(credits, charges, solution, stranded_at, other, count)
   }
 
   solution.payments
@@ -88,6 +127,48 @@ fn check_allowed(credits: [Gift], charges: [Charge], payments: [Payment]) -> Boo
 
   for at, charge in charges {
     if totals.by_charge[at] > charge.amount { return false }
+  }
+
+  true
+}
+
+// Returns when the last of a charge's eligible gifts was exhausted.
+fn last_exhausted(is_eligible: [Bool], exhausted_at: [Size]) -> Size {
+  require is_eligible.size == exhausted_at.size
+  claim every gift in 0..is_eligible.size {
+    if is_eligible[gift] { exhausted_at[gift] <= result }
+  }
+
+  var last: Size = 0
+  for gift, at in exhausted_at {
+    if is_eligible[gift] { last = max(last, at) }
+  }
+
+  last
+}
+
+fn check_tight(
+  credits: [Gift],
+  charges: [Charge],
+  solution: Solution,
+  stranded_at: [Size],
+) -> Bool {
+  require solution.exhausted_at.size == credits.size and stranded_at.size == charges.size
+  claim if result { is_tight(credits, charges, solution, stranded_at) }
+
+  for payment in solution.payments {
+    exhausted_at = solution.exhausted_at[payment.gift]
+    if payment.charge > exhausted_at or stranded_at[payment.charge] > exhausted_at { return false }
+  }
+
+  totals = add_up(solution.payments, credits.size, charges.size)
+  for at, gift in credits {
+    is_exhausted = solution.exhausted_at[at] < charges.size
+    if is_exhausted and totals.by_gift[at] != gift.balance() { return false }
+  }
+
+  for at, charge in charges {
+    if stranded_at[at] > at and totals.by_charge[at] != charge.amount { return false }
   }
 
   true

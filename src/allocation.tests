@@ -28,3 +28,24 @@ test "the check refuses each way of breaking the terms" {
     each(pay(0, 0, -1), pay(2, 0, 1), pay(0, 3, 1)),
   ])
 }
+
+// Whether any story of when the gifts ran out would get these payments past the check.
+fn can_pass_as_least_cash(payments: [Payment]) -> Bool {
+  for first in 0..=3 {
+    for second in 0..=3 {
+      solution = Solution { payments, exhausted_at: [first, second] }
+      if check_tight(two_gifts, three_charges, solution, [max(first, second), first, 0]) {
+        return true
+      }
+    }
+  }
+
+  false
+}
+
+test "the check refuses payments that owe more cash than they have to" {
+  expect can_pass_as_least_cash([pay(0, 1, 100), pay(1, 0, 100)])
+  expect not can_pass_as_least_cash([])
+  expect not can_pass_as_least_cash([pay(0, 0, 100)])
+  expect not can_pass_as_least_cash([pay(0, 0, 1), pay(0, 1, 99), pay(1, 0, 99)])
+}
