@@ -15,3 +15,5 @@
 7. Nobody without the administrator's token can read or change the books.
 
 ## Other rules
+- Where the choice makes no difference to the cash, a charge goes first to the gift that expires first, and then by name. Within a month, services get credit in order of name.
+- A gift that has already expired, or that spans no whole month, is accepted, and all of it is wasted.

@@ -77,3 +77,12 @@ test "with the most services, one can be resized but not added" {
   enter(edit state, ["service set web/0 2 2027-01"])
   expect send(edit state, "service set web/200 1 2027-01").starts_with("error limit")
 }
+
+test "the quota on unexpired gifts doesn't count expired ones" {
+  var state = books_with(["gift add old 1 2026-01-01 2026-12-31 */*"])
+  for n in 0..200 {
+    enter(edit state, ["gift add {n} 1 2027-01-01 2027-01-31 */*"])
+  }
+
+  expect send(edit state, "gift add more 1 2027-01-01 2027-01-31 */*").starts_with("error limit")
+}

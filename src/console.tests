@@ -32,3 +32,8 @@ pub fn books_with(lines: [Str]) -> State {
   enter(edit state, lines)
   state
 }
+
+// Whether the reply has all of these lines, however its columns are padded.
+pub fn shows(reply: Str, wanted: [Str]) -> Bool {
+  wanted.all(line => reply.lines().any(found => found.words().list().join(" ") == line))
+}

@@ -11,7 +11,7 @@ const max_patterns = 32
 
 pub type Request = query(Query) | command(Command) | quit
 
-pub type Query = help | gifts | services
+pub type Query = help | gifts | services | plan | month(month: YearMonth)
 
 pub type Command =
   | begin(month: YearMonth)
@@ -26,6 +26,8 @@ const forms: List<(Text, Text)> = [
   ("service set SERVICE AMOUNT FROM [THROUGH]", "enter its expected monthly usage"),
   ("service remove SERVICE", "drop it from the open months"),
   ("services", "list the services"),
+  ("plan", "show the first cash bill, the waste and each month"),
+  ("month MONTH", "show which gift pays for what"),
   ("help", "list the commands"),
   ("quit", "disconnect"),
 ]
@@ -47,6 +49,8 @@ pub fn parse(line: Str) -> Request {
       :command(:set_usage(parse_service(service), parse_estimate(amount, from, words.get(5))))
     ["service", "remove", service] => :command(:remove_service(parse_service(service)))
     ["services"] => :query(:services)
+    ["plan"] => :query(:plan)
+    ["month", month] => :query(:month(parse_month(month)))
     ["help"] => :query(:help)
     ["quit"] => :quit
     else => fail Refusal(:syntax, hint(line))

@@ -1,7 +1,11 @@
 // Answers the requests that only read the books.
+import time { YearMonth }
 import unicode
+import ./forecast { Outlook }
 import ./money { dollars }
 import ./protocol { Query }
+import ./refusal { Refusal }
+import ./reports
 import ./state { State }
 
 // Returns the body of the reply.
@@ -10,6 +14,8 @@ pub fn run(state: State, query: Query) -> Text {
     :help => protocol.help()
     :gifts => list_gifts(state)
     :services => list_services(state)
+    :plan => reports.runway(state.outlook())
+    :month(month) => planned_month(state.outlook(), month)
   }
 }
 
@@ -34,4 +40,12 @@ fn list_services(state: State) -> Text {
   }
 
   unicode.format_table(rows, [:left, :right])
+}
+
+fn planned_month(outlook: Outlook, month: YearMonth) -> Text {
+  last = outlook.horizon()
+  plan = outlook.plan_through(last)
+  statement = plan.statements.get(month)
+    else fail Refusal(:missing, "the plan runs from {outlook.open_month} through {last}")
+  "{month} is planned\n{reports.statement_table(statement)}"
 }

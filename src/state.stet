@@ -3,6 +3,7 @@
 import time { YearMonth }
 import server/saved_state
 import server/store
+import ./forecast { Outlook }
 import ./gifts { Gift }
 import ./months
 import ./names { Name, ServiceId }
@@ -10,6 +11,7 @@ import ./refusal { Refusal }
 import ./usage { Estimate, Schedule }
 
 const max_gifts = 5_000
+const max_unexpired_gifts = 200
 const max_services = 200
 
 pub type State {
@@ -26,6 +28,14 @@ pub fn State.new() -> State { State {} }
 
 pub State is saved_state.Stored {
   fn rules(_before: State, _after: State, edit _tx: saved_state.Tx) {}
+}
+
+pub fn State.outlook(self) -> Outlook {
+  Outlook {
+    open_month: @open_month(),
+    gifts: @gifts.all().to_map(),
+    services: @services.all().to_map(),
+  }
 }
 
 // ## Months
@@ -72,6 +82,20 @@ pub fn State.add_gift(edit self, name: Name, gift: Gift) {
   }
 
   @gifts.insert(name, gift)
+  @check_unexpired_quota()
+}
+
+// Expired gifts take no part in planning, so only the others affect how long it takes.
+fn State.check_unexpired_quota(self) {
+  open = @open_month()
+  var unexpired = 0
+  for row in @gifts.all() {
+    if row.value().lasts_through(open) { unexpired += 1 }
+  }
+
+  if unexpired > max_unexpired_gifts {
+    fail Refusal(:limit, "the books hold {max_unexpired_gifts} unexpired gifts at most")
+  }
 }
 
 // ## Services

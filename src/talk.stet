@@ -1,4 +1,5 @@
 // Handles one connection. A change gets its reply only once it's on disk.
+import cores
 import error
 import net
 import tasks
@@ -59,7 +60,7 @@ fn answer_requests(edit connection: listener.Connection) {
 fn respond(line: Str) -> Text? {
   body = match protocol.parse(line) {
     :quit => return none
-    :query(query) => queries.run(database.state(), query)
+    :query(query) => answer(query)
     :command(command) =>
       database.change(rules.no_caller(), (state, _) => commands.run(edit state, command))
   } catch e {
@@ -70,6 +71,13 @@ fn respond(line: Str) -> Text? {
   }
 
   protocol.success(body)
+}
+
+// A large plan takes a while, and other clients are served meanwhile.
+fn answer(query: protocol.Query) -> Text {
+  snapshot = database.state()
+  cores.compute(() => queries.run(snapshot, query))
+    else fail Refusal(:unavailable, "the server is busy")
 }
 
 fn report_unsaved(failure: error.Error) -> Refusal {

@@ -1,0 +1,19 @@
+// One month's usage and who pays for it. A planned month and a closed one have the same form.
+import ./money { Cents }
+import ./names { Name, ServiceId }
+
+pub data Credit { gift: Name, amount: Cents }
+
+pub data Line { service: ServiceId, usage: Cents, credits: List<Credit> = [] }
+
+pub data Statement { lines: List<Line> = [] }
+
+pub fn Line.credit(self) -> Int { @credits.sum(credit => credit.amount) }
+
+pub fn Line.cash(self) -> Int { @usage - @credit() }
+
+pub fn Statement.usage(self) -> Int { @lines.sum(line => line.usage) }
+
+pub fn Statement.credit(self) -> Int { @lines.sum(line => line.credit()) }
+
+pub fn Statement.cash(self) -> Int { @usage() - @credit() }
