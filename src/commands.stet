@@ -1,5 +1,6 @@
 // Carries out the requests that change the books.
 import ./protocol { Command }
+import ./reports
 import ./state { State }
 
 // Returns the body of the reply.
@@ -9,6 +10,12 @@ pub fn run(edit state: State, command: Command) -> Text {
     :add_gift(name, gift) => state.add_gift(name, gift)
     :set_usage(service, estimate) => state.set_usage(service, estimate)
     :remove_service(service) => state.remove_service(service)
+    :propose(name, change) => {
+      state.propose(name, change)
+      return reports.comparison(state.outlook(), state.proposal(name))
+    }
+    :accept(name) => state.accept(name)
+    :discard(name) => state.discard(name)
   }
 
   ""

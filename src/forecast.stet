@@ -61,12 +61,19 @@ fn Outlook.charges_in(self, month: YearMonth) -> List<Charge> {
   @services
     .map((service, schedule) => Charge { service, month, amount: schedule.amount_in(month) })
     .filter(charge => charge.amount > 0)
+    .sorted_by(charge => charge.service)
 }
 
 pub fn Plan.cash_in(self, month: YearMonth) -> Int { @statements[month].cash() }
 
 pub fn Plan.first_cash_month(self) -> YearMonth? {
   @statements.keys().first_where(month => @cash_in(month) > 0)
+}
+
+// A service can cost money without getting a cash bill itself, by using up credit that another
+// needed. So this compares whole months, and not one service's lines.
+pub fn Plan.first_month_costing_more_than(self, other: Plan) -> YearMonth? {
+  @statements.keys().first_where(month => @cash_in(month) > other.cash_in(month))
 }
 
 pub fn Plan.total_cash(self) -> Int { @statements.keys().sum(month => @cash_in(month)) }

@@ -4,6 +4,7 @@ import unicode
 import ./gifts { Gift }
 import ./money { Cents }
 import ./names { Name, Pattern, ServiceId }
+import ./proposals { Change }
 import ./refusal { Refusal }
 import ./usage { Estimate }
 
@@ -11,13 +12,23 @@ const max_patterns = 32
 
 pub type Request = query(Query) | command(Command) | quit
 
-pub type Query = help | gifts | services | plan | month(month: YearMonth)
+pub type Query =
+  | help
+  | gifts
+  | services
+  | plan(proposal: Name?)
+  | month(month: YearMonth, proposal: Name?)
+  | proposals
+  | review(name: Name)
 
 pub type Command =
   | begin(month: YearMonth)
   | add_gift(name: Name, gift: Gift)
   | set_usage(service: ServiceId, estimate: Estimate)
   | remove_service(service: ServiceId)
+  | propose(name: Name, change: Change)
+  | accept(name: Name)
+  | discard(name: Name)
 
 const forms: List<(Text, Text)> = [
   ("begin MONTH", "choose the first month of the books"),
@@ -26,8 +37,13 @@ const forms: List<(Text, Text)> = [
   ("service set SERVICE AMOUNT FROM [THROUGH]", "enter its expected monthly usage"),
   ("service remove SERVICE", "drop it from the open months"),
   ("services", "list the services"),
-  ("plan", "show the first cash bill, the waste and each month"),
-  ("month MONTH", "show which gift pays for what"),
+  ("plan [PROPOSAL]", "show the first cash bill, the waste and each month"),
+  ("month MONTH [PROPOSAL]", "show which gift pays for what"),
+  ("propose PROPOSAL SERVICE AMOUNT FROM [THROUGH]", "open a proposal, or add to one"),
+  ("review PROPOSAL", "compare it with the current plan"),
+  ("accept PROPOSAL", "put its changes in the books"),
+  ("discard PROPOSAL", "forget it"),
+  ("proposals", "list the open proposals"),
   ("help", "list the commands"),
   ("quit", "disconnect"),
 ]
@@ -49,8 +65,22 @@ pub fn parse(line: Str) -> Request {
       :command(:set_usage(parse_service(service), parse_estimate(amount, from, words.get(5))))
     ["service", "remove", service] => :command(:remove_service(parse_service(service)))
     ["services"] => :query(:services)
-    ["plan"] => :query(:plan)
-    ["month", month] => :query(:month(parse_month(month)))
+    ["plan"] => :query(:plan(none))
+    ["plan", name] => :query(:plan(parse_name(name)))
+    ["month", month] => :query(:month(parse_month(month), none))
+    ["month", month, name] => :query(:month(parse_month(month), parse_name(name)))
+    ["propose", name, service, amount, from, ..] if words.size <= 6 => {
+      change = Change {
+        service: parse_service(service),
+        estimate: parse_estimate(amount, from, words.get(5)),
+      }
+
+      :command(:propose(parse_name(name), change))
+    }
+    ["review", name] => :query(:review(parse_name(name)))
+    ["accept", name] => :command(:accept(parse_name(name)))
+    ["discard", name] => :command(:discard(parse_name(name)))
+    ["proposals"] => :query(:proposals)
     ["help"] => :query(:help)
     ["quit"] => :quit
     else => fail Refusal(:syntax, hint(line))

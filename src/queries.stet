@@ -3,6 +3,7 @@ import time { YearMonth }
 import unicode
 import ./forecast { Outlook }
 import ./money { dollars }
+import ./names { Name }
 import ./protocol { Query }
 import ./refusal { Refusal }
 import ./reports
@@ -14,9 +15,16 @@ pub fn run(state: State, query: Query) -> Text {
     :help => protocol.help()
     :gifts => list_gifts(state)
     :services => list_services(state)
-    :plan => reports.runway(state.outlook())
-    :month(month) => planned_month(state.outlook(), month)
+    :plan(proposal) => reports.runway(outlook_with(state, proposal))
+    :month(month, proposal) => planned_month(outlook_with(state, proposal), month)
+    :proposals => list_proposals(state)
+    :review(name) => reports.comparison(state.outlook(), state.proposal(name))
   }
+}
+
+fn outlook_with(state: State, proposal: Name?) -> Outlook {
+  name = proposal else return state.outlook()
+  state.proposal(name).applied_to(state.outlook())
 }
 
 fn list_gifts(state: State) -> Text {
@@ -40,6 +48,16 @@ fn list_services(state: State) -> Text {
   }
 
   unicode.format_table(rows, [:left, :right])
+}
+
+fn list_proposals(state: State) -> Text {
+  outlook = state.outlook()
+  var rows = List<List<Text>>()
+  for (name, proposal) in state.proposals.all().to_list() {
+    for change in proposal.changes { rows.push([name, reports.describe_change(outlook, change)]) }
+  }
+
+  unicode.format_table(rows, [])
 }
 
 fn planned_month(outlook: Outlook, month: YearMonth) -> Text {

@@ -3,6 +3,7 @@ import time { YearMonth }
 import unicode
 import ./forecast { Outlook, Plan }
 import ./money { dollars }
+import ./proposals { Change, Proposal }
 import ./statements { Statement }
 
 pub fn runway(outlook: Outlook) -> Text {
@@ -19,6 +20,43 @@ pub fn runway(outlook: Outlook) -> Text {
     gift_table(outlook, plan),
     month_table(plan.statements.map((month, each) => month_row(month, each))),
   ].join("\n")
+}
+
+pub fn comparison(outlook: Outlook, proposal: Proposal) -> Text {
+  changed = proposal.applied_to(outlook)
+  last = max(outlook.horizon(), changed.horizon())
+  (current, proposed) = (outlook.plan_through(last), changed.plan_through(last))
+  verdict: Text = match proposed.first_month_costing_more_than(current) {
+    some(month) => "it begins to cost real money in {month}"
+    none => "it never raises a cash bill"
+  }
+
+  rows: List<List<Text>> = [
+    ["", "current", "proposed", "change"],
+    ["first cash bill", first_bill(current), first_bill(proposed)],
+    comparison_row("cash through {last}", current.total_cash(), proposed.total_cash()),
+    comparison_row("credit wasted", current.total_wasted(), proposed.total_wasted()),
+  ]
+
+  changes = proposal.changes.map(change => describe_change(outlook, change)).join("\n")
+  "{changes}\n{verdict}\n\n{unicode.format_table(rows, [:left, :right, :right, :right])}"
+}
+
+fn comparison_row(label: Str, current: Int, proposed: Int) -> List<Text> {
+  sign = if proposed > current { "+" } else { "" }
+  [label, dollars(current), dollars(proposed), "{sign}{dollars(proposed - current)}"]
+}
+
+pub fn describe_change(outlook: Outlook, change: Change) -> Text {
+  Change { service, estimate } = change
+  action = if outlook.services.has(service) {
+    "resize {service.text()} to"
+  } else {
+    "add {service.text()} at"
+  }
+
+  ending = estimate.through.map(last => " through {last}") else ""
+  "{action} {dollars(estimate.amount)} a month from {estimate.from}{ending}"
 }
 
 fn first_bill(plan: Plan) -> Text {

@@ -7,17 +7,21 @@ import ./forecast { Outlook }
 import ./gifts { Gift }
 import ./months
 import ./names { Name, ServiceId }
+import ./proposals { Change, Proposal }
 import ./refusal { Refusal }
 import ./usage { Estimate, Schedule }
 
 const max_gifts = 5_000
 const max_unexpired_gifts = 200
 const max_services = 200
+const max_proposals = 100
+const max_changes_per_proposal = 50
 
 pub type State {
   first_month: YearMonth? = none,
   pub readonly gifts: store.Table<Name, Gift> = store.Table(max_rows: max_gifts),
   pub readonly services: store.Table<ServiceId, Schedule> = store.Table(max_rows: max_services),
+  pub readonly proposals: store.Table<Name, Proposal> = store.Table(max_rows: max_proposals),
 }
 
 pub State is store.Tables
@@ -43,7 +47,7 @@ pub fn State.outlook(self) -> Outlook {
 // A mistake here can be put right until something else is entered.
 pub fn State.begin(edit self, month: YearMonth) {
   if not months.can_begin_in(month) { fail Refusal(:limit, "the year must be from 2000 to 2999") }
-  if @gifts.size() + @services.size() > 0 {
+  if @gifts.size() + @services.size() + @proposals.size() > 0 {
     fail Refusal(:conflict, "the books have already begun")
   }
 
@@ -102,6 +106,10 @@ fn State.check_unexpired_quota(self) {
 
 pub fn State.set_usage(edit self, service: ServiceId, estimate: Estimate) {
   @check_estimate(estimate)
+  @apply_estimate(service, estimate)
+}
+
+fn State.apply_estimate(edit self, service: ServiceId, estimate: Estimate) {
   if not @services.has(service) and @services.size() >= max_services {
     fail Refusal(:limit, "the books hold {max_services} services at most")
   }
@@ -125,4 +133,40 @@ fn State.check_service(self, service: ServiceId) {
   if not @services.has(service) {
     fail Refusal(:missing, "there is no service {service.text()}")
   }
+}
+
+// ## Proposals
+
+pub fn State.proposal(self, name: Name) -> Proposal {
+  @proposals.get(name) else fail Refusal(:missing, "there is no proposal named {name}")
+}
+
+// Opens the proposal if it's new.
+pub fn State.propose(edit self, name: Name, change: Change) {
+  claim identical(self, State { ..old self, proposals: @proposals })
+
+  @check_estimate(change.estimate)
+  if not @proposals.has(name) and @proposals.size() >= max_proposals {
+    fail Refusal(:limit, "the books hold {max_proposals} proposals at most")
+  }
+
+  var proposal = @proposals.get(name) else Proposal {}
+  if proposal.changes.size >= max_changes_per_proposal {
+    fail Refusal(:limit, "a proposal has {max_changes_per_proposal} changes at most")
+  }
+
+  proposal.changes.push(change)
+  @proposals.put(name, proposal)
+}
+
+pub fn State.accept(edit self, name: Name) {
+  for change in @proposal(name).changes { @apply_estimate(change.service, change.estimate) }
+  @proposals.remove(name)
+}
+
+pub fn State.discard(edit self, name: Name) {
+  claim identical(self, State { ..old self, proposals: @proposals })
+
+  _ = @proposal(name)
+  @proposals.remove(name)
 }

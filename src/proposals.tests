@@ -1,0 +1,98 @@
+import ./console { books_with, enter, send, shows }
+import ./state { State }
+
+fn charity() -> State {
+  books_with([
+    "gift add cloud 1000 2027-01-01 2027-11-30 */*",
+    "gift add health 400 2027-01-01 2027-03-31 clinic/*",
+    "service set web/site 100 2027-01",
+  ])
+}
+
+test "a new service brings the first cash bill forward, though that bill is another service's" {
+  var state = charity()
+  report = send(edit state, "propose pilot clinic/video 100 2027-02 2027-06")
+  expect report == """
+    add clinic/video at 100.00 a month from 2027-02 through 2027-06
+    it begins to cost real money in 2027-08
+
+                                    current           proposed   change
+    first cash bill       100.00 in 2027-11  100.00 in 2027-08
+    cash through 2027-12             200.00             500.00  +300.00
+    credit wasted                    400.00             200.00  -200.00
+    """
+  expect send(edit state, "review pilot") == report
+  expect shows(send(edit state, "month 2027-08 pilot"), ["web/site 100.00 0.00 100.00"])
+}
+
+test "a service that runs on credit that would be wasted costs nothing" {
+  var state = charity()
+  report = send(edit state, "propose pilot clinic/video 100 2027-01 2027-03")
+  expect shows(report, ["it never raises a cash bill", "credit wasted 400.00 100.00 -300.00"])
+}
+
+test "a proposal isn't blamed for cash that was due anyway" {
+  var state = charity()
+  expect shows(send(edit state, "propose grow web/site 130 2029-05"), [
+    "resize web/site to 130.00 a month from 2029-05",
+    "it begins to cost real money in 2029-05",
+    "first cash bill 100.00 in 2027-11 100.00 in 2027-11",
+    "cash through 2029-05 1900.00 1930.00 +30.00",
+  ])
+}
+
+test "a proposal changes nothing until it's accepted, and then does just what it showed" {
+  var state = charity()
+  current = send(edit state, "plan")
+  enter(edit state, ["propose p clinic/video 90 2027-02", "propose p web/site 70 2027-04"])
+  expect send(edit state, "plan") == current
+  expect send(edit state, "proposals") == """
+    p  add clinic/video at 90.00 a month from 2027-02
+    p  resize web/site to 70.00 a month from 2027-04
+    """
+
+  // Credit runs out in August, so the order of the services shows there.
+  (plan, august) = (send(edit state, "plan p"), send(edit state, "month 2027-08 p"))
+  enter(edit state, ["accept p"])
+  expect send(edit state, "plan") == plan and plan != current
+  expect send(edit state, "month 2027-08") == august
+  expect send(edit state, "accept p") == "error missing: there is no proposal named p"
+}
+
+test "a discarded proposal leaves no trace" {
+  var state = charity()
+  current = send(edit state, "plan")
+  enter(edit state, ["propose p web/site 900 2027-01", "discard p"])
+  expect send(edit state, "plan") == current
+  for verb in ["review", "plan", "month 2027-01", "accept", "discard"] {
+    expect send(edit state, "{verb} p").starts_with("error missing")
+  }
+}
+
+test "a proposal is weighed against the books as they are now" {
+  var state = charity()
+  enter(edit state, [
+    "propose p web/shop 10 2027-01 2027-06",
+    "gift add shop 60 2027-01-01 2027-06-30 web/shop",
+  ])
+  expect shows(send(edit state, "review p"), ["it never raises a cash bill"])
+}
+
+test "proposals have quotas, and one that doesn't fit isn't partly accepted" {
+  var state = charity()
+  for n in 0..50 { enter(edit state, ["propose big new/{n} 1 2027-01"]) }
+  for n in 1..100 { enter(edit state, ["propose {n} web/site 1 2027-01"]) }
+  for n in 0..150 { enter(edit state, ["service set old/{n} 1 2027-01"]) }
+
+  services = send(edit state, "services")
+  for line in [
+    "propose big a/b 1 2027-01",
+    "propose more a/b 1 2027-01",
+    "propose 1 a/b 1 2037-02",
+    "accept big",
+  ] {
+    expect send(edit state, line).starts_with("error limit")
+  }
+
+  expect send(edit state, "services") == services
+}
