@@ -16,6 +16,8 @@ pub fn run(edit state: State, command: Command) -> Text {
     }
     :accept(name) => state.accept(name)
     :discard(name) => state.discard(name)
+    :record_actual(month, service, amount) => state.record_actual(month, service, amount)
+    :close(month) => return reports.closed_month(month, state.close(month))
   }
 
   ""

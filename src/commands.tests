@@ -49,9 +49,9 @@ test "services are listed with this month's estimate and the changes to come" {
     "service remove old/mail",
   ])
   expect send(edit state, "services") == """
-    service    2027-01  later
-    clinic/db     0.00  50.00 from 2027-03
-    web/site    100.00  300.00 from 2027-11, 100.00 from 2028-01
+    service    2027-01  actual  later
+    clinic/db     0.00       -  50.00 from 2027-03
+    web/site    100.00       -  300.00 from 2027-11, 100.00 from 2028-01
     """
 }
 

@@ -20,6 +20,7 @@ pub type Query =
   | month(month: YearMonth, proposal: Name?)
   | proposals
   | review(name: Name)
+  | history
 
 pub type Command =
   | begin(month: YearMonth)
@@ -29,6 +30,8 @@ pub type Command =
   | propose(name: Name, change: Change)
   | accept(name: Name)
   | discard(name: Name)
+  | record_actual(month: YearMonth, service: ServiceId, amount: Cents)
+  | close(month: YearMonth)
 
 const forms: List<(Text, Text)> = [
   ("begin MONTH", "choose the first month of the books"),
@@ -44,6 +47,9 @@ const forms: List<(Text, Text)> = [
   ("accept PROPOSAL", "put its changes in the books"),
   ("discard PROPOSAL", "forget it"),
   ("proposals", "list the open proposals"),
+  ("actual MONTH SERVICE AMOUNT", "enter what it really used"),
+  ("close MONTH", "settle the month by its actual usage, for good"),
+  ("history", "list the closed months"),
   ("help", "list the commands"),
   ("quit", "disconnect"),
 ]
@@ -81,6 +87,10 @@ pub fn parse(line: Str) -> Request {
     ["accept", name] => :command(:accept(parse_name(name)))
     ["discard", name] => :command(:discard(parse_name(name)))
     ["proposals"] => :query(:proposals)
+    ["actual", month, service, amount] =>
+      :command(:record_actual(parse_month(month), parse_service(service), parse_amount(amount)))
+    ["close", month] => :command(:close(parse_month(month)))
+    ["history"] => :query(:history)
     ["help"] => :query(:help)
     ["quit"] => :quit
     else => fail Refusal(:syntax, hint(line))

@@ -1,11 +1,9 @@
 // Answers the requests that only read the books.
-import time { YearMonth }
 import unicode
 import ./forecast { Outlook }
 import ./money { dollars }
 import ./names { Name }
 import ./protocol { Query }
-import ./refusal { Refusal }
 import ./reports
 import ./state { State }
 
@@ -16,9 +14,16 @@ pub fn run(state: State, query: Query) -> Text {
     :gifts => list_gifts(state)
     :services => list_services(state)
     :plan(proposal) => reports.runway(outlook_with(state, proposal))
-    :month(month, proposal) => planned_month(outlook_with(state, proposal), month)
+    :month(month, proposal) => {
+      outlook = outlook_with(state, proposal)
+      match state.closed.get(month) {
+        some(statement) => reports.closed_month(month, statement)
+        none => reports.planned_month(outlook, month)
+      }
+    }
     :proposals => list_proposals(state)
     :review(name) => reports.comparison(state.outlook(), state.proposal(name))
+    :history => list_closed_months(state)
   }
 }
 
@@ -39,15 +44,16 @@ fn list_gifts(state: State) -> Text {
 
 fn list_services(state: State) -> Text {
   open = state.open_month()
-  var rows: List<List<Text>> = [["service", "{open}", "later"]]
+  var rows: List<List<Text>> = [["service", "{open}", "actual", "later"]]
   for (service, schedule) in state.services.all().to_list() {
     later = schedule.steps
       .filter(step => step.from > open)
       .map(step => "{dollars(step.amount)} from {step.from}")
-    rows.push([service.text(), dollars(schedule.amount_in(open)), later.join(", ")])
+    actual = state.actuals.get(service).map(amount => dollars(amount)) else "-"
+    rows.push([service.text(), dollars(schedule.amount_in(open)), actual, later.join(", ")])
   }
 
-  unicode.format_table(rows, [:left, :right])
+  unicode.format_table(rows, [:left, :right, :right])
 }
 
 fn list_proposals(state: State) -> Text {
@@ -60,10 +66,9 @@ fn list_proposals(state: State) -> Text {
   unicode.format_table(rows, [])
 }
 
-fn planned_month(outlook: Outlook, month: YearMonth) -> Text {
-  last = outlook.horizon()
-  plan = outlook.plan_through(last)
-  statement = plan.statements.get(month)
-    else fail Refusal(:missing, "the plan runs from {outlook.open_month} through {last}")
-  "{month} is planned\n{reports.statement_table(statement)}"
+fn list_closed_months(state: State) -> Text {
+  var rows = List<List<Text>>()
+  for row in state.closed.all() { rows.push(reports.month_row(row.key(), row.value())) }
+
+  reports.month_table(rows)
 }

@@ -4,6 +4,7 @@ import unicode
 import ./forecast { Outlook, Plan }
 import ./money { dollars }
 import ./proposals { Change, Proposal }
+import ./refusal { Refusal }
 import ./statements { Statement }
 
 pub fn runway(outlook: Outlook) -> Text {
@@ -84,7 +85,19 @@ pub fn month_table(rows: [List<Text>]) -> Text {
   unicode.format_table(heading + rows, [:left, :right, :right, :right])
 }
 
-pub fn statement_table(statement: Statement) -> Text {
+pub fn planned_month(outlook: Outlook, month: YearMonth) -> Text {
+  last = outlook.horizon()
+  plan = outlook.plan_through(last)
+  statement = plan.statements.get(month)
+    else fail Refusal(:missing, "the plan runs from {outlook.open_month} through {last}")
+  "{month} is planned\n{statement_table(statement)}"
+}
+
+pub fn closed_month(month: YearMonth, statement: Statement) -> Text {
+  "{month} is closed\n{statement_table(statement)}"
+}
+
+fn statement_table(statement: Statement) -> Text {
   var rows: List<List<Text>> = [["service", "usage", "credit", "cash", "gifts"]]
   for line in statement.lines {
     payers = line.credits.map(credit => "{credit.gift} {dollars(credit.amount)}").join(", ")

@@ -5,10 +5,12 @@ import server/saved_state
 import server/store
 import ./forecast { Outlook }
 import ./gifts { Gift }
+import ./money { Cents }
 import ./months
 import ./names { Name, ServiceId }
 import ./proposals { Change, Proposal }
 import ./refusal { Refusal }
+import ./statements { Statement }
 import ./usage { Estimate, Schedule }
 
 const max_gifts = 5_000
@@ -16,12 +18,16 @@ const max_unexpired_gifts = 200
 const max_services = 200
 const max_proposals = 100
 const max_changes_per_proposal = 50
+const max_closed_months = 1_200
 
 pub type State {
   first_month: YearMonth? = none,
   pub readonly gifts: store.Table<Name, Gift> = store.Table(max_rows: max_gifts),
   pub readonly services: store.Table<ServiceId, Schedule> = store.Table(max_rows: max_services),
   pub readonly proposals: store.Table<Name, Proposal> = store.Table(max_rows: max_proposals),
+  // The actual usage that has been entered so far for the open month.
+  pub readonly actuals: store.Table<ServiceId, Cents> = store.Table(max_rows: max_services),
+  pub readonly closed: store.Table<YearMonth, Statement> = store.Table(max_rows: max_closed_months),
 }
 
 pub State is store.Tables
@@ -31,8 +37,34 @@ pub const database = saved_state.Database<State>.new()
 pub fn State.new() -> State { State {} }
 
 pub State is saved_state.Stored {
-  fn rules(_before: State, _after: State, edit _tx: saved_state.Tx) {}
+  // This runs after every change, and nothing is saved if a rule is broken.
+  fn rules(before: State, after: State, edit tx: saved_state.Tx) {
+    is_frozen = after.closed.all_old_rows(before.closed, _ => false)
+      and (before.closed.size() == 0 or after.first_month == before.first_month)
+    kept_frozen = tx.keeps_rule("a closed month never changes", is_frozen)
+    proved require kept_frozen
+
+    tx.guard_rule(
+      "each gift has spent what the closed months show",
+      spending_matches(before, after),
+    )
+  }
 }
+
+fn spending_matches(before: State, after: State) -> Bool {
+  newly_closed =
+    after.closed.all().reversed().limit(max(after.closed.size() - before.closed.size(), 0)).values()
+  shown =
+    Statement { lines: newly_closed.flat_map(statement => statement.lines) }.spending_by_gift()
+
+  shown.all((name, amount) => after.spent_by(name) - before.spent_by(name) == amount)
+    and after.gifts.all_changes(
+      before.gifts,
+      (name, _, _) => shown.has(name) or after.spent_by(name) == before.spent_by(name),
+    )
+}
+
+fn State.spent_by(self, name: Name) -> Int { @gifts.get(name)?.spent else 0 }
 
 pub fn State.outlook(self) -> Outlook {
   Outlook {
@@ -47,7 +79,7 @@ pub fn State.outlook(self) -> Outlook {
 // A mistake here can be put right until something else is entered.
 pub fn State.begin(edit self, month: YearMonth) {
   if not months.can_begin_in(month) { fail Refusal(:limit, "the year must be from 2000 to 2999") }
-  if @gifts.size() + @services.size() + @proposals.size() > 0 {
+  if @gifts.size() + @services.size() + @proposals.size() + @closed.size() > 0 {
     fail Refusal(:conflict, "the books have already begun")
   }
 
@@ -56,7 +88,8 @@ pub fn State.begin(edit self, month: YearMonth) {
 
 // The earliest month that isn't closed.
 pub fn State.open_month(self) -> YearMonth {
-  @first_month else fail Refusal(:conflict, "choose the first month with begin MONTH")
+  first = @first_month else fail Refusal(:conflict, "choose the first month with begin MONTH")
+  months.after(first, @closed.size())
 }
 
 fn State.check_in_reach(self, month: YearMonth) {
@@ -126,6 +159,11 @@ fn State.check_estimate(self, estimate: Estimate) {
 
 pub fn State.remove_service(edit self, service: ServiceId) {
   @check_service(service)
+  if @actuals.get(service) is some(amount) and amount > 0 {
+    fail Refusal(:conflict, "it has actual usage in {@open_month()}; close that month first")
+  }
+
+  @actuals.remove(service)
   @services.remove(service)
 }
 
@@ -169,4 +207,56 @@ pub fn State.discard(edit self, name: Name) {
 
   _ = @proposal(name)
   @proposals.remove(name)
+}
+
+// ## Closing a month
+
+pub fn State.record_actual(edit self, month: YearMonth, service: ServiceId, amount: Cents) {
+  @check_next_to_close(month)
+  @check_service(service)
+  @actuals.put(service, amount)
+}
+
+pub fn State.close(edit self, month: YearMonth) -> Statement {
+  @check_next_to_close(month)
+  if @closed.size() >= max_closed_months {
+    fail Refusal(:limit, "the books hold {max_closed_months} closed months at most")
+  }
+
+  // The month is planned along with the later ones, so that it leaves them the gifts they need.
+  outlook = @outlook_with_actuals()
+  statement = outlook.plan_through(outlook.horizon()).statements[month]
+  for name, amount in statement.spending_by_gift() {
+    is_found = @gifts.update(name, gift => { gift.spent += amount })
+    if not is_found { panic("a plan spends only gifts that are in the books") }
+  }
+
+  @closed.insert(month, statement)
+  @actuals.clear()
+  statement
+}
+
+fn State.check_next_to_close(self, month: YearMonth) {
+  @check_open(month)
+  open = @open_month()
+  if month > open { fail Refusal(:conflict, "close {open} first") }
+}
+
+// A month can't be reopened, so a forgotten figure is refused rather than guessed.
+fn State.outlook_with_actuals(self) -> Outlook {
+  var outlook = @outlook(), missing = List<Text>()
+  month = outlook.open_month
+  for service, edit schedule in outlook.services {
+    if @actuals.get(service) is some(amount) {
+      schedule.apply(Estimate { amount, from: month, through: month })
+    } else if schedule.amount_in(month) > 0 {
+      missing.push(service.text())
+    }
+  }
+
+  if not missing.is_empty() {
+    fail Refusal(:conflict, "enter the actual usage of {missing.join(", ")}")
+  }
+
+  outlook
 }

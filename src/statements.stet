@@ -17,3 +17,12 @@ pub fn Statement.usage(self) -> Int { @lines.sum(line => line.usage) }
 pub fn Statement.credit(self) -> Int { @lines.sum(line => line.credit()) }
 
 pub fn Statement.cash(self) -> Int { @usage() - @credit() }
+
+pub fn Statement.spending_by_gift(self) -> Map<Name, Int> {
+  var spending = Map<Name, Int>()
+  for line in @lines {
+    for credit in line.credits { spending.get_or_insert(credit.gift, 0) += credit.amount }
+  }
+
+  spending
+}

@@ -1,0 +1,131 @@
+import ./console { books_with, enter, send, shows }
+
+fn charity() -> State {
+  books_with([
+    "gift add cloud 300 2027-01-01 2027-06-30 */*",
+    "gift add health 100 2027-01-01 2027-12-31 clinic/*",
+    "service set clinic/db 50 2027-01 2027-01",
+    "service set web/site 100 2027-01",
+  ])
+}
+
+fn after_january(site_usage: Int) -> State {
+  var state = charity()
+  enter(edit state, [
+    "actual 2027-01 clinic/db 60",
+    "actual 2027-01 web/site {site_usage}",
+    "close 2027-01",
+  ])
+  state
+}
+
+test "closing uses the actual usage, and keeps the flexible gift for later months" {
+  var state = after_january(120)
+  expect send(edit state, "month 2027-01") == """
+    2027-01 is closed
+    service     usage  credit  cash  gifts
+    clinic/db   60.00   60.00  0.00  health 60.00
+    web/site   120.00  120.00  0.00  cloud 120.00
+    total      180.00  180.00  0.00
+    """
+  expect shows(send(edit state, "history"), ["2027-01 180.00 180.00 0.00"])
+  expect shows(send(edit state, "plan"), [
+    "first cash bill 20.00 in 2027-03",
+    "cloud 2027-06-30 300.00 120.00 180.00 0.00",
+    "health 2027-12-31 100.00 60.00 0.00 40.00",
+  ])
+}
+
+test "a gift that arrives late doesn't refund a closed month's cash" {
+  var state = after_january(500)
+  january = send(edit state, "month 2027-01")
+  expect shows(january, ["total 560.00 360.00 200.00"])
+
+  enter(edit state, ["gift add late 1000 2027-01-01 2027-02-28 */*"])
+  expect send(edit state, "month 2027-01") == january
+  expect shows(send(edit state, "plan"), ["late 2027-02-28 1000.00 0.00 100.00 900.00"])
+}
+
+test "no command reaches into a closed month" {
+  var state = after_january(100)
+  line = each(
+    "close 2027-01",
+    "actual 2027-01 web/site 1",
+    "service set web/site 1 2027-01",
+    "propose p web/site 1 2027-01",
+  )
+  expect send(edit state, line) == "error closed: 2027-01 is before the open month, 2027-02"
+}
+
+test "months close in order, once every expected service has its actual usage" {
+  var state = charity()
+  expect send(edit state, "close 2027-02") == "error conflict: close 2027-01 first"
+  expect send(edit state, "actual 2027-02 web/site 1") == "error conflict: close 2027-01 first"
+  expect send(edit state, "actual 2027-01 web/sight 1").starts_with("error missing")
+  expect send(edit state, "close 2027-01")
+    == "error conflict: enter the actual usage of clinic/db, web/site"
+
+  enter(edit state, [
+    "actual 2027-01 clinic/db 0",
+    "actual 2027-01 web/site 900",
+    "actual 2027-01 web/site 90",
+  ])
+  expect shows(send(edit state, "services"), ["web/site 100.00 90.00"])
+  expect shows(send(edit state, "close 2027-01"), ["total 90.00 90.00 0.00"])
+  expect send(edit state, "close 2027-02") == "error conflict: enter the actual usage of web/site"
+}
+
+test "usage that nobody expected is billed, and can't be lost by removing its service" {
+  var state = books_with(["service set web/shop 0 2027-01", "actual 2027-01 web/shop 7"])
+  expect send(edit state, "service remove web/shop").starts_with("error conflict")
+  enter(edit state, ["close 2027-01", "service remove web/shop"])
+  expect shows(send(edit state, "month 2027-01"), ["web/shop 7.00 0.00 7.00"])
+  expect send(edit state, "begin 2026-01").starts_with("error conflict")
+}
+
+test "a proposal whose first month has since closed applies to the open months" {
+  var state = books_with(["propose p web/shop 10 2027-01 2027-02", "close 2027-01"])
+  expect shows(send(edit state, "review p"), ["it begins to cost real money in 2027-02"])
+  enter(edit state, ["accept p"])
+  expect shows(send(edit state, "month 2027-01"), ["total 0.00 0.00 0.00"])
+  expect shows(send(edit state, "plan"), ["cash through 2028-01 10.00"])
+}
+
+// ## The stored rules, which these tests break on purpose
+
+fn rules_allow(make_edit: fn(edit State)) -> Bool {
+  before = after_january(100)
+  var after = copy before, tx = saved_state.fake_tx("", Moment.epoch())
+  make_edit(edit after)
+  saved_state.run_rules(before, after, edit tx)
+  tx.broken_rule is none
+}
+
+const first_of_2027 = YearMonth { year: 2027, month: 1 }
+
+// Closes February with one payment for the web site, and adds `recorded` to what the gift has
+// spent.
+fn close_by_hand(edit state: State, gift: Name, paid: Cents, recorded: Cents) {
+  line = statements.Line {
+    service: ServiceId { project: "web", name: "site" },
+    usage: paid,
+    credits: [statements.Credit { gift, amount: paid }],
+  }
+
+  state.closed.insert(months.after(first_of_2027), Statement { lines: [line] })
+  _ = state.gifts.update(gift, row => { row.spent += recorded })
+}
+
+test "a closed month can't be edited, removed or reopened" {
+  expect not rules_allow(state => state.closed.put(first_of_2027, Statement {}))
+  expect not rules_allow(state => state.closed.remove(first_of_2027))
+  expect not rules_allow(state => { state.first_month = months.after(first_of_2027, -1) })
+}
+
+test "what a gift has spent can't differ from the closed months" {
+  expect rules_allow(state => close_by_hand(edit state, "cloud", 5, 5))
+  expect not rules_allow(state => close_by_hand(edit state, "cloud", 5, 4))
+  expect not rules_allow(state => close_by_hand(edit state, "cloud", 5, 0))
+  expect not rules_allow(state => close_by_hand(edit state, "nobody", 5, 5))
+  expect not rules_allow(state => state.gifts.remove("cloud"))
+}
