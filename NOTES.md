@@ -19,3 +19,4 @@
 - A gift that has already expired, or that spans no whole month, is accepted, and all of it is wasted.
 - A proposal is always weighed against the books as they are now, and never against other open proposals. If its service has been removed, accepting it adds the service again.
 - Actual usage doesn't affect the plan until its month is closed, and can be entered again until then. A service that has some can't be removed before that.
+- A gift can be amended, even after it has expired, but only to terms that allow all that it has paid in closed months.

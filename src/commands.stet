@@ -8,6 +8,8 @@ pub fn run(edit state: State, command: Command) -> Text {
   match command {
     :begin(month) => state.begin(month)
     :add_gift(name, gift) => state.add_gift(name, gift)
+    :amend_gift(name, terms) => state.amend_gift(name, terms)
+    :remove_gift(name) => state.remove_gift(name)
     :set_usage(service, estimate) => state.set_usage(service, estimate)
     :remove_service(service) => state.remove_service(service)
     :propose(name, change) => {

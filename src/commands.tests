@@ -85,4 +85,5 @@ test "the quota on unexpired gifts doesn't count expired ones" {
   }
 
   expect send(edit state, "gift add more 1 2027-01-01 2027-01-31 */*").starts_with("error limit")
+  expect send(edit state, "gift amend old 1 2026-01-01 2027-01-31 */*").starts_with("error limit")
 }

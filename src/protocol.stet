@@ -25,6 +25,8 @@ pub type Query =
 pub type Command =
   | begin(month: YearMonth)
   | add_gift(name: Name, gift: Gift)
+  | amend_gift(name: Name, terms: Gift)
+  | remove_gift(name: Name)
   | set_usage(service: ServiceId, estimate: Estimate)
   | remove_service(service: ServiceId)
   | propose(name: Name, change: Change)
@@ -36,6 +38,8 @@ pub type Command =
 const forms: List<(Text, Text)> = [
   ("begin MONTH", "choose the first month of the books"),
   ("gift add NAME AMOUNT STARTS EXPIRES PATTERN...", "enter a gift"),
+  ("gift amend NAME AMOUNT STARTS EXPIRES PATTERN...", "replace its terms"),
+  ("gift remove NAME", "remove one that has paid nothing"),
   ("gifts", "list the gifts"),
   ("service set SERVICE AMOUNT FROM [THROUGH]", "enter its expected monthly usage"),
   ("service remove SERVICE", "drop it from the open months"),
@@ -66,6 +70,9 @@ pub fn parse(line: Str) -> Request {
     ["begin", month] => :command(:begin(parse_month(month)))
     ["gift", "add", name, amount, starts, expires, ..] =>
       :command(:add_gift(parse_name(name), parse_gift(amount, starts, expires, words[6..])))
+    ["gift", "amend", name, amount, starts, expires, ..] =>
+      :command(:amend_gift(parse_name(name), parse_gift(amount, starts, expires, words[6..])))
+    ["gift", "remove", name] => :command(:remove_gift(parse_name(name)))
     ["gifts"] => :query(:gifts)
     ["service", "set", service, amount, from, ..] if words.size <= 6 =>
       :command(:set_usage(parse_service(service), parse_estimate(amount, from, words.get(5))))

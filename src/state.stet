@@ -122,6 +122,38 @@ pub fn State.add_gift(edit self, name: Name, gift: Gift) {
   @check_unexpired_quota()
 }
 
+fn State.gift(self, name: Name) -> Gift {
+  @gifts.get(name) else fail Refusal(:missing, "there is no gift named {name}")
+}
+
+// The new terms have to allow all that the gift has paid in closed months.
+pub fn State.amend_gift(edit self, name: Name, terms: Gift) {
+  spent = @gift(name).spent
+  @check_in_reach(terms.expires.year_month())
+  if terms.amount < spent { fail already_spent(name, spent) }
+  for row in @closed.all() {
+    for line in row.value().lines {
+      if line.credits.any(credit => credit.gift == name)
+          and not terms.may_pay(line.service, row.key()) {
+        fail Refusal(:closed, "{name} has paid for {line.service.text()} in {row.key()}")
+      }
+    }
+  }
+
+  @gifts.put(name, Gift { ..terms, spent })
+  @check_unexpired_quota()
+}
+
+pub fn State.remove_gift(edit self, name: Name) {
+  spent = @gift(name).spent
+  if spent > 0 { fail already_spent(name, spent) }
+  @gifts.remove(name)
+}
+
+fn already_spent(name: Name, spent: Cents) -> Refusal {
+  Refusal(:closed, "{name} has paid {money.dollars(spent)} in closed months")
+}
+
 // Expired gifts take no part in planning, so only the others affect how long it takes.
 fn State.check_unexpired_quota(self) {
   open = @open_month()

@@ -91,6 +91,38 @@ test "a proposal whose first month has since closed applies to the open months" 
   expect shows(send(edit state, "plan"), ["cash through 2028-01 10.00"])
 }
 
+test "a gift's terms can't be changed to rule out what it has paid" {
+  var state = after_january(100)
+  for (rest, reason) in [
+    ("amend cloud 99.99 2027-01-01 2027-06-30 */*", "100.00 in closed months"),
+    ("amend cloud 300 2027-01-02 2027-06-30 */*", "for web/site in 2027-01"),
+    ("amend cloud 300 2027-01-01 2027-01-30 */*", "for web/site in 2027-01"),
+    ("amend cloud 300 2027-01-01 2027-06-30 clinic/*", "for web/site in 2027-01"),
+    ("remove cloud", "100.00 in closed months"),
+  ] {
+    expect send(edit state, "gift {rest}") == "error closed: cloud has paid {reason}"
+  }
+}
+
+test "an amended gift keeps what it has spent" {
+  var state = after_january(100)
+  enter(edit state, ["gift amend cloud 450 2027-01-01 2027-09-30 web/*"])
+  expect shows(send(edit state, "plan"), [
+    "first cash bill 50.00 in 2027-05",
+    "cloud 2027-09-30 450.00 100.00 350.00 0.00",
+  ])
+  expect send(edit state, "gift amend cloud 450 2027-01-01 9999-12-31 */*")
+    .starts_with("error limit")
+}
+
+test "a gift that has paid nothing can be removed" {
+  var state = charity()
+  enter(edit state, ["gift remove cloud"])
+  expect shows(send(edit state, "plan"), ["first cash bill 100.00 in 2027-01"])
+  line = each("gift remove cloud", "gift amend cloud 1 2027-01-01 2027-06-30 */*")
+  expect send(edit state, line) == "error missing: there is no gift named cloud"
+}
+
 // ## The stored rules, which these tests break on purpose
 
 fn rules_allow(make_edit: fn(edit State)) -> Bool {
