@@ -87,3 +87,51 @@ test "the quota on unexpired gifts doesn't count expired ones" {
   expect send(edit state, "gift add more 1 2027-01-01 2027-01-31 */*").starts_with("error limit")
   expect send(edit state, "gift amend old 1 2026-01-01 2027-01-31 */*").starts_with("error limit")
 }
+
+const odd_words: List<Text> = [
+  "",
+  "0",
+  "-0",
+  "-1",
+  "10000000000",
+  "9223372036854775807",
+  "92233720368547758.08",
+  "1e9",
+  "0000-01",
+  "9999-12",
+  "0000-01-01",
+  "9999-12-31",
+  "2037-01",
+  "*/*",
+  "/",
+  "é",
+  "\u{1b}[2J",
+]
+
+test "an odd word anywhere in a command is refused, or leaves books that can be planned" {
+  state = books_with([
+    "gift add cloud 1 2027-01-01 2027-12-31 */*",
+    "service set web/site 1 2027-01",
+    "propose p web/site 2 2027-01",
+    "actual 2027-01 web/site 1",
+  ])
+  for line in [
+    "begin 2027-01",
+    "gift add new 1 2027-01-01 2027-12-31 */*",
+    "gift amend cloud 1 2027-01-01 2027-12-31 */*",
+    "service set web/site 1 2027-01 2027-02",
+    "propose p web/site 1 2027-01 2027-02",
+    "month 2027-01 p",
+    "actual 2027-01 web/site 1",
+    "close 2027-01",
+  ] {
+    for at in 0..line.words().count() {
+      for odd in odd_words {
+        var draft = copy state, words = line.words().list()
+        words[at] = odd
+        expect send(edit draft, words.join(" ")).bytes.all(c => c is ' '..='~' | '\n')
+        enter(edit draft, ["plan", "review p"])
+      }
+    }
+  }
+}

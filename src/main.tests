@@ -1,6 +1,7 @@
 // These tests run the real main on a simulated network, disk and clock.
 import tasks
-import server/scenarios { checkpoint, power_loss, send_sigterm, start, write_bytes }
+import server/scenarios { checkpoint, power_loss, send_sigterm, set_disk_fault, start, write_bytes }
+import ./console { shows }
 
 with scenarios
 
@@ -68,6 +69,72 @@ test "when clients enter the same gift at once, it's counted once" {
       simulate(only: [], () => tasks.map(["a", "b", "c"], client => send(client, add_cloud)))
     expect replies.count(reply => is_ok(reply)) == 1
     expect replies.count(reply => reply.starts_with("error conflict")) == 2
+  })
+}
+
+fn prepare_january() {
+  for line in [add_cloud, "service set web/site 100 2027-01", "actual 2027-01 web/site 300"] {
+    expect is_ok(send("a", line))
+  }
+}
+
+test "when two clients close a month as a gift arrives, it's closed once and stays as shown" {
+  with_server(() => {
+    prepare_january()
+    (first, second, gift) = simulate(
+      only: [],
+      () => tasks.all(
+        () => send("a", "close 2027-01"),
+        () => send("b", "close 2027-01"),
+        () => send("c", "gift add late 50 2027-01-01 2027-01-31 */*"),
+      ),
+    )
+    expect is_ok(first) != is_ok(second) and is_ok(gift)
+
+    statement = if is_ok(first) { first } else { second }
+    expect send("c", "month 2027-01") == statement
+    wasted = if statement.contains("late 50.00") { "0.00" } else { "50.00" }
+    expect shows(send("c", "plan"), ["credit wasted {wasted}"])
+  })
+}
+
+test "when a proposal is accepted and discarded at once, only one of them happens" {
+  with_server(() => {
+    expect is_ok(send("a", "propose p web/shop 10 2027-01"))
+    (accept, discard) =
+      simulate(only: [], () => tasks.all(() => send("a", "accept p"), () => send("b", "discard p")))
+    expect is_ok(accept) != is_ok(discard)
+    expect send("c", "services").contains("web/shop") == is_ok(accept)
+  })
+}
+
+test "whatever fails, a month is closed whole or not at all, and a confirmed close is kept" {
+  with_server(() => {
+    prepare_january()
+    reply = simulate(() => send("a", "close 2027-01"))
+
+    log_in("after")
+    (history, plan) = (send("after", "history"), send("after", "plan"))
+    if history.contains("2027-01") {
+      expect shows(history, ["2027-01 300.00 250.00 50.00"])
+      expect shows(plan, ["cloud 2027-06-30 250.00 250.00 0.00 0.00"])
+      expect not reply.starts_with("error unavailable")
+    } else {
+      expect shows(plan, ["cloud 2027-06-30 250.00 0.00 250.00 0.00"])
+      expect shows(send("after", "services"), ["web/site 100.00 300.00"])
+      expect not is_ok(reply)
+    }
+  })
+}
+
+test "a change that can't be saved is reported, and isn't visible" {
+  with_server(() => {
+    set_disk_fault(:full)
+    expect send("a", add_cloud) == "error unavailable: the change could not be saved\n"
+    expect not send("b", "gifts").contains("cloud")
+
+    set_disk_fault(:ok)
+    expect is_ok(send("a", add_cloud))
   })
 }
 
