@@ -1,6 +1,8 @@
 // These tests run the real main on a simulated network, disk and clock.
 import tasks
-import server/scenarios { checkpoint, power_loss, send_sigterm, set_disk_fault, start, write_bytes }
+import server/scenarios {
+  checkpoint, power_loss, send_sigterm, set_disk_fault, start, wait, write_bytes,
+}
 import ./console { shows }
 
 with scenarios
@@ -35,6 +37,15 @@ test "without the token, the connection ends and nothing is read or changed" {
     }
 
     expect not send("a", "gifts").contains("cloud")
+  })
+}
+
+test "a silent stranger is dropped long before the administrator is" {
+  with_server(() => {
+    expect not write_bytes("stranger", "", 1s).is_closed()
+    wait(2m)
+    expect write_bytes("stranger", "", 1s).is_closed()
+    expect is_ok(send("a", "gifts"))
   })
 }
 

@@ -16,7 +16,7 @@ import ./state { database }
 const max_line_size = 4_096
 
 pub const options: listener.Options = listener.Options {
-  idle_timeout: 30m,  // There's a person at the other end.
+  request_read_timeout: 60s,
   shutdown_timeout: 10s,
 }
 
@@ -29,6 +29,7 @@ pub fn handle_connection(edit connection: listener.Connection, tokens: config.To
     return connection.send(protocol.failure(reason))
   }
 
+  connection.idle_timeout = 30m  // The administrator gets longer to think than a stranger does.
   connection.send(protocol.success(""))
   answer_requests(edit connection)
 }
