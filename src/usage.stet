@@ -24,6 +24,7 @@ pub fn Schedule.amount_in(self, month: YearMonth) -> Cents {
 }
 
 // Replaces the estimate's months, and leaves the others as they were.
+// allow(slow-guard): checking the steps' order costs no more than rebuilding them.
 pub fn Schedule.apply(edit self, estimate: Estimate) {
   var steps = @steps.filter(step => step.from < estimate.from)
   steps.push(Step { from: estimate.from, amount: estimate.amount })

@@ -1,0 +1,87 @@
+// Runs the built server with the largest books that it allows, and then kills and restarts it.
+import exec
+import net
+import settings
+import server/listener
+
+const token = "0123456789abcdef0123456789abcdef"
+const count = 200  // Of gifts, and of services.
+
+// Returns the reply's body with its padding squeezed out, and panics if the command is refused.
+fn send(edit connection: listener.Connection, command: Str) -> Text {
+  connection.send("{command}\n")
+  var body = ""
+  loop {
+    line = connection.read_line(100_000).utf8_lossy()
+    if line == "ok" { return body }
+    if not line.starts_with("  ") {
+      Log.line("{command}: {line}")
+      panic("a command was refused")
+    }
+
+    body.add("{line.words().list().join(" ")}\n")
+  }
+}
+
+fn expect_line(edit connection: listener.Connection, command: Str, wanted: Str) {
+  if send(edit connection, command).lines().has(wanted) { return }
+  Log.line("{command}: no line {wanted}")
+  panic("a reply was wrong")
+}
+
+fn service(n: Int) -> Text { "{"p".repeat(40)}/{n.zero_pad(40)}" }
+
+// Each gift covers 32 neighboring services. Together they hold exactly ten years' usage, so the
+// plan gets that far only by reassigning along long chains.
+fn fill_books(edit connection: listener.Connection) {
+  _ = send(edit connection, "begin 2027-01")
+  for n in 0..count {
+    purpose = List.filled_by(32, step => service((n + step) % count)).join(" ")
+    _ = send(edit connection, "gift add {n.zero_pad(3)} 12000 2027-01-01 2037-01-31 {purpose}")
+    _ = send(edit connection, "service set {service(n)} 100 2027-01")
+    _ = send(edit connection, "actual 2027-01 {service(n)} 100")
+  }
+
+  expect_line(edit connection, "plan", "first cash bill 20000.00 in 2037-01")
+  expect_line(
+    edit connection,
+    "propose p {service(0)} 100.01 2027-02 2027-02",
+    "it begins to cost real money in 2036-12",
+  )
+  expect_line(edit connection, "month 2036-12 p", "total 20000.00 19999.99 0.01")
+  expect_line(edit connection, "close 2027-01", "total 20000.00 20000.00 0.00")
+}
+
+fn check_books(edit connection: listener.Connection) {
+  expect_line(edit connection, "history", "2027-01 20000.00 20000.00 0.00")
+  expect_line(edit connection, "plan", "first cash bill 20000.00 in 2037-01")
+  _ = send(edit connection, "accept p")
+  expect_line(edit connection, "plan", "first cash bill 0.01 in 2036-12")
+}
+
+fn main() {
+  program = Env.get("PROGRAM") else panic("PROGRAM isn't set")
+  port = settings.port("PORT") else panic("PORT isn't set")
+  for is_restart in [false, true] {
+    command = exec.any_program("env", [
+      "RUNWAY_TOKEN={token}",
+      copy Str(program),
+      "--listen",
+      "127.0.0.1:{port}",
+    ])
+    :started(server) = exec.start(command, exec.Start { output: :pipe, error: :inherit })
+      else panic("the server didn't start")
+    if Exec.stream(server, :output)?.next() is none { panic("the server didn't start") }
+
+    socket = net.connect("127.0.0.1", port)
+    var connection = listener.wrap_outgoing(socket.id(), 60s)
+    _ = send(edit connection, "login {token}")
+    if is_restart {
+      check_books(edit connection)
+      if exec.stop(server, :term, 20s) is not :exited(0) { panic("the server didn't stop cleanly") }
+    } else {
+      fill_books(edit connection)
+      _ = exec.stop(server, :kill, 20s)
+    }
+  }
+}
