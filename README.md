@@ -1,3 +1,94 @@
 # Donated Credit Runway Console
 
-A TCP console that matches a charity's computing services to restricted, expiring donations.
+A TCP console that matches a charity's computing services to restricted, expiring donations. It finds the plan that owes the least cash, reports the first cash bill and the credit that will be wasted, and shows when a proposed service would begin to cost real money.
+
+## Running it
+
+    stet build
+    export RUNWAY_TOKEN=$(openssl rand -hex 16); echo $RUNWAY_TOKEN
+    tmp/main --listen 127.0.0.1:7300 --data data
+
+Connect with any line client, such as `nc 127.0.0.1 7300`, and send `login TOKEN` first. The connection isn't encrypted, so reach it from another machine through an SSH tunnel. The books are saved in the `--data` folder.
+
+In this session, the lines that you type are marked with `>`.
+
+    > begin 2027-01
+    ok
+    > gift add cloud 1000 2027-01-01 2027-11-30 */*
+    ok
+    > gift add health 400 2027-01-01 2027-03-31 clinic/*
+    ok
+    > service set web/site 100 2027-01
+    ok
+    > propose pilot clinic/video 100 2027-02 2027-06
+      add clinic/video at 100.00 a month from 2027-02 through 2027-06
+      it begins to cost real money in 2027-08
+
+                                      current           proposed   change
+      first cash bill       100.00 in 2027-11  100.00 in 2027-08
+      cash through 2027-12             200.00             500.00  +300.00
+      credit wasted                    400.00             200.00  -200.00
+    ok
+    > accept pilot
+    ok
+    > actual 2027-01 web/site 112.40
+    ok
+    > close 2027-01
+      2027-01 is closed
+      service    usage  credit  cash  gifts
+      web/site  112.40  112.40  0.00  cloud 112.40
+      total     112.40  112.40  0.00
+    ok
+
+The video service has a gift of its own until March. After that it uses up credit that the web site needed, so the cost shows in August, two months after the pilot has ended.
+
+## Commands
+
+| Command | What it does |
+|-|-|
+| `begin MONTH` | Chooses the first month of the books. It can be corrected until anything else is entered. |
+| `gift add NAME AMOUNT STARTS EXPIRES PATTERN...` | Enters a gift. Both dates are included. |
+| `gift amend NAME AMOUNT STARTS EXPIRES PATTERN...` | Replaces its terms. The amount includes what it has already paid. |
+| `gift remove NAME` | Removes a gift that has paid nothing in a closed month. |
+| `service set SERVICE AMOUNT FROM [THROUGH]` | Sets the expected monthly usage for those months, or from FROM on. |
+| `service remove SERVICE` | Drops a service from the open months. |
+| `plan [PROPOSAL]` | Shows the first cash bill, each gift's waste and each month's totals. |
+| `month MONTH [PROPOSAL]` | Shows which gift pays for what, in a planned or a closed month. |
+| `propose PROPOSAL SERVICE AMOUNT FROM [THROUGH]` | Opens a proposal to add or resize a service, or adds to one, and reviews it. |
+| `review PROPOSAL` | Compares it with the current plan. It begins to cost money in the first month whose cash bill it raises. |
+| `accept PROPOSAL`, `discard PROPOSAL` | Puts it in the books, or forgets it. |
+| `actual MONTH SERVICE AMOUNT` | Enters what a service really used in the earliest open month. |
+| `close MONTH` | Settles that month by its actual usage, **for good**. Every service that was expected to cost something needs a figure first, even if it's 0. |
+| `gifts`, `services`, `proposals`, `history` | List the gifts, services, open proposals and closed months. |
+| `help`, `quit` | List the commands, or disconnect. |
+
+- A name is 1 to 40 of `a-z 0-9 - _ .`, and a service is `project/name`. Amounts are in one currency, with up to two decimal places.
+- A gift covers the services that match any of its patterns: `clinic/db`, `clinic/*`, `*/db` or `*/*`.
+- **A gift pays only for months that lie wholly within its dates.** One that expires on 15 March pays through February.
+- A plan covers at least a year, and goes on until every gift has expired and no estimate changes. Wasted credit is whatever is left at expiry, and includes gifts that have already expired.
+- A reply is any number of indented lines, and then `ok` or `error CODE: message`. A change is on disk before its `ok`. An error changes nothing, except that after `error uncertain`, or no reply, you should look before you repeat the command.
+
+The books hold up to 200 services, 200 unexpired gifts (5,000 in all), 100 proposals of 50 changes and 1,200 closed months. A gift has up to 32 patterns, an amount is at most ten billion, and dates reach ten years past the earliest open month. At those sizes a plan takes about a second.
+
+## What's proved, checked and tested
+
+**Proved**
+- The rule for what a gift may pay never allows a month with a day outside the gift's dates, or a project or a service name that none of its patterns allows.
+- No command changes or removes a closed month's saved statement.
+- Opening, adding to or discarding a proposal edits nothing in the books but the proposals.
+- No command is carried out on a connection until its token has been accepted.
+
+**Checked on every call**
+- Each plan's payments keep to that rule, overspend no gift and overpay no charge.
+- No other such payments would owe less cash, in total or up to any month. So none would put the first cash bill later.
+
+The solver itself isn't proved. What's proved is that payments which pass the checks in src/allocation.stet have those two properties. If they didn't pass, the connection would end with nothing shown or saved. Every change is also checked to keep each gift's spending within its amount, and equal to what the closed months show.
+
+**Only tested**
+- That the solver always passes those checks, and that a gift is allowed all that its terms cover.
+- Turning estimates and actual usage into charges in order of month, and payments into statements, waste and a proposal's verdict. Random histories are compared with an independent model.
+- Parsing, quotas, amending gifts, clients that act at once, and that confirmed changes survive crashes and disk faults.
+
+## The code
+
+In src/, talk and protocol read a line, and commands and queries carry it out on the books in state. forecast turns the books into charges, allocation pays them with the help of solver, and reports prints the result. least_cash has the proof that the cash is least. NOTES.md has the open questions about the spec.
