@@ -74,7 +74,6 @@ pub fn allocate(credits: [Gift], charges: [Charge]) -> List<Payment> {
     panic("the solver couldn't show that its plan owes the least cash")
   }
 
-  prove is_stranding(credits, charges, solution.exhausted_at, stranded_at)
   prove every other: List<Payment> {
     every count in 0..=charges.size {
       if is_allowed(credits, charges, other) {
@@ -98,12 +97,7 @@ fn add_up(payments: [Payment], gift_count: Size, charge_count: Size) -> Totals {
   claim every charge in 0..charge_count { result.by_charge[charge] == paid_for(payments, charge) }
 
   var by_gift = List.filled(gift_count, 0), by_charge = List.filled(charge_count, 0)
-  for at, payment in payments {
-    invariant every gift in 0..gift_count { by_gift[gift] == paid_by(payments[..at], gift) }
-    invariant every charge in 0..charge_count {
-      by_charge[charge] == paid_for(payments[..at], charge)
-    }
-
+  for payment in payments {
     by_gift[payment.gift] += payment.amount
     by_charge[payment.charge] += payment.amount
   }

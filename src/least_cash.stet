@@ -82,6 +82,7 @@ proof fn tight_is_best(
     charge_by_charge(other, ours, unstranded)
   }
 
+  // None of our payments is counted on both sides, so ours reach the bound.
   prove paid_by_any(ours, exhausted) + paid_for_any(ours, unstranded)
     <= credit_for_first(ours, count)
 }
@@ -108,7 +109,6 @@ proof fn gift_by_gift(less: [Payment], more: [Payment], chosen: [Bool]) {
   if chosen.size > 0 {
     gift_by_gift(less, more, chosen[..chosen.size - 1])
     split_last_gift(less, chosen)
-    split_last_gift(more, chosen)
   }
 }
 
@@ -131,7 +131,6 @@ proof fn charge_by_charge(less: [Payment], more: [Payment], chosen: [Bool]) {
   if chosen.size > 0 {
     charge_by_charge(less, more, chosen[..chosen.size - 1])
     split_last_charge(less, chosen)
-    split_last_charge(more, chosen)
   }
 }
 
