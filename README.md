@@ -82,7 +82,7 @@ The books hold up to 200 services, 200 unexpired gifts (5,000 in all), 100 propo
 - Each plan's payments keep to that rule, overspend no gift and overpay no charge.
 - No other such payments would owe less cash, in total or up to any month. So none would put the first cash bill later.
 
-The solver itself isn't proved. What's proved is that payments which pass the checks in src/allocation.stet have those two properties. If they didn't pass, the connection would end with nothing shown or saved. Every change is also checked to keep each gift's spending within its amount, and equal to what the closed months show.
+The solver itself isn't proved. What's proved is that payments which pass the checks in src/allocation.stet have those two properties. If they didn't pass, the request would fail with nothing shown or saved. Every change is also checked to keep each gift's spending within its amount, and equal to what the closed months show.
 
 **Only tested**
 - That the solver always passes those checks, and that a gift is allowed all that its terms cover.
