@@ -21,7 +21,7 @@ spec fn is_allowed(credits: [Gift], charges: [Charge], payments: [Payment]) -> B
     payment.amount > 0
       and payment.gift < credits.size
       and payment.charge < charges.size
-      and credits[payment.gift].may_pay(
+      and credits[payment.gift].allows(
         charges[payment.charge].service,
         charges[payment.charge].month,
       )

@@ -16,7 +16,30 @@ pub data Charge { service: ServiceId, month: YearMonth, amount: Cents }
 
 pub fn Gift.balance(self) -> Int { @amount - @spent }
 
+// The donor's terms, for claims to use. They share no code with `may_pay`, so a slip there shows.
+pub spec fn Gift.allows(self, service: ServiceId, month: YearMonth) -> Bool {
+  opaque
+
+  @is_good_throughout(month) and @is_meant_for(service)
+}
+
+pub spec fn Gift.is_good_throughout(self, month: YearMonth) -> Bool {
+  every day: Date {
+    if day.year == month.year and day.month == month.month { @starts <= day <= @expires }
+  }
+}
+
+// One pattern has to allow both the project and the name.
+pub spec fn Gift.is_meant_for(self, service: ServiceId) -> Bool {
+  any pattern in @purpose {
+    (if pattern.project is some(project) { project == service.project })
+      and (if pattern.name is some(name) { name == service.name })
+  }
+}
+
 pub fn Gift.may_pay(self, service: ServiceId, month: YearMonth) -> Bool {
+  claim result == @allows(service, month)
+
   // Whichever day of the month the service ran on, the gift was good that day.
   claim every day: Date {
     if result and day.year == month.year and day.month == month.month { @starts <= day <= @expires }
@@ -29,6 +52,10 @@ pub fn Gift.may_pay(self, service: ServiceId, month: YearMonth) -> Bool {
 
   claim if @purpose.all(pattern => pattern.name is some(other) and other != service.name) {
     not result
+  }
+
+  prove if @is_good_throughout(month) {
+    @starts <= month.first_day() and month.last_day() <= @expires
   }
 
   @starts <= month.first_day()
