@@ -7,6 +7,11 @@ pub const max_ahead = 120
 // This catches a mistyped year, and keeps every month far from the ends of the calendar.
 pub fn can_begin_in(month: YearMonth) -> Bool { 2000 <= month.year <= 2999 }
 
+// Numbers the months in order, with no gaps.
+pub spec fn number(month: YearMonth) -> Int { 12 * month.year + month.month }
+
 pub fn after(month: YearMonth, count: Int = 1) -> YearMonth {
+  claim number(result) == number(month) + count
+
   month.plus_months(count) else panic("the books stay far from the end of the calendar")
 }
