@@ -22,8 +22,18 @@ pub data Plan {
   wasted: Map<Name, Int>,                 // What each gift has left when it expires.
 }
 
+pub spec fn Outlook.usage_of(self, service: ServiceId, month: YearMonth) -> Int {
+  if @services.get(service) is some(schedule) { schedule.amount_in(month) } else { 0 }
+}
+
 // From this month on, every gift has expired and no estimate changes, so each month is the same.
 pub fn Outlook.horizon(self) -> YearMonth {
+  claim result >= @open_month
+  claim every _, gift in @gifts { gift.expires.year_month() < result }
+  claim every _, schedule in @services {
+    every step in schedule.steps { step.from <= result }
+  }
+
   var last = months.after(@open_month, min_months - 1)
   for _, gift in @gifts { last = max(last, months.after(gift.expires.year_month())) }
   for _, schedule in @services {
@@ -37,11 +47,9 @@ pub fn Outlook.horizon(self) -> YearMonth {
 pub fn Outlook.plan_through(self, last: YearMonth) -> Plan {
   require last >= @horizon()
 
-  usable = @gifts.entry_list()
-    .filter(entry => entry.value.lasts_through(@open_month))
-    .sorted_by(entry => (entry.value.expires, entry.key[..]))
-  span = @open_month.through(last)
-  charges = span.flat_map(month => @charges_in(month))
+  usable = @usable_gifts()
+  span = months.span(@open_month, last)
+  charges = @charges_during(span)
 
   var lines = charges.map(charge => Line { service: charge.service, usage: charge.amount })
   var wasted = Map.of_pairs(@gifts.map((name, gift) => (name, gift.balance())))
@@ -57,12 +65,81 @@ pub fn Outlook.plan_through(self, last: YearMonth) -> Plan {
   Plan { statements: by_month, wasted }
 }
 
+// ## What the solver is handed
+
+type NamedGift = MapEntry<Name, Gift>
+
+// Each gift is listed once, as it is in the books, and none is left out that could still pay.
+spec fn Outlook.is_all_credit(self, usable: [NamedGift]) -> Bool {
+  usable.all_distinct(entry => entry.key)
+    and (every entry in usable {
+      @gifts.get(entry.key) is some(gift) and identical(gift, entry.value)
+    })
+    and (every name, gift in @gifts {
+      every month: YearMonth {
+        if month >= @open_month and gift.is_good_throughout(month) {
+          any entry in usable { entry.key == name }
+        }
+      }
+    })
+}
+
+fn Outlook.usable_gifts(self) -> List<NamedGift> {
+  claim @is_all_credit(result)
+
+  var usable = @gifts.entry_list().filter(entry => entry.value.lasts_through(@open_month))
+  prove @is_all_credit(usable)
+  usable.sort_by(entry => (entry.value.expires, entry.key[..]))
+  usable
+}
+
+// There's one charge for each service that uses anything in each of these months, in order of
+// month.
+spec fn Outlook.is_all_usage(self, span: [YearMonth], charges: [Charge]) -> Bool {
+  (every charge in charges {
+    span.has(charge.month)
+      and charge.amount > 0
+      and charge.amount == @usage_of(charge.service, charge.month)
+  })
+    and (every month in span {
+      every service: ServiceId {
+        if @usage_of(service, month) > 0 {
+          any charge in charges { charge.service == service and charge.month == month }
+        }
+      }
+    })
+    and (every j in 0..charges.size {
+      every i in 0..j {
+        charges[i].month < charges[j].month
+          or charges[i].month == charges[j].month and charges[i].service != charges[j].service
+      }
+    })
+}
+
+fn Outlook.charges_during(self, span: [YearMonth]) -> List<Charge> {
+  proved require months.is_in_order(span)
+  claim @is_all_usage(span, result)
+
+  var charges = List<Charge>()
+  for at, month in span {
+    invariant @is_all_usage(span[..at], charges)
+
+    charges.append(@charges_in(month))
+  }
+
+  charges
+}
+
 fn Outlook.charges_in(self, month: YearMonth) -> List<Charge> {
+  claim @is_all_usage([month], result)
+
   @services
     .map((service, schedule) => Charge { service, month, amount: schedule.amount_in(month) })
     .filter(charge => charge.amount > 0)
     .sorted_by(charge => charge.service)
 }
+
+// ## Reading a plan
 
 pub fn Plan.cash_in(self, month: YearMonth) -> Int { @statements[month].cash() }
 

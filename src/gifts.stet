@@ -24,6 +24,8 @@ pub spec fn Gift.allows(self, service: ServiceId, month: YearMonth) -> Bool {
 }
 
 pub spec fn Gift.is_good_throughout(self, month: YearMonth) -> Bool {
+  claim if result { month.last_day() <= @expires }
+
   every day: Date {
     if day.year == month.year and day.month == month.month { @starts <= day <= @expires }
   }

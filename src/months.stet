@@ -15,3 +15,23 @@ pub fn after(month: YearMonth, count: Int = 1) -> YearMonth {
 
   month.plus_months(count) else panic("the books stay far from the end of the calendar")
 }
+
+// Lists every month from `first` through `last`, in order.
+pub fn span(first: YearMonth, last: YearMonth) -> List<YearMonth> {
+  claim every month: YearMonth { result.has(month) == (first <= month <= last) }
+  claim is_in_order(result)
+
+  months = first.through(last)
+  prove every at, month in months { number(month) == number(first) + at }
+  prove every month: YearMonth {
+    if first <= month <= last { months[number(month) - number(first)] == month }
+  }
+
+  months
+}
+
+pub spec fn is_in_order(months: [YearMonth]) -> Bool {
+  every j in 0..months.size {
+    every i in 0..j { months[i] < months[j] }
+  }
+}
