@@ -7,16 +7,16 @@ import ./solver { Payment, Solution }
 
 // ## What an allocation has to be
 
-spec fn paid_by(payments: [Payment], gift: Int) -> Int {
+pub spec fn paid_by(payments: [Payment], gift: Int) -> Int {
   payments.sum(payment => if payment.gift == gift { payment.amount } else { 0 })
 }
 
-spec fn paid_for(payments: [Payment], charge: Int) -> Int {
+pub spec fn paid_for(payments: [Payment], charge: Int) -> Int {
   payments.sum(payment => if payment.charge == charge { payment.amount } else { 0 })
 }
 
 // No credit is spent outside its dates or purpose or beyond its amount, and no charge is overpaid.
-spec fn is_allowed(credits: [Gift], charges: [Charge], payments: [Payment]) -> Bool {
+pub spec fn is_allowed(credits: [Gift], charges: [Charge], payments: [Payment]) -> Bool {
   (every payment in payments {
     payment.amount > 0
       and payment.gift < credits.size

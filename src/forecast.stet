@@ -1,10 +1,13 @@
 // Plans the open months. A plan is never stored, so it can't be out of date.
+part proofs/plans
+
 import time { YearMonth }
 import ./allocation
 import ./gifts { Charge, Gift }
 import ./money { Cents }
 import ./months
 import ./names { Name, ServiceId }
+import ./solver { Payment }
 import ./statements { Credit, Line, Statement }
 import ./usage { Schedule }
 
@@ -43,26 +46,66 @@ pub fn Outlook.horizon(self) -> YearMonth {
   last
 }
 
+// ## What a plan has to be
+
+// Each service that uses anything in this month is billed once, for just that.
+pub spec fn Outlook.is_billed_by(self, month: YearMonth, statement: Statement) -> Bool {
+  statement.lines.all_distinct(line => line.service)
+    and (every line in statement.lines { line.usage == @usage_of(line.service, month) })
+    and (every service: ServiceId {
+      if @usage_of(service, month) > 0 {
+        any line in statement.lines { line.service == service }
+      }
+    })
+}
+
+// The line isn't overpaid, and each credit comes from a gift whose terms allow it.
+pub spec fn Outlook.keeps_terms(self, month: YearMonth, line: Line) -> Bool {
+  line.paid() <= line.usage and every credit in line.credits {
+    credit.amount > 0 and @gifts.get(credit.gift) is some(gift) and gift.allows(line.service, month)
+  }
+}
+
+pub spec fn Plan.paid_by(self, gift: Name) -> Int { total_paid_by(@statements, gift) }
+
+spec fn total_paid_by(statements: Map<YearMonth, Statement>, gift: Name) -> Int {
+  statements.values().sum(statement => statement.paid_by(gift))
+}
+
+// ## Making one
+
 // A plan has to reach the horizon, or it would count credit that's still usable as wasted.
 pub fn Outlook.plan_through(self, last: YearMonth) -> Plan {
   require last >= @horizon()
 
+  claim every month: YearMonth {
+    result.statements.has(month) == (@open_month <= month <= last)
+  }
+
+  claim months.is_in_order(result.statements.keys())
+  claim every month, statement in result.statements { @is_billed_by(month, statement) }
+  claim every month, statement in result.statements {
+    every line in statement.lines { @keeps_terms(month, line) }
+  }
+
+  // Each cent of each gift is already spent, or on one of the statements, or wasted.
+  claim every name: Name { result.wasted.has(name) == @gifts.has(name) }
+  claim every name, gift in @gifts {
+    result.wasted.get(name) is some(wasted)
+      and wasted >= 0
+      and gift.spent + result.paid_by(name) + wasted == gift.amount
+  }
+
   usable = @usable_gifts()
   span = months.span(@open_month, last)
   charges = @charges_during(span)
-
-  var lines = charges.map(charge => Line { service: charge.service, usage: charge.amount })
-  var wasted = Map.of_pairs(@gifts.map((name, gift) => (name, gift.balance())))
-  for payment in allocation.allocate(usable.map(entry => entry.value), charges) {
-    gift = usable[payment.gift].key
-    lines[payment.charge].credits.push(Credit { gift, amount: Cents(payment.amount) })
-    wasted[gift] -= payment.amount
-  }
-
-  var by_month = Map.of(span, month => (month, Statement {}))
-  for at, charge in charges { by_month[charge.month].lines.push(lines[at]) }
-
-  Plan { statements: by_month, wasted }
+  payments = allocation.allocate(usable.map(entry => entry.value), charges)
+  bills = itemize(usable, charges, payments)
+  plan = Plan { statements: by_month(span, bills), wasted: @leftovers(usable, payments) }
+  proof bills_keep_terms(self, usable, charges, payments, bills)
+  proof gifts_last(self, usable, charges, payments)
+  proof statements_are_whole(self, span, charges, bills, plan.statements)
+  plan
 }
 
 // ## What the solver is handed
@@ -137,6 +180,77 @@ fn Outlook.charges_in(self, month: YearMonth) -> List<Charge> {
     .map((service, schedule) => Charge { service, month, amount: schedule.amount_in(month) })
     .filter(charge => charge.amount > 0)
     .sorted_by(charge => charge.service)
+}
+
+// ## What becomes of its payments
+
+data Bill { month: YearMonth, line: Line }
+
+fn itemize(usable: [NamedGift], charges: [Charge], payments: [Payment]) -> List<Bill> {
+  claim is_itemized(usable, charges, payments, result)
+  claim every name: Name {
+    result.sum(bill => bill.line.paid_by(name)) == paid_in_name(usable, payments, name)
+  }
+
+  var bills = charges.map(charge => Bill {
+    month: charge.month,
+    line: Line { service: charge.service, usage: charge.amount },
+  })
+
+  for done, payment in payments {
+    invariant is_itemized(usable, charges, payments[..done], bills)
+    invariant every name: Name {
+      bills.sum(bill => bill.line.paid_by(name)) == paid_in_name(usable, payments[..done], name)
+    }
+
+    credit = Credit { gift: usable[payment.gift].key, amount: Cents(payment.amount) }
+    bills[payment.charge].line.credits.push(credit)
+  }
+
+  bills
+}
+
+fn by_month(span: [YearMonth], bills: [Bill]) -> Map<YearMonth, Statement> {
+  proved require months.is_in_order(span)
+  claim result.keys() == span
+  claim is_grouped(bills, result)
+  claim every name: Name {
+    total_paid_by(result, name) == bills.sum(bill => bill.line.paid_by(name))
+  }
+
+  var statements = Map.of(span, month => (month, Statement {}))
+  for done, bill in bills {
+    invariant statements.keys() == span
+    invariant is_grouped(bills[..done], statements)
+    invariant every name: Name {
+      total_paid_by(statements, name) == bills[..done].sum(each => each.line.paid_by(name))
+    }
+
+    statements[bill.month].lines.push(bill.line)
+  }
+
+  statements
+}
+
+fn Outlook.leftovers(self, usable: [NamedGift], payments: [Payment]) -> Map<Name, Int> {
+  claim every name: Name { result.has(name) == @gifts.has(name) }
+  claim every name, gift in @gifts {
+    result.get(name) is some(left)
+      and left == gift.amount - gift.spent - paid_in_name(usable, payments, name)
+  }
+
+  var leftovers = Map.of_pairs(@gifts.map((name, gift) => (name, gift.balance())))
+  for done, payment in payments {
+    invariant every name: Name { leftovers.has(name) == @gifts.has(name) }
+    invariant every name, gift in @gifts {
+      leftovers.get(name) is some(left)
+        and left == gift.amount - gift.spent - paid_in_name(usable, payments[..done], name)
+    }
+
+    leftovers[usable[payment.gift].key] -= payment.amount
+  }
+
+  leftovers
 }
 
 // ## Reading a plan

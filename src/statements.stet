@@ -8,6 +8,18 @@ pub data Line { service: ServiceId, usage: Cents, credits: List<Credit> = [] }
 
 pub data Statement { lines: List<Line> = [] }
 
+// ## What the figures mean
+
+pub spec fn Line.paid(self) -> Int { @credits.sum(credit => credit.amount) }
+
+pub spec fn Line.paid_by(self, gift: Name) -> Int {
+  @credits.sum(credit => if credit.gift == gift { credit.amount } else { 0 })
+}
+
+pub spec fn Statement.paid_by(self, gift: Name) -> Int { @lines.sum(line => line.paid_by(gift)) }
+
+// ## Working them out
+
 pub fn Line.credit(self) -> Int { @credits.sum(credit => credit.amount) }
 
 pub fn Line.cash(self) -> Int { @usage - @credit() }

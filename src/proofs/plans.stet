@@ -1,0 +1,93 @@
+// Why a plan's statements and waste are just what the solver's payments come to. None of this runs.
+//
+// The solver knows gifts and charges by position, and a plan knows them by name and month.
+part of forecast
+
+spec fn paid_in_name(usable: [NamedGift], payments: [Payment], name: Name) -> Int {
+  payments.sum(payment => if usable.get(payment.gift)?.key == name { payment.amount } else { 0 })
+}
+
+// Each charge has its bill, whose credits are the payments for it.
+spec fn is_itemized(
+  usable: [NamedGift],
+  charges: [Charge],
+  payments: [Payment],
+  bills: [Bill],
+) -> Bool {
+  bills.size == charges.size
+    and (every at, bill in bills {
+      bill.month == charges[at].month
+        and bill.line.service == charges[at].service
+        and bill.line.usage == charges[at].amount
+    })
+    and (every at, bill in bills { bill.line.paid() == allocation.paid_for(payments, at) })
+    and (every at, bill in bills {
+      every credit in bill.line.credits {
+        any payment in payments {
+          payment.charge == at
+            and payment.amount == credit.amount
+            and payment.gift < usable.size
+            and usable[payment.gift].key == credit.gift
+        }
+      }
+    })
+}
+
+spec fn lines_in(bills: [Bill], month: YearMonth) -> [Line] {
+  bills.filter(bill => bill.month == month).map(bill => bill.line)
+}
+
+spec fn is_grouped(bills: [Bill], statements: Map<YearMonth, Statement>) -> Bool {
+  every month, statement in statements { statement.lines == lines_in(bills, month) }
+}
+
+proof fn bills_keep_terms(
+  outlook: Outlook,
+  usable: [NamedGift],
+  charges: [Charge],
+  payments: [Payment],
+  bills: [Bill],
+) {
+  require outlook.is_all_credit(usable)
+  require allocation.is_allowed(usable.map(entry => entry.value), charges, payments)
+  require is_itemized(usable, charges, payments, bills)
+  claim every bill in bills { outlook.keeps_terms(bill.month, bill.line) }
+}
+
+proof fn same_gift(usable: [NamedGift], payments: [Payment], at: Int) {
+  require usable.all_distinct(entry => entry.key) and 0 <= at < usable.size
+  claim paid_in_name(usable, payments, usable[at].key) == allocation.paid_by(payments, at)
+}
+
+proof fn gifts_last(outlook: Outlook, usable: [NamedGift], charges: [Charge], payments: [Payment]) {
+  require outlook.is_all_credit(usable)
+  require allocation.is_allowed(usable.map(entry => entry.value), charges, payments)
+  claim every name, gift in outlook.gifts {
+    gift.spent + paid_in_name(usable, payments, name) <= gift.amount
+  } by {
+    if usable.find_where(entry => entry.key == name) is some(at) {
+      same_gift(usable, payments, at)
+    } else {
+      prove paid_in_name(usable, payments, name) == 0
+    }
+  }
+}
+
+proof fn statements_are_whole(
+  outlook: Outlook,
+  span: [YearMonth],
+  charges: [Charge],
+  bills: [Bill],
+  statements: Map<YearMonth, Statement>,
+) {
+  require outlook.is_all_usage(span, charges)
+  require bills.size == charges.size
+  require every at, bill in bills {
+    bill.month == charges[at].month
+      and bill.line.service == charges[at].service
+      and bill.line.usage == charges[at].amount
+  }
+
+  require statements.keys() == span and is_grouped(bills, statements)
+  claim every month, statement in statements { outlook.is_billed_by(month, statement) }
+}
