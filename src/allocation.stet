@@ -33,13 +33,13 @@ pub spec fn is_allowed(credits: [Gift], charges: [Charge], payments: [Payment]) 
 }
 
 // The cash that's owed for the first `count` charges.
-spec fn cash_owed(charges: [Charge], payments: [Payment], count: Int) -> Int {
+pub spec fn cash_owed(charges: [Charge], payments: [Payment], count: Int) -> Int {
   require 0 <= count <= charges.size
 
   charges[..count].sum(charge => charge.amount) - credit_for_first(payments, count)
 }
 
-spec fn credit_for_first(payments: [Payment], count: Int) -> Int {
+pub spec fn credit_for_first(payments: [Payment], count: Int) -> Int {
   payments.sum(payment => if payment.charge < count { payment.amount } else { 0 })
 }
 

@@ -1,5 +1,5 @@
 // Plans the open months. A plan is never stored, so it can't be out of date.
-part proofs/plans
+part proofs/plans, proofs/reassignments
 
 import time { YearMonth }
 import ./allocation
@@ -72,6 +72,43 @@ spec fn total_paid_by(statements: Map<YearMonth, Statement>, gift: Name) -> Int 
   statements.values().sum(statement => statement.paid_by(gift))
 }
 
+pub spec fn Plan.credit_through(self, last: YearMonth) -> Int {
+  total_credit_through(@statements, last)
+}
+
+spec fn total_credit_through(statements: Map<YearMonth, Statement>, last: YearMonth) -> Int {
+  statements.entry_list().sum(entry => if entry.key <= last { entry.value.paid() } else { 0 })
+}
+
+// One payment in some other way of using the gifts.
+pub data Spending { gift: Name, service: ServiceId, month: YearMonth, amount: Int }
+
+// A reassignment may use any gift in the books, for any usage from the open month on, however late.
+pub spec fn Outlook.permits(self, other: [Spending]) -> Bool {
+  (every spending in other {
+    spending.amount > 0
+      and spending.month >= @open_month
+      and @gifts.get(spending.gift) is some(gift)
+      and gift.allows(spending.service, spending.month)
+  })
+    and (every name, gift in @gifts { gift.spent + spent_from(other, name) <= gift.amount })
+    and (every service: ServiceId {
+      every month: YearMonth { spent_on(other, service, month) <= @usage_of(service, month) }
+    })
+}
+
+pub spec fn spent_from(other: [Spending], gift: Name) -> Int {
+  other.sum(each => if each.gift == gift { each.amount } else { 0 })
+}
+
+pub spec fn spent_on(other: [Spending], service: ServiceId, month: YearMonth) -> Int {
+  other.sum(each => if each.service == service and each.month == month { each.amount } else { 0 })
+}
+
+pub spec fn spent_through(other: [Spending], last: YearMonth) -> Int {
+  other.sum(each => if each.month <= last { each.amount } else { 0 })
+}
+
 // ## Making one
 
 // A plan has to reach the horizon, or it would count credit that's still usable as wasted.
@@ -96,6 +133,13 @@ pub fn Outlook.plan_through(self, last: YearMonth) -> Plan {
       and gift.spent + result.paid_by(name) + wasted == gift.amount
   }
 
+  // No reassignment pays more of the usage up to any month, so none leaves less of it to cash.
+  claim every other: List<Spending> {
+    every month: YearMonth {
+      if @permits(other) { spent_through(other, month) <= result.credit_through(month) }
+    }
+  }
+
   usable = @usable_gifts()
   span = months.span(@open_month, last)
   charges = @charges_during(span)
@@ -105,6 +149,7 @@ pub fn Outlook.plan_through(self, last: YearMonth) -> Plan {
   proof bills_keep_terms(self, usable, charges, payments, bills)
   proof gifts_last(self, usable, charges, payments)
   proof statements_are_whole(self, span, charges, bills, plan.statements)
+  proof no_reassignment_is_better(self, last, usable, span, charges, payments)
   plan
 }
 
@@ -192,6 +237,10 @@ fn itemize(usable: [NamedGift], charges: [Charge], payments: [Payment]) -> List<
     result.sum(bill => bill.line.paid_by(name)) == paid_in_name(usable, payments, name)
   }
 
+  claim every last: YearMonth {
+    credit_on_bills(result, last) == paid_through(charges, payments, last)
+  }
+
   var bills = charges.map(charge => Bill {
     month: charge.month,
     line: Line { service: charge.service, usage: charge.amount },
@@ -201,6 +250,10 @@ fn itemize(usable: [NamedGift], charges: [Charge], payments: [Payment]) -> List<
     invariant is_itemized(usable, charges, payments[..done], bills)
     invariant every name: Name {
       bills.sum(bill => bill.line.paid_by(name)) == paid_in_name(usable, payments[..done], name)
+    }
+
+    invariant every last: YearMonth {
+      credit_on_bills(bills, last) == paid_through(charges, payments[..done], last)
     }
 
     credit = Credit { gift: usable[payment.gift].key, amount: Cents(payment.amount) }
@@ -218,12 +271,20 @@ fn by_month(span: [YearMonth], bills: [Bill]) -> Map<YearMonth, Statement> {
     total_paid_by(result, name) == bills.sum(bill => bill.line.paid_by(name))
   }
 
+  claim every last: YearMonth {
+    total_credit_through(result, last) == credit_on_bills(bills, last)
+  }
+
   var statements = Map.of(span, month => (month, Statement {}))
   for done, bill in bills {
     invariant statements.keys() == span
     invariant is_grouped(bills[..done], statements)
     invariant every name: Name {
       total_paid_by(statements, name) == bills[..done].sum(each => each.line.paid_by(name))
+    }
+
+    invariant every last: YearMonth {
+      total_credit_through(statements, last) == credit_on_bills(bills[..done], last)
     }
 
     statements[bill.month].lines.push(bill.line)

@@ -16,6 +16,10 @@ pub spec fn Line.paid_by(self, gift: Name) -> Int {
   @credits.sum(credit => if credit.gift == gift { credit.amount } else { 0 })
 }
 
+pub spec fn Statement.used(self) -> Int { @lines.sum(line => line.usage) }
+
+pub spec fn Statement.paid(self) -> Int { @lines.sum(line => line.paid()) }
+
 pub spec fn Statement.paid_by(self, gift: Name) -> Int { @lines.sum(line => line.paid_by(gift)) }
 
 // ## Working them out

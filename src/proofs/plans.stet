@@ -7,6 +7,18 @@ spec fn paid_in_name(usable: [NamedGift], payments: [Payment], name: Name) -> In
   payments.sum(payment => if usable.get(payment.gift)?.key == name { payment.amount } else { 0 })
 }
 
+spec fn paid_through(charges: [Charge], payments: [Payment], last: YearMonth) -> Int {
+  payments.sum(payment => if charges.get(payment.charge) is some(charge) and charge.month <= last {
+    payment.amount
+  } else {
+    0
+  })
+}
+
+spec fn credit_on_bills(bills: [Bill], last: YearMonth) -> Int {
+  bills.sum(bill => if bill.month <= last { bill.line.paid() } else { 0 })
+}
+
 // Each charge has its bill, whose credits are the payments for it.
 spec fn is_itemized(
   usable: [NamedGift],

@@ -1,0 +1,198 @@
+// Why no reassignment of the gifts in the books does better than a plan. None of this runs.
+//
+// A reassignment can only use gifts and charges that the solver was handed. So it can be written as
+// payments by position, and `allocation.allocate` does at least as well as any of those.
+part of forecast
+
+proof fn no_reassignment_is_better(
+  outlook: Outlook,
+  last: YearMonth,
+  usable: [NamedGift],
+  span: [YearMonth],
+  charges: [Charge],
+  payments: [Payment],
+) {
+  require every _, gift in outlook.gifts { gift.expires.year_month() < last }
+  require every month: YearMonth { span.has(month) == (outlook.open_month <= month <= last) }
+  require outlook.is_all_credit(usable) and outlook.is_all_usage(span, charges)
+  require every other: List<Payment> {
+    every count in 0..=charges.size {
+      if allocation.is_allowed(usable.map(entry => entry.value), charges, other) {
+        allocation.cash_owed(charges, payments, count)
+          <= allocation.cash_owed(charges, other, count)
+      }
+    }
+  }
+
+  claim every other: List<Spending> {
+    every month: YearMonth {
+      if outlook.permits(other) {
+        spent_through(other, month) <= paid_through(charges, payments, month)
+      }
+    }
+  } by {
+    prove every spending in other { has_place(usable, charges, spending) } by {
+      finds_place(outlook, last, usable, span, charges, other, spending)
+    }
+
+    theirs = by_position(usable, charges, other)
+    stays_allowed(outlook, usable, span, charges, other, theirs)
+    count = charges.find_where(charge => charge.month > month) else charges.size
+    leading_charges(charges, payments, month, count)
+    leading_charges(charges, theirs, month, count)
+    same_through(usable, charges, other, theirs, month)
+    prove allocation.cash_owed(charges, payments, count)
+      <= allocation.cash_owed(charges, theirs, count)
+  }
+}
+
+// ## Writing a reassignment as payments
+
+spec fn has_place(usable: [NamedGift], charges: [Charge], spending: Spending) -> Bool {
+  (any entry in usable { entry.key == spending.gift })
+    and (any charge in charges {
+      charge.service == spending.service and charge.month == spending.month
+    })
+}
+
+proof fn finds_place(
+  outlook: Outlook,
+  last: YearMonth,
+  usable: [NamedGift],
+  span: [YearMonth],
+  charges: [Charge],
+  other: [Spending],
+  spending: Spending,
+) {
+  require every _, gift in outlook.gifts { gift.expires.year_month() < last }
+  require every month: YearMonth { span.has(month) == (outlook.open_month <= month <= last) }
+  require outlook.is_all_credit(usable) and outlook.is_all_usage(span, charges)
+  require outlook.permits(other) and other.has(spending)
+  claim has_place(usable, charges, spending)
+
+  prove outlook.gifts.get(spending.gift) is some(gift) and gift.is_good_throughout(spending.month)
+  prove span.has(spending.month)
+  prove spending.amount <= spent_on(other, spending.service, spending.month)
+  prove outlook.usage_of(spending.service, spending.month) > 0
+}
+
+spec fn is_same(
+  usable: [NamedGift],
+  charges: [Charge],
+  spending: Spending,
+  payment: Payment,
+) -> Bool {
+  payment.gift < usable.size
+    and payment.charge < charges.size
+    and payment.amount == spending.amount
+    and usable[payment.gift].key == spending.gift
+    and charges[payment.charge].service == spending.service
+    and charges[payment.charge].month == spending.month
+}
+
+spec fn are_same(
+  usable: [NamedGift],
+  charges: [Charge],
+  other: [Spending],
+  payments: [Payment],
+) -> Bool {
+  other.size == payments.size
+    and every at in 0..other.size { is_same(usable, charges, other[at], payments[at]) }
+}
+
+spec fn by_position(usable: [NamedGift], charges: [Charge], other: [Spending]) -> [Payment] {
+  opaque
+
+  require usable.size <= 1 << 48 and charges.size <= 1 << 48
+  require every spending in other { has_place(usable, charges, spending) }
+  claim are_same(usable, charges, other, result)
+
+  other.map(spending => Payment {
+    gift: usable.find_where(entry => entry.key == spending.gift) else 0,
+    charge: charges.find_where(
+      charge => charge.service == spending.service and charge.month == spending.month
+    ) else 0,
+    amount: spending.amount,
+  })
+}
+
+proof fn stays_allowed(
+  outlook: Outlook,
+  usable: [NamedGift],
+  span: [YearMonth],
+  charges: [Charge],
+  other: [Spending],
+  payments: [Payment],
+) {
+  require outlook.is_all_credit(usable) and outlook.is_all_usage(span, charges)
+  require outlook.permits(other) and are_same(usable, charges, other, payments)
+  claim allocation.is_allowed(usable.map(entry => entry.value), charges, payments)
+
+  prove every at, entry in usable {
+    allocation.paid_by(payments, at) == spent_from(other, entry.key)
+  } by {
+    same_by_gift(usable, charges, other, payments, at)
+  }
+
+  prove every at, charge in charges {
+    allocation.paid_for(payments, at) <= spent_on(other, charge.service, charge.month)
+  } by {
+    same_by_charge(usable, charges, other, payments, at)
+  }
+}
+
+// ## The two have the same totals
+
+proof fn same_by_gift(
+  usable: [NamedGift],
+  charges: [Charge],
+  other: [Spending],
+  payments: [Payment],
+  at: Int,
+) {
+  require are_same(usable, charges, other, payments)
+  require usable.all_distinct(entry => entry.key) and 0 <= at < usable.size
+  claim allocation.paid_by(payments, at) == spent_from(other, usable[at].key)
+
+  if other.size > 0 {
+    same_by_gift(usable, charges, other[..other.size - 1], payments[..other.size - 1], at)
+  }
+}
+
+proof fn same_by_charge(
+  usable: [NamedGift],
+  charges: [Charge],
+  other: [Spending],
+  payments: [Payment],
+  at: Int,
+) {
+  require are_same(usable, charges, other, payments)
+  require (every spending in other { spending.amount > 0 }) and 0 <= at < charges.size
+  claim allocation.paid_for(payments, at) <= spent_on(other, charges[at].service, charges[at].month)
+
+  if other.size > 0 {
+    same_by_charge(usable, charges, other[..other.size - 1], payments[..other.size - 1], at)
+  }
+}
+
+proof fn same_through(
+  usable: [NamedGift],
+  charges: [Charge],
+  other: [Spending],
+  payments: [Payment],
+  last: YearMonth,
+) {
+  require are_same(usable, charges, other, payments)
+  claim paid_through(charges, payments, last) == spent_through(other, last)
+
+  if other.size > 0 {
+    same_through(usable, charges, other[..other.size - 1], payments[..other.size - 1], last)
+  }
+}
+
+// The charges are in order of month, so those up to any month are the first so many.
+proof fn leading_charges(charges: [Charge], payments: [Payment], last: YearMonth, count: Int) {
+  require 0 <= count <= charges.size
+  require every at, charge in charges { (charge.month <= last) == (at < count) }
+  claim paid_through(charges, payments, last) == allocation.credit_for_first(payments, count)
+}
