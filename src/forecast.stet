@@ -20,10 +20,11 @@ pub data Outlook {
   services: Map<ServiceId, Schedule>,
 }
 
-pub data Plan {
-  statements: Map<YearMonth, Statement>,  // In order of time.
-  wasted: Map<Name, Int>,                 // What each gift has left when it expires.
+pub type Plan {
+  pub readonly statements: Map<YearMonth, Statement>,
+  pub readonly wasted: Map<Name, Int>,  // What each gift has left when it expires.
 }
+  claim months.is_in_order(@statements.keys())
 
 pub spec fn Outlook.usage_of(self, service: ServiceId, month: YearMonth) -> Int {
   if @services.get(service) is some(schedule) { schedule.amount_in(month) } else { 0 }
@@ -70,6 +71,10 @@ pub spec fn Plan.paid_by(self, gift: Name) -> Int { total_paid_by(@statements, g
 
 spec fn total_paid_by(statements: Map<YearMonth, Statement>, gift: Name) -> Int {
   statements.values().sum(statement => statement.paid_by(gift))
+}
+
+pub spec fn Plan.usage_through(self, last: YearMonth) -> Int {
+  @statements.entry_list().sum(entry => if entry.key <= last { entry.value.used() } else { 0 })
 }
 
 pub spec fn Plan.credit_through(self, last: YearMonth) -> Int {
@@ -119,7 +124,6 @@ pub fn Outlook.plan_through(self, last: YearMonth) -> Plan {
     result.statements.has(month) == (@open_month <= month <= last)
   }
 
-  claim months.is_in_order(result.statements.keys())
   claim every month, statement in result.statements { @is_billed_by(month, statement) }
   claim every month, statement in result.statements {
     every line in statement.lines { @keeps_terms(month, line) }
@@ -316,18 +320,63 @@ fn Outlook.leftovers(self, usable: [NamedGift], payments: [Payment]) -> Map<Name
 
 // ## Reading a plan
 
-pub fn Plan.cash_in(self, month: YearMonth) -> Int { @statements[month].cash() }
+pub fn Plan.cash_in(self, month: YearMonth) -> Int {
+  claim @statements.get(month) is some(statement) and result == statement.owed()
+
+  @statements[month].cash()
+}
 
 pub fn Plan.first_cash_month(self) -> YearMonth? {
+  claim if result is some(first) {
+    @statements.get(first) is some(statement) and statement.owed() > 0
+  }
+
+  claim every month, statement in @statements {
+    if statement.owed() > 0 { result is some(first) and first <= month }
+  }
+
   @statements.keys().first_where(month => @cash_in(month) > 0)
+}
+
+spec fn Plan.costs_more_in(self, other: Plan, month: YearMonth) -> Bool {
+  @statements.get(month) is some(ours)
+    and other.statements.get(month) is some(theirs)
+    and ours.owed() > theirs.owed()
 }
 
 // A service can cost money without getting a cash bill itself, by using up credit that another
 // needed. So this compares whole months, and not one service's lines.
 pub fn Plan.first_month_costing_more_than(self, other: Plan) -> YearMonth? {
+  claim if result is some(first) { @costs_more_in(other, first) }
+  claim every month: YearMonth {
+    if @costs_more_in(other, month) { result is some(first) and first <= month }
+  }
+
   @statements.keys().first_where(month => @cash_in(month) > other.cash_in(month))
 }
 
-pub fn Plan.total_cash(self) -> Int { @statements.keys().sum(month => @cash_in(month)) }
+pub fn Plan.total_cash(self) -> Int {
+  claim result == @statements.values().sum(statement => statement.owed())
+
+  @statements.keys().sum(month => @cash_in(month))
+}
 
 pub fn Plan.total_wasted(self) -> Int { @wasted.values().sum() }
+
+// The charity is never told to find cash for a month, if its gifts could pay for everything up to
+// then.
+pub proof fn no_cash_bill_comes_early(outlook: Outlook, last: YearMonth, other: List<Spending>) {
+  require last >= outlook.horizon() and outlook.permits(other)
+  claim if outlook.plan_through(last) returns plan {
+    if plan.first_cash_month() returns some(first) {
+      spent_through(other, first) < plan.usage_through(first)
+    }
+  } by {
+    if outlook.plan_through(last) returns plan {
+      if plan.first_cash_month() returns some(first) {
+        prove every _, statement in plan.statements { statement.paid() <= statement.used() }
+        prove plan.credit_through(first) < plan.usage_through(first)
+      }
+    }
+  }
+}

@@ -20,19 +20,41 @@ pub spec fn Statement.used(self) -> Int { @lines.sum(line => line.usage) }
 
 pub spec fn Statement.paid(self) -> Int { @lines.sum(line => line.paid()) }
 
+pub spec fn Statement.owed(self) -> Int { @used() - @paid() }
+
 pub spec fn Statement.paid_by(self, gift: Name) -> Int { @lines.sum(line => line.paid_by(gift)) }
 
 // ## Working them out
 
-pub fn Line.credit(self) -> Int { @credits.sum(credit => credit.amount) }
+pub fn Line.credit(self) -> Int {
+  claim result == @paid()
 
-pub fn Line.cash(self) -> Int { @usage - @credit() }
+  @credits.sum(credit => credit.amount)
+}
 
-pub fn Statement.usage(self) -> Int { @lines.sum(line => line.usage) }
+pub fn Line.cash(self) -> Int {
+  claim result == @usage - @paid()
 
-pub fn Statement.credit(self) -> Int { @lines.sum(line => line.credit()) }
+  @usage - @credit()
+}
 
-pub fn Statement.cash(self) -> Int { @usage() - @credit() }
+pub fn Statement.usage(self) -> Int {
+  claim result == @used()
+
+  @lines.sum(line => line.usage)
+}
+
+pub fn Statement.credit(self) -> Int {
+  claim result == @paid()
+
+  @lines.sum(line => line.credit())
+}
+
+pub fn Statement.cash(self) -> Int {
+  claim result == @owed()
+
+  @usage() - @credit()
+}
 
 pub fn Statement.spending_by_gift(self) -> Map<Name, Int> {
   var spending = Map<Name, Int>()
