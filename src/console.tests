@@ -1,4 +1,5 @@
 // Helpers that run commands on a State as talk.stet does, but with no network or disk.
+import server/saved_state
 import ./commands
 import ./protocol
 import ./queries
@@ -8,8 +9,16 @@ import ./state { State }
 pub fn send(edit state: State, line: Str) -> Text {
   var draft = copy state
   body = run(edit draft, line) catch reason { return protocol.failure(reason).trim_end() }
+  expect broken_rule(state, draft) is none
   state = draft
   body.trim_end()
+}
+
+// Runs the stored rules on a change, as the server does before it saves one.
+pub fn broken_rule(before: State, after: State) -> Text? {
+  var tx = saved_state.fake_tx("", Moment.epoch())
+  saved_state.run_rules(before, after, edit tx)
+  tx.broken_rule.map(rule => "{rule}")
 }
 
 fn run(edit state: State, line: Str) -> Text {

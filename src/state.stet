@@ -48,6 +48,10 @@ pub State is saved_state.Stored {
       "each gift has spent what the closed months show",
       spending_matches(before, after),
     )
+    tx.guard_rule(
+      "what closed months paid keeps to each gift's dates and purpose",
+      keeps_terms(before, after),
+    )
   }
 }
 
@@ -65,6 +69,36 @@ fn spending_matches(before: State, after: State) -> Bool {
 }
 
 fn State.spent_by(self, name: Name) -> Int { @gifts.get(name)?.spent else 0 }
+
+// The terms can be broken from either side: by closing a month, or by amending or removing a gift.
+fn keeps_terms(before: State, after: State) -> Bool {
+  after.closed.all_changes(before.closed, (month, _, closed) => {
+    statement = closed else Statement {}
+    statement.lines.all(line => line.credits.all(credit => {
+      after.gifts.get(credit.gift) is some(gift) and gift.may_pay(line.service, month)
+    }))
+  })
+    and after.gifts.all_changes(before.gifts, (name, was, now) => {
+      was is none or terms_of(was) == terms_of(now) or after.payments_fit(name, now)
+    })
+}
+
+fn terms_of(gift: Gift?) -> Gift? { gift.map(each => Gift { ..each, spent: 0 }) }
+
+// This doesn't share `amend_gift`'s test, since a slip there would then be in the rule too.
+fn State.payments_fit(self, name: Name, terms: Gift?) -> Bool {
+  for row in @closed.all() {
+    for line in row.value().lines {
+      is_allowed = line.credits.all(credit => {
+        credit.gift != name or (terms is some(gift) and gift.may_pay(line.service, row.key()))
+      })
+
+      if not is_allowed { return false }
+    }
+  }
+
+  true
+}
 
 pub fn State.outlook(self) -> Outlook {
   Outlook {

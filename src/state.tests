@@ -1,4 +1,5 @@
-import ./console { books_with, enter, send, shows }
+import ./console { books_with, broken_rule, enter, send, shows }
+import ./samples { sample_gift }
 
 fn charity() -> State {
   books_with([
@@ -127,10 +128,9 @@ test "a gift that has paid nothing can be removed" {
 
 fn rules_allow(make_edit: fn(edit State)) -> Bool {
   before = after_january(100)
-  var after = copy before, tx = saved_state.fake_tx("", Moment.epoch())
+  var after = copy before
   make_edit(edit after)
-  saved_state.run_rules(before, after, edit tx)
-  tx.broken_rule is none
+  broken_rule(before, after) is none
 }
 
 const first_of_2027 = YearMonth { year: 2027, month: 1 }
@@ -160,4 +160,31 @@ test "what a gift has spent can't differ from the closed months" {
   expect not rules_allow(state => close_by_hand(edit state, "cloud", 5, 0))
   expect not rules_allow(state => close_by_hand(edit state, "nobody", 5, 5))
   expect not rules_allow(state => state.gifts.remove("cloud"))
+}
+
+// Gives cloud these terms, and leaves what it has spent as it is.
+fn amend_by_hand(edit state: State, starts: Str, expires: Str, purpose: Str) {
+  terms = sample_gift(30_000, starts, expires, purpose)
+  state.gifts.put("cloud", Gift { ..terms, spent: Cents(state.spent_by("cloud")) })
+}
+
+test "a gift's terms can't be edited to rule out what it has paid" {
+  expect rules_allow(state => amend_by_hand(edit state, "2027-01-01", "2027-01-31", "web/site"))
+  for (starts, expires, purpose) in [
+    ("2027-01-02", "2027-06-30", "*/*"),
+    ("2027-01-01", "2027-01-30", "*/*"),
+    ("2027-01-01", "2027-06-30", "clinic/site web/db"),
+  ] {
+    expect not rules_allow(state => amend_by_hand(edit state, starts, expires, purpose))
+  }
+}
+
+test "a month can't be closed with a payment outside its gift's terms" {
+  expect not rules_allow(state => close_by_hand(edit state, "health", 5, 5))
+  for (expires, is_allowed) in [("2027-02-28", true), ("2027-02-27", false)] {
+    expect is_allowed == rules_allow(state => {
+      amend_by_hand(edit state, "2027-01-01", expires, "*/*")
+      close_by_hand(edit state, "cloud", 5, 5)
+    })
+  }
 }
