@@ -39,6 +39,17 @@ pub spec fn Gift.is_meant_for(self, service: ServiceId) -> Bool {
   }
 }
 
+pub spec fn Gift.allows_as(self, other: Gift) -> Bool {
+  every service: ServiceId {
+    every month: YearMonth { @allows(service, month) == other.allows(service, month) }
+  }
+}
+
+pub proof fn only_terms_matter(was: Gift, now: Gift) {
+  require was.starts == now.starts and was.expires == now.expires and was.purpose == now.purpose
+  claim now.allows_as(was)
+}
+
 pub fn Gift.may_pay(self, service: ServiceId, month: YearMonth) -> Bool {
   claim result == @allows(service, month)
 

@@ -1,5 +1,7 @@
 // The charity's books as they're stored, and the changes that can be made to them. A change runs on
 // a draft, which is discarded if it's refused.
+part proofs/books
+
 import time { YearMonth }
 import server/saved_state
 import server/store
@@ -52,6 +54,11 @@ pub State is saved_state.Stored {
       "what closed months paid keeps to each gift's dates and purpose",
       keeps_terms(before, after),
     )
+
+    // The rules above look at one change. These are about the whole of the books, after any number.
+    if not tx.skips_proof {
+      proved require if before.is_sound() { after.is_sound() }
+    }
   }
 }
 
@@ -101,6 +108,15 @@ fn State.payments_fit(self, name: Name, terms: Gift?) -> Bool {
 }
 
 pub fn State.outlook(self) -> Outlook {
+  claim if succeeds { @is_open(result.open_month) }
+  claim if succeeds {
+    every name: Name { result.gifts.get(name) == @gifts.row(name) }
+  }
+
+  claim if succeeds {
+    every service: ServiceId { result.services.get(service) == @services.row(service) }
+  }
+
   Outlook {
     open_month: @open_month(),
     gifts: @gifts.all().to_map(),
@@ -152,7 +168,7 @@ pub fn State.add_gift(edit self, name: Name, gift: Gift) {
     fail Refusal(:limit, "the books hold {max_gifts} gifts at most")
   }
 
-  @gifts.insert(name, gift)
+  @gifts.insert(name, Gift { ..gift, spent: 0 })
   @check_unexpired_quota()
 }
 
@@ -162,10 +178,31 @@ fn State.gift(self, name: Name) -> Gift {
 
 // The new terms have to allow all that the gift has paid in closed months.
 pub fn State.amend_gift(edit self, name: Name, terms: Gift) {
+  claim if succeeds and (old self).is_sound() { @is_sound() }
+
   spent = @gift(name).spent
   @check_in_reach(terms.expires.year_month())
   if terms.amount < spent { fail already_spent(name, spent) }
+  @check_past_payments(name, terms)
+  proof gifts.only_terms_matter(terms, Gift { ..terms, spent })
+  @gifts.put(name, Gift { ..terms, spent })
+  @check_unexpired_quota()
+}
+
+fn State.check_past_payments(self, name: Name, terms: Gift) {
+  claim if succeeds {
+    every month: YearMonth {
+      if @closed.row(month) is some(statement) { fits_terms(month, statement, name, terms) }
+    }
+  }
+
   for row in @closed.all() {
+    invariant every month: YearMonth {
+      if @closed.row(month) is some(statement) and not _rest.rows_left().has(month) {
+        fits_terms(month, statement, name, terms)
+      }
+    }
+
     for line in row.value().lines {
       if line.credits.any(credit => credit.gift == name)
           and not terms.may_pay(line.service, row.key()) {
@@ -173,12 +210,11 @@ pub fn State.amend_gift(edit self, name: Name, terms: Gift) {
       }
     }
   }
-
-  @gifts.put(name, Gift { ..terms, spent })
-  @check_unexpired_quota()
 }
 
 pub fn State.remove_gift(edit self, name: Name) {
+  claim if succeeds and (old self).is_sound() { @is_sound() }
+
   spent = @gift(name).spent
   if spent > 0 { fail already_spent(name, spent) }
   @gifts.remove(name)
@@ -284,6 +320,8 @@ pub fn State.record_actual(edit self, month: YearMonth, service: ServiceId, amou
 }
 
 pub fn State.close(edit self, month: YearMonth) -> Statement {
+  claim if succeeds and (old self).is_sound() { @is_sound() }
+
   @check_next_to_close(month)
   if @closed.size() >= max_closed_months {
     fail Refusal(:limit, "the books hold {max_closed_months} closed months at most")
@@ -292,14 +330,35 @@ pub fn State.close(edit self, month: YearMonth) -> Statement {
   // The month is planned along with the later ones, so that it leaves them the gifts they need.
   outlook = @outlook_with_actuals()
   statement = outlook.plan_through(outlook.horizon()).statements[month]
-  for name, amount in statement.spending_by_gift() {
-    is_found = @gifts.update(name, gift => { gift.spent += amount })
-    if not is_found { panic("a plan spends only gifts that are in the books") }
-  }
-
+  prove every line in statement.lines { outlook.keeps_terms(month, line) }
+  spec before = self
+  spend(edit @gifts, statement.spending_by_gift())
   @closed.insert(month, statement)
   @actuals.clear()
+  prove if before.is_sound() { @has_kept_terms() } by {
+    closing_keeps_terms(before, self, month, statement)
+  }
+
   statement
+}
+
+fn spend(edit books: store.Table<Name, Gift>, spending: Map<Name, Int>) {
+  claim every name: Name {
+    has_spent((old books).row(name), books.row(name), spending.get(name) else 0)
+  }
+
+  for name, amount in spending {
+    invariant every each: Name {
+      has_spent(
+        (old books).row(each),
+        books.row(each),
+        if _rest.has(each) { 0 } else { spending.get(each) else 0 },
+      )
+    }
+
+    is_found = books.update(name, gift => { gift.spent += amount })
+    if not is_found { panic("a plan spends only gifts that are in the books") }
+  }
 }
 
 fn State.check_next_to_close(self, month: YearMonth) {
@@ -310,6 +369,11 @@ fn State.check_next_to_close(self, month: YearMonth) {
 
 // A month can't be reopened, so a forgotten figure is refused rather than guessed.
 fn State.outlook_with_actuals(self) -> Outlook {
+  claim if succeeds { @is_open(result.open_month) }
+  claim if succeeds {
+    every name: Name { result.gifts.get(name) == @gifts.row(name) }
+  }
+
   var outlook = @outlook(), missing = List<Text>()
   month = outlook.open_month
   for service, edit schedule in outlook.services {

@@ -57,6 +57,8 @@ pub fn Statement.cash(self) -> Int {
 }
 
 pub fn Statement.spending_by_gift(self) -> Map<Name, Int> {
+  claim every gift: Name { (result.get(gift) else 0) == @paid_by(gift) }
+
   var spending = Map<Name, Int>()
   for line in @lines {
     for credit in line.credits { spending.get_or_insert(credit.gift, 0) += credit.amount }

@@ -1,0 +1,104 @@
+// What's true of the books after any series of commands. None of this runs.
+part of state
+
+spec fn State.is_sound(self) -> Bool { @has_kept_terms() and @has_counted_spending() }
+
+spec fn State.has_kept_terms(self) -> Bool {
+  every month: YearMonth {
+    if @closed.row(month) is some(statement) {
+      every line in statement.lines {
+        every credit in line.credits {
+          @gifts.row(credit.gift) is some(gift)
+            and 0 < credit.amount <= gift.spent
+            and gift.allows(line.service, month)
+        }
+      }
+    }
+  }
+}
+
+spec fn State.has_counted_spending(self) -> Bool {
+  every name: Name {
+    (@gifts.row(name)?.spent else 0) == @closed.sum(statement => statement.paid_by(name))
+  }
+}
+
+spec fn State.is_open(self, month: YearMonth) -> Bool {
+  @first_month is some(first) and months.number(month) == months.number(first) + @closed.size()
+}
+
+pub proof fn new_books_are_sound() { claim State {}.is_sound() }
+
+spec fn fits_terms(month: YearMonth, statement: Statement, name: Name, terms: Gift) -> Bool {
+  every line in statement.lines {
+    every credit in line.credits {
+      if credit.gift == name { terms.allows(line.service, month) }
+    }
+  }
+}
+
+spec fn has_spent(was: Gift?, now: Gift?, amount: Int) -> Bool {
+  match (was, now) {
+    (some(before), some(after)) => after.spent == before.spent + amount
+      and after.amount == before.amount
+      and after.starts == before.starts
+      and after.expires == before.expires
+      and identical(after.purpose, before.purpose)
+    (none, none) => amount == 0
+    else => false
+  }
+}
+
+proof fn credits_are_counted(statement: Statement) {
+  claim every name: Name { statement.paid_by(name) >= 0 }
+  claim every line in statement.lines {
+    every credit in line.credits { credit.amount <= statement.paid_by(credit.gift) }
+  }
+
+  prove every line in statement.lines {
+    every name: Name { 0 <= line.paid_by(name) }
+  }
+
+  prove every line in statement.lines {
+    every name: Name { line.paid_by(name) <= statement.paid_by(name) }
+  }
+
+  prove every line in statement.lines {
+    every credit in line.credits { credit.amount <= line.paid_by(credit.gift) }
+  }
+}
+
+proof fn closing_keeps_terms(before: State, after: State, month: YearMonth, statement: Statement) {
+  require before.has_kept_terms()
+  require every name: Name {
+    has_spent(before.gifts.row(name), after.gifts.row(name), statement.paid_by(name))
+  }
+
+  require every other: YearMonth {
+    identical(
+      after.closed.row(other),
+      if other == month { some(statement) } else { before.closed.row(other) },
+    )
+  }
+
+  require every line in statement.lines {
+    every credit in line.credits {
+      credit.amount > 0
+        and before.gifts.row(credit.gift) is some(gift)
+        and gift.allows(line.service, month)
+    }
+  }
+
+  claim after.has_kept_terms()
+
+  credits_are_counted(statement)
+  prove every name: Name {
+    if before.gifts.row(name) is some(was) {
+      after.gifts.row(name) is some(now) and now.allows_as(was)
+    }
+  } by {
+    if (before.gifts.row(name), after.gifts.row(name)) is (some(was), some(now)) {
+      gifts.only_terms_matter(was, now)
+    }
+  }
+}
