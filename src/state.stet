@@ -321,6 +321,14 @@ pub fn State.record_actual(edit self, month: YearMonth, service: ServiceId, amou
 
 pub fn State.close(edit self, month: YearMonth) -> Statement {
   claim if succeeds and (old self).is_sound() { @is_sound() }
+  claim if succeeds {
+    (old self).is_open(month) and identical(@closed.row(month), some(result))
+  }
+
+  claim if succeeds and (old self).is_sound() { (old self).has_actuals_in(result) }
+  claim if succeeds {
+    every service: ServiceId { @actuals.row(service) is none }
+  }
 
   @check_next_to_close(month)
   if @closed.size() >= max_closed_months {
@@ -374,9 +382,23 @@ fn State.outlook_with_actuals(self) -> Outlook {
     every name: Name { result.gifts.get(name) == @gifts.row(name) }
   }
 
+  claim if succeeds and @has_service_for_each_actual() {
+    every service: ServiceId {
+      result.usage_of(service, result.open_month) == @actual(service)
+    }
+  }
+
   var outlook = @outlook(), missing = List<Text>()
   month = outlook.open_month
   for service, edit schedule in outlook.services {
+    invariant every each: ServiceId {
+      outlook.services.has(each) == (@services.row(each) is not none)
+    }
+
+    invariant every each, done in outlook.services {
+      if missing.is_empty() and not _rest.has(each) { done.amount_in(month) == @actual(each) }
+    }
+
     if @actuals.get(service) is some(amount) {
       schedule.apply(Estimate { amount, from: month, through: month })
     } else if schedule.amount_in(month) > 0 {

@@ -1,7 +1,12 @@
 // What's true of the books after any series of commands. None of this runs.
 part of state
 
-spec fn State.is_sound(self) -> Bool { @has_kept_terms() and @has_counted_spending() }
+spec fn State.is_sound(self) -> Bool {
+  @has_kept_terms()
+    and @has_counted_spending()
+    and @has_closed_in_order()
+    and @has_service_for_each_actual()
+}
 
 spec fn State.has_kept_terms(self) -> Bool {
   every month: YearMonth {
@@ -21,6 +26,34 @@ spec fn State.has_counted_spending(self) -> Bool {
   every name: Name {
     (@gifts.row(name)?.spent else 0) == @closed.sum(statement => statement.paid_by(name))
   }
+}
+
+// The closed months are just those before the open one, so none is skipped or planned again.
+spec fn State.has_closed_in_order(self) -> Bool {
+  every month: YearMonth {
+    (@closed.row(month) is not none)
+      == (@first_month is some(first)
+        and 0 <= months.number(month) - months.number(first) < @closed.size())
+  }
+}
+
+spec fn State.has_service_for_each_actual(self) -> Bool {
+  every service: ServiceId {
+    if @actuals.row(service) is not none { @services.row(service) is not none }
+  }
+}
+
+spec fn State.actual(self, service: ServiceId) -> Int { @actuals.row(service) else 0 }
+
+// The statement bills each service once for its actual usage, and has nothing else.
+spec fn State.has_actuals_in(self, statement: Statement) -> Bool {
+  statement.lines.all_distinct(line => line.service)
+    and (every line in statement.lines { line.paid() <= line.usage == @actual(line.service) })
+    and (every service: ServiceId {
+      if @actual(service) > 0 {
+        any line in statement.lines { line.service == service }
+      }
+    })
 }
 
 spec fn State.is_open(self, month: YearMonth) -> Bool {
