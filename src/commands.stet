@@ -5,6 +5,8 @@ import ./state { State }
 
 // Returns the body of the reply.
 pub fn run(edit state: State, command: Command) -> Text {
+  claim if command is :propose(_, _) | :discard(_) { state.differs_only_in_proposals(old state) }
+
   match command {
     :begin(month) => state.begin(month)
     :add_gift(name, gift) => state.add_gift(name, gift)

@@ -1,4 +1,5 @@
 // Changes to services that are being weighed, and aren't in the books yet.
+import time { YearMonth }
 import ./forecast { Outlook }
 import ./names { ServiceId }
 import ./usage { Estimate, Schedule }
@@ -8,11 +9,38 @@ pub data Change { service: ServiceId, estimate: Estimate }
 // Where two changes overlap, the later one wins.
 pub data Proposal { changes: List<Change> = [] }
 
+// What a service uses in a month once these changes are made, if it used `before` until then.
+pub spec fn usage_after(
+  changes: [Change],
+  service: ServiceId,
+  month: YearMonth,
+  before: Int,
+) -> Int {
+  last = changes.last() else return before
+  if last.service == service and last.estimate.covers(month) { return last.estimate.amount }
+  usage_after(changes[..changes.size - 1], service, month, before)
+}
+
 pub fn Proposal.applied_to(self, outlook: Outlook) -> Outlook {
-  var services = outlook.services
-  for change in @changes {
-    services.get_or_insert(change.service, Schedule.new()).apply(change.estimate)
+  claim result.open_month == outlook.open_month and identical(result.gifts, outlook.gifts)
+  claim every service: ServiceId {
+    every month: YearMonth {
+      result.usage_of(service, month)
+        == usage_after(@changes, service, month, outlook.usage_of(service, month))
+    }
   }
 
-  Outlook { ..outlook, services }
+  var changed = copy outlook
+  for done, change in @changes {
+    invariant every service: ServiceId {
+      every month: YearMonth {
+        changed.usage_of(service, month)
+          == usage_after(@changes[..done], service, month, outlook.usage_of(service, month))
+      }
+    }
+
+    changed.services.get_or_insert(change.service, Schedule.new()).apply(change.estimate)
+  }
+
+  changed
 }

@@ -10,7 +10,7 @@ import ./gifts { Gift }
 import ./money { Cents }
 import ./months
 import ./names { Name, ServiceId }
-import ./proposals { Change, Proposal }
+import ./proposals { Change, Proposal, usage_after }
 import ./refusal { Refusal }
 import ./statements { Statement }
 import ./usage { Estimate, Schedule }
@@ -108,13 +108,21 @@ fn State.payments_fit(self, name: Name, terms: Gift?) -> Bool {
 }
 
 pub fn State.outlook(self) -> Outlook {
+  claim if succeeds {
+    every service: ServiceId {
+      result.services.has(service) == (@services.row(service) is not none)
+    }
+  }
+
   claim if succeeds { @is_open(result.open_month) }
   claim if succeeds {
     every name: Name { result.gifts.get(name) == @gifts.row(name) }
   }
 
   claim if succeeds {
-    every service: ServiceId { result.services.get(service) == @services.row(service) }
+    every service: ServiceId {
+      every month: YearMonth { result.usage_of(service, month) == @expected(service, month) }
+    }
   }
 
   Outlook {
@@ -245,6 +253,19 @@ pub fn State.set_usage(edit self, service: ServiceId, estimate: Estimate) {
 }
 
 fn State.apply_estimate(edit self, service: ServiceId, estimate: Estimate) {
+  claim if succeeds {
+    every each: ServiceId {
+      every month: YearMonth {
+        @expected(each, month)
+          == if each == service and estimate.covers(month) {
+            estimate.amount
+          } else {
+            (old self).expected(each, month)
+          }
+      }
+    }
+  }
+
   if not @services.has(service) and @services.size() >= max_services {
     fail Refusal(:limit, "the books hold {max_services} services at most")
   }
@@ -281,9 +302,13 @@ pub fn State.proposal(self, name: Name) -> Proposal {
   @proposals.get(name) else fail Refusal(:missing, "there is no proposal named {name}")
 }
 
+pub spec fn State.differs_only_in_proposals(self, before: State) -> Bool {
+  identical(self, State { ..before, proposals: @proposals })
+}
+
 // Opens the proposal if it's new.
 pub fn State.propose(edit self, name: Name, change: Change) {
-  claim identical(self, State { ..old self, proposals: @proposals })
+  claim @differs_only_in_proposals(old self)
 
   @check_estimate(change.estimate)
   if not @proposals.has(name) and @proposals.size() >= max_proposals {
@@ -300,12 +325,25 @@ pub fn State.propose(edit self, name: Name, change: Change) {
 }
 
 pub fn State.accept(edit self, name: Name) {
-  for change in @proposal(name).changes { @apply_estimate(change.service, change.estimate) }
+  // It makes just the changes that `Proposal.applied_to` showed.
+  claim identical(self, State { ..old self, services: @services, proposals: @proposals })
+  claim if succeeds {
+    (old @proposals).row(name) is some(proposal) and @has_taken(proposal.changes, old self)
+  }
+
+  spec before = self
+  changes = @proposal(name).changes
+  for done, change in changes {
+    invariant @has_taken(changes[..done], before)
+
+    @apply_estimate(change.service, change.estimate)
+  }
+
   @proposals.remove(name)
 }
 
 pub fn State.discard(edit self, name: Name) {
-  claim identical(self, State { ..old self, proposals: @proposals })
+  claim @differs_only_in_proposals(old self)
 
   _ = @proposal(name)
   @proposals.remove(name)
@@ -388,11 +426,27 @@ fn State.outlook_with_actuals(self) -> Outlook {
     }
   }
 
+  claim if succeeds {
+    every service: ServiceId {
+      every later: YearMonth {
+        if later > result.open_month {
+          result.usage_of(service, later) == @expected(service, later)
+        }
+      }
+    }
+  }
+
   var outlook = @outlook(), missing = List<Text>()
   month = outlook.open_month
   for service, edit schedule in outlook.services {
     invariant every each: ServiceId {
       outlook.services.has(each) == (@services.row(each) is not none)
+    }
+
+    invariant every each: ServiceId {
+      every later: YearMonth {
+        if later > month { outlook.usage_of(each, later) == @expected(each, later) }
+      }
     }
 
     invariant every each, done in outlook.services {

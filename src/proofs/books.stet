@@ -43,6 +43,19 @@ spec fn State.has_service_for_each_actual(self) -> Bool {
   }
 }
 
+spec fn State.expected(self, service: ServiceId, month: YearMonth) -> Int {
+  if @services.row(service) is some(schedule) { schedule.amount_in(month) } else { 0 }
+}
+
+spec fn State.has_taken(self, changes: [Change], before: State) -> Bool {
+  every service: ServiceId {
+    every month: YearMonth {
+      @expected(service, month)
+        == usage_after(changes, service, month, before.expected(service, month))
+    }
+  }
+}
+
 spec fn State.actual(self, service: ServiceId) -> Int { @actuals.row(service) else 0 }
 
 // The statement bills each service once for its actual usage, and has nothing else.
