@@ -1,170 +1,223 @@
-// Random histories, typed at the console. What it prints is checked against a model that's written
-// from the spec's words and calls none of the program's code. Amounts are whole dollars, and months
-// are 1 to 12 of 2027.
+// Random histories, typed at the console. What it prints is checked against model.tests.
 import random
-import ./console { books_with, enter, send, shows }
+import ./console { enter, send, shows }
+import ./model {
+  Day, Model, ModelChange, ModelGift, day_name, days_in, dollars, month_count, month_name, purposes,
+  service_names,
+}
 import ./state { State }
 
-const service_names: List<Text> = ["clinic/db", "clinic/site", "web/db", "web/site"]
-const last_days = [0, 31, 28, 31, 30, 31, 30, 31, 31, 30]
+// The real books and the model, which are given the same commands.
+type History { state: State, model: Model, rng: random.Rng }
 
-// Each purpose, and the services that it covers.
-const purposes: List<(Text, List<Int>)> = [
-  ("*/*", [0, 1, 2, 3]),
-  ("clinic/*", [0, 1]),
-  ("web/*", [2, 3]),
-  ("*/db", [0, 2]),
-  ("clinic/site web/db", [1, 2]),
-  ("web/site", [3]),
-]
-
-data ModelGift { amount: Int, first: Int, last: Int, covers: List<Int>, spent: Int = 0 }
-
-type Model {
-  gifts: List<ModelGift> = [],  // A gift's name is its position.
-  usage: List<List<Int>> = List.filled(13, List.filled(4, 0)),  // By month, and then by service.
-  closed: List<Text> = [],  // Each closed month, as it was first printed.
+// The books begin at any time of 2027, so their plans run over a new year and a leap day.
+fn History.new(seed: Int) -> History {
+  var rng = random.new(seed), state = State.new()
+  open = 12 + rng.below(12)
+  enter(edit state, ["begin {month_name(open)}"])
+  History { state, model: Model { open }, rng }
 }
 
-fn ModelGift.allows(self, service: Int, month: Int) -> Bool {
-  @first <= month <= @last and @covers.has(service)
+fn History.send(edit self, line: Str) -> Text { send(edit @state, line) }
+
+// ## Reading what's printed
+
+fn cents(word: Str) -> Int {
+  word.trim_suffix(",").replace(".", "").to_int() else panic("not an amount")
 }
 
-fn Model.open(self) -> Int { @closed.size + 1 }
-
-// Whatever only some set of gifts may pay, beyond what that set has left, has to be cash. By Hall's
-// theorem, the largest such shortfall is the least that can be owed.
-fn Model.least_cash_through(self, last: Int) -> Int {
-  var worst = 0
-  for set in 0..(1 << @gifts.size) {
-    var shortfall = 0, outside = List<ModelGift>()
-    for at, gift in @gifts {
-      if (set >> at) & 1 == 1 { shortfall -= gift.amount - gift.spent } else { outside.push(gift) }
-    }
-
-    for month in @open()..=last {
-      for service, amount in @usage[month] {
-        if not outside.any(gift => gift.allows(service, month)) { shortfall += amount }
-      }
-    }
-
-    worst = max(worst, shortfall)
+// The last month of a plan or a review.
+fn last_month(report: Str) -> Int {
+  for month in 0..month_count {
+    if report.contains("cash through {month_name(month)}") { return month }
   }
 
-  worst
-}
-
-fn month_name(month: Int) -> Text { "2027-{month.zero_pad(2)}" }
-
-fn number(word: Str) -> Int {
-  word.trim_suffix(",").trim_suffix(".00").to_int() else panic("not a number")
+  panic("the report has no total")
 }
 
 // Spends the gifts as a printed statement says, checking each payment, and returns its cash.
-fn Model.settle(edit self, month: Int, statement: Str) -> Int {
-  var cash = 0, billed = List.filled(4, 0)
+fn settle(edit books: Model, month: Int, statement: Str) -> Int {
+  var cash = 0, billed = List.filled(service_names.size, 0)
   for line in statement.lines() {
     words = line.words().list()
     service = service_names.find_where(name => name == words[0]) else continue
-    billed[service] += number(words[1])
-    var owed = number(words[1])
+    billed[service] += cents(words[1])
+    var paid = 0
     for pair in words[4..].chunks(2) {
-      edit gift = @gifts[number(pair[0])]
-      gift.spent += number(pair[1])
-      owed -= number(pair[1])
-      expect gift.allows(service, month) and gift.spent <= gift.amount
+      edit gift = books.gifts[pair[0]]
+      gift.spent += cents(pair[1])
+      paid += cents(pair[1])
+      expect cents(pair[1]) > 0 and gift.allows(service, month) and gift.spent <= gift.amount
     }
 
-    expect owed >= 0 and owed == number(words[3])
+    owed = cents(words[1]) - paid
+    expect owed >= 0 and paid == cents(words[2]) and owed == cents(words[3])
     cash += owed
   }
 
-  expect billed == @usage[month]
+  expect billed == books.usage_in(month)
+  expect shows(statement, ["total {totals(books, month, cash)}"])
   cash
 }
 
-fn Model.check(self, edit state: State) {
-  for at, statement in @closed {
-    expect send(edit state, "month {month_name(at + 1)}") == statement
-  }
-
-  var future = copy self, cash = 0, first_bill: Text = "none"
-  for month in @open()..=12 {
-    bill = future.settle(month, send(edit state, "month {month_name(month)}"))
-    if cash == 0 and bill > 0 { first_bill = "{bill}.00 in {month_name(month)}" }
-    cash += bill
-    expect cash == @least_cash_through(month)
-  }
-
-  wasted = future.gifts.sum(gift => gift.amount - gift.spent)
-  expect shows(send(edit state, "plan"), [
-    "first cash bill {first_bill}",
-    "credit wasted {wasted}.00",
-  ])
+fn totals(books: Model, month: Int, cash: Int) -> Text {
+  used = books.usage_in(month).sum()
+  "{dollars(used)} {dollars(used - cash)} {dollars(cash)}"
 }
 
-fn Model.add_gift(edit self, edit state: State, edit rng: random.Rng) {
-  (amount, first) = (rng.below(120), 1 + rng.below(4))
-  last = first + rng.below(6)
-  (purpose, covers) = purposes[rng.below(purposes.size)]
-  dates = "{month_name(first)}-01 {month_name(last)}-{last_days[last]}"
-  enter(edit state, ["gift add {@gifts.size} {amount} {dates} {purpose}"])
-  @gifts.push(ModelGift { amount, first, last, covers })
-}
+// ## Checking the books
 
-fn Model.monthly_cash(self, month: Int) -> Int {
-  @least_cash_through(month) - @least_cash_through(month - 1)
-}
-
-fn Model.propose(edit self, edit state: State, edit rng: random.Rng) {
-  (service, amount, first) = (rng.below(4), rng.below(25), @open() + rng.below(3))
-  last = first + rng.below(13 - first)
-  var proposed = copy self
-  for month in first..=last { proposed.usage[month][service] = amount }
-
-  var verdict: Text = "it never raises a cash bill"
-  for month in reverse @open()..13 {
-    if proposed.monthly_cash(month) > @monthly_cash(month) {
-      verdict = "it begins to cost real money in {month_name(month)}"
-    }
+fn History.check(edit self) {
+  for month, statement in copy @model.closed {
+    expect @send("month {month_name(month)}") == statement
   }
 
-  line = "propose p {service_names[service]} {amount} {month_name(first)} {month_name(last)}"
-  expect shows(send(edit state, line), [verdict])
-  is_accepted = rng.below(4) > 0
-  enter(edit state, [if is_accepted { "accept p" } else { "discard p" }])
-  if is_accepted { @usage = proposed.usage }
+  @check_plan(@model)
 }
 
-fn Model.close(edit self, edit state: State, edit rng: random.Rng) {
-  month = @open()
-  for service, name in service_names {
-    @usage[month][service] = rng.below(15)
-    enter(edit state, ["actual {month_name(month)} {name} {@usage[month][service]}"])
+fn History.check_plan(edit self, books: Model) {
+  plan = @send("plan")
+  last = last_month(plan)
+  expect books.is_settled_by(last)
+
+  best = books.figures(last)
+  var future = copy books
+  var wanted: List<Text> = [
+    "first cash bill {best.first_bill()}",
+    "cash through {month_name(last)} {dollars(best.total_cash())}",
+    "credit wasted {dollars(best.wasted)}",
+  ]
+  for month, cash in best.cash {
+    expect settle(edit future, month, @send("month {month_name(month)}")) == cash
+    wanted.push("{month_name(month)} {totals(books, month, cash)}")
   }
 
-  least = @least_cash_through(12)
-  statement = send(edit state, "close {month_name(month)}")
-  cash = @settle(month, statement)
-  @closed.push(statement)
+  for name, gift in books.gifts {
+    spent = future.gifts[name].spent
+    amounts = [gift.amount, gift.spent, spent - gift.spent, gift.amount - spent]
+    wanted.push("{name} {day_name(gift.expires)} {amounts.map(dollars).join(" ")}")
+  }
 
-  // Freezing the month hasn't cost the later ones anything.
-  expect cash + @least_cash_through(12) == least
+  expect shows(plan, wanted)
+}
+
+// ## Making things up
+
+// Now and then it's nothing, or the most that's allowed. Round amounts make for ties.
+fn History.some_cents(edit self, usual_limit: Int) -> Int {
+  match @rng.below(30) {
+    0 | 1 => 0
+    2 => 1_000_000_000_000
+    3..=9 => @rng.below(usual_limit / 500) * 500
+    else => @rng.below(usual_limit)
+  }
+}
+
+// Most days are at an end of the month, or just miss it.
+fn History.some_day(edit self, month: Int) -> Day {
+  last = days_in(month)
+  (month, [1, 1, 2, 15, last - 1, last, last][@rng.below(7)])
+}
+
+// It may have begun or expired before the open month, and may not last a whole month.
+fn History.some_gift(edit self) -> ModelGift {
+  first = @model.open - 4 + @rng.below(7)
+  last = first + @rng.below(18)
+  (one, other) = (@some_day(first), @some_day(last))
+  ModelGift {
+    amount: @some_cents(15_000),
+    starts: min(one, other),
+    expires: max(one, other),
+    purpose: purposes[@rng.below(purposes.size)],
+  }
+}
+
+fn History.some_change(edit self) -> ModelChange {
+  from = @model.open + @rng.below(4)
+  ModelChange {
+    service: @rng.below(service_names.size),
+    amount: @some_cents(2_500),
+    from,
+    through: if @rng.below(3) == 0 { none } else { from + @rng.below(12) },
+  }
+}
+
+fn terms_words(gift: ModelGift) -> Text {
+  "{dollars(gift.amount)} {day_name(gift.starts)} {day_name(gift.expires)} {gift.purpose.patterns}"
+}
+
+fn change_words(change: ModelChange) -> Text {
+  months = "{month_name(change.from)} {change.through.map(last => month_name(last)) else ""}"
+  "{service_names[change.service]} {dollars(change.amount)} {months}"
+}
+
+// ## The steps of a history
+
+fn History.add_gift(edit self) {
+  (name, gift) = ("{@model.gifts.size}", @some_gift())
+  enter(edit @state, ["gift add {name} {terms_words(gift)}"])
+  @model.gifts[name] = gift
+}
+
+fn History.set_usage(edit self) {
+  change = @some_change()
+  enter(edit @state, ["service set {change_words(change)}"])
+  @model.apply(change)
+}
+
+fn History.propose(edit self) {
+  change = @some_change()
+  var changed = copy @model
+  changed.apply(change)
+
+  (current, proposed) = (@model.figures(month_count - 1), changed.figures(month_count - 1))
+  verdict: Text = match current.cash.keys()
+      .first_where(month => proposed.cash[month] > current.cash[month]) {
+    some(month) => "it begins to cost real money in {month_name(month)}"
+    none => "it never raises a cash bill"
+  }
+
+  expect shows(@send("propose p {change_words(change)}"), [verdict])
+  is_accepted = @rng.below(4) > 0
+  enter(edit @state, [if is_accepted { "accept p" } else { "discard p" }])
+  if is_accepted { @model = changed }
+}
+
+fn History.close(edit self) {
+  month = @model.open
+  for service in @model.usage.keys() {
+    amount = @some_cents(1_500)
+    enter(edit @state, ["actual {month_name(month)} {service_names[service]} {dollars(amount)}"])
+    @model.usage[service][month] = amount
+  }
+
+  var best = @model.figures(month_count - 1)
+  statement = @send("close {month_name(month)}")
+  expect settle(edit @model, month, statement) == best.cash[month]
+  @model.closed[month] = statement
+  @model.open += 1
+
+  // Freezing the month hasn't cost any of the later ones anything.
+  best.cash.swap_remove(month)
+  expect @model.figures(month_count - 1) == best
+}
+
+fn History.step(edit self) {
+  match @rng.below(8) {
+    0 | 1 | 2 if @model.gifts.size < 6 => @add_gift()
+    3 | 4 if @model.closed.size < 8 => @close()
+    5 | 6 => @set_usage()
+    else => @propose()
+  }
 }
 
 test "whatever the history, credit keeps to its terms, cash is least, and closed months stay" {
+  set_time_limit(120s)
   for seed in 0..100 {
-    var rng = random.new(seed), model = Model {}, state = books_with([])
-    for name in service_names { enter(edit state, ["service set {name} 0 2027-01"]) }
-
+    var history = History(seed)
     for _ in 0..20 {
-      match rng.below(6) {
-        0 | 1 if model.gifts.size < 6 => model.add_gift(edit state, edit rng)
-        2 if model.open() < 6 => model.close(edit state, edit rng)
-        else => model.propose(edit state, edit rng)
-      }
-
-      model.check(edit state)
+      history.step()
+      history.check()
     }
   }
 }

@@ -1,0 +1,114 @@
+// A slow model of the books, written from the spec's words. It calls none of the program's code.
+// Amounts are in cents, and months count from January 2026, which is 0.
+
+// No history gets this far. A service's last figure stands for all later months.
+pub const month_count = 60
+
+pub const service_names: List<Text> = ["clinic/db", "clinic/site", "web/db", "web/site"]
+
+pub data Purpose { patterns: Text, services: List<Int> }
+
+pub const purposes: List<Purpose> = [
+  Purpose { patterns: "*/*", services: [0, 1, 2, 3] },
+  Purpose { patterns: "clinic/*", services: [0, 1] },
+  Purpose { patterns: "web/*", services: [2, 3] },
+  Purpose { patterns: "*/db", services: [0, 2] },
+  Purpose { patterns: "clinic/site web/db", services: [1, 2] },
+  Purpose { patterns: "clinic/* */site", services: [0, 1, 3] },
+  Purpose { patterns: "web/site", services: [3] },
+  Purpose { patterns: "db/* */web", services: [] },
+]
+
+pub fn month_name(month: Int) -> Text { "{2026 + month / 12}-{(month % 12 + 1).zero_pad(2)}" }
+
+pub fn days_in(month: Int) -> Int {
+  if month_name(month) == "2028-02" { return 29 }
+  [31, 28, 31, 30, 31, 30, 31, 31, 30, 31, 30, 31][month % 12]
+}
+
+pub fn dollars(cents: Int) -> Text {
+  "{if cents < 0 { "-" } else { "" }}{cents.abs() / 100}.{(cents.abs() % 100).zero_pad(2)}"
+}
+
+// A month, and a day of it.
+pub type Day = (Int, Int)
+
+pub fn day_name(day: Day) -> Text { "{month_name(day.0)}-{day.1.zero_pad(2)}" }
+
+pub data ModelGift { amount: Int, starts: Day, expires: Day, purpose: Purpose, spent: Int = 0 }
+
+pub fn ModelGift.allows(self, service: Int, month: Int) -> Bool {
+  @starts <= (month, 1) and (month, days_in(month)) <= @expires and @purpose.services.has(service)
+}
+
+pub data ModelChange { service: Int, amount: Int, from: Int, through: Int? }
+
+pub data Model {
+  open: Int,
+  gifts: Map<Text, ModelGift> = Map(),
+  usage: Map<Int, List<Int>> = Map(),  // By service, and then by month.
+  closed: Map<Int, Text> = Map(),      // Each closed month, as it was first printed.
+}
+
+pub fn Model.apply(edit self, change: ModelChange) {
+  edit amounts = @usage.get_or_insert(change.service, List.filled(month_count, 0))
+  for month in change.from..=(change.through else month_count - 1) {
+    amounts[month] = change.amount
+  }
+}
+
+pub fn Model.usage_in(self, month: Int) -> List<Int> {
+  List.filled_by(service_names.size, service => @usage.get(service).map(each => each[month]) else 0)
+}
+
+// What the best plan comes to, up to some last month.
+pub data Figures { cash: Map<Int, Int>, wasted: Int }
+
+// Whatever only some set of gifts may pay, beyond what that set has left, has to be cash. By Hall's
+// theorem, the largest such shortfall up to a month is the least that can be owed by then.
+pub fn Model.figures(self, last: Int) -> Figures {
+  gifts = @gifts.values()
+
+  // A set of gifts is a number, with a bit for each.
+  var shortfalls = List.filled(1 << gifts.size, 0)
+  for set, edit shortfall in shortfalls {
+    for at, gift in gifts {
+      if (set >> at) & 1 == 1 { shortfall -= gift.amount - gift.spent }
+    }
+  }
+
+  var cash = Map<Int, Int>(), used = 0, owed = 0
+  for month in @open..=last {
+    for service, amount in @usage_in(month) {
+      used += amount
+      var payers = 0
+      for at, gift in gifts {
+        if gift.allows(service, month) { payers += 1 << at }
+      }
+
+      for set, edit shortfall in shortfalls {
+        if set & payers == payers { shortfall += amount }
+      }
+    }
+
+    worst = shortfalls.max() else panic("there's always the empty set")
+    cash[month] = worst - owed
+    owed = worst
+  }
+
+  Figures { cash, wasted: gifts.sum(gift => gift.amount - gift.spent) - (used - owed) }
+}
+
+pub fn Figures.total_cash(self) -> Int { @cash.values().sum() }
+
+pub fn Figures.first_bill(self) -> Text {
+  month = @cash.keys().first_where(each => @cash[each] > 0) else return "none"
+  "{dollars(@cash[month])} in {month_name(month)}"
+}
+
+// Whether a plan that stops here covers a year, every gift and every change in usage.
+pub fn Model.is_settled_by(self, last: Int) -> Bool {
+  last >= @open + 11
+    and @gifts.all((_, gift) => gift.expires.0 < last)
+    and @usage.all((_, amounts) => amounts[last..].all(amount => amount == amounts[last]))
+}
