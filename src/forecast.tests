@@ -8,7 +8,13 @@ import ./model {
 import ./state { State }
 
 // The real books and the model, which are given the same commands.
-type History { state: State, model: Model, rng: random.Rng }
+type History {
+  state: State,
+  model: Model,
+  rng: random.Rng,
+  reply: Text = "",             // To the latest attempt.
+  outcomes: Set<Text> = Set(),  // How each kind of command has ended so far.
+}
 
 // The books begin at any time of 2027, so their plans run over a new year and a leap day.
 fn History.new(seed: Int) -> History {
@@ -19,6 +25,16 @@ fn History.new(seed: Int) -> History {
 }
 
 fn History.send(edit self, line: Str) -> Text { send(edit @state, line) }
+
+// Expects the command to be refused with this code, or else accepted. Returns whether it's
+// accepted.
+fn History.attempt(edit self, verb: Str, rest: Str, refusal: Str?) -> Bool {
+  @reply = @send("{verb} {rest}")
+  outcome: Text = if @reply.starts_with("error ") { @reply.cut(':').0 } else { "ok" }
+  expect outcome == (refusal.map(code => "error {code}") else "ok")
+  @outcomes.add("{verb}: {refusal else "ok"}")
+  refusal is none
+}
 
 // ## Reading what's printed
 
@@ -46,6 +62,7 @@ fn settle(edit books: Model, month: Int, statement: Str) -> Int {
     for pair in words[4..].chunks(2) {
       edit gift = books.gifts[pair[0]]
       gift.spent += cents(pair[1])
+      gift.paid_for.push((service, month))
       paid += cents(pair[1])
       expect cents(pair[1]) > 0 and gift.allows(service, month) and gift.spent <= gift.amount
     }
@@ -65,12 +82,21 @@ fn totals(books: Model, month: Int, cash: Int) -> Text {
   "{dollars(used)} {dollars(used - cash)} {dollars(cash)}"
 }
 
+// Whether the table has just these rows under its heading.
+fn lists(reply: Str, rows: [Text]) -> Bool {
+  reply.lines().size == 1 + rows.size and shows(reply, rows.map(row => row[..]))
+}
+
 // ## Checking the books
 
 fn History.check(edit self) {
   for month, statement in copy @model.closed {
     expect @send("month {month_name(month)}") == statement
   }
+
+  gifts = @model.gifts.map((name, gift) => "{name} {terms_words(gift)}")
+  expect lists(@send("gifts"), gifts)
+  expect @send("services").lines().size == 1 + @model.usage.size
 
   @check_plan(@model)
 }
@@ -132,8 +158,11 @@ fn History.some_gift(edit self) -> ModelGift {
   }
 }
 
+fn History.some_gift_name(edit self) -> Text { "{@rng.below(6)}" }
+
+// It sometimes begins too early, in the month before the open one.
 fn History.some_change(edit self) -> ModelChange {
-  from = @model.open + @rng.below(4)
+  from = @model.open + [-1, 0, 0, 0, 0, 1, 1, 2, 3, 14][@rng.below(10)]
   ModelChange {
     service: @rng.below(service_names.size),
     amount: @some_cents(2_500),
@@ -154,19 +183,86 @@ fn change_words(change: ModelChange) -> Text {
 // ## The steps of a history
 
 fn History.add_gift(edit self) {
-  (name, gift) = ("{@model.gifts.size}", @some_gift())
-  enter(edit @state, ["gift add {name} {terms_words(gift)}"])
-  @model.gifts[name] = gift
+  (name, gift) = (@some_gift_name(), @some_gift())
+  refusal: Str? = if @model.gifts.has(name) { "conflict" } else { none }
+  if @attempt("gift add", "{name} {terms_words(gift)}", refusal) { @model.gifts[name] = gift }
+}
+
+// Changes one of the terms, so that a refusal can only be for that one.
+fn History.amend_gift(edit self) {
+  (name, other) = (@some_gift_name(), @some_gift())
+  var gift = @model.gifts.get(name) else other
+  match @rng.below(5) {
+    0 => gift.amount = other.amount
+    1 => gift.amount = max(gift.spent - @rng.below(2), 0)
+    2 => gift.starts = min(other.starts, gift.expires)
+    3 => gift.expires =
+      max(if @rng.below(2) == 0 { other.starts } else { other.expires }, gift.starts)
+    else => gift.purpose = other.purpose
+  }
+
+  is_fair = gift.spent <= gift.amount
+    and gift.paid_for.all(((service, month)) => gift.allows(service, month))
+  refusal: Str? = if not @model.gifts.has(name) {
+    "missing"
+  } else if is_fair {
+    none
+  } else {
+    "closed"
+  }
+
+  if @attempt("gift amend", "{name} {terms_words(gift)}", refusal) { @model.gifts[name] = gift }
+}
+
+fn History.remove_gift(edit self) {
+  name = @some_gift_name()
+  refusal: Str? = match @model.gifts.get(name) {
+    none => "missing"
+    some(gift) => if gift.paid_for.is_empty() { none } else { "closed" }
+  }
+
+  if @attempt("gift remove", name, refusal) { @model.gifts.swap_remove(name) }
+}
+
+fn History.refusal_of(self, change: ModelChange) -> Text? {
+  if change.from < @model.open { "closed" } else { none }
 }
 
 fn History.set_usage(edit self) {
   change = @some_change()
-  enter(edit @state, ["service set {change_words(change)}"])
-  @model.apply(change)
+  if @attempt("service set", change_words(change), @refusal_of(change)) { @model.apply(change) }
+}
+
+fn History.remove_service(edit self) {
+  service = @rng.below(service_names.size)
+  refusal: Str? = if not @model.usage.has(service) {
+    "missing"
+  } else if (@model.actuals.get(service) else 0) > 0 {
+    "conflict"
+  } else {
+    none
+  }
+
+  if @attempt("service remove", service_names[service], refusal) {
+    @model.usage.swap_remove(service)
+    @model.actuals.swap_remove(service)
+  }
+}
+
+fn History.enter_actual(edit self, service: Int) {
+  amount = @some_cents(1_500)
+  words = "{month_name(@model.open)} {service_names[service]} {dollars(amount)}"
+  refusal: Str? = if @model.usage.has(service) { none } else { "missing" }
+  if @attempt("actual", words, refusal) { @model.actuals[service] = amount }
 }
 
 fn History.propose(edit self) {
   change = @some_change()
+  if @refusal_of(change) is some(code) {
+    _ = @attempt("propose", "p {change_words(change)}", code)
+    return
+  }
+
   var changed = copy @model
   changed.apply(change)
 
@@ -186,15 +282,19 @@ fn History.propose(edit self) {
 fn History.close(edit self) {
   month = @model.open
   for service in @model.usage.keys() {
-    amount = @some_cents(1_500)
-    enter(edit @state, ["actual {month_name(month)} {service_names[service]} {dollars(amount)}"])
-    @model.usage[service][month] = amount
+    if not @model.actuals.has(service) and @rng.below(8) > 0 { @enter_actual(service) }
   }
 
+  is_ready =
+    @model.usage.all((service, amounts) => amounts[month] == 0 or @model.actuals.has(service))
+  refusal: Str? = if is_ready { none } else { "conflict" }
+  if not @attempt("close", month_name(month), refusal) { return }
+
+  for service, amount in @model.actuals { @model.usage[service][month] = amount }
+  @model.actuals.clear()
   var best = @model.figures(month_count - 1)
-  statement = @send("close {month_name(month)}")
-  expect settle(edit @model, month, statement) == best.cash[month]
-  @model.closed[month] = statement
+  expect settle(edit @model, month, @reply) == best.cash[month]
+  @model.closed[month] = @reply
   @model.open += 1
 
   // Freezing the month hasn't cost any of the later ones anything.
@@ -203,21 +303,46 @@ fn History.close(edit self) {
 }
 
 fn History.step(edit self) {
-  match @rng.below(8) {
-    0 | 1 | 2 if @model.gifts.size < 6 => @add_gift()
-    3 | 4 if @model.closed.size < 8 => @close()
-    5 | 6 => @set_usage()
+  match @rng.below(20) {
+    0..=3 => @add_gift()
+    4..=6 => @amend_gift()
+    7 => @remove_gift()
+    8..=10 => @set_usage()
+    11 => @remove_service()
+    12 => @enter_actual(@rng.below(service_names.size))
+    13..=16 if @model.closed.size < 12 => @close()
     else => @propose()
   }
 }
 
+fn run_history(seed: Int) -> Set<Text> {
+  var history = History(seed)
+  for _ in 0..40 {
+    history.step()
+    history.check()
+  }
+
+  history.outcomes
+}
+
 test "whatever the history, credit keeps to its terms, cash is least, and closed months stay" {
   set_time_limit(120s)
-  for seed in 0..100 {
-    var history = History(seed)
-    for _ in 0..20 {
-      history.step()
-      history.check()
-    }
+  var outcomes = Set<Text>()
+  for seed in 0..100 { outcomes.add_all(run_history(seed)) }
+
+  // Each command has been accepted, and refused for each of its reasons.
+  for (verb, endings) in [
+    ("gift add", "ok conflict"),
+    ("gift amend", "ok missing closed"),
+    ("gift remove", "ok missing closed"),
+    ("service set", "ok closed"),
+    ("service remove", "ok missing conflict"),
+    ("actual", "ok missing"),
+    ("close", "ok conflict"),
+  ] {
+    for ending in endings.words() { expect outcomes.has("{verb}: {ending}") }
   }
 }
+
+// `stet test --for` keeps trying new ones.
+test "the same holds for a history from any seed" (seed: u32) { _ = run_history(seed) }

@@ -35,7 +35,14 @@ pub type Day = (Int, Int)
 
 pub fn day_name(day: Day) -> Text { "{month_name(day.0)}-{day.1.zero_pad(2)}" }
 
-pub data ModelGift { amount: Int, starts: Day, expires: Day, purpose: Purpose, spent: Int = 0 }
+pub data ModelGift {
+  amount: Int,
+  starts: Day,
+  expires: Day,
+  purpose: Purpose,
+  spent: Int = 0,
+  paid_for: List<(Int, Int)> = [],  // Each service and month that it has paid for.
+}
 
 pub fn ModelGift.allows(self, service: Int, month: Int) -> Bool {
   @starts <= (month, 1) and (month, days_in(month)) <= @expires and @purpose.services.has(service)
@@ -47,6 +54,7 @@ pub data Model {
   open: Int,
   gifts: Map<Text, ModelGift> = Map(),
   usage: Map<Int, List<Int>> = Map(),  // By service, and then by month.
+  actuals: Map<Int, Int> = Map(),      // By service, for the open month.
   closed: Map<Int, Text> = Map(),      // Each closed month, as it was first printed.
 }
 
