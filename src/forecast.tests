@@ -82,6 +82,11 @@ fn totals(books: Model, month: Int, cash: Int) -> Text {
   "{dollars(used)} {dollars(used - cash)} {dollars(cash)}"
 }
 
+fn history_row(month: Int, statement: Str) -> Text {
+  total = statement.lines().last() else panic("a statement ends with its total")
+  "{month_name(month)} {total.words().list()[1..].join(" ")}"
+}
+
 // Whether the table has just these rows under its heading.
 fn lists(reply: Str, rows: [Text]) -> Bool {
   reply.lines().size == 1 + rows.size and shows(reply, rows.map(row => row[..]))
@@ -94,15 +99,27 @@ fn History.check(edit self) {
     expect @send("month {month_name(month)}") == statement
   }
 
+  expect lists(
+    @send("history"),
+    @model.closed.map((month, statement) => history_row(month, statement)),
+  )
+
   gifts = @model.gifts.map((name, gift) => "{name} {terms_words(gift)}")
   expect lists(@send("gifts"), gifts)
   expect @send("services").lines().size == 1 + @model.usage.size
 
-  @check_plan(@model)
+  expect @send("proposals").lines().size == @model.proposals.values().sum(changes => changes.size)
+
+  @check_plan(@model, "")
+  for name in @model.proposals.keys() {
+    @check_plan(@model.with_proposal(name), name)
+    review = @send("review {name}")
+    check_review(@model, name, review)
+  }
 }
 
-fn History.check_plan(edit self, books: Model) {
-  plan = @send("plan")
+fn History.check_plan(edit self, books: Model, proposal: Str) {
+  plan = @send("plan {proposal}")
   last = last_month(plan)
   expect books.is_settled_by(last)
 
@@ -114,7 +131,7 @@ fn History.check_plan(edit self, books: Model) {
     "credit wasted {dollars(best.wasted)}",
   ]
   for month, cash in best.cash {
-    expect settle(edit future, month, @send("month {month_name(month)}")) == cash
+    expect settle(edit future, month, @send("month {month_name(month)} {proposal}")) == cash
     wanted.push("{month_name(month)} {totals(books, month, cash)}")
   }
 
@@ -125,6 +142,40 @@ fn History.check_plan(edit self, books: Model) {
   }
 
   expect shows(plan, wanted)
+}
+
+fn check_review(books: Model, name: Str, review: Str) {
+  (changed, last) = (books.with_proposal(name), last_month(review))
+  expect books.is_settled_by(last) and changed.is_settled_by(last)
+
+  (current, proposed) = (books.figures(last), changed.figures(last))
+  raised = current.cash.keys().first_where(month => proposed.cash[month] > current.cash[month])
+  verdict: Text = match raised {
+    some(month) => "it begins to cost real money in {month_name(month)}"
+    none => "it never raises a cash bill"
+  }
+
+  wanted = books.proposals[name].map(change => description(books, change)) + [
+    verdict,
+    "",
+    "current proposed change",
+    "first cash bill {current.first_bill()} {proposed.first_bill()}",
+    "cash through {month_name(last)} {compared(current.total_cash(), proposed.total_cash())}",
+    "credit wasted {compared(current.wasted, proposed.wasted)}",
+  ]
+  expect review.lines().map(line => line.words().list().join(" ")) == wanted
+}
+
+fn description(books: Model, change: ModelChange) -> Text {
+  service = service_names[change.service]
+  action = if books.usage.has(change.service) { "resize {service} to" } else { "add {service} at" }
+  ending = change.through.map(last => " through {month_name(last)}") else ""
+  "{action} {dollars(change.amount)} a month from {month_name(change.from)}{ending}"
+}
+
+fn compared(current: Int, proposed: Int) -> Text {
+  sign = if proposed > current { "+" } else { "" }
+  "{dollars(current)} {dollars(proposed)} {sign}{dollars(proposed - current)}"
 }
 
 // ## Making things up
@@ -159,6 +210,10 @@ fn History.some_gift(edit self) -> ModelGift {
 }
 
 fn History.some_gift_name(edit self) -> Text { "{@rng.below(6)}" }
+
+fn History.some_proposal_name(edit self) -> Text {
+  if @rng.below(2) == 0 { "p" } else { "q" }
+}
 
 // It sometimes begins too early, in the month before the open one.
 fn History.some_change(edit self) -> ModelChange {
@@ -257,26 +312,23 @@ fn History.enter_actual(edit self, service: Int) {
 }
 
 fn History.propose(edit self) {
-  change = @some_change()
-  if @refusal_of(change) is some(code) {
-    _ = @attempt("propose", "p {change_words(change)}", code)
-    return
+  (name, change) = (@some_proposal_name(), @some_change())
+  if @attempt("propose", "{name} {change_words(change)}", @refusal_of(change)) {
+    @model.proposals.get_or_insert(name, []).push(change)
+    check_review(@model, name, @reply)
   }
+}
 
-  var changed = copy @model
-  changed.apply(change)
+fn History.decide(edit self, verb: Str) {
+  name = @some_proposal_name()
+  refusal: Str? = if @model.proposals.has(name) { none } else { "missing" }
+  if not @attempt(verb, name, refusal) { return }
 
-  (current, proposed) = (@model.figures(month_count - 1), changed.figures(month_count - 1))
-  verdict: Text = match current.cash.keys()
-      .first_where(month => proposed.cash[month] > current.cash[month]) {
-    some(month) => "it begins to cost real money in {month_name(month)}"
-    none => "it never raises a cash bill"
-  }
-
-  expect shows(@send("propose p {change_words(change)}"), [verdict])
-  is_accepted = @rng.below(4) > 0
-  enter(edit @state, [if is_accepted { "accept p" } else { "discard p" }])
-  if is_accepted { @model = changed }
+  changes = @model.proposals[name]
+  if changes.size > 1 { @outcomes.add("{verb}: several") }
+  if changes.any(change => change.from < @model.open) { @outcomes.add("{verb}: overtaken") }
+  if verb == "accept" { @model = @model.with_proposal(name) }
+  @model.proposals.swap_remove(name)
 }
 
 fn History.close(edit self) {
@@ -303,7 +355,7 @@ fn History.close(edit self) {
 }
 
 fn History.step(edit self) {
-  match @rng.below(20) {
+  match @rng.below(24) {
     0..=3 => @add_gift()
     4..=6 => @amend_gift()
     7 => @remove_gift()
@@ -311,6 +363,8 @@ fn History.step(edit self) {
     11 => @remove_service()
     12 => @enter_actual(@rng.below(service_names.size))
     13..=16 if @model.closed.size < 12 => @close()
+    17 | 18 => @decide("accept")
+    19 => @decide("discard")
     else => @propose()
   }
 }
@@ -339,6 +393,10 @@ test "whatever the history, credit keeps to its terms, cash is least, and closed
     ("service remove", "ok missing conflict"),
     ("actual", "ok missing"),
     ("close", "ok conflict"),
+    ("propose", "ok closed"),
+    // Some had several changes, and some were still open when their first month closed.
+    ("accept", "ok missing several overtaken"),
+    ("discard", "ok missing several overtaken"),
   ] {
     for ending in endings.words() { expect outcomes.has("{verb}: {ending}") }
   }

@@ -54,8 +54,9 @@ pub data Model {
   open: Int,
   gifts: Map<Text, ModelGift> = Map(),
   usage: Map<Int, List<Int>> = Map(),  // By service, and then by month.
-  actuals: Map<Int, Int> = Map(),      // By service, for the open month.
-  closed: Map<Int, Text> = Map(),      // Each closed month, as it was first printed.
+  proposals: Map<Text, List<ModelChange>> = Map(),
+  actuals: Map<Int, Int> = Map(),  // By service, for the open month.
+  closed: Map<Int, Text> = Map(),  // Each closed month, as it was first printed.
 }
 
 pub fn Model.apply(edit self, change: ModelChange) {
@@ -63,6 +64,13 @@ pub fn Model.apply(edit self, change: ModelChange) {
   for month in change.from..=(change.through else month_count - 1) {
     amounts[month] = change.amount
   }
+}
+
+// The books as they'd be if this proposal were accepted.
+pub fn Model.with_proposal(self, name: Str) -> Model {
+  var changed = copy self
+  for change in @proposals[name] { changed.apply(change) }
+  changed
 }
 
 pub fn Model.usage_in(self, month: Int) -> List<Int> {
