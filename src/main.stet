@@ -17,6 +17,10 @@ data Options is cli.Cli {
 }
 
 fn serve(address: net.Address, tokens: config.Tokens) {
+  // A client reaches the books only through `respond`, and only from where its token is checked.
+  claim never uses saved_state.Store except [talk.respond]
+  claim never uses talk.respond except [talk.handle_connection]
+
   has_listened = listener.serve(
     address.host,
     address.port,

@@ -28,6 +28,36 @@ fn send(connection: Str, line: Str) -> Text {
 
 fn is_ok(reply: Str) -> Bool { reply.lines().last() == "ok" }
 
+// Afterward January is closed, and February is ready to be.
+fn fill_books() {
+  for line in [
+    add_cloud,
+    "gift add spare 9 2027-06-01 2027-06-30 clinic/*",
+    "service set web/site 100 2027-01",
+    "service set web/mail 5 2027-03",
+    "actual 2027-01 web/site 90",
+    "close 2027-01",
+    "actual 2027-02 web/site 80",
+    "propose p web/shop 10 2027-02",
+  ] {
+    expect is_ok(send("a", line))
+  }
+}
+
+// One of each kind of change that those books allow.
+const changes: List<Text> = [
+  "gift add new 7 2027-01-01 2027-12-31 */*",
+  "gift amend cloud 300 2027-01-01 2027-07-31 web/*",
+  "gift remove spare",
+  "service set web/site 120 2027-04",
+  "service remove web/mail",
+  "propose p web/site 50 2027-05",
+  "accept p",
+  "discard p",
+  "actual 2027-02 web/site 81",
+  "close 2027-02",
+]
+
 test "without the token, the connection ends and nothing is read or changed" {
   with_server(() => {
     for line in ["gifts", add_cloud, "", "login", "login wrong", "login {token}x"] {
@@ -37,6 +67,19 @@ test "without the token, the connection ends and nothing is read or changed" {
     }
 
     expect not send("a", "gifts").contains("cloud")
+  })
+}
+
+test "what a stranger is told depends on neither the books nor how close the guess was" {
+  with_server(() => {
+    if each(false, true) { fill_books() }
+    for line in ["gifts", "plan", "history", "review p", "month 2027-01", "help", token] + changes {
+      expect send("stranger {line}", line) == "error denied: begin with login TOKEN\n"
+    }
+
+    for guess in ["x", token[..31], token[1..], "{token}0", token.upper_ascii(), "administrator"] {
+      expect send("guesser {guess}", "login {guess}") == "error denied: wrong token\n"
+    }
   })
 }
 
