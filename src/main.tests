@@ -3,7 +3,8 @@ import tasks
 import server/scenarios {
   checkpoint, power_loss, send_sigterm, set_disk_fault, start, wait, write_bytes,
 }
-import ./console { shows }
+import ./console { books_with, shows }
+import ./protocol
 
 with scenarios
 
@@ -28,20 +29,20 @@ fn send(connection: Str, line: Str) -> Text {
 
 fn is_ok(reply: Str) -> Bool { reply.lines().last() == "ok" }
 
-// Afterward January is closed, and February is ready to be.
+// After these, January is closed and February is ready to be.
+const entries: List<Text> = [
+  add_cloud,
+  "gift add spare 9 2027-06-01 2027-06-30 clinic/*",
+  "service set web/site 100 2027-01",
+  "service set web/mail 5 2027-03",
+  "actual 2027-01 web/site 90",
+  "close 2027-01",
+  "actual 2027-02 web/site 80",
+  "propose p web/shop 10 2027-02",
+]
+
 fn fill_books() {
-  for line in [
-    add_cloud,
-    "gift add spare 9 2027-06-01 2027-06-30 clinic/*",
-    "service set web/site 100 2027-01",
-    "service set web/mail 5 2027-03",
-    "actual 2027-01 web/site 90",
-    "close 2027-01",
-    "actual 2027-02 web/site 80",
-    "propose p web/shop 10 2027-02",
-  ] {
-    expect is_ok(send("a", line))
-  }
+  for line in entries { expect is_ok(send("a", line)) }
 }
 
 // One of each kind of change that those books allow.
@@ -177,6 +178,83 @@ test "whatever fails, a month is closed whole or not at all, and a confirmed clo
       expect shows(plan, ["cloud 2027-06-30 250.00 0.00 250.00 0.00"])
       expect shows(send("after", "services"), ["web/site 100.00 300.00"])
       expect not is_ok(reply)
+    }
+  })
+}
+
+const listings: List<Text> = ["gifts", "services", "proposals", "history", "plan"]
+
+fn whole_books(connection: Str) -> List<Text> { listings.map(line => send(connection, line)) }
+
+// What those listings show after these commands, when nothing goes wrong.
+fn whole_books_after(lines: [Str]) -> List<Text> {
+  var state = books_with(lines)
+  listings.map(line => protocol.success(console.send(edit state, line)))
+}
+
+test "every kind of change survives a power failure once it's confirmed" {
+  change = changes[each(0..changes.size)]
+  with_server(() => {
+    fill_books()
+    expect is_ok(send("a", change))
+    power_loss()
+    start([])
+    log_in("after")
+    expect whole_books("after") == whole_books_after(entries + [change])
+    expect whole_books("after") != whole_books_after(entries)
+  })
+}
+
+test "whatever fails, every kind of change is made whole or not at all, as its reply says" {
+  set_time_limit(120s)
+  change = changes[each(0..changes.size)]
+  with_server(() => {
+    fill_books()
+    reply = simulate(() => send("a", change))
+
+    log_in("after")
+    books = whole_books("after")
+    if books == whole_books_after(entries) {
+      expect not is_ok(reply)
+    } else {
+      expect books == whole_books_after(entries + [change])
+      expect not reply.starts_with("error ") or reply.starts_with("error uncertain")
+    }
+  })
+}
+
+// Each of these has already edited its draft when it meets the quota.
+test "a command that's refused partway leaves nothing behind, even after a restart" {
+  with_server(() => {
+    for n in 0..199 { expect is_ok(send("a", "service set old/{n} 0 2027-01")) }
+    for n in 0..200 {
+      expect is_ok(send("a", "gift add {n} 1 2027-01-01 2027-01-31 */*"))
+    }
+
+    for name in ["fits", "spills"] { expect is_ok(send("a", "propose p new/{name} 1 2027-01")) }
+
+    books = whole_books("a")
+    for line in ["accept p", add_cloud] { expect send("a", line).starts_with("error limit") }
+    expect whole_books("b") == books
+
+    expect is_ok(send("a", "service set old/0 0 2027-01"))  // A later save doesn't carry it along.
+    power_loss()
+    start([])
+    log_in("after")
+    expect whole_books("after") == books
+  })
+}
+
+test "when a gift is narrowed or removed as its month closes, only what fits happens" {
+  change = each("gift amend cloud 250 2027-01-01 2027-06-30 clinic/*", "gift remove cloud")
+  with_server(() => {
+    prepare_january()
+    (closing, changing) =
+      simulate(only: [], () => tasks.all(() => send("a", "close 2027-01"), () => send("b", change)))
+    if is_ok(changing) {
+      expect shows(closing, ["total 300.00 0.00 300.00"])
+    } else {
+      expect changing.starts_with("error closed") and shows(closing, ["total 300.00 250.00 50.00"])
     }
   })
 }
