@@ -124,6 +124,30 @@ test "a gift that has paid nothing can be removed" {
   expect send(edit state, line) == "error missing: there is no gift named cloud"
 }
 
+test "the books hold 5,000 gifts, counting expired ones" {
+  var state = books_with([])
+  for n in 1..5_000 {
+    state.gifts.insert(Name("{n}"), sample_gift(1, "2026-01-01", "2026-12-31", "*/*"))
+  }
+
+  enter(edit state, ["gift add last 1 2026-01-01 2026-12-31 */*"])
+  expect send(edit state, "gift add more 1 2026-01-01 2026-12-31 */*")
+    == "error limit: the books hold 5000 gifts at most"
+}
+
+test "after a hundred years no more months close, and the oldest payment still binds its gift" {
+  var state = after_january(100)
+  enter(edit state, ["service remove web/site"])
+  for n in 1..1_200 {
+    enter(edit state, ["close {months.after(first_of_2027, n)}"])
+  }
+
+  expect send(edit state, "close 2127-01")
+    == "error limit: the books hold 1200 closed months at most"
+  expect send(edit state, "gift amend cloud 300 2027-02-01 2127-06-30 */*")
+    == "error closed: cloud has paid for web/site in 2027-01"
+}
+
 // ## The stored rules, which these tests break on purpose
 
 fn rules_allow(make_edit: fn(edit State)) -> Bool {
