@@ -180,12 +180,13 @@ fn compared(current: Int, proposed: Int) -> Text {
 
 // ## Making things up
 
-// Now and then it's nothing, or the most that's allowed. Round amounts make for ties.
+// Now and then it's nothing, one cent or the most that's allowed. Round amounts make for ties.
 fn History.some_cents(edit self, usual_limit: Int) -> Int {
   match @rng.below(30) {
     0 | 1 => 0
     2 => 1_000_000_000_000
-    3..=9 => @rng.below(usual_limit / 500) * 500
+    3 | 4 => 1
+    5..=10 => @rng.below(usual_limit / 500) * 500
     else => @rng.below(usual_limit)
   }
 }
