@@ -213,11 +213,7 @@ fn Outlook.charges_during(self, span: [YearMonth]) -> List<Charge> {
   claim @is_all_usage(span, result)
 
   var charges = List<Charge>()
-  for at, month in span {
-    invariant @is_all_usage(span[..at], charges)
-
-    charges.append(@charges_in(month))
-  }
+  for month in span { charges.append(@charges_in(month)) }
 
   charges
 }

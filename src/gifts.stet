@@ -67,10 +67,6 @@ pub fn Gift.may_pay(self, service: ServiceId, month: YearMonth) -> Bool {
     not result
   }
 
-  prove if @is_good_throughout(month) {
-    @starts <= month.first_day() and month.last_day() <= @expires
-  }
-
   @starts <= month.first_day()
     and @lasts_through(month)
     and @purpose.any(pattern => pattern.matches(service))

@@ -72,8 +72,6 @@ proof fn tight_is_best(
   unstranded =
     range_list(0, charges.size).map(charge => charge < count and stranded_at[charge] >= count)
 
-  prove credit_for_first(other, count)
-    <= paid_by_any(other, exhausted) + paid_for_any(other, unstranded)
   prove paid_by_any(other, exhausted) <= paid_by_any(ours, exhausted) by {
     gift_by_gift(other, ours, exhausted)
   }

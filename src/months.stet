@@ -22,7 +22,6 @@ pub fn span(first: YearMonth, last: YearMonth) -> List<YearMonth> {
   claim is_in_order(result)
 
   months = first.through(last)
-  prove every at, month in months { number(month) == number(first) + at }
   prove every month: YearMonth {
     if first <= month <= last { months[number(month) - number(first)] == month }
   }

@@ -205,12 +205,6 @@ fn State.check_past_payments(self, name: Name, terms: Gift) {
   }
 
   for row in @closed.all() {
-    invariant every month: YearMonth {
-      if @closed.row(month) is some(statement) and not _rest.rows_left().has(month) {
-        fits_terms(month, statement, name, terms)
-      }
-    }
-
     for line in row.value().lines {
       if line.credits.any(credit => credit.gift == name)
           and not terms.may_pay(line.service, row.key()) {
@@ -331,13 +325,8 @@ pub fn State.accept(edit self, name: Name) {
     (old @proposals).row(name) is some(proposal) and @has_taken(proposal.changes, old self)
   }
 
-  spec before = self
   changes = @proposal(name).changes
-  for done, change in changes {
-    invariant @has_taken(changes[..done], before)
-
-    @apply_estimate(change.service, change.estimate)
-  }
+  for change in changes { @apply_estimate(change.service, change.estimate) }
 
   @proposals.remove(name)
 }
@@ -394,14 +383,6 @@ fn spend(edit books: store.Table<Name, Gift>, spending: Map<Name, Int>) {
   }
 
   for name, amount in spending {
-    invariant every each: Name {
-      has_spent(
-        (old books).row(each),
-        books.row(each),
-        if _rest.has(each) { 0 } else { spending.get(each) else 0 },
-      )
-    }
-
     is_found = books.update(name, gift => { gift.spent += amount })
     if not is_found { panic("a plan spends only gifts that are in the books") }
   }
@@ -439,16 +420,6 @@ fn State.outlook_with_actuals(self) -> Outlook {
   var outlook = @outlook(), missing = List<Text>()
   month = outlook.open_month
   for service, edit schedule in outlook.services {
-    invariant every each: ServiceId {
-      outlook.services.has(each) == (@services.row(each) is not none)
-    }
-
-    invariant every each: ServiceId {
-      every later: YearMonth {
-        if later > month { outlook.usage_of(each, later) == @expected(each, later) }
-      }
-    }
-
     invariant every each, done in outlook.services {
       if missing.is_empty() and not _rest.has(each) { done.amount_in(month) == @actual(each) }
     }

@@ -95,25 +95,6 @@ spec fn has_spent(was: Gift?, now: Gift?, amount: Int) -> Bool {
   }
 }
 
-proof fn credits_are_counted(statement: Statement) {
-  claim every name: Name { statement.paid_by(name) >= 0 }
-  claim every line in statement.lines {
-    every credit in line.credits { credit.amount <= statement.paid_by(credit.gift) }
-  }
-
-  prove every line in statement.lines {
-    every name: Name { 0 <= line.paid_by(name) }
-  }
-
-  prove every line in statement.lines {
-    every name: Name { line.paid_by(name) <= statement.paid_by(name) }
-  }
-
-  prove every line in statement.lines {
-    every credit in line.credits { credit.amount <= line.paid_by(credit.gift) }
-  }
-}
-
 proof fn closing_keeps_terms(before: State, after: State, month: YearMonth, statement: Statement) {
   require before.has_kept_terms()
   require every name: Name {
@@ -136,15 +117,4 @@ proof fn closing_keeps_terms(before: State, after: State, month: YearMonth, stat
   }
 
   claim after.has_kept_terms()
-
-  credits_are_counted(statement)
-  prove every name: Name {
-    if before.gifts.row(name) is some(was) {
-      after.gifts.row(name) is some(now) and now.allows_as(was)
-    }
-  } by {
-    if (before.gifts.row(name), after.gifts.row(name)) is (some(was), some(now)) {
-      gifts.only_terms_matter(was, now)
-    }
-  }
 }

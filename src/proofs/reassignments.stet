@@ -39,10 +39,7 @@ proof fn no_reassignment_is_better(
     stays_allowed(outlook, usable, span, charges, other, theirs)
     count = charges.find_where(charge => charge.month > month) else charges.size
     leading_charges(charges, payments, month, count)
-    leading_charges(charges, theirs, month, count)
     same_through(usable, charges, other, theirs, month)
-    prove allocation.cash_owed(charges, payments, count)
-      <= allocation.cash_owed(charges, theirs, count)
   }
 }
 
@@ -69,11 +66,6 @@ proof fn finds_place(
   require outlook.is_all_credit(usable) and outlook.is_all_usage(span, charges)
   require outlook.permits(other) and other.has(spending)
   claim has_place(usable, charges, spending)
-
-  prove outlook.gifts.get(spending.gift) is some(gift) and gift.is_good_throughout(spending.month)
-  prove span.has(spending.month)
-  prove spending.amount <= spent_on(other, spending.service, spending.month)
-  prove outlook.usage_of(spending.service, spending.month) > 0
 }
 
 spec fn is_same(
@@ -130,50 +122,14 @@ proof fn stays_allowed(
 
   prove every at, entry in usable {
     allocation.paid_by(payments, at) == spent_from(other, entry.key)
-  } by {
-    same_by_gift(usable, charges, other, payments, at)
   }
 
   prove every at, charge in charges {
     allocation.paid_for(payments, at) <= spent_on(other, charge.service, charge.month)
-  } by {
-    same_by_charge(usable, charges, other, payments, at)
   }
 }
 
 // ## The two have the same totals
-
-proof fn same_by_gift(
-  usable: [NamedGift],
-  charges: [Charge],
-  other: [Spending],
-  payments: [Payment],
-  at: Int,
-) {
-  require are_same(usable, charges, other, payments)
-  require usable.all_distinct(entry => entry.key) and 0 <= at < usable.size
-  claim allocation.paid_by(payments, at) == spent_from(other, usable[at].key)
-
-  if other.size > 0 {
-    same_by_gift(usable, charges, other[..other.size - 1], payments[..other.size - 1], at)
-  }
-}
-
-proof fn same_by_charge(
-  usable: [NamedGift],
-  charges: [Charge],
-  other: [Spending],
-  payments: [Payment],
-  at: Int,
-) {
-  require are_same(usable, charges, other, payments)
-  require (every spending in other { spending.amount > 0 }) and 0 <= at < charges.size
-  claim allocation.paid_for(payments, at) <= spent_on(other, charges[at].service, charges[at].month)
-
-  if other.size > 0 {
-    same_by_charge(usable, charges, other[..other.size - 1], payments[..other.size - 1], at)
-  }
-}
 
 proof fn same_through(
   usable: [NamedGift],

@@ -26,8 +26,6 @@ proof fn step_begins(steps: [Step], first: Step) {
   claim every month: YearMonth {
     amount_at(begun, month)
       == if month < first.from { amount_at(steps, month) } else { first.amount }
-  } by {
-    if month < first.from { steps_before(steps, first.from, month) }
   }
 }
 
@@ -45,8 +43,6 @@ proof fn steps_resume(begun: [Step], resumed: Step, steps: [Step]) {
     joined(begun + [resumed], later, month)
     if resumed.from <= month { steps_after(steps, resumed.from, month) }
   }
-
-  prove is_in_order(later)
 }
 
 proof fn repeats_can_go(steps: [Step]) {
@@ -69,13 +65,6 @@ proof fn joined(early: [Step], late: [Step], month: YearMonth) {
     }
 
   if late.size > 0 { joined(early, late[..late.size - 1], month) }
-}
-
-proof fn steps_before(steps: [Step], cut: YearMonth, month: YearMonth) {
-  require month < cut
-  claim amount_at(steps.filter(step => step.from < cut), month) == amount_at(steps, month)
-
-  if steps.size > 0 { steps_before(steps[..steps.size - 1], cut, month) }
 }
 
 proof fn steps_after(steps: [Step], cut: YearMonth, month: YearMonth) {
