@@ -357,7 +357,11 @@ pub fn Plan.total_cash(self) -> Int {
   @statements.keys().sum(month => @cash_in(month))
 }
 
-pub fn Plan.total_wasted(self) -> Int { @wasted.values().sum() }
+pub fn Plan.total_wasted(self) -> Int {
+  claim result == @wasted.entry_list().sum(entry => entry.value)
+
+  @wasted.values().sum()
+}
 
 // The charity is never told to find cash for a month, if its gifts could pay for everything up to
 // then.

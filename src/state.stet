@@ -55,7 +55,7 @@ pub State is saved_state.Stored {
       keeps_terms(before, after),
     )
 
-    // The rules above look at one change. These are about the whole of the books, after any number.
+    // The rules above look at one change. This proves them of the whole books, and never runs.
     if not tx.skips_proof {
       proved require if before.is_sound() { after.is_sound() }
     }
@@ -319,15 +319,14 @@ pub fn State.propose(edit self, name: Name, change: Change) {
 }
 
 pub fn State.accept(edit self, name: Name) {
-  // It makes just the changes that `Proposal.applied_to` showed.
   claim identical(self, State { ..old self, services: @services, proposals: @proposals })
+
+  // It makes just the changes that `Proposal.applied_to` showed.
   claim if succeeds {
     (old @proposals).row(name) is some(proposal) and @has_taken(proposal.changes, old self)
   }
 
-  changes = @proposal(name).changes
-  for change in changes { @apply_estimate(change.service, change.estimate) }
-
+  for change in @proposal(name).changes { @apply_estimate(change.service, change.estimate) }
   @proposals.remove(name)
 }
 

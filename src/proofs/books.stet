@@ -8,6 +8,11 @@ spec fn State.is_sound(self) -> Bool {
     and @has_service_for_each_actual()
 }
 
+// `State.rules` has the other half: every change keeps the books sound.
+pub proof fn new_books_are_sound() { claim State {}.is_sound() and State.new().is_sound() }
+
+// Every payment in a closed month is within its gift's terms as they are now. It's also within what
+// that gift has spent, which is why a gift that has spent nothing can be removed.
 spec fn State.has_kept_terms(self) -> Bool {
   every month: YearMonth {
     if @closed.row(month) is some(statement) {
@@ -22,6 +27,7 @@ spec fn State.has_kept_terms(self) -> Bool {
   }
 }
 
+// With `spent <= amount` on Gift, this keeps the closed months within each gift's amount.
 spec fn State.has_counted_spending(self) -> Bool {
   every name: Name {
     (@gifts.row(name)?.spent else 0) == @closed.sum(statement => statement.paid_by(name))
@@ -37,16 +43,20 @@ spec fn State.has_closed_in_order(self) -> Bool {
   }
 }
 
+// Closing goes through the services, so it would miss a figure that had none.
 spec fn State.has_service_for_each_actual(self) -> Bool {
   every service: ServiceId {
     if @actuals.row(service) is not none { @services.row(service) is not none }
   }
 }
 
+// ## Terms for the commands' claims
+
 spec fn State.expected(self, service: ServiceId, month: YearMonth) -> Int {
   if @services.row(service) is some(schedule) { schedule.amount_in(month) } else { 0 }
 }
 
+// The expected usage is what it was `before`, with these changes made to it.
 spec fn State.has_taken(self, changes: [Change], before: State) -> Bool {
   every service: ServiceId {
     every month: YearMonth {
@@ -73,7 +83,7 @@ spec fn State.is_open(self, month: YearMonth) -> Bool {
   @first_month is some(first) and months.number(month) == months.number(first) + @closed.size()
 }
 
-pub proof fn new_books_are_sound() { claim State {}.is_sound() }
+// ## Amending a gift, and closing a month
 
 spec fn fits_terms(month: YearMonth, statement: Statement, name: Name, terms: Gift) -> Bool {
   every line in statement.lines {
@@ -83,6 +93,7 @@ spec fn fits_terms(month: YearMonth, statement: Statement, name: Name, terms: Gi
   }
 }
 
+// The gift has spent this much more, and its terms are the same.
 spec fn has_spent(was: Gift?, now: Gift?, amount: Int) -> Bool {
   match (was, now) {
     (some(before), some(after)) => after.spent == before.spent + amount
