@@ -242,6 +242,8 @@ fn State.check_unexpired_quota(self) {
 // ## Services
 
 pub fn State.set_usage(edit self, service: ServiceId, estimate: Estimate) {
+  claim if succeeds { @has_taken([Change { service, estimate }], old self) }
+
   @check_estimate(estimate)
   @apply_estimate(service, estimate)
 }
