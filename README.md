@@ -68,27 +68,47 @@ The video service has a gift of its own until March. After that it uses up credi
 - A plan covers at least a year, and goes on until every gift has expired and no estimate changes. Wasted credit is whatever is left at expiry, and includes gifts that have already expired.
 - A reply is any number of indented lines, and then `ok` or `error CODE: message`. A change is on disk before its `ok`. An error changes nothing, except that after `error uncertain`, or no reply, you should look before you repeat the command.
 
-The books hold up to 200 services, 200 unexpired gifts (5,000 in all), 100 proposals of 50 changes and 1,200 closed months. A gift has up to 32 patterns, an amount is at most ten billion, and dates reach ten years past the earliest open month. At those sizes a plan takes about a second.
+The books hold up to 200 services, 200 unexpired gifts (5,000 in all), 100 proposals of 50 changes and 1,200 closed months. A gift has up to 32 patterns, an amount is at most ten billion, and dates reach ten years past the earliest open month. At those sizes a plan takes a second or two.
 
 ## What's proved, checked and tested
 
-**Proved**
-- The rule for what a gift may pay never allows a month with a day outside the gift's dates, or a project or a service name that none of its patterns allows.
-- No command changes or removes a closed month's saved statement.
-- Opening, adding to or discarding a proposal edits nothing in the books but the proposals.
-- No command is carried out on a connection until its token has been accepted.
+**Proved of the saved books,** after any series of commands
+- No command changes or removes a closed month's statement. Months close in order, and none is skipped.
+- Every payment in a closed month keeps to its gift's dates and purpose, even after that gift is amended. A gift's `spent` is the sum of those payments.
+- Closing a month bills each service once, for just the actual usage that was entered.
+- Opening, adding to or discarding a proposal edits nothing but the proposals. Accepting one sets just the usage that it was planned with.
+- An estimate replaces the usage of its own months, and of no others.
+
+**Proved of a plan**
+- A gift may pay for a service in a month exactly when it's good on every day of that month, and one of its patterns allows both the project and the name.
+- The solver is handed every gift that can still pay, and all the usage through the plan's last month, in order of month. That month is after every gift has expired.
+- Each month's statement bills each service once, for just its expected usage, and its credits are the solver's payments.
+- Each gift's amount is what it has spent, plus what the statements show, plus its waste.
+- The first cash bill is in the earliest month whose statement owes cash. A proposal begins to cost money in the earliest month that owes more with it than without. The totals of cash and waste are the sums of their parts.
+
+**Proved of a connection**
+- Nothing on it reads or changes the books until its token has been accepted.
 
 **Checked on every call**
-- Each plan's payments keep to that rule, overspend no gift and overpay no charge.
-- No other such payments would owe less cash, in total or up to any month. So none would put the first cash bill later.
+- No plan spends credit outside a gift's dates or purpose, or beyond what it has left, and none overpays a charge.
+- No reassignment of the gifts in the books would owe less cash, in total or up to any month. So none would put the first cash bill later.
+- A gift's `spent` never passes its amount.
+- Each change is checked before it's saved: closed months are as they were, their payments keep to the gifts' terms, and each gift's `spent` agrees with them.
 
-The solver itself isn't proved. What's proved is that payments which pass the checks in src/allocation.stet have those two properties. If they didn't pass, the request would fail with nothing shown or saved. Every change is also checked to keep each gift's spending within its amount, and equal to what the closed months show.
+The solver itself isn't proved. What's proved is that if its payments pass the checks in src/allocation.stet, the finished plan has the first two of those properties. The proofs above about gifts' terms and amounts rest on those checks too. If one failed, the request would fail with nothing shown or saved.
+
+**Where the proofs stop**
+- They don't cover the text that's read or printed, or that a line is passed to the function for its command. A plan's proofs end at its figures.
+- They say what's true if a command succeeds, and not that it does.
+- They take the word of the store and of the library that compares tokens. They start from empty books, and old books aren't examined again when the server starts.
 
 **Only tested**
-- That the solver always passes those checks, and that a gift is allowed all that its terms cover.
-- Turning estimates and actual usage into charges in order of month, and payments into statements, waste and a proposal's verdict. Random histories are compared with an independent model.
-- Parsing, quotas, amending gifts, clients that act at once, and that confirmed changes survive crashes and disk faults.
+- That the solver always passes its checks, that fair commands are accepted, and that others are refused with the right code.
+- That each report is made from the right plan and prints its figures, and that closing a month costs the later ones nothing. Random histories are compared with an independent model, line by line. They have cents, gifts for part of a month, amendments, removals, and proposals of several changes that stay open across a close.
+- That every kind of change after `begin` is kept once it's confirmed, and made whole or not at all, through crashes and disk faults. That a refused command changes nothing.
+- That a wrong token is refused, in words that depend on neither the books nor the guess.
+- Parsing, quotas, which gift pays where several would do, and clients that act at once.
 
 ## The code
 
-In src/, talk and protocol read a line, and commands and queries carry it out on the books in state. forecast turns the books into charges, allocation pays them with the help of solver, and reports prints the result. least_cash has the proof that the cash is least. NOTES.md has the open questions about the spec.
+In src/, talk and protocol read a line, and commands and queries carry it out on the books in state. forecast turns the books into charges, allocation pays them with the help of solver, and reports prints the result. least_cash has the proof that the solver's checks are enough, and src/proofs/ has the other long proofs. The random histories are in forecast.tests, and their model is in model.tests. NOTES.md has the open questions about the spec.
