@@ -37,6 +37,27 @@ test "closing uses the actual usage, and keeps the flexible gift for later month
   ])
 }
 
+test "closing doesn't spend a lasting gift where one that's about to expire would do" {
+  var state = books_with([
+    "gift add cloud 100 2027-01-01 2027-01-31 */*",
+    "gift add health 100 2027-01-01 2027-01-31 clinic/*",
+    "gift add hosting 100 2027-01-01 2027-12-31 web/*",
+    "service set clinic/db 100 2027-01 2027-01",
+    "service set web/site 100 2027-01 2027-01",
+    "propose p web/shop 100 2027-02 2027-02",
+    "actual 2027-01 clinic/db 100",
+    "actual 2027-01 web/site 100",
+  ])
+  expect shows(send(edit state, "review p"), ["it never raises a cash bill"])
+
+  january = send(edit state, "close 2027-01")
+  expect shows(send(edit state, "review p"), ["it never raises a cash bill"])
+  expect shows(january, [
+    "clinic/db 100.00 100.00 0.00 health 100.00",
+    "web/site 100.00 100.00 0.00 cloud 100.00",
+  ])
+}
+
 test "a gift that arrives late doesn't refund a closed month's cash" {
   var state = after_january(500)
   january = send(edit state, "month 2027-01")
