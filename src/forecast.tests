@@ -135,8 +135,10 @@ fn History.check_plan(edit self, books: Model, proposal: Str) {
     wanted.push("{month_name(month)} {totals(books, month, cash)}")
   }
 
+  waste = books.waste_by_gift(last)
   for name, gift in books.gifts {
     spent = future.gifts[name].spent
+    expect gift.amount - spent == waste[name]
     amounts = [gift.amount, gift.spent, spent - gift.spent, gift.amount - spent]
     wanted.push("{name} {day_name(gift.expires)} {amounts.map(dollars).join(" ")}")
   }
@@ -346,13 +348,15 @@ fn History.close(edit self) {
   for service, amount in @model.actuals { @model.usage[service][month] = amount }
   @model.actuals.clear()
   var best = @model.figures(month_count - 1)
+  waste = @model.waste_by_gift(month_count - 1)
   expect settle(edit @model, month, @reply) == best.cash[month]
   @model.closed[month] = @reply
   @model.open += 1
 
-  // Freezing the month hasn't cost any of the later ones anything.
+  // Freezing the month hasn't cost any of the later ones anything, or left a gift to waste more.
   best.cash.swap_remove(month)
   expect @model.figures(month_count - 1) == best
+  expect @model.waste_by_gift(month_count - 1) == waste
 }
 
 fn History.step(edit self) {
@@ -405,3 +409,16 @@ test "whatever the history, credit keeps to its terms, cash is least, and closed
 
 // `stet test --for` keeps trying new ones.
 test "the same holds for a history from any seed" (seed: u32) { _ = run_history(seed) }
+
+// Those histories seldom have enough gifts and usage at once for the choice of payers to matter.
+test "in crowded books, no gift lapses while one that expires later is spent in its place" {
+  set_time_limit(120s)
+  for seed in 0..300 {
+    var history = History(seed)
+    while history.model.gifts.size < 6 { history.add_gift() }
+    while history.model.usage.size < service_names.size { history.set_usage() }
+
+    history.check()
+    for _ in 0..3 { history.close() }
+  }
+}

@@ -115,6 +115,18 @@ pub fn Model.figures(self, last: Int) -> Figures {
   Figures { cash, wasted: gifts.sum(gift => gift.amount - gift.spent) - (used - owed) }
 }
 
+// What each gift has to waste, if none is ever spent in place of one that expires sooner. The gifts
+// that expire first then waste no more than they would if there were no others.
+pub fn Model.waste_by_gift(self, last: Int) -> Map<Text, Int> {
+  var sooner = Model { open: @open, usage: @usage }, waste = Map<Text, Int>()
+  for name in @gifts.keys().sorted_by(each => (@gifts[each].expires, each[..])) {
+    sooner.gifts[name] = @gifts[name]
+    waste[name] = sooner.figures(last).wasted - waste.values().sum()
+  }
+
+  waste
+}
+
 pub fn Figures.total_cash(self) -> Int { @cash.values().sum() }
 
 pub fn Figures.first_bill(self) -> Text {

@@ -39,16 +39,34 @@ fn library_max_flow(balances: [Int], costs: [Int], eligible: [List<Bool>]) -> In
   network.max_flow(source, sink, edges.map(edge => u32(edge.2))).total
 }
 
+// The balances, the costs and which gift may pay which charge.
+fn some_problem(seed: Int) -> (List<Int>, List<Int>, List<List<Bool>>) {
+  var rng = random.new(seed)
+  balances = List.filled_by(rng.below(10), _ => Int(rng.below(60)))
+  costs = List.filled_by(rng.below(25), _ => Int(rng.below(20)))
+  eligible = costs.map(_ => balances.map(_ => rng.below(3) == 0))
+  (balances, costs, eligible)
+}
+
 test "each run of leading charges gets as much credit as the graph library can find for it" {
   for seed in 0..1_000 {
-    var rng = random.new(seed)
-    balances = List.filled_by(rng.below(10), _ => Int(rng.below(60)))
-    costs = List.filled_by(rng.below(25), _ => Int(rng.below(20)))
-    eligible = costs.map(_ => balances.map(_ => rng.below(3) == 0))
+    (balances, costs, eligible) = some_problem(seed)
     payments = solve(balances, costs, eligible).payments
     for count in 0..=costs.size {
       credit = payments.filter(payment => payment.charge < count).sum(payment => payment.amount)
       expect credit == library_max_flow(balances, costs[..count], eligible)
+    }
+  }
+}
+
+test "each run of leading gifts pays as much as the graph library can find for it" {
+  for seed in 0..1_000 {
+    (balances, costs, eligible) = some_problem(seed)
+    payments = solve(balances, costs, eligible).payments
+    for count in 0..=balances.size {
+      credit = payments.filter(payment => payment.gift < count).sum(payment => payment.amount)
+      leading = List.filled_by(balances.size, gift => if gift < count { balances[gift] } else { 0 })
+      expect credit == library_max_flow(leading, costs, eligible)
     }
   }
 }
