@@ -15,7 +15,7 @@
 7. Nobody without the administrator's token can read or change the books.
 
 ## Other rules
-- Where the choice makes no difference to the cash, a charge goes first to the gift that expires first, and then by name. Within a month, services get credit in order of name.
+- No gift is left with credit that reassigning could have spent in place of a gift that expires later, or on the same day with a later name. That never changes the plan's cash. Within a month, services get credit in order of name.
 - A gift that has already expired, or that spans no whole month, is accepted, and all of it is wasted.
 - A proposal is always weighed against the books as they are now, and never against other open proposals. If its service has been removed, accepting it adds the service again.
 - Actual usage doesn't affect the plan until its month is closed, and can be entered again until then. A service that has some can't be removed before that.

@@ -105,9 +105,10 @@ The solver itself isn't proved. What's proved is that if its payments pass the c
 **Only tested**
 - That the solver always passes its checks, that fair commands are accepted, and that others are refused with the right code.
 - That each report is made from the right plan and prints its figures, and that closing a month costs the later ones nothing. Random histories are compared with an independent model, line by line. They have cents, gifts for part of a month, amendments, removals, and proposals of several changes that stay open across a close.
+- That no gift lapses while one that expires later is spent in its place.
 - That every kind of change after `begin` is kept once it's confirmed, and made whole or not at all, through crashes and disk faults. That a refused command changes nothing.
 - That a wrong token is refused, in words that depend on neither the books nor the guess.
-- Parsing, quotas, which gift pays where several would do, and clients that act at once.
+- Parsing, quotas, and clients that act at once.
 
 ## The code
 

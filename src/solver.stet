@@ -1,9 +1,9 @@
 // Shares gifts among charges, as a maximum flow. Gifts and charges are known only by position.
 //
-// Charges are taken in order. When a charge's own gifts are spent, the solver looks for a chain in
-// which each gift hands some earlier charges to the next, and the last has credit to spare. Earlier
-// charges change payers but never lose credit, so cash falls as late as it can. Among gifts that
-// would do equally well, the first is used.
+// Charges are taken in order. For each, the solver looks for a chain that begins with one of its
+// own gifts, in which each gift hands some earlier charges to the next, and the last has credit to
+// spare. Earlier charges change payers but never lose credit, so cash falls as late as it can. The
+// chain ends at the first gift that it can, so no gift is spent in place of an earlier one.
 //
 // graph.Network's flows don't serve here: they have 32-bit amounts, and don't give the cut for each
 // run of leading charges that `exhausted_at` does.
@@ -58,16 +58,23 @@ fn Search.cover(edit self, charge: Size, cost: Int) {
   }
 }
 
-// Returns a shortest chain from a gift that may pay the charge to one with credit to spare. If
-// there's none, every gift that was reached is exhausted for good, and later searches skip it.
+// Returns a shortest chain from a gift that may pay the charge to the first gift that it can reach
+// with credit to spare. If there's none, every gift that was reached is exhausted for good, and
+// later searches skip it.
 fn Search.find_chain(edit self, charge: Size) -> List<Size>? {
-  var reached = List<Size>(), unreached = List<Size>()
+  var reached = List<Size>(), unreached = List<Size>(), payer: Size? = none
   for gift, is_eligible in @eligible[charge] {
     if @exhausted_at[gift] < charge { continue }
-    if is_eligible and @spare[gift] > 0 { return [gift] }
+    if is_eligible and @spare[gift] > 0 {
+      payer = gift
+      break
+    }
+
     if is_eligible { reached.push(gift) } else { unreached.push(gift) }
   }
 
+  // No chain leads from a gift to an earlier one with credit to spare, or that one would have been
+  // spent instead. So once there's a payer, only the gifts before it can lead to a better one.
   var previous = List.filled<Size?>(@spare.size, none), visited = 0
   while visited < reached.size {
     from = reached[visited]
@@ -75,13 +82,18 @@ fn Search.find_chain(edit self, charge: Size) -> List<Size>? {
     for to in unreached {
       if @movable[from][to] == 0 { continue }
       previous[to] = from
-      if @spare[to] > 0 { return chain_to(to, previous) }
+      if @spare[to] > 0 {
+        payer = to
+        break
+      }
+
       reached.push(to)
     }
 
-    unreached.retain(gift => previous[gift] is none)
+    unreached.retain(gift => previous[gift] is none and gift < (payer else @spare.size))
   }
 
+  if payer is some(last) { return chain_to(last, previous) }
   for gift in reached { @exhausted_at[gift] = charge }
   none
 }
