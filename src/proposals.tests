@@ -96,3 +96,11 @@ test "proposals have quotas, and one that doesn't fit isn't partly accepted" {
 
   expect send(edit state, "services") == services
 }
+
+test "the month in which a proposal begins to cost money can be looked at" {
+  var state = books_with(["service set web/site 100 2027-01 2029-05"])
+  expect shows(send(edit state, "propose keep web/site 100 2027-01"), [
+    "it begins to cost real money in 2029-06",
+  ])
+  expect shows(send(edit state, "month 2029-06 keep"), ["web/site 100.00 0.00 100.00"])
+}
