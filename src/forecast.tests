@@ -110,15 +110,19 @@ fn History.check(edit self) {
 
   expect @send("proposals").lines().size == @model.proposals.values().sum(changes => changes.size)
 
-  @check_plan(@model, "")
+  var reviewed = 0
   for name in @model.proposals.keys() {
-    @check_plan(@model.with_proposal(name), name)
     review = @send("review {name}")
     check_review(@model, name, review)
+    @check_plan(@model.with_proposal(name), name, last_month(review))
+    reviewed = max(reviewed, last_month(review))
   }
+
+  @check_plan(@model, "", reviewed)
 }
 
-fn History.check_plan(edit self, books: Model, proposal: Str) {
+// Every month can be looked at through `reviewed`, the last that a review of these books covers.
+fn History.check_plan(edit self, books: Model, proposal: Str, reviewed: Int) {
   plan = @send("plan {proposal}")
   last = last_month(plan)
   expect books.is_settled_by(last)
@@ -130,9 +134,13 @@ fn History.check_plan(edit self, books: Model, proposal: Str) {
     "cash through {month_name(last)} {dollars(best.total_cash())}",
     "credit wasted {dollars(best.wasted)}",
   ]
-  for month, cash in best.cash {
-    expect settle(edit future, month, @send("month {month_name(month)} {proposal}")) == cash
-    wanted.push("{month_name(month)} {totals(books, month, cash)}")
+  for month, cash in books.figures(max(last, reviewed)).cash {
+    statement = @send("month {month_name(month)} {proposal}")
+    expect statement.starts_with("{month_name(month)} is planned")
+    expect settle(edit future, month, statement) == cash
+    if month <= last {
+      wanted.push("{month_name(month)} {totals(books, month, cash)}")
+    }
   }
 
   waste = books.waste_by_gift(last)
