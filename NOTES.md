@@ -17,6 +17,7 @@
 ## Other rules
 - No gift is left with credit that reassigning could have spent in place of a gift that expires later, or on the same day with a later name. That never changes the plan's cash. Within a month, services get credit in order of name.
 - A gift that has already expired, or that spans no whole month, is accepted, and all of it is wasted.
+- `month` shows any open month up to ten years and a month ahead, even past the end of what `plan` prints.
 - A proposal is always weighed against the books as they are now, and never against other open proposals. If its service has been removed, accepting it adds the service again.
 - Actual usage doesn't affect the plan until its month is closed, and can be entered again until then. A service that has some can't be removed before that.
 - A gift can be amended, even after it has expired, but only to terms that allow all that it has paid in closed months.

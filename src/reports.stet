@@ -3,6 +3,7 @@ import time { YearMonth }
 import unicode
 import ./forecast { Outlook, Plan }
 import ./money { dollars }
+import ./months
 import ./proposals { Change, Proposal }
 import ./refusal { Refusal }
 import ./statements { Statement }
@@ -85,12 +86,15 @@ pub fn month_table(rows: [List<Text>]) -> Text {
   unicode.format_table(heading + rows, [:left, :right, :right, :right])
 }
 
+// A review can run past this outlook's horizon, so this goes as far as any horizon could.
 pub fn planned_month(outlook: Outlook, month: YearMonth) -> Text {
-  last = outlook.horizon()
-  plan = outlook.plan_through(last)
-  statement = plan.statements.get(month)
-    else fail Refusal(:missing, "the plan runs from {outlook.open_month} through {last}")
-  "{month} is planned\n{statement_table(statement)}"
+  (first, last) = (outlook.open_month, months.after(outlook.open_month, months.max_ahead + 1))
+  if not (first <= month <= last) {
+    fail Refusal(:missing, "a plan can run from {first} through {last}")
+  }
+
+  plan = outlook.plan_through(max(outlook.horizon(), month))
+  "{month} is planned\n{statement_table(plan.statements[month])}"
 }
 
 pub fn closed_month(month: YearMonth, statement: Statement) -> Text {
