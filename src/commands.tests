@@ -71,6 +71,16 @@ test "a bad estimate is refused, with the reason" {
   }
 }
 
+test "an amount that might mean something else is refused" {
+  var state = books_with(["service set web/site 100 2027-01"])
+  line = each(
+    "gift add cloud 25.000 2027-01-01 2027-12-31 */*",  // Twenty-five thousand, in much of Europe.
+    "service set web/site +50 2027-03",                 // Fifty more than now.
+    "actual 2027-01 web/site 12e4",                     // A slip for 1234.
+  )
+  expect send(edit state, line).starts_with("error syntax: an amount")
+}
+
 test "with the most services, one can be resized but not added" {
   var state = books_with([])
   for n in 0..200 { enter(edit state, ["service set web/{n} 1 2027-01"]) }
