@@ -62,7 +62,7 @@ The video service has a gift of its own until March. After that it uses up credi
 | `gifts`, `services`, `proposals`, `history` | List the gifts, services, open proposals and closed months. |
 | `help`, `quit` | List the commands, or disconnect. |
 
-- A name is 1 to 40 of `a-z 0-9 - _ .`, and a service is `project/name`. Amounts are in one currency, with up to two decimal places.
+- A name is 1 to 40 of `a-z 0-9 - _ .`, and a service is `project/name`. Amounts are in one currency, with up to two decimal places and no sign or separators.
 - A gift covers the services that match any of its patterns: `clinic/db`, `clinic/*`, `*/db` or `*/*`.
 - **A gift pays only for months that lie wholly within its dates.** One that expires on 15 March pays through February.
 - A plan covers at least a year, and goes on until every gift has expired and no estimate changes. Wasted credit is whatever is left at expiry, and includes gifts that have already expired.

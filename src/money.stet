@@ -7,7 +7,13 @@ pub const max_cents = 1_000_000_000_000
 
 pub type Cents = Int where 0 <= it <= max_cents
 
-pub fn parse(word: Str) -> Cents? { Cents.of((try Dollars.read(word)).units) }
+// `Dollars.read` alone would take +50, 12e4 and 25.000, which may not mean what it makes of them.
+pub fn parse(word: Str) -> Cents? {
+  is_plain = word.bytes.all(c => c is '0'..='9' | '.')
+  places = word.cut('.').1 else ""
+  if not is_plain or places.size > 2 { return none }
+  Cents.of((try Dollars.read(word)).units)
+}
 
 pub fn dollars(cents: Int) -> Text { Dollars.units(cents).text() }
 

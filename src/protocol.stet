@@ -147,8 +147,10 @@ fn parse_pattern(word: Str) -> Pattern {
 }
 
 fn parse_amount(word: Str) -> Cents {
-  money.parse(word)
-    else fail Refusal(:syntax, "an amount is from 0.00 to {money.dollars(money.max_cents)}")
+  money.parse(word) else fail Refusal(
+    :syntax,
+    "an amount is written like 1200.50, up to {money.dollars(money.max_cents)}",
+  )
 }
 
 fn parse_date(word: Str) -> Date {
