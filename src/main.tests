@@ -84,6 +84,14 @@ test "what a stranger is told depends on neither the books nor how close the gue
   })
 }
 
+fn expect_login_with(secret: Str) {
+  scenarios.run(main, settings: ["RUNWAY_TOKEN={secret}", "--listen", "127.0.0.1:8090"], () => {
+    expect send("a", "login {secret}") == "ok\n"
+  })
+}
+
+test "a passphrase works as the token" { expect_login_with("correct horse battery staple") }
+
 test "a silent stranger is dropped long before the administrator is" {
   with_server(() => {
     expect not write_bytes("stranger", "", 1s).is_closed()
