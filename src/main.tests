@@ -11,9 +11,13 @@ with scenarios
 const token = "0123456789abcdef0123456789abcdef"
 const add_cloud = "gift add cloud 250 2027-01-01 2027-06-30 */*"
 
+fn with_token(secret: Str, scenario: fn()) {
+  scenarios.run(main, settings: ["RUNWAY_TOKEN={secret}", "--listen", "127.0.0.1:8090"], scenario)
+}
+
 // The scenario starts in January 2027, with the connections a, b and c logged in.
 fn with_server(scenario: fn()) {
-  scenarios.run(main, settings: ["RUNWAY_TOKEN={token}", "--listen", "127.0.0.1:8090"], () => {
+  with_token(token, () => {
     for connection in ["a", "b", "c"] { log_in(connection) }
     expect is_ok(send("a", "begin 2027-01"))
     scenario()
@@ -84,13 +88,22 @@ test "what a stranger is told depends on neither the books nor how close the gue
   })
 }
 
-fn expect_login_with(secret: Str) {
-  scenarios.run(main, settings: ["RUNWAY_TOKEN={secret}", "--listen", "127.0.0.1:8090"], () => {
-    expect send("a", "login {secret}") == "ok\n"
-  })
+test "a passphrase works as the token" {
+  passphrase = "correct horse battery staple"
+  with_token(passphrase, () => { expect send("a", "login {passphrase}") == "ok\n" })
 }
 
-test "a passphrase works as the token" { expect_login_with("correct horse battery staple") }
+test "whichever printable character the token has, it logs in, and only as it's written" {
+  character = Char(u8(each(32..127)))
+  secret = "one{character}two{character}{character}three"
+  with_token(secret, () => {
+    expect send("a", "login {secret}") == "ok\n"
+    expect send("b", "  login \t{secret} \r") == "ok\n"
+    for guess in ["one", "one{character}two{character}three", "{secret} four"] {
+      expect send("guesser {guess}", "login {guess}") == "error denied: wrong token\n"
+    }
+  })
+}
 
 test "a silent stranger is dropped long before the administrator is" {
   with_server(() => {
