@@ -21,4 +21,5 @@
 - A proposal is always weighed against the books as they are now, and never against other open proposals. If its service has been removed, accepting it adds the service again.
 - Actual usage doesn't affect the plan until its month is closed, and can be entered again until then. A service that has some can't be removed before that.
 - A gift can be amended, even after it has expired, but only to terms that allow all that it has paid in closed months.
+- The token is all that follows `login`, and may have spaces inside. It has to fit in a line of 4,096 bytes.
 - A connection is dropped after a minute of silence before it logs in, and after half an hour of silence from then on.

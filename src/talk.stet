@@ -40,7 +40,8 @@ fn next_line(edit connection: listener.Connection) -> Text {
 }
 
 fn check_login(socket: net.Conn, line: Str, tokens: config.Tokens) {
-  ["login", token] = line.words().list()[..] else fail Refusal(:denied, "begin with login TOKEN")
+  ["login", _, ..] = line.words().list()[..] else fail Refusal(:denied, "begin with login TOKEN")
+  token = line.trim().trim_prefix("login").trim()  // It may have spaces inside.
   match auth_throttle.verify_token_text(socket, token, tokens) {
     :valid(_) => {}
     :invalid => fail Refusal(:denied, "wrong token")
