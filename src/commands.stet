@@ -7,6 +7,26 @@ import ./state { State }
 pub fn run(edit state: State, command: Command) -> Text {
   claim if command is :propose(_, _) | :discard(_) { state.differs_only_in_proposals(old state) }
 
+  // The gifts and the actual usage are just what was entered, and no other command edits them.
+  claim if succeeds {
+    match command {
+      :add_gift(name, terms) | :amend_gift(name, terms) => state.has_entered(name, terms, old state)
+      :remove_gift(name) => state.has_entered(name, none, old state)
+      :close(_) => state.has_terms_of(old state)
+      else => identical(state.gifts, old state.gifts)
+    }
+  }
+
+  claim if succeeds {
+    match command {
+      :record_actual(_, service, amount) => state.has_recorded(service, amount, old state)
+      :remove_service(service) =>
+        state.has_recorded(service, 0, old state) and (old state).actual(service) == 0
+      :close(_) => true
+      else => identical(state.actuals, old state.actuals)
+    }
+  }
+
   match command {
     :begin(month) => state.begin(month)
     :add_gift(name, gift) => state.add_gift(name, gift)

@@ -66,7 +66,36 @@ spec fn State.has_taken(self, changes: [Change], before: State) -> Bool {
   }
 }
 
-spec fn State.actual(self, service: ServiceId) -> Int { @actuals.row(service) else 0 }
+// The gifts are as they were `before`, except that this one has these terms, or is gone.
+pub spec fn State.has_entered(self, name: Name, terms: Gift?, before: State) -> Bool {
+  are_same_terms(@gifts.row(name), terms) and every other: Name {
+    if other != name { identical(@gifts.row(other), before.gifts.row(other)) }
+  }
+}
+
+pub spec fn State.has_terms_of(self, before: State) -> Bool {
+  every name: Name { are_same_terms(@gifts.row(name), before.gifts.row(name)) }
+}
+
+spec fn are_same_terms(one: Gift?, other: Gift?) -> Bool {
+  match (one, other) {
+    (some(a), some(b)) => a.amount == b.amount
+      and a.starts == b.starts
+      and a.expires == b.expires
+      and identical(a.purpose, b.purpose)
+    (none, none) => true
+    else => false
+  }
+}
+
+pub spec fn State.actual(self, service: ServiceId) -> Int { @actuals.row(service) else 0 }
+
+// The actual usage is as it was `before`, except that this service has this figure.
+pub spec fn State.has_recorded(self, service: ServiceId, amount: Int, before: State) -> Bool {
+  every each: ServiceId {
+    @actual(each) == if each == service { amount } else { before.actual(each) }
+  }
+}
 
 // The statement bills each service once for its actual usage, and has nothing else.
 spec fn State.has_actuals_in(self, statement: Statement) -> Bool {
@@ -95,15 +124,7 @@ spec fn fits_terms(month: YearMonth, statement: Statement, name: Name, terms: Gi
 
 // The gift has spent this much more, and its terms are the same.
 spec fn has_spent(was: Gift?, now: Gift?, amount: Int) -> Bool {
-  match (was, now) {
-    (some(before), some(after)) => after.spent == before.spent + amount
-      and after.amount == before.amount
-      and after.starts == before.starts
-      and after.expires == before.expires
-      and identical(after.purpose, before.purpose)
-    (none, none) => amount == 0
-    else => false
-  }
+  are_same_terms(was, now) and (now?.spent else 0) == (was?.spent else 0) + amount
 }
 
 proof fn closing_keeps_terms(before: State, after: State, month: YearMonth, statement: Statement) {
