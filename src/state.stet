@@ -5,7 +5,7 @@ part proofs/books
 import time { YearMonth }
 import server/saved_state
 import server/store
-import ./forecast { Outlook }
+import ./forecast { Outlook, Spending, spent_through }
 import ./gifts { Gift }
 import ./money { Cents }
 import ./months
@@ -358,6 +358,13 @@ pub fn State.close(edit self, month: YearMonth) -> Statement {
     every service: ServiceId { @actuals.row(service) is none }
   }
 
+  // No reassignment would have paid more of the month's actual usage, and left less to cash.
+  claim if succeeds and (old self).outlook_with_actuals() returns actual {
+    every other: List<Spending> {
+      if actual.permits(other) { spent_through(other, month) <= result.paid() }
+    }
+  }
+
   @check_next_to_close(month)
   if @closed.size() >= max_closed_months {
     fail Refusal(:limit, "the books hold {max_closed_months} closed months at most")
@@ -365,7 +372,9 @@ pub fn State.close(edit self, month: YearMonth) -> Statement {
 
   // The month is planned along with the later ones, so that it leaves them the gifts they need.
   outlook = @outlook_with_actuals()
-  statement = outlook.plan_through(outlook.horizon()).statements[month]
+  plan = outlook.plan_through(outlook.horizon())
+  statement = plan.statements[month]
+  proof forecast.first_month_stands_alone(plan, month)
   prove every line in statement.lines { outlook.keeps_terms(month, line) }
   spec before = self
   spend(edit @gifts, statement.spending_by_gift())

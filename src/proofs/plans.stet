@@ -103,3 +103,18 @@ proof fn statements_are_whole(
   require statements.keys() == span and is_grouped(bills, statements)
   claim every month, statement in statements { outlook.is_billed_by(month, statement) }
 }
+
+// The credit up to a plan's first month is just that month's.
+pub proof fn first_month_stands_alone(plan: Plan, first: YearMonth) {
+  require plan.statements.has(first)
+  require every month: YearMonth {
+    if plan.statements.has(month) { first <= month }
+  }
+
+  claim plan.credit_through(first) == plan.statements[first].paid()
+
+  entries = plan.statements.entry_list()
+  prove entries[0].key == first
+  prove every entry in entries[1..] { entry.key > first }
+  prove entries[1..].sum(entry => if entry.key <= first { entry.value.paid() } else { 0 }) == 0
+}
