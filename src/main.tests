@@ -111,6 +111,11 @@ test "a silent stranger is dropped long before the administrator is" {
     wait(2m)
     expect write_bytes("stranger", "", 1s).is_closed()
     expect is_ok(send("a", "gifts"))
+
+    wait(27m)
+    expect is_ok(send("b", "gifts"))
+    wait(2m)
+    expect write_bytes("c", "", 1s).is_closed()
   })
 }
 
@@ -240,6 +245,22 @@ test "whatever fails, every kind of change is made whole or not at all, as its r
     } else {
       expect books == whole_books_after(entries + [change])
       expect not reply.starts_with("error ") or reply.starts_with("error uncertain")
+    }
+  })
+}
+
+test "whatever fails, the first month is chosen as its reply says" {
+  with_token(token, () => {
+    log_in("a")
+    reply = simulate(() => send("a", "begin 2027-01"))
+
+    log_in("after")
+    books = whole_books("after")
+    if books == whole_books_after([]) {
+      expect not reply.starts_with("error ") or reply.starts_with("error uncertain")
+    } else {
+      expect books.last() == "error conflict: choose the first month with begin MONTH\n"
+      expect not is_ok(reply)
     }
   })
 }
