@@ -75,7 +75,8 @@ The books hold up to 200 services, 200 unexpired gifts (5,000 in all), 100 propo
 **Proved of the saved books,** after any series of commands
 - No command changes or removes a closed month's statement. Months close in order, and none is skipped.
 - Every payment in a closed month keeps to its gift's dates and purpose, even after that gift is amended. A gift's `spent` is the sum of those payments.
-- Closing a month bills each service once, for just the actual usage that was entered.
+- Each gift has just the terms that were last entered for it, until it's removed.
+- Closing a month bills each service once, for just the actual usage that was last entered.
 - Opening, adding to or discarding a proposal edits nothing but the proposals. Accepting one sets just the usage that it was planned with.
 - An estimate replaces the usage of its own months, and of no others.
 
@@ -91,14 +92,14 @@ The books hold up to 200 services, 200 unexpired gifts (5,000 in all), 100 propo
 
 **Checked on every call**
 - No plan spends credit outside a gift's dates or purpose, or beyond what it has left, and none overpays a charge.
-- No reassignment of the gifts in the books would owe less cash, in total or up to any month. So none would put the first cash bill later.
+- No reassignment of the gifts in the books would owe less cash, in total or up to any month. So none would put the first cash bill later, or leave less cash in a month that's being closed.
 - A gift's `spent` never passes its amount.
 - Each change is checked before it's saved: closed months are as they were, their payments keep to the gifts' terms, and each gift's `spent` agrees with them.
 
 The solver itself isn't proved. What's proved is that if its payments pass the checks in src/allocation.stet, the finished plan has the first two of those properties. The proofs above about gifts' terms and amounts rest on those checks too. If one failed, the request would fail with nothing shown or saved.
 
 **Where the proofs stop**
-- They don't cover the text that's read or printed, or that a line is passed to the function for its command. A plan's proofs end at its figures.
+- They don't cover the text that's read or printed. Nor do they cover that a query, or a command about estimates, proposals or months, is passed to the right function. A plan's proofs end at its figures.
 - They say what's true if a command succeeds, and not that it does.
 - They take the word of the store and of the library that compares tokens. They start from empty books, and old books aren't examined again when the server starts.
 
@@ -106,7 +107,7 @@ The solver itself isn't proved. What's proved is that if its payments pass the c
 - That the solver always passes its checks, that fair commands are accepted, and that others are refused with the right code.
 - That each report is made from the right plan and prints its figures, and that closing a month costs the later ones nothing. Random histories are compared with an independent model, line by line. They have cents, gifts for part of a month, amendments, removals, and proposals of several changes that stay open across a close.
 - That no gift lapses while one that expires later is spent in its place.
-- That every kind of change after `begin` is kept once it's confirmed, and made whole or not at all, through crashes and disk faults. That a refused command changes nothing.
+- That every kind of change is kept once it's confirmed, and made whole or not at all, through crashes and disk faults. That a refused command changes nothing.
 - That a wrong token is refused, in words that depend on neither the books nor the guess.
 - Parsing, quotas, and clients that act at once.
 
