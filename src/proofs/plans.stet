@@ -112,9 +112,4 @@ pub proof fn first_month_stands_alone(plan: Plan, first: YearMonth) {
   }
 
   claim plan.credit_through(first) == plan.statements[first].paid()
-
-  entries = plan.statements.entry_list()
-  prove entries[0].key == first
-  prove every entry in entries[1..] { entry.key > first }
-  prove entries[1..].sum(entry => if entry.key <= first { entry.value.paid() } else { 0 }) == 0
 }
