@@ -33,6 +33,12 @@ fn send(connection: Str, line: Str) -> Text {
 
 fn is_ok(reply: Str) -> Bool { reply.lines().last() == "ok" }
 
+// A change whose reply was lost may still be on its way to disk, and could land between two reads.
+fn log_in_after(reply: Str) {
+  if reply.is_empty() { wait(30s) }
+  log_in("after")
+}
+
 // After these, January is closed and February is ready to be.
 const entries: List<Text> = [
   add_cloud,
@@ -194,7 +200,7 @@ test "whatever fails, a month is closed whole or not at all, and a confirmed clo
     prepare_january()
     reply = simulate(() => send("a", "close 2027-01"))
 
-    log_in("after")
+    log_in_after(reply)
     (history, plan) = (send("after", "history"), send("after", "plan"))
     if history.contains("2027-01") {
       expect shows(history, ["2027-01 300.00 250.00 50.00"])
@@ -238,7 +244,7 @@ test "whatever fails, every kind of change is made whole or not at all, as its r
     fill_books()
     reply = simulate(() => send("a", change))
 
-    log_in("after")
+    log_in_after(reply)
     books = whole_books("after")
     if books == whole_books_after(entries) {
       expect not is_ok(reply)
@@ -254,7 +260,7 @@ test "whatever fails, the first month is chosen as its reply says" {
     log_in("a")
     reply = simulate(() => send("a", "begin 2027-01"))
 
-    log_in("after")
+    log_in_after(reply)
     books = whole_books("after")
     if books == whole_books_after([]) {
       expect not reply.starts_with("error ") or reply.starts_with("error uncertain")
