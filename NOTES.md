@@ -20,7 +20,7 @@ None.
 - A close goes by expiry and then by name, and keeps nothing back for open proposals or other services that aren't in the books. So it may spend a `*/*` gift where a `clinic/*` one would do.
 - A month may be closed whatever the calendar says. Only closing a month moves the books forward.
 - A gift that expired before the open month is accepted, and all of it is wasted.
-- A gift counts among the 200 unexpired gifts until the month of its expiry has closed. Older books that have more than 200 still open, plan and close, and refuse only a command that would add to that count.
+- A gift counts among the 200 unexpired gifts until the month of its expiry has closed. Older books that have more than 200 still open, plan and close, and refuse only a command that would add to a month's count beyond 200.
 - `month` shows any open month up to ten years and a month ahead, even past the end of what `plan` prints.
 - A proposal is always weighed against the books as they are now, and never against other open proposals. If its service has been removed, accepting it adds the service again. If some of its months have closed, it applies to the rest.
 - Actual usage doesn't affect the plan until its month is closed, and can be entered again until then. A service that has some can't be removed before that.

@@ -98,6 +98,18 @@ test "the quota on unexpired gifts doesn't count expired ones" {
   expect send(edit state, "gift amend old 1 2026-01-01 2027-01-31 */*").starts_with("error limit")
 }
 
+test "a gift counts as unexpired until the month of its expiry has closed" {
+  var state = books_with(["gift add old 1 2026-01-01 2026-12-31 */*"])
+  for n in 0..200 {
+    enter(edit state, ["gift add {n} 1 2026-01-01 2027-01-01 */*"])
+  }
+
+  line =
+    each("gift add more 1 2027-02-01 2027-02-14 */*", "gift amend old 1 2026-01-01 2027-01-01 */*")
+  expect send(edit state, line) == "error limit: the books hold 200 unexpired gifts at most"
+  enter(edit state, ["gift amend 0 1 2026-01-01 2027-12-31 */*", "close 2027-01", line])
+}
+
 const odd_words: List<Text> = [
   "",
   "0",

@@ -73,3 +73,6 @@ pub fn Gift.may_pay(self, service: ServiceId, month: YearMonth) -> Bool {
 }
 
 pub fn Gift.lasts_through(self, month: YearMonth) -> Bool { month.last_day() <= @expires }
+
+// Whether it's yet to expire as the month begins.
+pub fn Gift.lasts_into(self, month: YearMonth) -> Bool { month <= @expires.year_month() }

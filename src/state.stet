@@ -177,7 +177,7 @@ pub fn State.add_gift(edit self, name: Name, gift: Gift) {
   }
 
   @gifts.insert(name, Gift { ..gift, spent: 0 })
-  @check_unexpired_quota()
+  @check_unexpired_quota(gift, @open_month())
 }
 
 fn State.gift(self, name: Name) -> Gift {
@@ -188,13 +188,13 @@ fn State.gift(self, name: Name) -> Gift {
 pub fn State.amend_gift(edit self, name: Name, terms: Gift) {
   claim if succeeds and (old self).is_sound() { @is_sound() }
 
-  spent = @gift(name).spent
+  Gift { spent, expires, .. } = @gift(name)
   @check_in_reach(terms.expires.year_month())
   if terms.amount < spent { fail already_spent(name, spent) }
   @check_past_payments(name, terms)
   proof gifts.only_terms_matter(terms, Gift { ..terms, spent })
   @gifts.put(name, Gift { ..terms, spent })
-  @check_unexpired_quota()
+  @check_unexpired_quota(terms, max(@open_month(), months.after(expires.year_month())))
 }
 
 fn State.check_past_payments(self, name: Name, terms: Gift) {
@@ -227,11 +227,15 @@ fn already_spent(name: Name, spent: Cents) -> Refusal {
 }
 
 // Expired gifts take no part in planning, so only the others affect how long it takes.
-fn State.check_unexpired_quota(self) {
-  open = @open_month()
+//
+// Books from before part months counted may be over the quota already. So this looks at just the
+// first month in which the gift didn't count before the change.
+fn State.check_unexpired_quota(self, gift: Gift, month: YearMonth) {
+  if not gift.lasts_into(month) { return }
+
   var unexpired = 0
   for row in @gifts.all() {
-    if row.value().lasts_through(open) { unexpired += 1 }
+    if row.value().lasts_into(month) { unexpired += 1 }
   }
 
   if unexpired > max_unexpired_gifts {

@@ -156,6 +156,29 @@ test "the books hold 5,000 gifts, counting expired ones" {
     == "error limit: the books hold 5000 gifts at most"
 }
 
+test "old books with over 200 unexpired gifts plan and close, and just can't add to them" {
+  var state = books_with(["service set web/site 310 2027-01", "actual 2027-01 web/site 310"])
+  for n in 0..199 {
+    state.gifts.insert(Name("long{n}"), sample_gift(100, "2027-01-01", "2027-12-31", "*/*"))
+    state.gifts.insert(Name("short{n}"), sample_gift(100, "2026-01-01", "2027-01-15", "*/*"))
+  }
+
+  enter(edit state, [
+    "gift add old 1 2026-01-01 2026-12-31 */*",
+    "gift amend long0 2 2027-01-01 2028-12-31 web/*",
+    "gift amend short0 1 2026-01-01 2027-02-01 */*",  // This makes 200 in February.
+  ])
+  for line in [
+    "gift add new 1 2027-01-01 2027-01-01 */*",
+    "gift amend old 1 2026-01-01 2027-01-01 */*",
+    "gift amend short1 1 2026-01-01 2027-02-01 */*",
+  ] {
+    expect send(edit state, line) == "error limit: the books hold 200 unexpired gifts at most"
+  }
+
+  enter(edit state, ["plan", "close 2027-01"])
+}
+
 test "after a hundred years no more months close, and the oldest payment still binds its gift" {
   var state = after_january(100)
   enter(edit state, ["service remove web/site"])
