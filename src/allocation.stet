@@ -24,6 +24,7 @@ pub spec fn is_allowed(credits: [Gift], charges: [Charge], payments: [Payment]) 
       and credits[payment.gift].allows(
         charges[payment.charge].service,
         charges[payment.charge].month,
+        charges[payment.charge].days,
       )
   })
     and (every gift in 0..credits.size {
@@ -59,7 +60,9 @@ pub fn allocate(credits: [Gift], charges: [Charge]) -> List<Payment> {
     }
   }
 
-  eligible = charges.map(charge => credits.map(gift => gift.may_pay(charge.service, charge.month)))
+  eligible = charges.map(
+    charge => credits.map(gift => gift.may_pay(charge.service, charge.month, charge.days))
+  )
   solution = solver.solve(
     credits.map(gift => gift.balance()),
     charges.map(charge => Int(charge.amount)),
@@ -111,7 +114,9 @@ fn check_allowed(credits: [Gift], charges: [Charge], payments: [Payment]) -> Boo
   for payment in payments {
     gift = credits.get(payment.gift) else return false
     charge = charges.get(payment.charge) else return false
-    if payment.amount <= 0 or not gift.may_pay(charge.service, charge.month) { return false }
+    if payment.amount <= 0 or not gift.may_pay(charge.service, charge.month, charge.days) {
+      return false
+    }
   }
 
   totals = add_up(payments, credits.size, charges.size)

@@ -3,6 +3,7 @@ part proofs/plans, proofs/reassignments
 
 import time { YearMonth }
 import ./allocation
+import ./days { Days }
 import ./gifts { Charge, Gift }
 import ./money { Cents }
 import ./months
@@ -60,10 +61,13 @@ pub spec fn Outlook.is_billed_by(self, month: YearMonth, statement: Statement) -
     })
 }
 
-// The line isn't overpaid, and each credit comes from a gift whose terms allow it.
+// The line isn't overpaid, and each credit has its gift's days, on which the terms allow it.
 pub spec fn Outlook.keeps_terms(self, month: YearMonth, line: Line) -> Bool {
   line.paid() <= line.usage and every credit in line.credits {
-    credit.amount > 0 and @gifts.get(credit.gift) is some(gift) and gift.allows(line.service, month)
+    credit.amount > 0
+      and @gifts.get(credit.gift) is some(gift)
+      and credit.days == gift.days_in(month)
+      and gift.allows(line.service, month, credit.days_in(month))
   }
 }
 
@@ -94,7 +98,7 @@ pub spec fn Outlook.permits(self, other: [Spending]) -> Bool {
     spending.amount > 0
       and spending.month >= @open_month
       and @gifts.get(spending.gift) is some(gift)
-      and gift.allows(spending.service, spending.month)
+      and gift.allows(spending.service, spending.month, Days.all_of(spending.month))
   })
     and (every name, gift in @gifts { gift.spent + spent_from(other, name) <= gift.amount })
     and (every service: ServiceId {
@@ -169,7 +173,7 @@ spec fn Outlook.is_all_credit(self, usable: [NamedGift]) -> Bool {
     })
     and (every name, gift in @gifts {
       every month: YearMonth {
-        if month >= @open_month and gift.is_good_throughout(month) {
+        if month >= @open_month and gift.days_in(month) is not none {
           any entry in usable { entry.key == name }
         }
       }
@@ -179,7 +183,7 @@ spec fn Outlook.is_all_credit(self, usable: [NamedGift]) -> Bool {
 fn Outlook.usable_gifts(self) -> List<NamedGift> {
   claim @is_all_credit(result)
 
-  var usable = @gifts.entry_list().filter(entry => entry.value.lasts_through(@open_month))
+  var usable = @gifts.entry_list().filter(entry => entry.value.lasts_into(@open_month))
   prove @is_all_credit(usable)
   usable.sort_by(entry => (entry.value.expires, entry.key[..]))
   usable
@@ -222,7 +226,12 @@ fn Outlook.charges_in(self, month: YearMonth) -> List<Charge> {
   claim @is_all_usage([month], result)
 
   @services
-    .map((service, schedule) => Charge { service, month, amount: schedule.amount_in(month) })
+    .map((service, schedule) => Charge {
+      service,
+      month,
+      days: Days.all_of(month),
+      amount: schedule.amount_in(month),
+    })
     .filter(charge => charge.amount > 0)
     .sorted_by(charge => charge.service)
 }
@@ -256,8 +265,13 @@ fn itemize(usable: [NamedGift], charges: [Charge], payments: [Payment]) -> List<
       credit_on_bills(bills, last) == paid_through(charges, payments[..done], last)
     }
 
-    credit = Credit { gift: usable[payment.gift].key, amount: Cents(payment.amount) }
-    bills[payment.charge].line.credits.push(credit)
+    payer = usable[payment.gift]
+    edit bill = bills[payment.charge]
+    bill.line.credits.push(Credit {
+      gift: payer.key,
+      amount: Cents(payment.amount),
+      days: payer.value.days_in(bill.month),
+    })
   }
 
   bills

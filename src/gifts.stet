@@ -1,5 +1,6 @@
 // A gift of credit, and the donor's terms for spending it.
 import time { Date, YearMonth }
+import ./days { Days }
 import ./money { Cents }
 import ./names { Pattern, ServiceId }
 
@@ -11,24 +12,21 @@ pub data Gift {
   spent: Cents = 0,        // What it has paid in closed months.
 } where starts <= expires and spent <= amount
 
-// What one service costs in one month.
-pub data Charge { service: ServiceId, month: YearMonth, amount: Cents }
+// What one service costs on some days of one month.
+pub data Charge { service: ServiceId, month: YearMonth, days: Days, amount: Cents }
 
 pub fn Gift.balance(self) -> Int { @amount - @spent }
 
 // The donor's terms, for claims to use. They share no code with `may_pay`, so a slip there shows.
-pub spec fn Gift.allows(self, service: ServiceId, month: YearMonth) -> Bool {
+pub spec fn Gift.allows(self, service: ServiceId, month: YearMonth, run: Days) -> Bool {
   opaque
 
-  @is_good_throughout(month) and @is_meant_for(service)
+  @is_meant_for(service) and every day in run.first..=run.last { @is_good_on(month, day) }
 }
 
-pub spec fn Gift.is_good_throughout(self, month: YearMonth) -> Bool {
-  claim if result { month.last_day() <= @expires }
-
-  every day: Date {
-    if day.year == month.year and day.month == month.month { @starts <= day <= @expires }
-  }
+pub spec fn Gift.is_good_on(self, month: YearMonth, day: Int) -> Bool {
+  1 <= day <= days.length(month)
+    and @starts <= Date { year: month.year, month: month.month, day } <= @expires
 }
 
 // One pattern has to allow both the project and the name.
@@ -41,7 +39,11 @@ pub spec fn Gift.is_meant_for(self, service: ServiceId) -> Bool {
 
 pub spec fn Gift.allows_as(self, other: Gift) -> Bool {
   every service: ServiceId {
-    every month: YearMonth { @allows(service, month) == other.allows(service, month) }
+    every month: YearMonth {
+      every run: Days {
+        @allows(service, month, run) == other.allows(service, month, run)
+      }
+    }
   }
 }
 
@@ -50,13 +52,29 @@ pub proof fn only_terms_matter(was: Gift, now: Gift) {
   claim now.allows_as(was)
 }
 
-pub fn Gift.may_pay(self, service: ServiceId, month: YearMonth) -> Bool {
-  claim result == @allows(service, month)
+pub fn Gift.may_pay(self, service: ServiceId, month: YearMonth, run: Days) -> Bool {
+  claim result == @allows(service, month, run)
 
-  // Whichever day of the month the service ran on, the gift was good that day.
+  // Whichever of those days the service ran on, the gift was good that day.
   claim every day: Date {
-    if result and day.year == month.year and day.month == month.month { @starts <= day <= @expires }
+    if result and day.year_month() == month and run.has(day.day) { @starts <= day <= @expires }
   }
+
+  @days_in(month) is some(good) and good.includes(run) and @covers(service)
+}
+
+// The days of this month that are within its dates, if any are.
+pub fn Gift.days_in(self, month: YearMonth) -> Days? {
+  claim every day: Int {
+    (result is some(good) and good.has(day)) == @is_good_on(month, day)
+  }
+
+  (first, last) = (max(@starts, month.first_day()), min(@expires, month.last_day()))
+  if first <= last { Days { first: first.day, last: last.day } } else { none }
+}
+
+pub fn Gift.covers(self, service: ServiceId) -> Bool {
+  claim result == @is_meant_for(service)
 
   // A gift never pays for a project, or for a kind of service, that its donor left out.
   claim if @purpose.all(pattern => pattern.project is some(other) and other != service.project) {
@@ -67,12 +85,8 @@ pub fn Gift.may_pay(self, service: ServiceId, month: YearMonth) -> Bool {
     not result
   }
 
-  @starts <= month.first_day()
-    and @lasts_through(month)
-    and @purpose.any(pattern => pattern.matches(service))
+  @purpose.any(pattern => pattern.matches(service))
 }
-
-pub fn Gift.lasts_through(self, month: YearMonth) -> Bool { month.last_day() <= @expires }
 
 // Whether it's yet to expire as the month begins.
 pub fn Gift.lasts_into(self, month: YearMonth) -> Bool { month <= @expires.year_month() }

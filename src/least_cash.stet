@@ -17,7 +17,11 @@ spec fn is_stranding(
     and stranded_at.size == charges.size
     and every charge in 0..charges.size {
       every gift in 0..credits.size {
-        if credits[gift].allows(charges[charge].service, charges[charge].month) {
+        if credits[gift].allows(
+          charges[charge].service,
+          charges[charge].month,
+          charges[charge].days,
+        ) {
           exhausted_at[gift] <= stranded_at[charge]
         }
       }

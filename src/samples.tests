@@ -1,5 +1,6 @@
 // Helpers that build values from the words that the console uses.
 import time { Date, YearMonth }
+import ./days { Days }
 import ./gifts { Charge, Gift }
 import ./money { Cents }
 import ./names { Pattern, ServiceId }
@@ -13,10 +14,13 @@ pub fn sample_gift(amount: Cents, starts: Str, expires: Str, purpose: Str) -> Gi
   }
 }
 
-pub fn sample_charge(service: Str, month: Str, amount: Cents) -> Charge {
+// It's for the whole month.
+pub fn sample_charge(service: Str, month_name: Str, amount: Cents) -> Charge {
+  month = YearMonth.parse(month_name) else panic("not a month")
   Charge {
     service: ServiceId.parse(service) else panic("not a service"),
-    month: YearMonth.parse(month) else panic("not a month"),
+    month,
+    days: Days.all_of(month),
     amount,
   }
 }

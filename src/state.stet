@@ -82,7 +82,8 @@ fn keeps_terms(before: State, after: State) -> Bool {
   after.closed.all_changes(before.closed, (month, _, closed) => {
     statement = closed else Statement {}
     statement.lines.all(line => line.credits.all(credit => {
-      after.gifts.get(credit.gift) is some(gift) and gift.may_pay(line.service, month)
+      after.gifts.get(credit.gift) is some(gift)
+        and gift.may_pay(line.service, month, credit.days_in(month))
     }))
   })
     and after.gifts.all_changes(before.gifts, (name, was, now) => {
@@ -97,7 +98,9 @@ fn State.payments_fit(self, name: Name, terms: Gift?) -> Bool {
   for row in @closed.all() {
     for line in row.value().lines {
       is_allowed = line.credits.all(credit => {
-        credit.gift != name or (terms is some(gift) and gift.may_pay(line.service, row.key()))
+        credit.gift != name
+          or (terms is some(gift)
+            and gift.may_pay(line.service, row.key(), credit.days_in(row.key())))
       })
 
       if not is_allowed { return false }
@@ -184,7 +187,8 @@ fn State.gift(self, name: Name) -> Gift {
   @gifts.get(name) else fail Refusal(:missing, "there is no gift named {name}")
 }
 
-// The new terms have to allow all that the gift has paid in closed months.
+// The new terms have to allow all that the gift has paid in closed months, on any of the days
+// that it had there.
 pub fn State.amend_gift(edit self, name: Name, terms: Gift) {
   claim if succeeds and (old self).is_sound() { @is_sound() }
 
@@ -206,8 +210,12 @@ fn State.check_past_payments(self, name: Name, terms: Gift) {
 
   for row in @closed.all() {
     for line in row.value().lines {
-      if line.credits.any(credit => credit.gift == name)
-          and not terms.may_pay(line.service, row.key()) {
+      is_ruled_out = line.credits.any(credit => {
+        credit.gift == name
+          and not terms.may_pay(line.service, row.key(), credit.days_in(row.key()))
+      })
+
+      if is_ruled_out {
         fail Refusal(:closed, "{name} has paid for {line.service.text()} in {row.key()}")
       }
     }

@@ -1,4 +1,5 @@
 import ./console { books_with, broken_rule, enter, send, shows }
+import ./days { Days }
 import ./samples { sample_gift }
 
 fn charity() -> State {
@@ -205,11 +206,11 @@ const first_of_2027 = YearMonth { year: 2027, month: 1 }
 
 // Closes February with one payment for the web site, and adds `recorded` to what the gift has
 // spent.
-fn close_by_hand(edit state: State, gift: Name, paid: Cents, recorded: Cents) {
+fn close_by_hand(edit state: State, gift: Name, paid: Cents, recorded: Cents, run: Days? = none) {
   line = statements.Line {
     service: ServiceId { project: "web", name: "site" },
     usage: paid,
-    credits: [statements.Credit { gift, amount: paid }],
+    credits: [statements.Credit { gift, amount: paid, days: run }],
   }
 
   state.closed.insert(months.after(first_of_2027), Statement { lines: [line] })
@@ -254,5 +255,28 @@ test "a month can't be closed with a payment outside its gift's terms" {
       amend_by_hand(edit state, "2027-01-01", expires, "*/*")
       close_by_hand(edit state, "cloud", 5, 5)
     })
+  }
+}
+
+test "a payment for part of a month is held to its days, and one from old books to all of them" {
+  cases: List<(Days?, Text, Bool)> = [
+    (Days { first: 1, last: 14 }, "2027-02-14", true),
+    (Days { first: 1, last: 14 }, "2027-02-13", false),
+    (none, "2027-02-28", true),
+    (none, "2027-02-27", false),
+  ]
+  for (run, expires, is_allowed) in cases {
+    expect is_allowed == rules_allow(state => {
+      amend_by_hand(edit state, "2027-01-01", expires, "*/*")
+      close_by_hand(edit state, "cloud", 5, 5, run)
+    })
+
+    var before = after_january(100)
+    close_by_hand(edit before, "cloud", 5, 5, run)
+    var after = copy before
+    amend_by_hand(edit after, "2027-01-01", expires, "*/*")
+    expect is_allowed == (broken_rule(before, after) is none)
+    expect send(edit before, "gift amend cloud 300 2027-01-01 {expires} */*")
+      == if is_allowed { "" } else { "error closed: cloud has paid for web/site in 2027-02" }
   }
 }

@@ -1,8 +1,18 @@
 // One month's usage and who pays for it. A planned month and a closed one have the same form.
+import time { YearMonth }
+import ./days { Days }
 import ./money { Cents }
 import ./names { Name, ServiceId }
 
-pub data Credit { gift: Name, amount: Cents }
+pub data Credit {
+  gift: Name,
+  amount: Cents,
+  // The days of the month that the gift's dates included. Once the month has closed, it has to keep
+  // them. This is none in months that closed when a gift could only pay for whole ones.
+  days: Days? = none,
+}
+
+pub fn Credit.days_in(self, month: YearMonth) -> Days { @days else Days.all_of(month) }
 
 pub data Line { service: ServiceId, usage: Cents, credits: List<Credit> = [] }
 

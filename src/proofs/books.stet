@@ -20,7 +20,7 @@ spec fn State.has_kept_terms(self) -> Bool {
         every credit in line.credits {
           @gifts.row(credit.gift) is some(gift)
             and 0 < credit.amount <= gift.spent
-            and gift.allows(line.service, month)
+            and gift.allows(line.service, month, credit.days_in(month))
         }
       }
     }
@@ -117,7 +117,7 @@ spec fn State.is_open(self, month: YearMonth) -> Bool {
 spec fn fits_terms(month: YearMonth, statement: Statement, name: Name, terms: Gift) -> Bool {
   every line in statement.lines {
     every credit in line.credits {
-      if credit.gift == name { terms.allows(line.service, month) }
+      if credit.gift == name { terms.allows(line.service, month, credit.days_in(month)) }
     }
   }
 }
@@ -144,7 +144,7 @@ proof fn closing_keeps_terms(before: State, after: State, month: YearMonth, stat
     every credit in line.credits {
       credit.amount > 0
         and before.gifts.row(credit.gift) is some(gift)
-        and gift.allows(line.service, month)
+        and gift.allows(line.service, month, credit.days_in(month))
     }
   }
 
