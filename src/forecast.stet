@@ -4,10 +4,11 @@ part proofs/plans, proofs/reassignments
 import time { YearMonth }
 import ./allocation
 import ./days { Days }
-import ./gifts { Charge, Gift }
+import ./gifts { Gift }
 import ./money { Cents }
 import ./months
 import ./names { Name, ServiceId }
+import ./proration { MonthlyCharge }
 import ./solver { Payment }
 import ./statements { Credit, Line, Statement }
 import ./usage { Schedule }
@@ -151,7 +152,7 @@ pub fn Outlook.plan_through(self, last: YearMonth) -> Plan {
   usable = @usable_gifts()
   span = months.span(@open_month, last)
   charges = @charges_during(span)
-  payments = allocation.allocate(usable.map(entry => entry.value), charges)
+  payments = proration.allocate(usable.map(entry => entry.value), charges)
   bills = itemize(usable, charges, payments)
   plan = Plan { statements: by_month(span, bills), wasted: @leftovers(usable, payments) }
   proof bills_keep_terms(self, usable, charges, payments, bills)
@@ -191,7 +192,7 @@ fn Outlook.usable_gifts(self) -> List<NamedGift> {
 
 // There's one charge for each service that uses anything in each of these months, in order of
 // month.
-spec fn Outlook.is_all_usage(self, span: [YearMonth], charges: [Charge]) -> Bool {
+spec fn Outlook.is_all_usage(self, span: [YearMonth], charges: [MonthlyCharge]) -> Bool {
   (every charge in charges {
     span.has(charge.month)
       and charge.amount > 0
@@ -212,26 +213,21 @@ spec fn Outlook.is_all_usage(self, span: [YearMonth], charges: [Charge]) -> Bool
     })
 }
 
-fn Outlook.charges_during(self, span: [YearMonth]) -> List<Charge> {
+fn Outlook.charges_during(self, span: [YearMonth]) -> List<MonthlyCharge> {
   proved require months.is_in_order(span)
   claim @is_all_usage(span, result)
 
-  var charges = List<Charge>()
+  var charges = List<MonthlyCharge>()
   for month in span { charges.append(@charges_in(month)) }
 
   charges
 }
 
-fn Outlook.charges_in(self, month: YearMonth) -> List<Charge> {
+fn Outlook.charges_in(self, month: YearMonth) -> List<MonthlyCharge> {
   claim @is_all_usage([month], result)
 
   @services
-    .map((service, schedule) => Charge {
-      service,
-      month,
-      days: Days.all_of(month),
-      amount: schedule.amount_in(month),
-    })
+    .map((service, schedule) => MonthlyCharge { service, month, amount: schedule.amount_in(month) })
     .filter(charge => charge.amount > 0)
     .sorted_by(charge => charge.service)
 }
@@ -240,7 +236,7 @@ fn Outlook.charges_in(self, month: YearMonth) -> List<Charge> {
 
 data Bill { month: YearMonth, line: Line }
 
-fn itemize(usable: [NamedGift], charges: [Charge], payments: [Payment]) -> List<Bill> {
+fn itemize(usable: [NamedGift], charges: [MonthlyCharge], payments: [Payment]) -> List<Bill> {
   claim is_itemized(usable, charges, payments, result)
   claim every name: Name {
     result.sum(bill => bill.line.paid_by(name)) == paid_in_name(usable, payments, name)
@@ -267,7 +263,7 @@ fn itemize(usable: [NamedGift], charges: [Charge], payments: [Payment]) -> List<
 
     payer = usable[payment.gift]
     edit bill = bills[payment.charge]
-    bill.line.credits.push(Credit {
+    bill.line.add(Credit {
       gift: payer.key,
       amount: Cents(payment.amount),
       days: payer.value.days_in(bill.month),

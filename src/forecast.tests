@@ -3,7 +3,7 @@ import random
 import ./console { enter, send, shows }
 import ./model {
   Day, Model, ModelChange, ModelGift, day_name, days_in, dollars, month_count, month_name, purposes,
-  service_names,
+  service_names, usage_by_day,
 }
 import ./state { State }
 
@@ -51,30 +51,47 @@ fn last_month(report: Str) -> Int {
   panic("the report has no total")
 }
 
-// Spends the gifts as a printed statement says, checking each payment, and returns its cash.
-fn settle(edit books: Model, month: Int, statement: Str) -> Int {
-  var cash = 0, billed = List.filled(service_names.size, 0)
+// Spends the gifts as a printed statement says, checking each payment, and returns each service's
+// cash.
+fn settle(edit books: Model, month: Int, statement: Str) -> List<Int> {
+  var cash = List.filled(service_names.size, 0), billed = List.filled(service_names.size, 0)
   for line in statement.lines() {
     words = line.words().list()
     service = service_names.find_where(name => name == words[0]) else continue
     billed[service] += cents(words[1])
-    var paid = 0
-    for pair in words[4..].chunks(2) {
-      edit gift = books.gifts[pair[0]]
-      gift.spent += cents(pair[1])
-      gift.paid_for.push((service, month))
-      paid += cents(pair[1])
-      expect cents(pair[1]) > 0 and gift.allows(service, month) and gift.spent <= gift.amount
-    }
+    credits = words[4..].chunks(2).map(pair => (copy pair[0], cents(pair[1])))
+    expect Map.of_pairs(credits).size == credits.size
+    spend_by_day(edit books, service, month, credits)
 
+    paid = credits.sum(((_, amount)) => amount)
     owed = cents(words[1]) - paid
     expect owed >= 0 and paid == cents(words[2]) and owed == cents(words[3])
-    cash += owed
+    cash[service] += owed
   }
 
   expect billed == books.usage_in(month)
-  expect shows(statement, ["total {totals(books, month, cash)}"])
+  expect shows(statement, ["total {totals(books, month, cash.sum())}"])
   cash
+}
+
+// Finds days for all of a line's credits, with no day paid twice. If there's any way to, it works
+// to give the first gift to expire the earliest usage that's left.
+fn spend_by_day(edit books: Model, service: Int, month: Int, credits: [(Text, Int)]) {
+  var unpaid = usage_by_day(books.usage_in(month)[service], month)
+  for (name, amount) in credits.sorted_by(((name, _)) => books.gifts[name].expires) {
+    edit gift = books.gifts[name]
+    var left = amount
+    for before, edit usage in unpaid {
+      if not gift.allows(service, (month, before + 1)) { continue }
+      gift.paid_for.push((service, (month, before + 1)))
+      share = min(left, usage)
+      usage -= share
+      left -= share
+    }
+
+    gift.spent += amount
+    expect amount > 0 and left == 0 and gift.spent <= gift.amount
+  }
 }
 
 fn totals(books: Model, month: Int, cash: Int) -> Text {
@@ -134,12 +151,12 @@ fn History.check_plan(edit self, books: Model, proposal: Str, reviewed: Int) {
     "cash through {month_name(last)} {dollars(best.total_cash())}",
     "credit wasted {dollars(best.wasted)}",
   ]
-  for month, cash in books.figures(max(last, reviewed)).cash {
+  for month, cash in books.figures(max(last, reviewed)).cash_by_service {
     statement = @send("month {month_name(month)} {proposal}")
     expect statement.starts_with("{month_name(month)} is planned")
     expect settle(edit future, month, statement) == cash
     if month <= last {
-      wanted.push("{month_name(month)} {totals(books, month, cash)}")
+      wanted.push("{month_name(month)} {totals(books, month, cash.sum())}")
     }
   }
 
@@ -204,7 +221,7 @@ fn History.some_cents(edit self, usual_limit: Int) -> Int {
 // Most days are at an end of the month, or just miss it.
 fn History.some_day(edit self, month: Int) -> Day {
   last = days_in(month)
-  (month, [1, 1, 2, 15, last - 1, last, last][@rng.below(7)])
+  (month, [1, 1, 2, 15, 1 + @rng.below(last), last - 1, last, last][@rng.below(8)])
 }
 
 // It may have begun or expired before the open month, and may not last a whole month.
@@ -258,17 +275,19 @@ fn History.add_gift(edit self) {
 fn History.amend_gift(edit self) {
   (name, other) = (@some_gift_name(), @some_gift())
   var gift = @model.gifts.get(name) else other
-  match @rng.below(5) {
+  match @rng.below(7) {
     0 => gift.amount = other.amount
     1 => gift.amount = max(gift.spent - @rng.below(2), 0)
     2 => gift.starts = min(other.starts, gift.expires)
     3 => gift.expires =
       max(if @rng.below(2) == 0 { other.starts } else { other.expires }, gift.starts)
+    4 => gift.starts = min(@some_day(gift.starts.0), gift.expires)
+    5 => gift.expires = max(@some_day(gift.expires.0), gift.starts)
     else => gift.purpose = other.purpose
   }
 
-  is_fair = gift.spent <= gift.amount
-    and gift.paid_for.all(((service, month)) => gift.allows(service, month))
+  is_fair =
+    gift.spent <= gift.amount and gift.paid_for.all(((service, day)) => gift.allows(service, day))
   refusal: Str? = if not @model.gifts.has(name) {
     "missing"
   } else if is_fair {
@@ -357,12 +376,13 @@ fn History.close(edit self) {
   @model.actuals.clear()
   var best = @model.figures(month_count - 1)
   waste = @model.waste_by_gift(month_count - 1)
-  expect settle(edit @model, month, @reply) == best.cash[month]
+  expect settle(edit @model, month, @reply) == best.cash_by_service[month]
   @model.closed[month] = @reply
   @model.open += 1
 
   // Freezing the month hasn't cost any of the later ones anything, or left a gift to waste more.
   best.cash.swap_remove(month)
+  best.cash_by_service.swap_remove(month)
   expect @model.figures(month_count - 1) == best
   expect @model.waste_by_gift(month_count - 1) == waste
 }

@@ -22,7 +22,7 @@ pub const purposes: List<Purpose> = [
 pub fn month_name(month: Int) -> Text { "{2026 + month / 12}-{(month % 12 + 1).zero_pad(2)}" }
 
 pub fn days_in(month: Int) -> Int {
-  if month_name(month) == "2028-02" { return 29 }
+  if month == 25 { return 29 }  // February 2028.
   [31, 28, 31, 30, 31, 30, 31, 31, 30, 31, 30, 31][month % 12]
 }
 
@@ -41,11 +41,20 @@ pub data ModelGift {
   expires: Day,
   purpose: Purpose,
   spent: Int = 0,
-  paid_for: List<(Int, Int)> = [],  // Each service and month that it has paid for.
+  // Each service that it has paid for, with each day that it had in that month.
+  paid_for: List<(Int, Day)> = [],
 }
 
-pub fn ModelGift.allows(self, service: Int, month: Int) -> Bool {
-  @starts <= (month, 1) and (month, days_in(month)) <= @expires and @purpose.services.has(service)
+pub fn ModelGift.is_good_on(self, day: Day) -> Bool { @starts <= day <= @expires }
+
+pub fn ModelGift.allows(self, service: Int, day: Day) -> Bool {
+  @is_good_on(day) and @purpose.services.has(service)
+}
+
+// Days 1 through K use K / D of the month's usage, rounded down.
+pub fn usage_by_day(usage: Int, month: Int) -> List<Int> {
+  count = days_in(month)
+  List.filled_by(count, before => usage * (before + 1) / count - usage * before / count)
 }
 
 pub data ModelChange { service: Int, amount: Int, from: Int, through: Int? }
@@ -78,14 +87,23 @@ pub fn Model.usage_in(self, month: Int) -> List<Int> {
 }
 
 // What the best plan comes to, up to some last month.
-pub data Figures { cash: Map<Int, Int>, wasted: Int }
+pub data Figures { cash: Map<Int, Int>, cash_by_service: Map<Int, List<Int>>, wasted: Int }
+
+// A set of gifts is a number, with a bit for each.
+fn set_of(gifts: [ModelGift], is_in: fn(ModelGift) -> Bool) -> Int {
+  var set = 0
+  for at, gift in gifts {
+    if is_in(gift) { set += 1 << at }
+  }
+
+  set
+}
 
 // Whatever only some set of gifts may pay, beyond what that set has left, has to be cash. By Hall's
-// theorem, the largest such shortfall up to a month is the least that can be owed by then.
+// theorem, the largest such shortfall up to a month is the least that can be owed by then. Within a
+// month, the same goes for the services in order of name.
 pub fn Model.figures(self, last: Int) -> Figures {
   gifts = @gifts.values()
-
-  // A set of gifts is a number, with a bit for each.
   var shortfalls = List.filled(1 << gifts.size, 0)
   for set, edit shortfall in shortfalls {
     for at, gift in gifts {
@@ -93,26 +111,43 @@ pub fn Model.figures(self, last: Int) -> Figures {
     }
   }
 
-  var cash = Map<Int, Int>(), used = 0, owed = 0
+  var cash = Map<Int, Int>(), cash_by_service = Map<Int, List<Int>>(), used = 0, owed = 0
   for month in @open..=last {
-    for service, amount in @usage_in(month) {
-      used += amount
-      var payers = 0
-      for at, gift in gifts {
-        if gift.allows(service, month) { payers += 1 << at }
+    good = List.filled_by(
+      days_in(month),
+      before => set_of(gifts, gift => gift.is_good_on((month, before + 1))),
+    )
+    var bills = List<Int>()
+    for service, usage in @usage_in(month) {
+      used += usage
+      meant = set_of(gifts, gift => gift.purpose.services.has(service))
+      var by_payers = Map<Int, Int>()
+      if usage > 0 {
+        for day, amount in usage_by_day(usage, month) {
+          by_payers.get_or_insert(good[day] & meant, 0) += amount
+        }
       }
 
-      for set, edit shortfall in shortfalls {
-        if set & payers == payers { shortfall += amount }
+      for payers, amount in by_payers {
+        for set, edit shortfall in shortfalls {
+          if set & payers == payers { shortfall += amount }
+        }
       }
+
+      worst = shortfalls.max() else panic("there's always the empty set")
+      bills.push(worst - owed)
+      owed = worst
     }
 
-    worst = shortfalls.max() else panic("there's always the empty set")
-    cash[month] = worst - owed
-    owed = worst
+    cash[month] = bills.sum()
+    cash_by_service[month] = bills
   }
 
-  Figures { cash, wasted: gifts.sum(gift => gift.amount - gift.spent) - (used - owed) }
+  Figures {
+    cash,
+    cash_by_service,
+    wasted: gifts.sum(gift => gift.amount - gift.spent) - (used - owed),
+  }
 }
 
 // What each gift has to waste, if none is ever spent in place of one that expires sooner. The gifts

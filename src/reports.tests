@@ -8,19 +8,19 @@ test "a plan gives the first cash bill, the waste, and each month's totals" {
     "service set web/site 100 2027-01 2027-10",
   ])
   expect send(edit state, "plan") == """
-    first cash bill       50.00 in 2027-04
-    cash through 2027-12  1050.00
-    credit wasted         300.00
+    first cash bill       25.81 in 2027-04
+    cash through 2027-12  1025.81
+    credit wasted         275.81
 
     gift    expires     amount  spent  planned  wasted
     cloud   2027-06-30  450.00   0.00   450.00    0.00
-    health  2027-03-15  400.00   0.00   100.00  300.00
+    health  2027-03-15  400.00   0.00   124.19  275.81
 
     month     usage  credit    cash
     2027-01  150.00  150.00    0.00
     2027-02  150.00  150.00    0.00
     2027-03  150.00  150.00    0.00
-    2027-04  150.00  100.00   50.00
+    2027-04  150.00  124.19   25.81
     2027-05  150.00    0.00  150.00
     2027-06  150.00    0.00  150.00
     2027-07  150.00    0.00  150.00

@@ -177,7 +177,9 @@ test "old books with over 200 unexpired gifts plan and close, and just can't add
     expect send(edit state, line) == "error limit: the books hold 200 unexpired gifts at most"
   }
 
-  enter(edit state, ["plan", "close 2027-01"])
+  // The short gifts pay 150 in January and 1 in February, and the long ones hold 200.
+  expect shows(send(edit state, "plan"), ["first cash bill 269.00 in 2027-02"])
+  expect shows(send(edit state, "close 2027-01"), ["total 310.00 310.00 0.00"])
 }
 
 test "after a hundred years no more months close, and the oldest payment still binds its gift" {

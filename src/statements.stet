@@ -48,6 +48,14 @@ pub fn Line.cash(self) -> Int {
   @usage - @credit()
 }
 
+// A line names each gift once, with all that it paid.
+pub fn Line.add(edit self, credit: Credit) {
+  match @credits.find_last_where(each => each.gift == credit.gift) {
+    some(at) => @credits[at].amount += credit.amount
+    none => @credits.push(credit)
+  }
+}
+
 pub fn Statement.usage(self) -> Int {
   claim result == @used()
 

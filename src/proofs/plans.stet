@@ -7,7 +7,7 @@ spec fn paid_in_name(usable: [NamedGift], payments: [Payment], name: Name) -> In
   payments.sum(payment => if usable.get(payment.gift)?.key == name { payment.amount } else { 0 })
 }
 
-spec fn paid_through(charges: [Charge], payments: [Payment], last: YearMonth) -> Int {
+spec fn paid_through(charges: [MonthlyCharge], payments: [Payment], last: YearMonth) -> Int {
   payments.sum(payment => if charges.get(payment.charge) is some(charge) and charge.month <= last {
     payment.amount
   } else {
@@ -22,7 +22,7 @@ spec fn credit_on_bills(bills: [Bill], last: YearMonth) -> Int {
 // Each charge has its bill, whose credits are the payments for it.
 spec fn is_itemized(
   usable: [NamedGift],
-  charges: [Charge],
+  charges: [MonthlyCharge],
   payments: [Payment],
   bills: [Bill],
 ) -> Bool {
@@ -56,12 +56,12 @@ spec fn is_grouped(bills: [Bill], statements: Map<YearMonth, Statement>) -> Bool
 proof fn bills_keep_terms(
   outlook: Outlook,
   usable: [NamedGift],
-  charges: [Charge],
+  charges: [MonthlyCharge],
   payments: [Payment],
   bills: [Bill],
 ) {
   require outlook.is_all_credit(usable)
-  require allocation.is_allowed(usable.map(entry => entry.value), charges, payments)
+  require proration.is_allowed(usable.map(entry => entry.value), charges, payments)
   require is_itemized(usable, charges, payments, bills)
   claim every bill in bills { outlook.keeps_terms(bill.month, bill.line) }
 }
@@ -71,9 +71,14 @@ proof fn same_gift(usable: [NamedGift], payments: [Payment], at: Int) {
   claim paid_in_name(usable, payments, usable[at].key) == allocation.paid_by(payments, at)
 }
 
-proof fn gifts_last(outlook: Outlook, usable: [NamedGift], charges: [Charge], payments: [Payment]) {
+proof fn gifts_last(
+  outlook: Outlook,
+  usable: [NamedGift],
+  charges: [MonthlyCharge],
+  payments: [Payment],
+) {
   require outlook.is_all_credit(usable)
-  require allocation.is_allowed(usable.map(entry => entry.value), charges, payments)
+  require proration.is_allowed(usable.map(entry => entry.value), charges, payments)
   claim every name, gift in outlook.gifts {
     gift.spent + paid_in_name(usable, payments, name) <= gift.amount
   } by {
@@ -88,7 +93,7 @@ proof fn gifts_last(outlook: Outlook, usable: [NamedGift], charges: [Charge], pa
 proof fn statements_are_whole(
   outlook: Outlook,
   span: [YearMonth],
-  charges: [Charge],
+  charges: [MonthlyCharge],
   bills: [Bill],
   statements: Map<YearMonth, Statement>,
 ) {

@@ -9,7 +9,7 @@ proof fn no_reassignment_is_better(
   last: YearMonth,
   usable: [NamedGift],
   span: [YearMonth],
-  charges: [Charge],
+  charges: [MonthlyCharge],
   payments: [Payment],
 ) {
   require every _, gift in outlook.gifts { gift.expires.year_month() < last }
@@ -17,9 +17,8 @@ proof fn no_reassignment_is_better(
   require outlook.is_all_credit(usable) and outlook.is_all_usage(span, charges)
   require every other: List<Payment> {
     every count in 0..=charges.size {
-      if allocation.is_allowed(usable.map(entry => entry.value), charges, other) {
-        allocation.cash_owed(charges, payments, count)
-          <= allocation.cash_owed(charges, other, count)
+      if proration.is_allowed(usable.map(entry => entry.value), charges, other) {
+        allocation.credit_for_first(other, count) <= allocation.credit_for_first(payments, count)
       }
     }
   }
@@ -45,7 +44,7 @@ proof fn no_reassignment_is_better(
 
 // ## Writing a reassignment as payments
 
-spec fn has_place(usable: [NamedGift], charges: [Charge], spending: Spending) -> Bool {
+spec fn has_place(usable: [NamedGift], charges: [MonthlyCharge], spending: Spending) -> Bool {
   (any entry in usable { entry.key == spending.gift })
     and (any charge in charges {
       charge.service == spending.service and charge.month == spending.month
@@ -57,7 +56,7 @@ proof fn finds_place(
   last: YearMonth,
   usable: [NamedGift],
   span: [YearMonth],
-  charges: [Charge],
+  charges: [MonthlyCharge],
   other: [Spending],
   spending: Spending,
 ) {
@@ -70,7 +69,7 @@ proof fn finds_place(
 
 spec fn is_same(
   usable: [NamedGift],
-  charges: [Charge],
+  charges: [MonthlyCharge],
   spending: Spending,
   payment: Payment,
 ) -> Bool {
@@ -84,7 +83,7 @@ spec fn is_same(
 
 spec fn are_same(
   usable: [NamedGift],
-  charges: [Charge],
+  charges: [MonthlyCharge],
   other: [Spending],
   payments: [Payment],
 ) -> Bool {
@@ -92,7 +91,7 @@ spec fn are_same(
     and every at in 0..other.size { is_same(usable, charges, other[at], payments[at]) }
 }
 
-spec fn by_position(usable: [NamedGift], charges: [Charge], other: [Spending]) -> [Payment] {
+spec fn by_position(usable: [NamedGift], charges: [MonthlyCharge], other: [Spending]) -> [Payment] {
   opaque
 
   require usable.size <= 1 << 48 and charges.size <= 1 << 48
@@ -112,13 +111,13 @@ proof fn stays_allowed(
   outlook: Outlook,
   usable: [NamedGift],
   span: [YearMonth],
-  charges: [Charge],
+  charges: [MonthlyCharge],
   other: [Spending],
   payments: [Payment],
 ) {
   require outlook.is_all_credit(usable) and outlook.is_all_usage(span, charges)
   require outlook.permits(other) and are_same(usable, charges, other, payments)
-  claim allocation.is_allowed(usable.map(entry => entry.value), charges, payments)
+  claim proration.is_allowed(usable.map(entry => entry.value), charges, payments)
 
   prove every at, entry in usable {
     allocation.paid_by(payments, at) == spent_from(other, entry.key)
@@ -133,7 +132,7 @@ proof fn stays_allowed(
 
 proof fn same_through(
   usable: [NamedGift],
-  charges: [Charge],
+  charges: [MonthlyCharge],
   other: [Spending],
   payments: [Payment],
   last: YearMonth,
@@ -147,7 +146,12 @@ proof fn same_through(
 }
 
 // The charges are in order of month, so those up to any month are the first so many.
-proof fn leading_charges(charges: [Charge], payments: [Payment], last: YearMonth, count: Int) {
+proof fn leading_charges(
+  charges: [MonthlyCharge],
+  payments: [Payment],
+  last: YearMonth,
+  count: Int,
+) {
   require 0 <= count <= charges.size
   require every at, charge in charges { (charge.month <= last) == (at < count) }
   claim paid_through(charges, payments, last) == allocation.credit_for_first(payments, count)
