@@ -33,6 +33,12 @@ fn send(connection: Str, line: Str) -> Text {
 
 fn is_ok(reply: Str) -> Bool { reply.lines().last() == "ok" }
 
+fn restart() {
+  power_loss()
+  start([])
+  log_in("after")
+}
+
 // A change whose reply was lost may still be on its way to disk, and could land between two reads.
 fn log_in_after(reply: Str) {
   if reply.is_empty() { wait(30s) }
@@ -143,10 +149,87 @@ test "a line that's too long ends the connection" {
 test "a confirmed gift survives a power failure" {
   with_server(() => {
     expect is_ok(send("a", add_cloud))
-    power_loss()
-    start([])
-    log_in("after")
+    restart()
     expect send("after", "gifts").contains("cloud  250.00")
+  })
+}
+
+test "a gift keeps the days that it had when a month closed, and days added later can go again" {
+  with_server(() => {
+    for line in [
+      "begin 2027-03",
+      "gift add y1 5000 2027-01-01 2027-03-14 */*",
+      "service set web/site 400 2027-03",
+      "actual 2027-03 web/site 310",
+    ] {
+      expect is_ok(send("a", line))
+    }
+
+    march = send("a", "close 2027-03")
+    expect shows(march, ["web/site 310.00 140.00 170.00 y1 140.00"])
+
+    (shorten, refused) = (
+      "gift amend y1 5000 2027-01-01 2027-03-13 */*",
+      "error closed: y1 has paid for web/site in 2027-03\n",
+    )
+    for (line, reply) in [
+      ("gift add y2 5000 2027-03-15 2028-03-14 */*", "ok\n"),
+      (shorten, refused),
+      ("gift amend y1 5000 2027-01-01 2027-03-31 */*", "ok\n"),
+    ] {
+      expect send("a", line) == reply and send("a", "month 2027-03") == march
+    }
+
+    restart()
+    expect send("after", shorten) == refused
+    expect is_ok(send("after", "gift amend y1 5000 2027-01-01 2027-03-14 */*"))
+    expect send("after", "month 2027-03") == march
+  })
+}
+
+// The program wrote these files before it prorated part months, from these commands:
+//
+//     begin 2027-01
+//     gift add trial 500 2027-01-15 2027-02-14 */*
+//     gift add health 100 2026-12-15 2027-02-14 clinic/*
+//     service set web/site 280 2027-01
+//     service set clinic/db 100 2027-01 2027-01
+//     actual 2027-01 web/site 280
+//     actual 2027-01 clinic/db 100
+//     close 2027-01
+const old_books: [(Str, [u8])] = embed "../test/old_books/"
+
+test "old books keep their closed months, and their open ones are prorated" {
+  settings: List<Text> = ["RUNWAY_TOKEN={token}", "--listen", "127.0.0.1:8090"]
+  paths = old_books.map(((name, _)) => "data/{name}")
+  files = List.filled_by(paths.size, at => (paths[at][..], old_books[at].1))
+  scenarios.run(main, settings: settings, files: files, () => {
+    log_in("a")
+    january = send("a", "month 2027-01")
+    expect shows(january, [
+      "web/site 280.00 0.00 280.00",
+      "clinic/db 100.00 100.00 0.00 health 100.00",
+    ])
+    expect shows(send("a", "month 2027-02"), ["web/site 280.00 140.00 140.00 trial 140.00"])
+    expect shows(send("a", "plan"), ["credit wasted 360.00"])
+
+    // A gift that paid for January had all of it, and one that paid nothing is bound to none.
+    for dates in ["2027-01-02 2027-02-14", "2026-12-15 2027-01-30"] {
+      expect send("a", "gift amend health 100 {dates} clinic/*").starts_with("error closed")
+    }
+
+    for line in [
+      "gift amend health 100 2027-01-01 2027-01-31 clinic/*",
+      "gift amend trial 500 2027-02-01 2027-02-14 */*",
+      "actual 2027-02 web/site 280",
+      "close 2027-02",
+    ] {
+      expect is_ok(send("a", line))
+    }
+
+    restart()
+    expect send("after", "month 2027-01") == january
+    expect shows(send("after", "history"), ["2027-02 280.00 140.00 140.00"])
   })
 }
 
@@ -229,9 +312,7 @@ test "every kind of change survives a power failure once it's confirmed" {
   with_server(() => {
     fill_books()
     expect is_ok(send("a", change))
-    power_loss()
-    start([])
-    log_in("after")
+    restart()
     expect whole_books("after") == whole_books_after(entries + [change])
     expect whole_books("after") != whole_books_after(entries)
   })
@@ -286,9 +367,7 @@ test "a command that's refused partway leaves nothing behind, even after a resta
     expect whole_books("b") == books
 
     expect is_ok(send("a", "service set old/0 0 2027-01"))  // A later save doesn't carry it along.
-    power_loss()
-    start([])
-    log_in("after")
+    restart()
     expect whole_books("after") == books
   })
 }

@@ -78,3 +78,19 @@ test "within a month, credit goes by the service's name and not by the day" {
     "web/site 300.00 0.00 300.00",
   ])
 }
+
+test "a gift that paid anything in a closed month keeps all the days that it had there" {
+  var state = books_from("2027-04", [
+    "gift add a 0.01 2027-04-06 2027-04-20 */*",
+    "gift add b 10 2027-04-11 2027-04-12 clinic/*",  // It pays nothing.
+    "service set web/site 300 2027-04",
+    "actual 2027-04 web/site 300",
+    "close 2027-04",
+    "gift amend b 10 2027-05-01 2027-05-01 clinic/*",
+    "gift amend a 0.01 2027-03-01 2027-05-31 */*",
+    "gift amend a 0.01 2027-04-06 2027-04-20 */*",
+  ])
+  dates = each("2027-04-07 2027-04-30", "2027-04-01 2027-04-19")
+  expect send(edit state, "gift amend a 0.01 {dates} */*")
+    == "error closed: a has paid for web/site in 2027-04"
+}
