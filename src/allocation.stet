@@ -3,6 +3,7 @@
 part least_cash
 
 import ./gifts { Charge, Gift }
+import ./names { ServiceId }
 import ./solver { Payment, Solution }
 
 // ## What an allocation has to be
@@ -60,9 +61,7 @@ pub fn allocate(credits: [Gift], charges: [Charge]) -> List<Payment> {
     }
   }
 
-  eligible = charges.map(
-    charge => credits.map(gift => gift.may_pay(charge.service, charge.month, charge.days))
-  )
+  eligible = eligibility(credits, charges)
   solution = solver.solve(
     credits.map(gift => gift.balance()),
     charges.map(charge => Int(charge.amount)),
@@ -88,6 +87,25 @@ pub fn allocate(credits: [Gift], charges: [Charge]) -> List<Payment> {
   }
 
   solution.payments
+}
+
+// Matching patterns is most of the work, so that's done once for each service.
+fn eligibility(credits: [Gift], charges: [Charge]) -> List<List<Bool>> {
+  var covered = Map<ServiceId, List<Bool>>(), rows = List<List<Bool>>()
+  for charge in charges {
+    is_covered = covered.get_or_insert_by(
+      charge.service,
+      () => credits.map(gift => gift.covers(charge.service)),
+    )
+    rows.push(
+      List.filled_by(
+        credits.size,
+        at => is_covered[at] and credits[at].is_good_for(charge.month, charge.days),
+      )
+    )
+  }
+
+  rows
 }
 
 // ## Checking it

@@ -60,7 +60,11 @@ pub fn Gift.may_pay(self, service: ServiceId, month: YearMonth, run: Days) -> Bo
     if result and day.year_month() == month and run.has(day.day) { @starts <= day <= @expires }
   }
 
-  @days_in(month) is some(good) and good.includes(run) and @covers(service)
+  @is_good_for(month, run) and @covers(service)
+}
+
+pub fn Gift.is_good_for(self, month: YearMonth, run: Days) -> Bool {
+  @days_in(month) is some(good) and good.includes(run)
 }
 
 // The days of this month that are within its dates, if any are.

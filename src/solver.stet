@@ -7,6 +7,7 @@
 //
 // graph.Network's flows don't serve here: they have 32-bit amounts, and don't give the cut for each
 // run of leading charges that `exhausted_at` does.
+import bitset { BitSet }
 
 pub data Payment { gift: Size, charge: Size, amount: Int }
 
@@ -22,6 +23,7 @@ type Search {
   spare: List<Int>,
   paid: List<Map<Size, Int>>,  // By gift, and then by charge.
   movable: List<List<Int>>,    // `movable[a][b]` is how much of what a pays, b may pay instead.
+  links: List<BitSet>,         // `links[a]` has each b for which that isn't 0.
   exhausted_at: List<Size>,
 }
 
@@ -32,6 +34,7 @@ pub fn solve(balances: [Int], costs: [Int], eligible: [List<Bool>]) -> Solution 
     spare: balances,
     paid: List.filled(balances.size, Map<Size, Int>()),
     movable: List.filled(balances.size, List.filled(balances.size, 0)),
+    links: List.filled(balances.size, BitSet.new()),
     exhausted_at: List.filled(balances.size, Size(costs.size)),
   }
 
@@ -62,7 +65,7 @@ fn Search.cover(edit self, charge: Size, cost: Int) {
 // with credit to spare. If there's none, every gift that was reached is exhausted for good, and
 // later searches skip it.
 fn Search.find_chain(edit self, charge: Size) -> List<Size>? {
-  var reached = List<Size>(), unreached = List<Size>(), payer: Size? = none
+  var reached = List<Size>(), unreached = BitSet.new(), payer: Size? = none
   for gift, is_eligible in @eligible[charge] {
     if @exhausted_at[gift] < charge { continue }
     if is_eligible and @spare[gift] > 0 {
@@ -70,7 +73,7 @@ fn Search.find_chain(edit self, charge: Size) -> List<Size>? {
       break
     }
 
-    if is_eligible { reached.push(gift) } else { unreached.push(gift) }
+    if is_eligible { reached.push(gift) } else { unreached.add(gift) }
   }
 
   // No chain leads from a gift to an earlier one with credit to spare, or that one would have been
@@ -79,8 +82,13 @@ fn Search.find_chain(edit self, charge: Size) -> List<Size>? {
   while visited < reached.size {
     from = reached[visited]
     visited += 1
-    for to in unreached {
-      if @movable[from][to] == 0 { continue }
+    if not @links[from].has_any(unreached) { continue }
+
+    var next = copy @links[from]
+    next.retain_all(unreached)
+    unreached.remove_all(next)
+    for to in next.iter() {
+      if payer is some(best) and best < to { break }
       previous[to] = from
       if @spare[to] > 0 {
         payer = to
@@ -89,8 +97,6 @@ fn Search.find_chain(edit self, charge: Size) -> List<Size>? {
 
       reached.push(to)
     }
-
-    unreached.retain(gift => previous[gift] is none and gift < (payer else @spare.size))
   }
 
   if payer is some(last) { return chain_to(last, previous) }
@@ -125,6 +131,10 @@ fn Search.pay(edit self, gift: Size, charge: Size, amount: Int) {
   if total == 0 { @paid[gift].swap_remove(charge) } else { @paid[gift][charge] = total }
 
   for other, is_eligible in @eligible[charge] {
-    if is_eligible { @movable[gift][other] += amount }
+    if not is_eligible { continue }
+    edit movable = @movable[gift][other]
+    if movable == 0 { @links[gift].add(other) }
+    movable += amount
+    if movable == 0 { @links[gift].remove(other) }
   }
 }

@@ -1,4 +1,5 @@
 // Runs the built server with the largest books that it allows, and then kills and restarts it.
+// Every reply has to come within ten seconds.
 import exec
 import net
 import settings
@@ -9,10 +10,16 @@ const count = 200  // Of gifts, and of services.
 
 // Returns the reply's body with its padding squeezed out, and panics if the command is refused.
 fn send(edit connection: listener.Connection, command: Str) -> Text {
+  deadline = Clock.monotonic() + 10s
   connection.send("{command}\n")
   var body = ""
   loop {
     line = connection.read_line(100_000).utf8_lossy()
+    if Clock.monotonic() > deadline {
+      Log.line("{command}: over ten seconds")
+      panic("a reply was late")
+    }
+
     if line == "ok" { return body }
     if not line.starts_with("  ") {
       Log.line("{command}: {line}")
@@ -59,15 +66,47 @@ fn check_books(edit connection: listener.Connection) {
   expect_line(edit connection, "plan", "first cash bill 0.01 in 2036-12")
 }
 
+// A day in the middle of the month that's this many after January 2027.
+fn mid_month(month: Int, n: Int) -> Text {
+  "{2027 + month / 12}-{(month % 12 + 1).zero_pad(2)}-{(2 + n % 26).zero_pad(2)}"
+}
+
+// Each gift covers every service, by its last pattern, and no two gifts start or expire on the same
+// day. So every service's months are cut in 400 places. Only the first and last months owe cash.
+fn try_part_months(edit connection: listener.Connection) {
+  _ = send(edit connection, "begin 2027-01")
+  misses = List.filled_by(31, step => service(count + step)).join(" ")
+  for n in 0..count {
+    dates = "{mid_month(n * 60 / count, n)} {mid_month(120 - n * 60 / count, n)}"
+    _ = send(edit connection, "gift add {n.zero_pad(3)} 50000 {dates} {misses} */*")
+    _ = send(edit connection, "service set {service(n)} 31 2027-01")
+    _ = send(edit connection, "actual 2027-01 {service(n)} 62")
+  }
+
+  // The gifts run from 2 January 2027 through 5 January 2037.
+  expect_line(edit connection, "plan", "cash through 2037-02 11600.00")
+  expect_line(
+    edit connection,
+    "propose p {service(0)} 62 2027-02",
+    "it begins to cost real money in 2037-01",
+  )
+  expect_line(edit connection, "month 2037-01 p", "total 6231.00 1005.00 5226.00")
+  expect_line(edit connection, "close 2027-01", "total 12400.00 12000.00 400.00")
+}
+
+type Stage = fill | restart | part_months
+
 fn main() {
   program = Env.get("PROGRAM") else panic("PROGRAM isn't set")
   port = settings.port("PORT") else panic("PORT isn't set")
-  for is_restart in [false, true] {
+  for stage in Stage.all {
     command = exec.any_program("env", [
       "RUNWAY_TOKEN={token}",
       copy Str(program),
       "--listen",
       "127.0.0.1:{port}",
+      "--data",
+      if stage == :part_months { "parts" } else { "data" },
     ])
     :started(server) = exec.start(command, exec.Start { output: :pipe, error: :inherit })
       else panic("the server didn't start")
@@ -76,12 +115,16 @@ fn main() {
     socket = net.connect("127.0.0.1", port)
     var connection = listener.wrap_outgoing(socket.id(), 60s)
     _ = send(edit connection, "login {token}")
-    if is_restart {
-      check_books(edit connection)
-      if exec.stop(server, :term, 20s) is not :exited(0) { panic("the server didn't stop cleanly") }
-    } else {
-      fill_books(edit connection)
+    match stage {
+      :fill => fill_books(edit connection)
+      :restart => check_books(edit connection)
+      :part_months => try_part_months(edit connection)
+    }
+
+    if stage == :fill {
       _ = exec.stop(server, :kill, 20s)
+    } else if exec.stop(server, :term, 20s) is not :exited(0) {
+      panic("the server didn't stop cleanly")
     }
   }
 }
