@@ -24,6 +24,8 @@ type Search {
   paid: List<Map<Size, Int>>,  // By gift, and then by charge.
   movable: List<List<Int>>,    // `movable[a][b]` is how much of what a pays, b may pay instead.
   links: List<BitSet>,         // `links[a]` has each b for which that isn't 0.
+  // Once a has handed anything to b, `shared[a][b]` has the positions in `paid[a]` that b may pay.
+  shared: List<Map<Size, BitSet>>,
   exhausted_at: List<Size>,
 }
 
@@ -35,6 +37,7 @@ pub fn solve(balances: [Int], costs: [Int], eligible: [List<Bool>]) -> Solution 
     paid: List.filled(balances.size, Map<Size, Int>()),
     movable: List.filled(balances.size, List.filled(balances.size, 0)),
     links: List.filled(balances.size, BitSet.new()),
+    shared: List.filled(balances.size, Map<Size, BitSet>()),
     exhausted_at: List.filled(balances.size, Size(costs.size)),
   }
 
@@ -111,12 +114,17 @@ fn chain_to(last: Size, previous: [Size?]) -> List<Size> {
 }
 
 fn Search.hand_over(edit self, from: Size, to: Size, amount: Int) {
-  // This goes backward because removing an entry moves the last one into its place.
-  var left = amount, position = @paid[from].size
+  if not @shared[from].has(to) {
+    edit positions = @shared[from].get_or_insert(to, BitSet.new())
+    for position, charge in @paid[from].keys() {
+      if @eligible[charge][to] { positions.add(position) }
+    }
+  }
+
+  var left = amount
   while left > 0 {
-    position -= 1
+    position = @shared[from][to].last() else panic("`movable` counts only what's shared")
     charge = @paid[from].key_at(position)
-    if not @eligible[charge][to] { continue }
     share = min(left, @paid[from].value_at(position))
     @pay(from, charge, -share)
     @pay(to, charge, share)
@@ -127,14 +135,30 @@ fn Search.hand_over(edit self, from: Size, to: Size, amount: Int) {
 // A negative amount takes a payment back.
 fn Search.pay(edit self, gift: Size, charge: Size, amount: Int) {
   @spare[gift] -= amount
-  total = (@paid[gift].get(charge) else 0) + amount
-  if total == 0 { @paid[gift].swap_remove(charge) } else { @paid[gift][charge] = total }
-
+  @record(gift, charge, (@paid[gift].get(charge) else 0) + amount)
   for other, is_eligible in @eligible[charge] {
     if not is_eligible { continue }
     edit movable = @movable[gift][other]
     if movable == 0 { @links[gift].add(other) }
     movable += amount
     if movable == 0 { @links[gift].remove(other) }
+  }
+}
+
+// Sets what the gift pays for the charge, and keeps `shared` in step.
+fn Search.record(edit self, gift: Size, charge: Size, total: Int) {
+  edit paid = @paid[gift]
+  position = paid.position(charge) else paid.size
+  if total > 0 {
+    paid[charge] = total
+    for other, edit positions in @shared[gift] {
+      if @eligible[charge][other] { positions.add(position) }
+    }
+  } else {
+    paid.swap_remove(charge)  // The last entry takes its place.
+    for _, edit positions in @shared[gift] {
+      positions.remove(position)
+      if positions.remove(paid.size) { positions.add(position) }
+    }
   }
 }

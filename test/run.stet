@@ -66,9 +66,13 @@ fn check_books(edit connection: listener.Connection) {
   expect_line(edit connection, "plan", "first cash bill 0.01 in 2036-12")
 }
 
-// A day in the middle of the month that's this many after January 2027.
-fn mid_month(month: Int, n: Int) -> Text {
-  "{2027 + month / 12}-{(month % 12 + 1).zero_pad(2)}-{(2 + n % 26).zero_pad(2)}"
+// Two days in mid-month, which are closer together for each later gift.
+fn dates(n: Int) -> Text {
+  days = [n * 60 / count, 120 - n * 60 / count].map(month => {
+    "{2027 + month / 12}-{(month % 12 + 1).zero_pad(2)}-{(2 + n % 26).zero_pad(2)}"
+  })
+
+  days.join(" ")
 }
 
 // Each gift covers every service, by its last pattern, and no two gifts start or expire on the same
@@ -77,8 +81,7 @@ fn try_part_months(edit connection: listener.Connection) {
   _ = send(edit connection, "begin 2027-01")
   misses = List.filled_by(31, step => service(count + step)).join(" ")
   for n in 0..count {
-    dates = "{mid_month(n * 60 / count, n)} {mid_month(120 - n * 60 / count, n)}"
-    _ = send(edit connection, "gift add {n.zero_pad(3)} 50000 {dates} {misses} */*")
+    _ = send(edit connection, "gift add {n.zero_pad(3)} 50000 {dates(n)} {misses} */*")
     _ = send(edit connection, "service set {service(n)} 31 2027-01")
     _ = send(edit connection, "actual 2027-01 {service(n)} 62")
   }
@@ -91,6 +94,21 @@ fn try_part_months(edit connection: listener.Connection) {
     "it begins to cost real money in 2037-01",
   )
   expect_line(edit connection, "month 2037-01 p", "total 6231.00 1005.00 5226.00")
+
+  // Now gift 000 goes on one early bill, and has to hand a little of that to 003 for each later
+  // one.
+  for n in 0..count {
+    (amount, purpose) = match n {
+      0 => ("3000000", "*/*")
+      3 => ("9000000", service(0))
+      else => ("0.01", "*/*")
+    }
+
+    _ = send(edit connection, "gift amend {n.zero_pad(3)} {amount} {dates(n)} {purpose}")
+  }
+
+  _ = send(edit connection, "service set {service(0)} 3000000 2027-02 2027-02")
+  expect_line(edit connection, "plan", "cash through 2037-02 12196.98")
   expect_line(edit connection, "close 2027-01", "total 12400.00 12000.00 400.00")
 }
 
