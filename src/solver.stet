@@ -60,6 +60,7 @@ fn Search.cover(edit self, charge: Size, cost: Int) {
 
     for i in reverse 1..chain.size { @hand_over(chain[i - 1], chain[i], amount) }
     @pay(chain[0], charge, amount)
+    for gift in chain { @relink(gift) }
     unpaid -= amount
   }
 }
@@ -121,9 +122,14 @@ fn Search.hand_over(edit self, from: Size, to: Size, amount: Int) {
     }
   }
 
-  var left = amount
+  // This goes backward because removing an entry moves the last one into its place.
+  var left = amount, position = @paid[from].size
   while left > 0 {
-    position = @shared[from][to].last() else panic("`movable` counts only what's shared")
+    position -= 1
+    if not @shared[from][to].has(position) {
+      position = @shared[from][to].last() else panic("`movable` counts only what's shared")
+    }
+
     charge = @paid[from].key_at(position)
     share = min(left, @paid[from].value_at(position))
     @pay(from, charge, -share)
@@ -136,12 +142,17 @@ fn Search.hand_over(edit self, from: Size, to: Size, amount: Int) {
 fn Search.pay(edit self, gift: Size, charge: Size, amount: Int) {
   @spare[gift] -= amount
   @record(gift, charge, (@paid[gift].get(charge) else 0) + amount)
-  for other, is_eligible in @eligible[charge] {
-    if not is_eligible { continue }
-    edit movable = @movable[gift][other]
-    if movable == 0 { @links[gift].add(other) }
-    movable += amount
-    if movable == 0 { @links[gift].remove(other) }
+
+  is_eligible = @eligible[charge]
+  for other, edit movable in @movable[gift] {
+    movable += if is_eligible[other] { amount } else { 0 }
+  }
+}
+
+fn Search.relink(edit self, gift: Size) {
+  @links[gift].clear()
+  for other, movable in @movable[gift] {
+    if movable > 0 { @links[gift].add(other) }
   }
 }
 
