@@ -89,10 +89,26 @@ pub fn allocate(credits: [Gift], charges: [Charge]) -> List<Payment> {
   solution.payments
 }
 
+spec fn is_row_for(credits: [Gift], charge: Charge, row: [Bool]) -> Bool {
+  row.size == credits.size and every at, gift in credits {
+    row[at] == gift.allows(charge.service, charge.month, charge.days)
+  }
+}
+
 // Matching patterns is most of the work, so that's done once for each service.
 fn eligibility(credits: [Gift], charges: [Charge]) -> List<List<Bool>> {
+  claim result.size == charges.size
+  claim every at, row in result { is_row_for(credits, charges[at], row) }
+
   var covered = Map<ServiceId, List<Bool>>(), rows = List<List<Bool>>()
-  for charge in charges {
+  for done, charge in charges {
+    invariant rows.size == done
+    invariant every at, row in rows { is_row_for(credits, charges[at], row) }
+    invariant every service, row in covered {
+      row.size == credits.size
+        and every at, gift in credits { row[at] == gift.is_meant_for(service) }
+    }
+
     is_covered = covered.get_or_insert_by(
       charge.service,
       () => credits.map(gift => gift.covers(charge.service)),

@@ -24,6 +24,11 @@ pub spec fn used_during(usage: Int, month: YearMonth, first: Int, last: Int) -> 
   used_through(usage, month, last) - used_through(usage, month, first - 1)
 }
 
+pub proof fn usage_grows(usage: Int, month: YearMonth, day: Int, later: Int) {
+  require usage >= 0 and 0 <= day <= later
+  claim used_through(usage, month, day) <= used_through(usage, month, later)
+}
+
 pub fn Days.share_of(self, usage: Cents, month: YearMonth) -> Cents {
   require @last <= length(month)
   claim result == used_during(usage, month, @first, @last)

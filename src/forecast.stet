@@ -3,12 +3,12 @@ part proofs/plans, proofs/reassignments
 
 import time { YearMonth }
 import ./allocation
-import ./days { Days }
+import ./days { Days, used_during }
 import ./gifts { Gift }
 import ./money { Cents }
 import ./months
 import ./names { Name, ServiceId }
-import ./proration { MonthlyCharge }
+import ./proration { DayPayment, MonthlyCharge }
 import ./solver { Payment }
 import ./statements { Credit, Line, Statement }
 import ./usage { Schedule }
@@ -62,14 +62,17 @@ pub spec fn Outlook.is_billed_by(self, month: YearMonth, statement: Statement) -
     })
 }
 
-// The line isn't overpaid, and each credit has its gift's days, on which the terms allow it.
+// No day is overpaid, and each credit has its gift's days, on which the terms allow it.
 pub spec fn Outlook.keeps_terms(self, month: YearMonth, line: Line) -> Bool {
-  line.paid() <= line.usage and every credit in line.credits {
-    credit.amount > 0
-      and @gifts.get(credit.gift) is some(gift)
-      and credit.days == gift.days_in(month)
-      and gift.allows(line.service, month, credit.days_in(month))
-  }
+  line.paid() <= line.usage
+    and line.fits_days(month)
+    and line.names_gifts_once()
+    and every credit in line.credits {
+      credit.amount > 0
+        and @gifts.get(credit.gift) is some(gift)
+        and credit.days == gift.days_in(month)
+        and gift.allows(line.service, month, credit.days_in(month))
+    }
 }
 
 pub spec fn Plan.paid_by(self, gift: Name) -> Int { total_paid_by(@statements, gift) }
@@ -91,19 +94,26 @@ spec fn total_credit_through(statements: Map<YearMonth, Statement>, last: YearMo
 }
 
 // One payment in some other way of using the gifts.
-pub data Spending { gift: Name, service: ServiceId, month: YearMonth, amount: Int }
+pub data Spending { gift: Name, service: ServiceId, month: YearMonth, day: Int, amount: Int }
 
-// A reassignment may use any gift in the books, for any usage from the open month on, however late.
+// A reassignment may use any gift in the books, for any day's usage from the open month on, however
+// late.
 pub spec fn Outlook.permits(self, other: [Spending]) -> Bool {
   (every spending in other {
     spending.amount > 0
       and spending.month >= @open_month
       and @gifts.get(spending.gift) is some(gift)
-      and gift.allows(spending.service, spending.month, Days.all_of(spending.month))
+      and gift.is_meant_for(spending.service)
+      and gift.is_good_on(spending.month, spending.day)
   })
     and (every name, gift in @gifts { gift.spent + spent_from(other, name) <= gift.amount })
     and (every service: ServiceId {
-      every month: YearMonth { spent_on(other, service, month) <= @usage_of(service, month) }
+      every month: YearMonth {
+        every day in 1..=days.length(month) {
+          spent_on(other, service, month, day)
+            <= used_during(@usage_of(service, month), month, day, day)
+        }
+      }
     })
 }
 
@@ -111,8 +121,12 @@ pub spec fn spent_from(other: [Spending], gift: Name) -> Int {
   other.sum(each => if each.gift == gift { each.amount } else { 0 })
 }
 
-pub spec fn spent_on(other: [Spending], service: ServiceId, month: YearMonth) -> Int {
-  other.sum(each => if each.service == service and each.month == month { each.amount } else { 0 })
+pub spec fn spent_on(other: [Spending], service: ServiceId, month: YearMonth, day: Int) -> Int {
+  other.sum(each => if each.service == service and each.month == month and each.day == day {
+    each.amount
+  } else {
+    0
+  })
 }
 
 pub spec fn spent_through(other: [Spending], last: YearMonth) -> Int {
@@ -174,7 +188,7 @@ spec fn Outlook.is_all_credit(self, usable: [NamedGift]) -> Bool {
     })
     and (every name, gift in @gifts {
       every month: YearMonth {
-        if month >= @open_month and gift.days_in(month) is not none {
+        if @open_month <= month <= gift.expires.year_month() {
           any entry in usable { entry.key == name }
         }
       }
@@ -237,6 +251,8 @@ fn Outlook.charges_in(self, month: YearMonth) -> List<MonthlyCharge> {
 data Bill { month: YearMonth, line: Line }
 
 fn itemize(usable: [NamedGift], charges: [MonthlyCharge], payments: [Payment]) -> List<Bill> {
+  proved require usable.all_distinct(entry => entry.key)
+  proved require proration.is_allowed(usable.map(entry => entry.value), charges, payments)
   claim is_itemized(usable, charges, payments, result)
   claim every name: Name {
     result.sum(bill => bill.line.paid_by(name)) == paid_in_name(usable, payments, name)

@@ -64,6 +64,8 @@ pub fn Gift.may_pay(self, service: ServiceId, month: YearMonth, run: Days) -> Bo
 }
 
 pub fn Gift.is_good_for(self, month: YearMonth, run: Days) -> Bool {
+  claim result == every day in run.first..=run.last { @is_good_on(month, day) }
+
   @days_in(month) is some(good) and good.includes(run)
 }
 

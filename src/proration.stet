@@ -1,8 +1,10 @@
 // Lets a gift pay for the days of a month that it covers. Each month's charge is cut wherever a
 // gift begins or ends, and the parts are allocated as charges of their own.
-import time { Day, YearMonth }
-import ./allocation { paid_by, paid_for }
-import ./days { Days }
+part proofs/parts
+
+import time { YearMonth }
+import ./allocation { credit_for_first, paid_by, paid_for }
+import ./days { Days, used_during }
 import ./gifts { Charge, Gift }
 import ./money { Cents }
 import ./names { ServiceId }
@@ -11,7 +13,10 @@ import ./solver { Payment }
 // What one service costs in one month.
 pub data MonthlyCharge { service: ServiceId, month: YearMonth, amount: Cents }
 
-// No credit is spent outside its dates or purpose or beyond its amount, and no charge is overpaid.
+// ## What an allocation has to be
+
+// No credit is spent outside its purpose or beyond its amount, and no charge is overpaid. Gifts
+// that are good only within some run of days together pay no more than was used on those days.
 pub spec fn is_allowed(credits: [Gift], charges: [MonthlyCharge], payments: [Payment]) -> Bool {
   (every payment in payments {
     payment.amount > 0
@@ -24,13 +29,105 @@ pub spec fn is_allowed(credits: [Gift], charges: [MonthlyCharge], payments: [Pay
       credits[gift].spent + paid_by(payments, gift) <= credits[gift].amount
     })
     and (every charge in 0..charges.size { paid_for(payments, charge) <= charges[charge].amount })
+    and (every at, charge in charges {
+      every run: Days {
+        if run.last <= days.length(charge.month) {
+          paid_within(credits, payments, at, charge.month, run)
+            <= used_during(charge.amount, charge.month, run.first, run.last)
+        }
+      }
+    })
 }
+
+pub spec fn paid_within(
+  credits: [Gift],
+  payments: [Payment],
+  charge: Int,
+  month: YearMonth,
+  run: Days,
+) -> Int {
+  payments.sum(
+    payment => if payment.charge == charge
+        and credits.get(payment.gift) is some(gift)
+        and gift.days_in(month) is some(good)
+        and run.includes(good) {
+      payment.amount
+    } else {
+      0
+    }
+  )
+}
+
+// One payment in some other way of paying, which goes day by day.
+pub data DayPayment { gift: Size, charge: Size, day: Int, amount: Int }
+
+pub spec fn is_allowed_by_day(
+  credits: [Gift],
+  charges: [MonthlyCharge],
+  other: [DayPayment],
+) -> Bool {
+  (every payment in other {
+    payment.amount > 0
+      and payment.gift < credits.size
+      and payment.charge < charges.size
+      and credits[payment.gift].is_meant_for(charges[payment.charge].service)
+      and credits[payment.gift].is_good_on(charges[payment.charge].month, payment.day)
+  })
+    and (every at, gift in credits { gift.spent + paid_by_day_from(other, at) <= gift.amount })
+    and (every at, charge in charges {
+      every day in 1..=days.length(charge.month) {
+        paid_during(other, at, day, day) <= used_during(charge.amount, charge.month, day, day)
+      }
+    })
+}
+
+pub spec fn paid_by_day_from(other: [DayPayment], gift: Int) -> Int {
+  other.sum(payment => if payment.gift == gift { payment.amount } else { 0 })
+}
+
+pub spec fn paid_during(other: [DayPayment], charge: Int, first: Int, last: Int) -> Int {
+  other.sum(payment => if payment.charge == charge and first <= payment.day <= last {
+    payment.amount
+  } else {
+    0
+  })
+}
+
+pub spec fn paid_by_day_for_first(other: [DayPayment], count: Int) -> Int {
+  other.sum(payment => if payment.charge < count { payment.amount } else { 0 })
+}
+
+// ## Making one
 
 // A gift may have several payments for one charge, each for different days.
 pub fn allocate(credits: [Gift], charges: [MonthlyCharge]) -> List<Payment> {
+  claim is_allowed(credits, charges, result)
+
+  // No way of paying day by day gives more credit to the first so many charges.
+  claim every other: List<DayPayment> {
+    every count in 0..=charges.size {
+      if is_allowed_by_day(credits, charges, other) {
+        paid_by_day_for_first(other, count) <= credit_for_first(result, count)
+      }
+    }
+  }
+
   parts = split(credits, charges)
-  payments = allocation.allocate(credits, parts.map(part => charges[part.of].during(part.days)))
-  payments.map(payment => Payment { ..payment, charge: parts[payment.charge].of })
+  shares = parts.map(part => charges[part.of].during(part.days))
+  payments = allocation.allocate(credits, shares)
+  whole = payments.map(payment => Payment { ..payment, charge: parts[payment.charge].of })
+  proof stays_within_days(credits, charges, parts, shares, payments, whole)
+  prove every other: List<DayPayment> {
+    every count in 0..=charges.size {
+      if is_allowed_by_day(credits, charges, other) {
+        paid_by_day_for_first(other, count) <= credit_for_first(whole, count)
+      }
+    }
+  } by {
+    days_do_no_better(credits, charges, parts, shares, payments, whole, other, count)
+  }
+
+  whole
 }
 
 fn MonthlyCharge.during(self, run: Days) -> Charge {
@@ -42,9 +139,13 @@ data Part { of: Size, days: Days }
 
 // The parts keep the charges' order, so credit still goes first to the charges that come first.
 fn split(credits: [Gift], charges: [MonthlyCharge]) -> List<Part> {
+  claim are_parts(credits, charges, result, charges.size)
+
   var parts = List<Part>()
   for at, charge in charges {
-    for run in runs_of(credits, charge) { parts.push(Part { of: at, days: run }) }
+    invariant are_parts(credits, charges, parts, at)
+
+    parts.append(runs_of(credits, charge).map(run => Part { of: at, days: run }))
   }
 
   parts
@@ -52,10 +153,15 @@ fn split(credits: [Gift], charges: [MonthlyCharge]) -> List<Part> {
 
 // Cuts the month into runs of days, so that each gift may pay for all of a run or for none of it.
 fn runs_of(credits: [Gift], charge: MonthlyCharge) -> List<Days> {
+  claim are_runs(credits, charge, result, days.length(charge.month))
+
   is_cut_after = cuts_in(credits, charge)
   last_day = days.length(charge.month)
   var runs = List<Days>(), first = 1
   for last in 1..last_day {
+    invariant 1 <= first <= last and are_runs(credits, charge, runs, first - 1)
+    invariant is_uncut(credits, charge, first, last)
+
     if is_cut_after[last] {
       runs.push(Days { first, last })
       first = last + 1
@@ -68,6 +174,10 @@ fn runs_of(credits: [Gift], charge: MonthlyCharge) -> List<Days> {
 
 // For each day, whether a gift for this service expires on it or starts on the next.
 fn cuts_in(credits: [Gift], charge: MonthlyCharge) -> [Bool; 32] {
+  claim every day in 1..days.length(charge.month) {
+    if not result[day] { is_uncut(credits, charge, day, day + 1) }
+  }
+
   var is_cut_after = [false; 32]
   for gift in credits {
     if gift.starts.year_month() == charge.month and gift.covers(charge.service) {

@@ -370,6 +370,15 @@ pub fn State.close(edit self, month: YearMonth) -> Statement {
     every service: ServiceId { @actuals.row(service) is none }
   }
 
+  // No day is paid twice, and each credit records all the days that its gift had in the month.
+  claim if succeeds {
+    every line in result.lines {
+      line.fits_days(month) and every credit in line.credits {
+        (old @gifts).row(credit.gift) is some(gift) and credit.days == gift.days_in(month)
+      }
+    }
+  }
+
   // No reassignment would have paid more of the month's actual usage, and left less to cash.
   claim if succeeds and (old self).outlook_with_actuals() returns actual {
     every other: List<Spending> {

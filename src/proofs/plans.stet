@@ -34,12 +34,18 @@ spec fn is_itemized(
     })
     and (every at, bill in bills { bill.line.paid() == allocation.paid_for(payments, at) })
     and (every at, bill in bills {
+      every run: Days {
+        bill.line.paid_within(bill.month, run)
+          == proration.paid_within(usable.map(entry => entry.value), payments, at, bill.month, run)
+      }
+    })
+    and (every bill in bills { bill.line.names_gifts_once() })
+    and (every bill in bills {
       every credit in bill.line.credits {
-        any payment in payments {
-          payment.charge == at
-            and payment.amount == credit.amount
-            and payment.gift < usable.size
-            and usable[payment.gift].key == credit.gift
+        credit.amount > 0 and credit.days is not none and any entry in usable {
+          entry.key == credit.gift
+            and entry.value.is_meant_for(bill.line.service)
+            and credit.days == entry.value.days_in(bill.month)
         }
       }
     })

@@ -1,7 +1,7 @@
 // Why no reassignment of the gifts in the books does better than a plan. None of this runs.
 //
 // A reassignment can only use gifts and charges that the solver was handed. So it can be written as
-// payments by position, and `allocation.allocate` does at least as well as any of those.
+// payments by position, and `proration.allocate` does at least as well as any of those.
 part of forecast
 
 proof fn no_reassignment_is_better(
@@ -15,10 +15,11 @@ proof fn no_reassignment_is_better(
   require every _, gift in outlook.gifts { gift.expires.year_month() < last }
   require every month: YearMonth { span.has(month) == (outlook.open_month <= month <= last) }
   require outlook.is_all_credit(usable) and outlook.is_all_usage(span, charges)
-  require every other: List<Payment> {
+  require every other: List<DayPayment> {
     every count in 0..=charges.size {
-      if proration.is_allowed(usable.map(entry => entry.value), charges, other) {
-        allocation.credit_for_first(other, count) <= allocation.credit_for_first(payments, count)
+      if proration.is_allowed_by_day(usable.map(entry => entry.value), charges, other) {
+        proration.paid_by_day_for_first(other, count)
+          <= allocation.credit_for_first(payments, count)
       }
     }
   }
@@ -38,7 +39,7 @@ proof fn no_reassignment_is_better(
     stays_allowed(outlook, usable, span, charges, other, theirs)
     count = charges.find_where(charge => charge.month > month) else charges.size
     leading_charges(charges, payments, month, count)
-    same_through(usable, charges, other, theirs, month)
+    same_through(usable, charges, other, theirs, month, count)
   }
 }
 
@@ -65,17 +66,24 @@ proof fn finds_place(
   require outlook.is_all_credit(usable) and outlook.is_all_usage(span, charges)
   require outlook.permits(other) and other.has(spending)
   claim has_place(usable, charges, spending)
+
+  (service, month, day) = (spending.service, spending.month, spending.day)
+  prove spent_on(other, service, month, day) > 0
+  prove used_during(outlook.usage_of(service, month), month, day, day) > 0
+  prove outlook.usage_of(service, month) > 0
+  prove span.has(month)
 }
 
 spec fn is_same(
   usable: [NamedGift],
   charges: [MonthlyCharge],
   spending: Spending,
-  payment: Payment,
+  payment: DayPayment,
 ) -> Bool {
   payment.gift < usable.size
     and payment.charge < charges.size
     and payment.amount == spending.amount
+    and payment.day == spending.day
     and usable[payment.gift].key == spending.gift
     and charges[payment.charge].service == spending.service
     and charges[payment.charge].month == spending.month
@@ -85,24 +93,29 @@ spec fn are_same(
   usable: [NamedGift],
   charges: [MonthlyCharge],
   other: [Spending],
-  payments: [Payment],
+  payments: [DayPayment],
 ) -> Bool {
   other.size == payments.size
     and every at in 0..other.size { is_same(usable, charges, other[at], payments[at]) }
 }
 
-spec fn by_position(usable: [NamedGift], charges: [MonthlyCharge], other: [Spending]) -> [Payment] {
+spec fn by_position(
+  usable: [NamedGift],
+  charges: [MonthlyCharge],
+  other: [Spending],
+) -> [DayPayment] {
   opaque
 
   require usable.size <= 1 << 48 and charges.size <= 1 << 48
   require every spending in other { has_place(usable, charges, spending) }
   claim are_same(usable, charges, other, result)
 
-  other.map(spending => Payment {
+  other.map(spending => DayPayment {
     gift: usable.find_where(entry => entry.key == spending.gift) else 0,
     charge: charges.find_where(
       charge => charge.service == spending.service and charge.month == spending.month
     ) else 0,
+    day: spending.day,
     amount: spending.amount,
   })
 }
@@ -113,18 +126,21 @@ proof fn stays_allowed(
   span: [YearMonth],
   charges: [MonthlyCharge],
   other: [Spending],
-  payments: [Payment],
+  payments: [DayPayment],
 ) {
   require outlook.is_all_credit(usable) and outlook.is_all_usage(span, charges)
   require outlook.permits(other) and are_same(usable, charges, other, payments)
-  claim proration.is_allowed(usable.map(entry => entry.value), charges, payments)
+  claim proration.is_allowed_by_day(usable.map(entry => entry.value), charges, payments)
 
   prove every at, entry in usable {
-    allocation.paid_by(payments, at) == spent_from(other, entry.key)
+    proration.paid_by_day_from(payments, at) == spent_from(other, entry.key)
   }
 
   prove every at, charge in charges {
-    allocation.paid_for(payments, at) <= spent_on(other, charge.service, charge.month)
+    every day: Int {
+      proration.paid_during(payments, at, day, day)
+        <= spent_on(other, charge.service, charge.month, day)
+    }
   }
 }
 
@@ -134,14 +150,16 @@ proof fn same_through(
   usable: [NamedGift],
   charges: [MonthlyCharge],
   other: [Spending],
-  payments: [Payment],
+  payments: [DayPayment],
   last: YearMonth,
+  count: Int,
 ) {
   require are_same(usable, charges, other, payments)
-  claim paid_through(charges, payments, last) == spent_through(other, last)
+  require every at, charge in charges { (charge.month <= last) == (at < count) }
+  claim proration.paid_by_day_for_first(payments, count) == spent_through(other, last)
 
   if other.size > 0 {
-    same_through(usable, charges, other[..other.size - 1], payments[..other.size - 1], last)
+    same_through(usable, charges, other[..other.size - 1], payments[..other.size - 1], last, count)
   }
 }
 
