@@ -64,26 +64,32 @@ The video service has a gift of its own until March. After that it uses up credi
 
 - A name is 1 to 40 of `a-z 0-9 - _ .`, and a service is `project/name`. Amounts are in one currency, with up to two decimal places and no sign or separators.
 - A gift covers the services that match any of its patterns: `clinic/db`, `clinic/*`, `*/db` or `*/*`.
-- **A gift pays only for months that lie wholly within its dates.** One that expires on 15 March pays through February.
+- **A gift pays for the days that are within its dates, and part months are prorated.** In a month of D days, days 1 through K use the month's usage times K / D, rounded down to the cent. So of 400.00 in March, a gift that expires on the 14th can pay 180.64, and its renewal from the 15th the other 219.36.
+- **The even spread is an assumption.** We can't know on which days the usage really fell, so a provider's invoice for a part month may differ.
+- If a gift paid anything in a closed month, an amendment has to keep every day of that month that its dates included at the close.
 - A plan covers at least a year, and goes on until every gift has expired and no estimate changes. Wasted credit is whatever is left at expiry, and includes gifts that have already expired.
 - A reply is any number of indented lines, and then `ok` or `error CODE: message`. A change is on disk before its `ok`. An error changes nothing, except that after `error uncertain`, or no reply, you should look before you repeat the command.
 
-The books hold up to 200 services, 200 unexpired gifts (5,000 in all), 100 proposals of 50 changes and 1,200 closed months. A gift has up to 32 patterns, an amount is at most ten billion, and dates reach ten years past the earliest open month. At those sizes a plan takes a second or two.
+The books hold up to 200 services, 200 unexpired gifts (5,000 in all), 100 proposals of 50 changes and 1,200 closed months. A gift has up to 32 patterns, an amount is at most ten billion, and dates reach ten years past the earliest open month. A gift counts as unexpired until the month of its expiry has closed. At those sizes a plan takes a second or two.
+
+Books that were saved before part months were prorated still open, and their closed months stay as they are. They may have more than 200 unexpired gifts until their open month closes, and with thousands, a plan can take most of a minute. Once a month has been closed with credit, the earlier program can't open the books.
 
 ## What's proved, checked and tested
 
 **Proved of the saved books,** after any series of commands
 - No command changes or removes a closed month's statement. Months close in order, and none is skipped.
-- Every payment in a closed month keeps to its gift's dates and purpose, even after that gift is amended. A gift's `spent` is the sum of those payments.
+- A close pays no day's usage twice, and records with each payment the days of the month that its gift had.
+- Every payment in a closed month keeps to its gift's purpose, and the gift keeps those days, even after it's amended. A gift's `spent` is the sum of those payments.
 - Each gift has just the terms that were last entered for it, until it's removed.
 - Closing a month bills each service once, for just the actual usage that was last entered.
 - Opening, adding to or discarding a proposal edits nothing but the proposals. Accepting one sets just the usage that it was planned with.
 - An estimate replaces the usage of its own months, and of no others.
 
 **Proved of a plan**
-- A gift may pay for a service in a month exactly when it's good on every day of that month, and one of its patterns allows both the project and the name.
-- The solver is handed every gift that can still pay, and all the usage through the plan's last month, in order of month. That month is after every gift has expired.
-- Each month's statement bills each service once, for just its expected usage, and its credits are the solver's payments.
+- A run of days is charged just its share of the month by the rule above, and a whole month loses no cent.
+- A gift may pay for a service on a run of days exactly when it's good on every one of them, and one of its patterns allows both the project and the name.
+- The solver is handed every gift that can still pay, and all the usage through the plan's last month, in order of month, and cut into runs of days wherever a gift for that service starts or expires. That month is after every gift has expired.
+- Each month's statement bills each service once, for just its expected usage, and its credits add up to the solver's payments. A line names each gift once.
 - Each gift's amount is what it has spent, plus what the statements show, plus its waste.
 - The first cash bill is in the earliest month whose statement owes cash. A proposal begins to cost money in the earliest month that owes more with it than without. The totals of cash and waste are the sums of their parts.
 
@@ -91,8 +97,8 @@ The books hold up to 200 services, 200 unexpired gifts (5,000 in all), 100 propo
 - Nothing on it reads or changes the books until its token has been accepted.
 
 **Checked on every call**
-- No plan spends credit outside a gift's dates or purpose, or beyond what it has left, and none overpays a charge.
-- No reassignment of the gifts in the books would owe less cash, in total or up to any month. So none would put the first cash bill later, or leave less cash in a month that's being closed.
+- No plan spends credit outside a gift's dates or purpose, or beyond what it has left, and none pays a day's usage twice. That is, the gifts on a line that are good only within some run of days together pay no more than those days used.
+- No reassignment of the gifts in the books, day by day, would owe less cash, in total or up to any month. So none would put the first cash bill later, or leave less cash in a month that's being closed.
 - A gift's `spent` never passes its amount.
 - Each change is checked before it's saved: closed months are as they were, their payments keep to the gifts' terms, and each gift's `spent` agrees with them.
 
@@ -105,12 +111,13 @@ The solver itself isn't proved. What's proved is that if its payments pass the c
 
 **Only tested**
 - That the solver always passes its checks, that fair commands are accepted, and that others are refused with the right code.
-- That each report is made from the right plan and prints its figures, and that closing a month costs the later ones nothing. Random histories are compared with an independent model, line by line. They have cents, gifts for part of a month, amendments, removals, and proposals of several changes that stay open across a close.
-- That no gift lapses while one that expires later is spent in its place.
+- That each report is made from the right plan and prints its figures, and that closing a month costs the later ones nothing. Random histories are compared with an independent model that goes day by day, line by line. They have cents, gifts for part of a month, amendments, removals, and proposals of several changes that stay open across a close.
+- That no gift lapses while one that expires later is spent in its place, and that within a month services get credit in order of name.
+- That books saved by the earlier program open, and that replies on the largest books come within ten seconds.
 - That every kind of change is kept once it's confirmed, and made whole or not at all, through crashes and disk faults. That a refused command changes nothing.
 - That a wrong token is refused, in words that depend on neither the books nor the guess.
 - Parsing, quotas, and clients that act at once.
 
 ## The code
 
-In src/, talk and protocol read a line, and commands and queries carry it out on the books in state. forecast turns the books into charges, allocation pays them with the help of solver, and reports prints the result. least_cash has the proof that the solver's checks are enough, and src/proofs/ has the other long proofs. The random histories are in forecast.tests, and their model is in model.tests. NOTES.md has the open questions about the spec.
+In src/, talk and protocol read a line, and commands and queries carry it out on the books in state. forecast turns the books into charges, proration cuts those into runs of days, allocation pays them with the help of solver, and reports prints the result. least_cash has the proof that the solver's checks are enough, and src/proofs/ has the other long proofs. The random histories are in forecast.tests, and their model is in model.tests. NOTES.md has the open questions about the spec.
