@@ -103,7 +103,6 @@ fn eligibility(credits: [Gift], charges: [Charge]) -> List<List<Bool>> {
   var covered = Map<ServiceId, List<Bool>>(), rows = List<List<Bool>>()
   for done, charge in charges {
     invariant rows.size == done
-    invariant every at, row in rows { is_row_for(credits, charges[at], row) }
     invariant every service, row in covered {
       row.size == credits.size
         and every at, gift in credits { row[at] == gift.is_meant_for(service) }

@@ -199,7 +199,6 @@ fn Outlook.usable_gifts(self) -> List<NamedGift> {
   claim @is_all_credit(result)
 
   var usable = @gifts.entry_list().filter(entry => entry.value.lasts_into(@open_month))
-  prove @is_all_credit(usable)
   usable.sort_by(entry => (entry.value.expires, entry.key[..]))
   usable
 }
@@ -269,13 +268,6 @@ fn itemize(usable: [NamedGift], charges: [MonthlyCharge], payments: [Payment]) -
 
   for done, payment in payments {
     invariant is_itemized(usable, charges, payments[..done], bills)
-    invariant every name: Name {
-      bills.sum(bill => bill.line.paid_by(name)) == paid_in_name(usable, payments[..done], name)
-    }
-
-    invariant every last: YearMonth {
-      credit_on_bills(bills, last) == paid_through(charges, payments[..done], last)
-    }
 
     payer = usable[payment.gift]
     edit bill = bills[payment.charge]

@@ -143,8 +143,6 @@ fn split(credits: [Gift], charges: [MonthlyCharge]) -> List<Part> {
 
   var parts = List<Part>()
   for at, charge in charges {
-    invariant are_parts(credits, charges, parts, at)
-
     parts.append(runs_of(credits, charge).map(run => Part { of: at, days: run }))
   }
 

@@ -89,7 +89,6 @@ proof fn stays_within_days(
       and good.includes(parts[payment.charge].days)
   }
 
-  prove every gift in 0..credits.size { paid_by(whole, gift) == paid_by(payments, gift) }
   prove every at, charge in charges { paid_for(whole, at) <= charge.amount } by {
     parts_add_up(
       credits,
@@ -102,8 +101,6 @@ proof fn stays_within_days(
       days.length(charge.month),
       parts.size,
     )
-    prove paid_for(whole, at)
-      <= paid_for_parts(parts, payments, at, 1, days.length(charge.month), parts.size)
   }
 
   prove every at, charge in charges {
@@ -115,8 +112,6 @@ proof fn stays_within_days(
     }
   } by {
     parts_add_up(credits, charges, parts, shares, payments, at, run.first, run.last, parts.size)
-    prove paid_within(credits, whole, at, charge.month, run)
-      <= paid_for_parts(parts, payments, at, run.first, run.last, parts.size)
   }
 }
 
@@ -165,18 +160,16 @@ proof fn parts_add_up(
 
   if count == 0 {
     days.usage_grows(charges[at].amount, charges[at].month, first - 1, last)
-    prove paid_for_parts(parts, payments, at, first, last, count) == 0
   } else if is_within(parts, count - 1, at, first, last) {
     run = parts[count - 1].days
     parts_add_up(credits, charges, parts, shares, payments, at, first, run.first - 1, count - 1)
-    days.usage_grows(charges[at].amount, charges[at].month, run.last, last)
+
+    // The earlier parts all end before this one begins, so the two shares add up to one run's.
     prove paid_for_parts(parts, payments, at, first, last, count)
       == paid_for_parts(parts, payments, at, first, run.first - 1, count - 1)
         + paid_for(payments, count - 1)
   } else {
     parts_add_up(credits, charges, parts, shares, payments, at, first, last, count - 1)
-    prove paid_for_parts(parts, payments, at, first, last, count)
-      == paid_for_parts(parts, payments, at, first, last, count - 1)
   }
 }
 
@@ -209,9 +202,7 @@ proof fn days_do_no_better(
   theirs = by_part(parts, other)
   days_are_allowed(credits, charges, parts, shares, other, theirs)
   leading = parts.find_where(part => part.of >= count) else parts.size
-  prove every at, part in parts { (part.of < count) == (at < leading) }
   prove credit_for_first(whole, count) == credit_for_first(payments, leading)
-  prove paid_by_day_for_first(other, count) == credit_for_first(theirs, leading)
 }
 
 // Each payment for a day is one for the part that has that day.
@@ -263,10 +254,8 @@ proof fn days_are_allowed(
     )
   }
 
-  prove every gift in 0..credits.size { paid_by(payments, gift) == paid_by_day_from(other, gift) }
   prove every at, part in parts { paid_for(payments, at) <= shares[at].amount } by {
     days_add_up(other, part.of, charges[part.of], part.days.first, part.days.last)
-    prove paid_for(payments, at) <= paid_during(other, part.of, part.days.first, part.days.last)
   }
 }
 
@@ -279,9 +268,5 @@ proof fn days_add_up(other: [DayPayment], at: Int, charge: MonthlyCharge, first:
   claim paid_during(other, at, first, last) <= used_during(charge.amount, charge.month, first, last)
   decreases last - first
 
-  if first < last {
-    days_add_up(other, at, charge, first, last - 1)
-    prove paid_during(other, at, first, last)
-      == paid_during(other, at, first, last - 1) + paid_during(other, at, last, last)
-  }
+  if first < last { days_add_up(other, at, charge, first, last - 1) }
 }

@@ -38,7 +38,6 @@ proof fn no_reassignment_is_better(
     theirs = by_position(usable, charges, other)
     stays_allowed(outlook, usable, span, charges, other, theirs)
     count = charges.find_where(charge => charge.month > month) else charges.size
-    leading_charges(charges, payments, month, count)
     same_through(usable, charges, other, theirs, month, count)
   }
 }
@@ -69,9 +68,6 @@ proof fn finds_place(
 
   (service, month, day) = (spending.service, spending.month, spending.day)
   prove spent_on(other, service, month, day) > 0
-  prove used_during(outlook.usage_of(service, month), month, day, day) > 0
-  prove outlook.usage_of(service, month) > 0
-  prove span.has(month)
 }
 
 spec fn is_same(
@@ -132,10 +128,6 @@ proof fn stays_allowed(
   require outlook.permits(other) and are_same(usable, charges, other, payments)
   claim proration.is_allowed_by_day(usable.map(entry => entry.value), charges, payments)
 
-  prove every at, entry in usable {
-    proration.paid_by_day_from(payments, at) == spent_from(other, entry.key)
-  }
-
   prove every at, charge in charges {
     every day: Int {
       proration.paid_during(payments, at, day, day)
@@ -161,16 +153,4 @@ proof fn same_through(
   if other.size > 0 {
     same_through(usable, charges, other[..other.size - 1], payments[..other.size - 1], last, count)
   }
-}
-
-// The charges are in order of month, so those up to any month are the first so many.
-proof fn leading_charges(
-  charges: [MonthlyCharge],
-  payments: [Payment],
-  last: YearMonth,
-  count: Int,
-) {
-  require 0 <= count <= charges.size
-  require every at, charge in charges { (charge.month <= last) == (at < count) }
-  claim paid_through(charges, payments, last) == allocation.credit_for_first(payments, count)
 }
