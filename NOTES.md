@@ -4,17 +4,19 @@
 None.
 
 ## Rules that must always hold
-1. No gift pays for the usage of a day outside its dates, or for a service outside its purpose, and no day's usage is paid twice.
-2. No gift pays out more than its amount, over closed and planned months together.
-3. We're asked for cash only when no reassignment of eligible credits, day by day, could reduce the total owed.
+1. No gift pays for a service outside its purpose, or in a month in which it has no day. Where there's no invoice, no gift pays for the usage of a day outside its dates, and no day's usage is paid twice.
+2. No gift pays out more than its amount, over closed months, invoices and plans together.
+3. Beyond what invoices say, we're asked for cash only when no reassignment of eligible credits, day by day, could reduce the total owed.
 4. A closed month never changes, whatever gift arrives later, and no amendment puts one of its payments outside the gift's terms.
 5. A proposal changes nothing until it's accepted.
 6. What the server has confirmed is never lost, and a refused command changes nothing.
 7. Nobody without the administrator's token can read or change the books.
+8. An invoice is planned and closed exactly as entered. Until it's replaced, no later gift, amendment, estimate or proposal changes its usage or who paid.
 
 ## Other rules
-- A service's usage is spread evenly over its month, whether it's estimated, proposed or actual. In a month of D days, days 1 through K use the month's usage times K divided by D, rounded down to the cent. A later run of days has the difference of two such figures.
+- A service's usage is spread evenly over its month, whether it's estimated, proposed or actual, unless it has an invoice. In a month of D days, days 1 through K use the month's usage times K divided by D, rounded down to the cent. A later run of days has the difference of two such figures.
 - A gift may pay for any day within its dates, both included. A statement's line names a gift once, with all that it paid for that service in that month.
+- An invoice may draw on a gift that has any day in the month, for any part of the usage. What it doesn't draw is cash, even if credit is left. All other usage is planned and closed from what the invoices leave, by the rules below.
 - Among plans with equal cash, we take the one that puts cash off longest. So credit is never held back while an earlier month's bill that it could pay goes to cash.
 - No gift is left with credit that reassigning could have spent in place of a gift that expires later, or on the same day with a later name. That never changes the plan's cash. Within a month, services get credit in order of name.
 - A close goes by expiry and then by name, and keeps nothing back for open proposals or other services that aren't in the books. So it may spend a `*/*` gift where a `clinic/*` one would do.
@@ -23,7 +25,11 @@ None.
 - A gift counts among the 200 unexpired gifts until the month of its expiry has closed. Older books that have more than 200 still open, plan and close, and refuse only a command that would add to a month's count beyond 200.
 - `month` shows any open month up to ten years and a month ahead, even past the end of what `plan` prints.
 - A proposal is always weighed against the books as they are now, and never against other open proposals. If its service has been removed, accepting it adds the service again. If some of its months have closed, it applies to the rest.
-- Actual usage doesn't affect the plan until its month is closed, and can be entered again until then. A service that has some can't be removed before that.
+- A plain `actual` doesn't affect the plan until its month is closed, but an invoice counts at once. Until the close, either one replaces the service's earlier `actual` or invoice. A service that has some usage by either can't be removed before that.
+- An invoice for no usage takes the place of the month's estimate, and is enough for `reconcile` and `close`. It has no line, and goes with its service if that's removed.
+- An invoice with several faults is refused for the first of these: its syntax, over 32 gifts, its month, its service, an unknown gift, draws over its usage, and then each gift's terms in the order given.
+- A gift that an invoice draws on can't be removed, or amended so that the invoice would be refused. That's `error conflict`, unless `error closed` applies too. Until the close it needs only one day of the month, and from then on it keeps the days that it had at the close.
+- `reconcile` uses the invoices' usage in both columns, and the estimate for every other service, even one that has a plain `actual`. Before `begin` it's `error conflict`, as `plan` is.
 - A gift can be amended, even after it has expired, but only to terms that allow all that it has paid in closed months. If it paid anything in a closed month, it has to keep every day of that month that its dates included at the close. Days that are added to a closed month pay for nothing there, and can be taken away again.
 - A month that was closed before part months were prorated stays as it is, even where a part month went to cash.
 - The token is all that follows `login`, and may have spaces inside. It has to fit in a line of 4,096 bytes.
