@@ -19,11 +19,13 @@ pub fn run(edit state: State, command: Command) -> Text {
 
   claim if succeeds {
     match command {
-      :record_actual(_, service, amount) => state.has_recorded(service, amount, old state)
+      :record_actual(_, service, amount) | :record_invoice(_, service, amount, _) =>
+        state.has_recorded(service, amount, old state)
       :remove_service(service) =>
         state.has_recorded(service, 0, old state) and (old state).actual(service) == 0
       :close(_) => true
       else => identical(state.actuals, old state.actuals)
+        and identical(state.invoices, old state.invoices)
     }
   }
 
@@ -41,6 +43,8 @@ pub fn run(edit state: State, command: Command) -> Text {
     :accept(name) => state.accept(name)
     :discard(name) => state.discard(name)
     :record_actual(month, service, amount) => state.record_actual(month, service, amount)
+    :record_invoice(month, service, usage, draws) =>
+      state.record_invoice(month, service, usage, draws)
     :close(month) => return reports.closed_month(month, state.close(month))
   }
 

@@ -145,6 +145,7 @@ test "an odd word anywhere in a command is refused, or leaves books that can be 
     "propose p web/site 1 2027-01 2027-02",
     "month 2027-01 p",
     "actual 2027-01 web/site 1",
+    "invoice 2027-01 web/site 1 cloud 1",
     "close 2027-01",
   ] {
     for at in 0..line.words().count() {

@@ -2,6 +2,7 @@
 import time { Date, YearMonth }
 import unicode
 import ./gifts { Gift }
+import ./invoices { Draw }
 import ./money { Cents }
 import ./names { Name, Pattern, ServiceId }
 import ./proposals { Change }
@@ -9,6 +10,7 @@ import ./refusal { Refusal }
 import ./usage { Estimate }
 
 const max_patterns = 32
+const max_draws = 32
 
 pub type Request = query(Query) | command(Command) | quit
 
@@ -33,6 +35,7 @@ pub type Command =
   | accept(name: Name)
   | discard(name: Name)
   | record_actual(month: YearMonth, service: ServiceId, amount: Cents)
+  | record_invoice(month: YearMonth, service: ServiceId, usage: Cents, draws: List<Draw>)
   | close(month: YearMonth)
 
 const forms: List<(Text, Text)> = [
@@ -52,6 +55,7 @@ const forms: List<(Text, Text)> = [
   ("discard PROPOSAL", "forget it"),
   ("proposals", "list the open proposals"),
   ("actual MONTH SERVICE AMOUNT", "enter what it really used"),
+  ("invoice MONTH SERVICE USAGE [GIFT AMOUNT]...", "enter that, and what the provider drew"),
   ("close MONTH", "settle the month by its actual usage, for good"),
   ("history", "list the closed months"),
   ("help", "list the commands"),
@@ -96,6 +100,14 @@ pub fn parse(line: Str) -> Request {
     ["proposals"] => :query(:proposals)
     ["actual", month, service, amount] =>
       :command(:record_actual(parse_month(month), parse_service(service), parse_amount(amount)))
+    ["invoice", month, service, usage, ..] => :command(
+      :record_invoice(
+        parse_month(month),
+        parse_service(service),
+        parse_amount(usage),
+        parse_draws(words[4..]),
+      )
+    )
     ["close", month] => :command(:close(parse_month(month)))
     ["history"] => :query(:history)
     ["help"] => :query(:help)
@@ -131,6 +143,26 @@ fn parse_estimate(amount: Str, first: Str, last: Str?) -> Estimate {
   (from, through) = (parse_month(first), last.map(word => parse_month(word)))
   if (through else from) < from { fail Refusal(:syntax, "usage can't end before it starts") }
   Estimate { amount: parse_amount(amount), from, through }
+}
+
+fn parse_draws(words: [Str]) -> List<Draw> {
+  var draws = List<Draw>()
+  for pair in words.chunks(2) {
+    gift = parse_name(pair[0])
+    amount = parse_amount(pair.get(1) else fail Refusal(:syntax, "say how much {gift} paid"))
+    if amount == 0 {
+      fail Refusal(:syntax, "leave out {gift}, since it paid nothing")
+    }
+
+    if draws.any(draw => draw.gift == gift) { fail Refusal(:syntax, "{gift} is named twice") }
+    draws.push(Draw { gift, amount })
+  }
+
+  if draws.size > max_draws {
+    fail Refusal(:limit, "an invoice has {max_draws} gifts at most")
+  }
+
+  draws
 }
 
 fn parse_service(word: Str) -> ServiceId {

@@ -49,7 +49,7 @@ fn list_services(state: State) -> Text {
     later = schedule.steps
       .filter(step => step.from > open)
       .map(step => "{dollars(step.amount)} from {step.from}")
-    actual = state.actuals.get(service).map(amount => dollars(amount)) else "-"
+    actual = state.actual_usage(service).map(amount => dollars(amount)) else "-"
     rows.push([service.text(), dollars(schedule.amount_in(open)), actual, later.join(", ")])
   }
 

@@ -7,6 +7,7 @@ import server/saved_state
 import server/store
 import ./forecast { Outlook, Spending, spent_through }
 import ./gifts { Gift }
+import ./invoices { Draw, Invoice }
 import ./money { Cents }
 import ./months
 import ./names { Name, ServiceId }
@@ -27,8 +28,10 @@ pub type State {
   pub readonly gifts: store.Table<Name, Gift> = store.Table(max_rows: max_gifts),
   pub readonly services: store.Table<ServiceId, Schedule> = store.Table(max_rows: max_services),
   pub readonly proposals: store.Table<Name, Proposal> = store.Table(max_rows: max_proposals),
-  // The actual usage that has been entered so far for the open month.
+  // The actual usage that has been entered so far for the open month. A service has a plain
+  // figure or an invoice, and not both.
   pub readonly actuals: store.Table<ServiceId, Cents> = store.Table(max_rows: max_services),
+  pub readonly invoices: store.Table<ServiceId, Invoice> = store.Table(max_rows: max_services),
   pub readonly closed: store.Table<YearMonth, Statement> = store.Table(max_rows: max_closed_months),
 }
 
@@ -188,7 +191,7 @@ fn State.gift(self, name: Name) -> Gift {
 }
 
 // The new terms have to allow all that the gift has paid in closed months, on any of the days
-// that it had there.
+// that it had there. They also have to allow what the invoices draw.
 pub fn State.amend_gift(edit self, name: Name, terms: Gift) {
   claim if succeeds and (old self).is_sound() { @is_sound() }
 
@@ -198,6 +201,7 @@ pub fn State.amend_gift(edit self, name: Name, terms: Gift) {
   @check_past_payments(name, terms)
   proof gifts.only_terms_matter(terms, Gift { ..terms, spent })
   @gifts.put(name, Gift { ..terms, spent })
+  @check_draws_on(name)
   @check_unexpired_quota(terms, max(@open_month(), months.after(expires.year_month())))
 }
 
@@ -227,6 +231,7 @@ pub fn State.remove_gift(edit self, name: Name) {
 
   spent = @gift(name).spent
   if spent > 0 { fail already_spent(name, spent) }
+  if @drawn_from(name) > 0 { fail Refusal(:conflict, "an invoice draws on {name}") }
   @gifts.remove(name)
 }
 
@@ -290,11 +295,12 @@ fn State.check_estimate(self, estimate: Estimate) {
 
 pub fn State.remove_service(edit self, service: ServiceId) {
   @check_service(service)
-  if @actuals.get(service) is some(amount) and amount > 0 {
+  if @actual_usage(service) is some(amount) and amount > 0 {
     fail Refusal(:conflict, "it has actual usage in {@open_month()}; close that month first")
   }
 
   @actuals.remove(service)
+  @invoices.remove(service)
   @services.remove(service)
 }
 
@@ -351,13 +357,71 @@ pub fn State.discard(edit self, name: Name) {
   @proposals.remove(name)
 }
 
-// ## Closing a month
+// ## Actual usage and invoices
+
+pub fn State.actual_usage(self, service: ServiceId) -> Cents? {
+  @invoices.read(service, invoice => invoice.usage) else @actuals.get(service)
+}
 
 pub fn State.record_actual(edit self, month: YearMonth, service: ServiceId, amount: Cents) {
   @check_next_to_close(month)
   @check_service(service)
+  @invoices.remove(service)
   @actuals.put(service, amount)
 }
+
+pub fn State.record_invoice(
+  edit self,
+  month: YearMonth,
+  service: ServiceId,
+  usage: Cents,
+  draws: [Draw],
+) {
+  @check_next_to_close(month)
+  @check_service(service)
+  for draw in draws { _ = @gift(draw.gift) }
+  if invoices.total(draws) > usage {
+    fail Refusal(:conflict, "the draws add up to more than the usage")
+  }
+
+  @actuals.remove(service)
+  @invoices.put(service, Invoice { usage, draws })
+  for draw in draws { @check_draws_on(draw.gift) }
+}
+
+// The gift has to allow all that the invoices draw from it. The provider knows better than our even
+// spread, so one day in the month is enough for any amount.
+fn State.check_draws_on(self, name: Name) {
+  (gift, month) = (@gift(name), @open_month())
+  for row in @invoices.all() {
+    if row.value().drawn_from(name) == 0 { continue }
+    if not gift.covers(row.key()) {
+      fail Refusal(:conflict, "{name} has to cover {row.key().text()}, whose invoice draws on it")
+    }
+
+    if gift.days_in(month) is none {
+      fail Refusal(:conflict, "{name} needs a day in {month}, since an invoice draws on it")
+    }
+  }
+
+  drawn = @drawn_from(name)
+  if drawn > gift.balance() {
+    left = money.dollars(gift.balance())
+    fail Refusal(
+      :conflict,
+      "{name} would have {left} for invoices that draw {money.dollars(drawn)}",
+    )
+  }
+}
+
+fn State.drawn_from(self, name: Name) -> Int {
+  var drawn = 0
+  for row in @invoices.all() { drawn += row.value().drawn_from(name) }
+
+  drawn
+}
+
+// ## Closing a month
 
 pub fn State.close(edit self, month: YearMonth) -> Statement {
   claim if succeeds and (old self).is_sound() { @is_sound() }
@@ -367,7 +431,9 @@ pub fn State.close(edit self, month: YearMonth) -> Statement {
 
   claim if succeeds and (old self).is_sound() { (old self).has_actuals_in(result) }
   claim if succeeds {
-    every service: ServiceId { @actuals.row(service) is none }
+    every service: ServiceId {
+      @actuals.row(service) is none and @invoices.row(service) is none
+    }
   }
 
   // No day is paid twice, and each credit records all the days that its gift had in the month.
@@ -401,6 +467,7 @@ pub fn State.close(edit self, month: YearMonth) -> Statement {
   spend(edit @gifts, statement.spending_by_gift())
   @closed.insert(month, statement)
   @actuals.clear()
+  @invoices.clear()
   prove if before.is_sound() { @has_kept_terms() } by {
     closing_keeps_terms(before, self, month, statement)
   }
@@ -455,7 +522,7 @@ fn State.outlook_with_actuals(self) -> Outlook {
       if missing.is_empty() and not _rest.has(each) { done.amount_in(month) == @actual(each) }
     }
 
-    if @actuals.get(service) is some(amount) {
+    if @actual_usage(service) is some(amount) {
       schedule.apply(Estimate { amount, from: month, through: month })
     } else if schedule.amount_in(month) > 0 {
       missing.push(service.text())

@@ -74,6 +74,7 @@ test "no command reaches into a closed month" {
   line = each(
     "close 2027-01",
     "actual 2027-01 web/site 1",
+    "invoice 2027-01 web/site 1",
     "service set web/site 1 2027-01",
     "propose p web/site 1 2027-01",
   )

@@ -88,7 +88,9 @@ spec fn are_same_terms(one: Gift?, other: Gift?) -> Bool {
   }
 }
 
-pub spec fn State.actual(self, service: ServiceId) -> Int { @actuals.row(service) else 0 }
+pub spec fn State.actual(self, service: ServiceId) -> Int {
+  @invoices.row(service)?.usage else @actuals.row(service) else 0
+}
 
 // The actual usage is as it was `before`, except that this service has this figure.
 pub spec fn State.has_recorded(self, service: ServiceId, amount: Int, before: State) -> Bool {

@@ -1,0 +1,27 @@
+// What the provider says that a service used in the open month, and which gifts it drew on.
+import ./money { Cents }
+import ./names { Name }
+
+pub data Draw { gift: Name, amount: Cents } where amount > 0
+
+// Whatever isn't drawn is cash.
+pub data Invoice { usage: Cents, draws: List<Draw> }
+  where total(draws) <= usage and every j in 0..draws.size {
+    every i in 0..j { draws[i].gift != draws[j].gift }
+  }
+
+pub fn total(draws: [Draw]) -> Int {
+  claim result == draws.sum(draw => draw.amount)
+
+  draws.sum(draw => draw.amount)
+}
+
+pub spec fn Invoice.paid_by(self, gift: Name) -> Int {
+  @draws.sum(draw => if draw.gift == gift { draw.amount } else { 0 })
+}
+
+pub fn Invoice.drawn_from(self, gift: Name) -> Int {
+  claim result == @paid_by(gift)
+
+  @draws.sum(draw => if draw.gift == gift { draw.amount } else { 0 })
+}

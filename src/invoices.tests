@@ -1,0 +1,128 @@
+import ./console { books_with, enter, send, shows }
+import ./state { State }
+
+// ## Entering one
+
+fn shared_gifts() -> State {
+  books_with([
+    "gift add g 150 2027-01-01 2027-12-31 */*",
+    "gift add h 100 2027-01-01 2027-12-31 clinic/*",
+    "gift add later 100 2027-02-01 2027-12-31 */*",
+    "service set clinic/db 100 2027-01",
+    "service set web/site 100 2027-01",
+    "invoice 2027-01 clinic/db 100 h 20 g 80",
+  ])
+}
+
+test "a bad invoice is refused, with the reason" {
+  var state = shared_gifts()
+  for (ending, reason) in [
+    ("100 g 70.01", "conflict: g would have 150.00 for invoices that draw 150.01"),
+    ("100 h 1", "conflict: h has to cover web/site, whose invoice draws on it"),
+    ("100 later 1", "conflict: later needs a day in 2027-01, since an invoice draws on it"),
+    ("50 g 50.01", "conflict: the draws add up to more than the usage"),
+    ("100 g 10 g 10", "syntax: g is named twice"),
+    ("100 g 0", "syntax: leave out g, since it paid nothing"),
+    ("100 g", "syntax: say how much g paid"),
+    ("", "syntax: write invoice MONTH SERVICE USAGE [GIFT AMOUNT]..."),
+    ("100 nobody 1", "missing: there is no gift named nobody"),
+    ("1 h 5 nobody 1", "missing: there is no gift named nobody"),
+  ] {
+    expect send(edit state, "invoice 2027-01 web/site {ending}") == "error {reason}"
+  }
+
+  // It replaces itself, so its own draws aren't counted twice.
+  for _ in 0..2 { enter(edit state, ["invoice 2027-01 web/site 100 g 70"]) }
+}
+
+test "an invoice's month, service and usage are refused just as a plain figure's are" {
+  var state = shared_gifts()
+  rest = each(
+    "2026-12 web/site 1",
+    "2027-02 web/site 1",
+    "2027-13 web/site 1",
+    "2027-01 web/shop 1",
+    "2027-01 web/* 1",
+    "2027-01 web/site -1",
+  )
+  refusal = send(edit state, "actual {rest}")
+  expect refusal.starts_with("error ")
+  expect send(edit state, "invoice {rest} {each("", "g 1", "nobody 2")}") == refusal
+}
+
+test "an invoice draws on 32 gifts at most" {
+  var state = books_with(["service set web/site 100 2027-01"])
+  for n in 0..33 {
+    enter(edit state, ["gift add {n} 1 2027-01-01 2027-12-31 */*"])
+  }
+
+  line = "invoice 2027-01 web/site 100 {List.filled_by(32, n => "{n} 1").join(" ")}"
+  expect send(edit state, "{line} 32 1") == "error limit: an invoice has 32 gifts at most"
+  enter(edit state, [line])
+}
+
+test "an invoice and a plain figure replace each other, and that frees what was drawn" {
+  var state = shared_gifts()
+  enter(edit state, ["actual 2027-01 web/site 7", "invoice 2027-01 web/site 8"])
+  expect shows(send(edit state, "services"), ["clinic/db 100.00 100.00", "web/site 100.00 8.00"])
+
+  enter(edit state, ["actual 2027-01 clinic/db 9", "invoice 2027-01 web/site 150 g 150"])
+  expect shows(send(edit state, "services"), ["clinic/db 100.00 9.00", "web/site 100.00 150.00"])
+  enter(edit state, ["gift remove h"])
+}
+
+test "an invoice for no usage doesn't keep its service, and goes with it" {
+  var state = books_with([
+    "service set web/site 100 2027-01",
+    "actual 2027-01 web/site 5",
+    "invoice 2027-01 web/site 0",
+    "service remove web/site",
+    "service set web/site 100 2027-01",
+  ])
+  expect shows(send(edit state, "services"), ["web/site 100.00 -"])
+}
+
+test "a drawn gift can't be removed, or amended so that its invoice would be refused" {
+  var state = books_with([
+    "gift add g 500 2027-01-01 2027-12-31 */*",
+    "service set web/site 100 2027-01",
+    "invoice 2027-01 web/site 100 g 80",
+  ])
+  for line in [
+    "gift remove g",
+    "service remove web/site",
+    "gift amend g 79.99 2027-01-01 2027-12-31 */*",
+    "gift amend g 500 2027-02-01 2027-12-31 */*",
+    "gift amend g 500 2026-01-01 2026-12-31 */*",
+    "gift amend g 500 2027-01-01 2027-12-31 clinic/*",
+  ] {
+    expect send(edit state, line).starts_with("error conflict")
+  }
+
+  enter(edit state, [
+    "gift amend g 80 2027-01-31 2027-12-31 web/*",
+    "gift add extra 1000 2027-01-01 2027-01-31 */*",
+  ])
+}
+
+test "where a closed month and an invoice both bind a gift, the closed month comes first" {
+  var state = books_with([
+    "gift add g 500 2027-01-01 2027-12-31 */*",
+    "service set web/site 100 2027-01",
+    "actual 2027-01 web/site 100",
+    "close 2027-01",
+    "invoice 2027-02 web/site 100 g 80",
+  ])
+  for (rest, code) in [
+    ("remove g", "closed"),
+    ("amend g 99.99 2027-01-01 2027-12-31 */*", "closed"),
+    ("amend g 500 2027-01-01 2027-12-31 clinic/*", "closed"),
+    ("amend g 500 2027-03-01 2027-12-31 */*", "closed"),
+    ("amend g 179.99 2027-01-01 2027-12-31 */*", "conflict"),
+    ("amend g 500 2027-01-01 2027-01-31 */*", "conflict"),
+  ] {
+    expect send(edit state, "gift {rest}").starts_with("error {code}")
+  }
+
+  enter(edit state, ["gift amend g 180 2027-01-01 2027-02-01 web/site"])
+}
