@@ -5,13 +5,14 @@ import time { YearMonth }
 import ./allocation
 import ./days { Days, used_during }
 import ./gifts { Gift }
+import ./invoices { Invoice }
 import ./money { Cents }
 import ./months
 import ./names { Name, ServiceId }
 import ./proration { DayPayment, MonthlyCharge }
 import ./solver { Payment }
 import ./statements { Credit, Line, Statement }
-import ./usage { Schedule }
+import ./usage { Estimate, Schedule }
 
 const min_months = 12
 
@@ -20,6 +21,7 @@ pub data Outlook {
   open_month: YearMonth,
   gifts: Map<Name, Gift>,
   services: Map<ServiceId, Schedule>,
+  invoices: Map<ServiceId, Invoice>,  // For the open month.
 }
 
 pub type Plan {
@@ -28,8 +30,29 @@ pub type Plan {
 }
   claim months.is_in_order(@statements.keys())
 
-pub spec fn Outlook.usage_of(self, service: ServiceId, month: YearMonth) -> Int {
+pub spec fn Outlook.estimate_of(self, service: ServiceId, month: YearMonth) -> Int {
   if @services.get(service) is some(schedule) { schedule.amount_in(month) } else { 0 }
+}
+
+pub spec fn Outlook.invoice_for(self, service: ServiceId, month: YearMonth) -> Invoice? {
+  if month == @open_month { @invoices.get(service) } else { none }
+}
+
+pub spec fn Outlook.usage_of(self, service: ServiceId, month: YearMonth) -> Int {
+  @invoice_for(service, month)?.usage else @estimate_of(service, month)
+}
+
+// The usage whose payers are ours to pick.
+pub spec fn Outlook.uninvoiced(self, service: ServiceId, month: YearMonth) -> Int {
+  if @invoice_for(service, month) is none { @estimate_of(service, month) } else { 0 }
+}
+
+pub spec fn Outlook.drawn_from(self, gift: Name) -> Int {
+  @invoices.entry_list().sum(entry => entry.value.paid_by(gift))
+}
+
+pub spec fn Outlook.drawn(self) -> Int {
+  @invoices.entry_list().sum(entry => entry.value.draws.sum(draw => draw.amount))
 }
 
 // From this month on, every gift has expired and no estimate changes, so each month is the same.
@@ -62,10 +85,14 @@ pub spec fn Outlook.is_billed_by(self, month: YearMonth, statement: Statement) -
     })
 }
 
-// No day is overpaid, and each credit has its gift's days, on which the terms allow it.
+// A line is its service's invoice, if there's one, and otherwise no day is overpaid. Each credit
+// has its gift's days, on which the terms allow it.
 pub spec fn Outlook.keeps_terms(self, month: YearMonth, line: Line) -> Bool {
   line.paid() <= line.usage
-    and line.fits_days(month)
+    and (match @invoice_for(line.service, month) {
+      some(invoice) => invoice.is_shown_by(line)
+      none => not line.is_invoiced and line.fits_days(month)
+    })
     and line.names_gifts_once()
     and every credit in line.credits {
       credit.amount > 0
@@ -96,8 +123,8 @@ spec fn total_credit_through(statements: Map<YearMonth, Statement>, last: YearMo
 // One payment in some other way of using the gifts.
 pub data Spending { gift: Name, service: ServiceId, month: YearMonth, day: Int, amount: Int }
 
-// A reassignment may use any gift in the books, for any day's usage from the open month on, however
-// late.
+// A reassignment may use what the invoices leave of any gift in the books, for any day's usage that
+// has no invoice, from the open month on, however late.
 pub spec fn Outlook.permits(self, other: [Spending]) -> Bool {
   (every spending in other {
     spending.amount > 0
@@ -106,12 +133,14 @@ pub spec fn Outlook.permits(self, other: [Spending]) -> Bool {
       and gift.is_meant_for(spending.service)
       and gift.is_good_on(spending.month, spending.day)
   })
-    and (every name, gift in @gifts { gift.spent + spent_from(other, name) <= gift.amount })
+    and (every name, gift in @gifts {
+      gift.spent + @drawn_from(name) + spent_from(other, name) <= gift.amount
+    })
     and (every service: ServiceId {
       every month: YearMonth {
         every day in 1..=days.length(month) {
           spent_on(other, service, month, day)
-            <= used_during(@usage_of(service, month), month, day, day)
+            <= used_during(@uninvoiced(service, month), month, day, day)
         }
       }
     })
@@ -159,9 +188,23 @@ pub fn Outlook.plan_through(self, last: YearMonth) -> Plan {
   // No reassignment pays more of the usage up to any month, so none leaves less of it to cash.
   claim every other: List<Spending> {
     every month: YearMonth {
-      if @permits(other) { spent_through(other, month) <= result.credit_through(month) }
+      if @permits(other) and month >= @open_month {
+        @drawn() + spent_through(other, month) <= result.credit_through(month)
+      }
     }
   }
+
+  var plan = @left_by_invoices().pick_payers(last)
+  edit lines = plan.statements[@open_month].lines
+  lines.append(@invoiced_lines())
+  lines.sort_by(line => line.service)
+  plan
+}
+
+// The plan for an outlook with no invoices.
+fn Outlook.pick_payers(self, last: YearMonth) -> Plan {
+  require last >= @horizon()
+  proved require @invoices.is_empty()
 
   usable = @usable_gifts()
   span = months.span(@open_month, last)
@@ -174,6 +217,46 @@ pub fn Outlook.plan_through(self, last: YearMonth) -> Plan {
   proof statements_are_whole(self, span, charges, bills, plan.statements)
   proof no_reassignment_is_better(self, last, usable, span, charges, payments)
   plan
+}
+
+// ## Invoices
+
+// Their draws count as spent, and their services have nothing more to pay in the open month.
+fn Outlook.left_by_invoices(self) -> Outlook {
+  var rest = Outlook { ..self, invoices: Map() }
+  for service, invoice in @invoices {
+    rest.set_open_usage(service, 0)
+    for draw in invoice.draws { rest.gifts[draw.gift].spent += draw.amount }
+  }
+
+  rest
+}
+
+fn Outlook.set_open_usage(edit self, service: ServiceId, amount: Cents) {
+  estimate = Estimate { amount, from: @open_month, through: @open_month }
+  @services.get_or_insert(service, Schedule.new()).apply(estimate)
+}
+
+fn Outlook.invoiced_lines(self) -> List<Line> {
+  var lines = List<Line>()
+  for service, invoice in @invoices {
+    if invoice.usage > 0 { lines.push(@invoiced_line(service, invoice)) }
+  }
+
+  lines
+}
+
+// A gift may have been amended since the invoice came, so its days are the ones that it has now.
+fn Outlook.invoiced_line(self, service: ServiceId, invoice: Invoice) -> Line {
+  var credits = List<Credit>()
+  for draw in invoice.draws {
+    gift = @gifts[draw.gift]
+    run = gift.days_in(@open_month)
+    if run is none or not gift.covers(service) { panic("an invoice keeps to its gifts' terms") }
+    credits.push(Credit { gift: draw.gift, amount: draw.amount, days: run })
+  }
+
+  Line { service, usage: invoice.usage, credits, is_invoiced: true }
 }
 
 // ## What the solver is handed
@@ -381,13 +464,13 @@ pub fn Plan.total_wasted(self) -> Int {
   @wasted.values().sum()
 }
 
-// The charity is never told to find cash for a month, if its gifts could pay for everything up to
-// then.
+// The charity is never told to find cash for a month, if the invoices' draws and what's left of
+// its gifts could pay for everything up to then.
 pub proof fn no_cash_bill_comes_early(outlook: Outlook, last: YearMonth, other: List<Spending>) {
   require last >= outlook.horizon() and outlook.permits(other)
   claim if outlook.plan_through(last) returns plan {
     if plan.first_cash_month() returns some(first) {
-      spent_through(other, first) < plan.usage_through(first)
+      outlook.drawn() + spent_through(other, first) < plan.usage_through(first)
     }
   } by {
     if outlook.plan_through(last) returns plan {

@@ -103,6 +103,11 @@ test "a drawn gift can't be removed, or amended so that its invoice would be ref
     "gift amend g 80 2027-01-31 2027-12-31 web/*",
     "gift add extra 1000 2027-01-01 2027-01-31 */*",
   ])
+  expect shows(send(edit state, "month 2027-01"), ["web/site 100.00 80.00 20.00 g 80.00"])
+
+  // It's bound to the days that it has at the close, and not to those that it had when it was
+  // drawn.
+  enter(edit state, ["close 2027-01", "gift amend g 80 2027-01-31 2027-01-31 web/site"])
 }
 
 test "where a closed month and an invoice both bind a gift, the closed month comes first" {
@@ -125,4 +130,128 @@ test "where a closed month and an invoice both bind a gift, the closed month com
   }
 
   enter(edit state, ["gift amend g 180 2027-01-01 2027-02-01 web/site"])
+}
+
+// ## Planning and closing
+
+fn wrong_gift() -> State {
+  books_with([
+    "gift add cloud 900 2027-01-01 2027-12-31 */*",
+    "gift add health 300 2027-01-01 2027-03-31 clinic/*",
+    "service set clinic/db 100 2027-01",
+    "invoice 2027-01 clinic/db 100 cloud 100",
+  ])
+}
+
+test "a draw on the wrong gift counts at once, as planned until the close and then as spent" {
+  var state = wrong_gift()
+  expect shows(send(edit state, "plan"), [
+    "first cash bill 100.00 in 2027-12",
+    "cloud 2027-12-31 900.00 0.00 900.00 0.00",
+    "health 2027-03-31 300.00 0.00 200.00 100.00",
+  ])
+  expect send(edit state, "close 2027-01") == """
+    2027-01 is closed
+    service     usage  credit  cash  gifts
+    clinic/db  100.00  100.00  0.00  cloud 100.00
+    total      100.00  100.00  0.00
+    invoiced: clinic/db
+    """
+  expect shows(send(edit state, "plan"), ["cloud 2027-12-31 900.00 100.00 800.00 0.00"])
+  expect not send(edit state, "month 2027-02").contains("invoiced")
+}
+
+fn no_credit_applied() -> State {
+  books_with([
+    "gift add cloud 500 2027-01-01 2027-01-31 */*",
+    "service set web/site 100 2027-01 2027-01",
+    "invoice 2027-01 web/site 120",
+  ])
+}
+
+test "an invoice with no draws is all cash, until a plain figure replaces it" {
+  var state = no_credit_applied()
+  expect shows(send(edit state, "month 2027-01"), ["web/site 120.00 0.00 120.00"])
+
+  enter(edit state, ["actual 2027-01 web/site 120"])
+  january = send(edit state, "month 2027-01")
+  expect shows(january, ["web/site 100.00 100.00 0.00 cloud 100.00"])
+  expect not january.contains("invoiced")
+  expect shows(send(edit state, "close 2027-01"), ["web/site 120.00 120.00 0.00 cloud 120.00"])
+}
+
+fn part_month() -> State {
+  books_with([
+    "begin 2027-03",
+    "gift add y1 5000 2027-01-01 2027-03-14 */*",
+    "service set web/site 400 2027-03 2027-03",
+    "invoice 2027-03 web/site 310 y1 250",
+  ])
+}
+
+test "a draw may pass the even spread, and then binds its gift like any payment" {
+  var state = part_month()
+  march = send(edit state, "close 2027-03")
+  expect shows(march, ["web/site 310.00 250.00 60.00 y1 250.00"])
+  expect send(edit state, "gift amend y1 5000 2027-01-01 2027-03-13 */*")
+    == "error closed: y1 has paid for web/site in 2027-03"
+  enter(edit state, ["gift add y2 5000 2027-03-15 2028-03-14 */*"])
+  expect send(edit state, "month 2027-03") == march
+}
+
+test "a service with no invoice gets what the invoices leave, even if its name comes first" {
+  var state = books_with([
+    "gift add g 150 2027-01-01 2027-12-31 */*",
+    "service set clinic/db 100 2027-01 2027-01",
+    "service set web/site 100 2027-01 2027-01",
+    "actual 2027-01 clinic/db 110",
+    "invoice 2027-01 web/site 100 g 100",
+  ])
+  for (line, clinic) in [
+    ("month 2027-01", "clinic/db 100.00 50.00 50.00 g 50.00"),
+    ("close 2027-01", "clinic/db 110.00 50.00 60.00 g 50.00"),
+  ] {
+    january = send(edit state, line)
+    expect shows(january, [clinic, "web/site 100.00 100.00 0.00 g 100.00"])
+    expect january.lines().last() == "invoiced: web/site"
+  }
+}
+
+test "lines are in order of name, gifts in the order given, and no usage has no line" {
+  var state = shared_gifts()
+  enter(edit state, [
+    "service set app/old 5 2027-01",
+    "service set mail/box 5 2027-01",
+    "invoice 2027-01 web/site 100 g 60",
+    "invoice 2027-01 app/old 0",
+  ])
+  expect send(edit state, "month 2027-01") == """
+    2027-01 is planned
+    service     usage  credit   cash  gifts
+    clinic/db  100.00  100.00   0.00  h 20.00, g 80.00
+    mail/box     5.00    5.00   0.00  g 5.00
+    web/site   100.00   60.00  40.00  g 60.00
+    total      205.00  165.00  40.00
+    invoiced: clinic/db, web/site
+    """
+  expect send(edit state, "close 2027-01") == "error conflict: enter the actual usage of mail/box"
+}
+
+test "a proposal or an estimate is accepted, but doesn't change the invoiced month" {
+  var state = books_with([
+    "gift add g 300 2027-01-01 2027-12-31 */*",
+    "service set web/site 100 2027-01 2027-02",
+    "invoice 2027-01 web/site 90 g 90",
+  ])
+  expect shows(send(edit state, "propose big web/site 250 2027-01 2027-02"), [
+    "it begins to cost real money in 2027-02",
+    "first cash bill none 40.00 in 2027-02",
+    "credit wasted 110.00 0.00 -110.00",
+  ])
+  january = send(edit state, "month 2027-01 big")
+  expect shows(january, ["web/site 90.00 90.00 0.00 g 90.00"])
+  for line in ["accept big", "service set web/site 0 2027-01"] {
+    enter(edit state, [line])
+    expect send(edit state, "month 2027-01") == january
+  }
 }

@@ -23,10 +23,11 @@ pub spec fn usage_after(
 
 pub fn Proposal.applied_to(self, outlook: Outlook) -> Outlook {
   claim result.open_month == outlook.open_month and identical(result.gifts, outlook.gifts)
+  claim identical(result.invoices, outlook.invoices)
   claim every service: ServiceId {
     every month: YearMonth {
-      result.usage_of(service, month)
-        == usage_after(@changes, service, month, outlook.usage_of(service, month))
+      result.estimate_of(service, month)
+        == usage_after(@changes, service, month, outlook.estimate_of(service, month))
     }
   }
 
@@ -34,8 +35,8 @@ pub fn Proposal.applied_to(self, outlook: Outlook) -> Outlook {
   for done, change in @changes {
     invariant every service: ServiceId {
       every month: YearMonth {
-        changed.usage_of(service, month)
-          == usage_after(@changes[..done], service, month, outlook.usage_of(service, month))
+        changed.estimate_of(service, month)
+          == usage_after(@changes[..done], service, month, outlook.estimate_of(service, month))
       }
     }
 

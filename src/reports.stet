@@ -120,5 +120,7 @@ fn statement_table(statement: Statement) -> Text {
     dollars(statement.credit()),
     dollars(statement.cash()),
   ])
-  unicode.format_table(rows, [:left, :right, :right, :right])
+  invoiced = statement.lines.filter(line => line.is_invoiced).map(line => line.service.text())
+  ending: Text = if invoiced.is_empty() { "" } else { "invoiced: {invoiced.join(", ")}\n" }
+  unicode.format_table(rows, [:left, :right, :right, :right]) + ending
 }

@@ -127,7 +127,9 @@ pub fn State.outlook(self) -> Outlook {
 
   claim if succeeds {
     every service: ServiceId {
-      every month: YearMonth { result.usage_of(service, month) == @expected(service, month) }
+      every month: YearMonth {
+        result.estimate_of(service, month) == @expected(service, month)
+      }
     }
   }
 
@@ -135,6 +137,7 @@ pub fn State.outlook(self) -> Outlook {
     open_month: @open_month(),
     gifts: @gifts.all().to_map(),
     services: @services.all().to_map(),
+    invoices: @invoices.all().to_map(),
   }
 }
 
@@ -436,19 +439,26 @@ pub fn State.close(edit self, month: YearMonth) -> Statement {
     }
   }
 
-  // No day is paid twice, and each credit records all the days that its gift had in the month.
+  // A line is its service's invoice as entered, or else pays no day twice. Each credit records all
+  // the days that its gift had in the month.
   claim if succeeds {
     every line in result.lines {
-      line.fits_days(month) and every credit in line.credits {
-        (old @gifts).row(credit.gift) is some(gift) and credit.days == gift.days_in(month)
-      }
+      (match (old @invoices).row(line.service) {
+        some(invoice) => invoice.is_shown_by(line)
+        none => not line.is_invoiced and line.fits_days(month)
+      })
+        and every credit in line.credits {
+          (old @gifts).row(credit.gift) is some(gift) and credit.days == gift.days_in(month)
+        }
     }
   }
 
   // No reassignment would have paid more of the month's actual usage, and left less to cash.
   claim if succeeds and (old self).outlook_with_actuals() returns actual {
     every other: List<Spending> {
-      if actual.permits(other) { spent_through(other, month) <= result.paid() }
+      if actual.permits(other) {
+        actual.drawn() + spent_through(other, month) <= result.paid()
+      }
     }
   }
 

@@ -14,7 +14,12 @@ pub data Credit {
 
 pub fn Credit.days_in(self, month: YearMonth) -> Days { @days else Days.all_of(month) }
 
-pub data Line { service: ServiceId, usage: Cents, credits: List<Credit> = [] }
+pub data Line {
+  service: ServiceId,
+  usage: Cents,
+  credits: List<Credit> = [],
+  is_invoiced: Bool = false,  // The provider picked the payers, and the even spread doesn't apply.
+}
 
 pub data Statement { lines: List<Line> = [] }
 
@@ -71,7 +76,7 @@ pub fn Line.add(edit self, credit: Credit) {
     if each.gift == credit.gift { each.days == credit.days }
   }
 
-  claim @service == old @service and @usage == old @usage
+  claim @service == old @service and @usage == old @usage and @is_invoiced == old @is_invoiced
   claim if (old self).names_gifts_once() { @names_gifts_once() }
   claim @paid() == (old self).paid() + credit.amount
   claim every gift: Name {
