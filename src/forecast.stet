@@ -221,6 +221,20 @@ fn Outlook.pick_payers(self, last: YearMonth) -> Plan {
 
 // ## Invoices
 
+// The same usage and the same gifts, with every payer left for us to pick.
+pub fn Outlook.with_our_payers(self) -> Outlook {
+  claim result.open_month == @open_month and identical(result.gifts, @gifts)
+  claim result.invoices.is_empty()
+  claim every service: ServiceId {
+    every month: YearMonth { result.usage_of(service, month) == @usage_of(service, month) }
+  }
+
+  var ours = Outlook { ..self, invoices: Map() }
+  for service, invoice in @invoices { ours.set_open_usage(service, invoice.usage) }
+
+  ours
+}
+
 // Their draws count as spent, and their services have nothing more to pay in the open month.
 fn Outlook.left_by_invoices(self) -> Outlook {
   var rest = Outlook { ..self, invoices: Map() }

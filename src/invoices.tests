@@ -255,3 +255,38 @@ test "a proposal or an estimate is accepted, but doesn't change the invoiced mon
     expect send(edit state, "month 2027-01") == january
   }
 }
+
+// ## Reconciling
+
+test "reconcile shows what the provider's choice of gift costs, and changes nothing" {
+  var state = wrong_gift()
+  plan = send(edit state, "plan")
+  expect send(edit state, "reconcile").lines() == [
+    "                                   ours           invoiced   change",
+    "first cash bill       100.00 in 2028-01  100.00 in 2027-12",
+    "cash through 2028-01             100.00             200.00  +100.00",
+    "credit wasted                      0.00             100.00  +100.00",
+  ]
+  expect send(edit state, "plan") == plan
+}
+
+test "reconcile goes by the invoice's usage, and needs an invoice in the open month" {
+  var state = no_credit_applied()
+  expect shows(send(edit state, "reconcile"), [
+    "first cash bill none 120.00 in 2027-01",
+    "credit wasted 380.00 500.00 +120.00",
+  ])
+  enter(edit state, [each("actual 2027-01 web/site 120", "close 2027-01")])
+  expect send(edit state, "reconcile").starts_with("error missing: there is no invoice in 2027-0")
+}
+
+test "an invoice can leave less cash than the even spread would" {
+  var state = part_month()
+  expect shows(send(edit state, "reconcile"), ["cash through 2028-02 170.00 60.00 -110.00"])
+}
+
+test "reconcile covers the months that a plan does, even for an invoice of no usage" {
+  var state = books_with(["service set web/site 0 2030-01", "invoice 2027-01 web/site 0"])
+  expect shows(send(edit state, "plan"), ["cash through 2030-01 0.00"])
+  expect shows(send(edit state, "reconcile"), ["cash through 2030-01 0.00 0.00 0.00"])
+}

@@ -22,6 +22,7 @@ pub type Query =
   | month(month: YearMonth, proposal: Name?)
   | proposals
   | review(name: Name)
+  | reconcile
   | history
 
 pub type Command =
@@ -56,6 +57,7 @@ const forms: List<(Text, Text)> = [
   ("proposals", "list the open proposals"),
   ("actual MONTH SERVICE AMOUNT", "enter what it really used"),
   ("invoice MONTH SERVICE USAGE [GIFT AMOUNT]...", "enter that, and what the provider drew"),
+  ("reconcile", "compare the invoices with our own choice of payers"),
   ("close MONTH", "settle the month by its actual usage, for good"),
   ("history", "list the closed months"),
   ("help", "list the commands"),
@@ -108,6 +110,7 @@ pub fn parse(line: Str) -> Request {
         parse_draws(words[4..]),
       )
     )
+    ["reconcile"] => :query(:reconcile)
     ["close", month] => :command(:close(parse_month(month)))
     ["history"] => :query(:history)
     ["help"] => :query(:help)

@@ -23,6 +23,7 @@ pub fn run(state: State, query: Query) -> Text {
     }
     :proposals => list_proposals(state)
     :review(name) => reports.comparison(state.outlook(), state.proposal(name))
+    :reconcile => reports.reconciliation(state.outlook())
     :history => list_closed_months(state)
   }
 }

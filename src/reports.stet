@@ -33,15 +33,29 @@ pub fn comparison(outlook: Outlook, proposal: Proposal) -> Text {
     none => "it never raises a cash bill"
   }
 
+  changes = proposal.changes.map(change => describe_change(outlook, change)).join("\n")
+  "{changes}\n{verdict}\n\n{comparison_table("current", current, "proposed", proposed, last)}"
+}
+
+pub fn reconciliation(outlook: Outlook) -> Text {
+  if outlook.invoices.is_empty() {
+    fail Refusal(:missing, "there is no invoice in {outlook.open_month}")
+  }
+
+  last = outlook.horizon()
+  ours = outlook.with_our_payers().plan_through(last)
+  comparison_table("ours", ours, "invoiced", outlook.plan_through(last), last)
+}
+
+fn comparison_table(left: Str, before: Plan, right: Str, after: Plan, last: YearMonth) -> Text {
   rows: List<List<Text>> = [
-    ["", "current", "proposed", "change"],
-    ["first cash bill", first_bill(current), first_bill(proposed)],
-    comparison_row("cash through {last}", current.total_cash(), proposed.total_cash()),
-    comparison_row("credit wasted", current.total_wasted(), proposed.total_wasted()),
+    ["", left, right, "change"],
+    ["first cash bill", first_bill(before), first_bill(after)],
+    comparison_row("cash through {last}", before.total_cash(), after.total_cash()),
+    comparison_row("credit wasted", before.total_wasted(), after.total_wasted()),
   ]
 
-  changes = proposal.changes.map(change => describe_change(outlook, change)).join("\n")
-  "{changes}\n{verdict}\n\n{unicode.format_table(rows, [:left, :right, :right, :right])}"
+  unicode.format_table(rows, [:left, :right, :right, :right])
 }
 
 fn comparison_row(label: Str, current: Int, proposed: Int) -> List<Text> {
