@@ -2,8 +2,8 @@
 import random
 import ./console { enter, send, shows }
 import ./model {
-  Day, Model, ModelChange, ModelGift, day_name, days_in, dollars, month_count, month_name, purposes,
-  service_names, usage_by_day,
+  Day, Figures, Model, ModelChange, ModelGift, ModelInvoice, day_name, days_in, dollars,
+  month_count, month_name, purposes, service_names, usage_by_day,
 }
 import ./state { State }
 
@@ -61,7 +61,12 @@ fn settle(edit books: Model, month: Int, statement: Str) -> List<Int> {
     billed[service] += cents(words[1])
     credits = words[4..].chunks(2).map(pair => (copy pair[0], cents(pair[1])))
     expect Map.of_pairs(credits).size == credits.size
-    spend_by_day(edit books, service, month, credits)
+    if books.invoice_for(service, month) is some(invoice) {
+      expect credits == invoice.draws
+      spend_as_drawn(edit books, service, month, credits)
+    } else {
+      spend_by_day(edit books, service, month, credits)
+    }
 
     paid = credits.sum(((_, amount)) => amount)
     owed = cents(words[1]) - paid
@@ -70,8 +75,31 @@ fn settle(edit books: Model, month: Int, statement: Str) -> List<Int> {
   }
 
   expect billed == books.usage_in(month)
-  expect shows(statement, ["total {totals(books, month, cash.sum())}"])
+  var ending: List<Text> = ["total {totals(books, month, cash.sum())}"]
+  invoiced = books.invoices.keys().sorted().filter(service => billed[service] > 0)
+  if month == books.open and not invoiced.is_empty() {
+    ending.push("invoiced: {invoiced.map(service => service_names[service]).join(", ")}")
+  }
+
+  expect squeezed(statement).last_items(ending.size) == ending
+  expect statement.count("invoiced") == ending.size - 1
   cash
+}
+
+fn squeezed(reply: Str) -> List<Text> { reply.lines().map(line => line.words().list().join(" ")) }
+
+// A draw binds its gift to every day that it has in the month.
+fn spend_as_drawn(edit books: Model, service: Int, month: Int, draws: [(Text, Int)]) {
+  for (name, amount) in draws {
+    expect books.may_draw(name, service)
+    edit gift = books.gifts[name]
+    for day in 1..=days_in(month) {
+      if gift.is_good_on((month, day)) { gift.paid_for.push((service, (month, day))) }
+    }
+
+    gift.spent += amount
+    expect gift.spent <= gift.amount
+  }
 }
 
 // Finds days for all of a line's credits, with no day paid twice. If there's any way to, it works
@@ -100,7 +128,8 @@ fn totals(books: Model, month: Int, cash: Int) -> Text {
 }
 
 fn history_row(month: Int, statement: Str) -> Text {
-  total = statement.lines().last() else panic("a statement ends with its total")
+  total = statement.lines().last_where(line => line.starts_with("total"))
+    else panic("a statement has a total")
   "{month_name(month)} {total.words().list()[1..].join(" ")}"
 }
 
@@ -123,7 +152,12 @@ fn History.check(edit self) {
 
   gifts = @model.gifts.map((name, gift) => "{name} {terms_words(gift)}")
   expect lists(@send("gifts"), gifts)
-  expect @send("services").lines().size == 1 + @model.usage.size
+  services = @send("services").lines().map(line => line.words().map(word => copy word))
+  expect services.size == 1 + @model.usage.size
+  for service in @model.usage.keys() {
+    actual = @model.actual(service).map(dollars) else "-"
+    expect services.any(words => words[0] == service_names[service] and words[2] == actual)
+  }
 
   expect @send("proposals").lines().size == @model.proposals.values().sum(changes => changes.size)
 
@@ -136,6 +170,17 @@ fn History.check(edit self) {
   }
 
   @check_plan(@model, "", reviewed)
+  @check_reconciliation()
+}
+
+fn History.check_reconciliation(edit self) {
+  if not @attempt("reconcile", "", if @model.invoices.is_empty() { "missing" } else { none }) {
+    return
+  }
+
+  last = last_month(@send("plan"))
+  (ours, invoiced) = (@model.without_invoices().figures(last), @model.figures(last))
+  expect squeezed(@reply) == comparison("ours invoiced", ours, invoiced, last)
 }
 
 // Every month can be looked at through `reviewed`, the last that a review of these books covers.
@@ -182,15 +227,17 @@ fn check_review(books: Model, name: Str, review: Str) {
     none => "it never raises a cash bill"
   }
 
-  wanted = books.proposals[name].map(change => description(books, change)) + [
-    verdict,
-    "",
-    "current proposed change",
-    "first cash bill {current.first_bill()} {proposed.first_bill()}",
-    "cash through {month_name(last)} {compared(current.total_cash(), proposed.total_cash())}",
-    "credit wasted {compared(current.wasted, proposed.wasted)}",
+  wanted = books.proposals[name].map(change => description(books, change)) + [verdict, ""]
+  expect squeezed(review) == wanted + comparison("current proposed", current, proposed, last)
+}
+
+fn comparison(headings: Str, before: Figures, after: Figures, last: Int) -> List<Text> {
+  [
+    "{headings} change",
+    "first cash bill {before.first_bill()} {after.first_bill()}",
+    "cash through {month_name(last)} {compared(before.total_cash(), after.total_cash())}",
+    "credit wasted {compared(before.wasted, after.wasted)}",
   ]
-  expect review.lines().map(line => line.words().list().join(" ")) == wanted
 }
 
 fn description(books: Model, change: ModelChange) -> Text {
@@ -254,6 +301,23 @@ fn History.some_change(edit self) -> ModelChange {
   }
 }
 
+// Most draws are on gifts that may pay, and many are for all that's left, or a cent more.
+fn History.some_invoice(edit self, service: Int) -> ModelInvoice {
+  var others = copy @model, names = @model.gifts.keys(), draws = List<(Text, Int)>()
+  others.invoices.swap_remove(service)
+  @rng.shuffle(edit names)
+  for name in names {
+    if @rng.below(if others.may_draw(name, service) { 2 } else { 20 }) > 0 { continue }
+    left = min(others.left_of(name), 100_000)
+    amount = [left, left, left + 1, 1, 1 + @rng.below(900), 1 + @rng.below(900)][@rng.below(6)]
+    if amount > 0 { draws.push((name, amount)) }
+  }
+
+  if @rng.below(30) == 0 { draws.push(("nobody", 1)) }
+  cash = [0, 0, 0, -1, 1, @rng.below(1_500), @rng.below(1_500)][@rng.below(7)]
+  ModelInvoice { usage: max(draws.sum(((_, amount)) => amount) + cash, 0), draws }
+}
+
 fn terms_words(gift: ModelGift) -> Text {
   "{dollars(gift.amount)} {day_name(gift.starts)} {day_name(gift.expires)} {gift.purpose.patterns}"
 }
@@ -275,7 +339,7 @@ fn History.add_gift(edit self) {
 fn History.amend_gift(edit self) {
   (name, other) = (@some_gift_name(), @some_gift())
   var gift = @model.gifts.get(name) else other
-  match @rng.below(7) {
+  match @rng.below(8) {
     0 => gift.amount = other.amount
     1 => gift.amount = max(gift.spent - @rng.below(2), 0)
     2 => gift.starts = min(other.starts, gift.expires)
@@ -283,27 +347,33 @@ fn History.amend_gift(edit self) {
       max(if @rng.below(2) == 0 { other.starts } else { other.expires }, gift.starts)
     4 => gift.starts = min(@some_day(gift.starts.0), gift.expires)
     5 => gift.expires = max(@some_day(gift.expires.0), gift.starts)
+    6 => gift.amount = max(gift.spent + @model.drawn_from(name) - @rng.below(2), 0)
     else => gift.purpose = other.purpose
   }
 
   is_fair =
     gift.spent <= gift.amount and gift.paid_for.all(((service, day)) => gift.allows(service, day))
+  var amended = copy @model
+  amended.gifts[name] = gift
   refusal: Str? = if not @model.gifts.has(name) {
     "missing"
-  } else if is_fair {
-    none
-  } else {
+  } else if not is_fair {
     "closed"
+  } else if not amended.allows_invoices() {
+    "conflict"
+  } else {
+    none
   }
 
-  if @attempt("gift amend", "{name} {terms_words(gift)}", refusal) { @model.gifts[name] = gift }
+  if @attempt("gift amend", "{name} {terms_words(gift)}", refusal) { @model = amended }
 }
 
 fn History.remove_gift(edit self) {
   name = @some_gift_name()
   refusal: Str? = match @model.gifts.get(name) {
     none => "missing"
-    some(gift) => if gift.paid_for.is_empty() { none } else { "closed" }
+    some(gift) if not gift.paid_for.is_empty() => "closed"
+    some(_) => if @model.drawn_from(name) > 0 { "conflict" } else { none }
   }
 
   if @attempt("gift remove", name, refusal) { @model.gifts.swap_remove(name) }
@@ -322,7 +392,7 @@ fn History.remove_service(edit self) {
   service = @rng.below(service_names.size)
   refusal: Str? = if not @model.usage.has(service) {
     "missing"
-  } else if (@model.actuals.get(service) else 0) > 0 {
+  } else if (@model.actual(service) else 0) > 0 {
     "conflict"
   } else {
     none
@@ -331,6 +401,7 @@ fn History.remove_service(edit self) {
   if @attempt("service remove", service_names[service], refusal) {
     @model.usage.swap_remove(service)
     @model.actuals.swap_remove(service)
+    @model.invoices.swap_remove(service)
   }
 }
 
@@ -338,7 +409,33 @@ fn History.enter_actual(edit self, service: Int) {
   amount = @some_cents(1_500)
   words = "{month_name(@model.open)} {service_names[service]} {dollars(amount)}"
   refusal: Str? = if @model.usage.has(service) { none } else { "missing" }
-  if @attempt("actual", words, refusal) { @model.actuals[service] = amount }
+  if not @attempt("actual", words, refusal) { return }
+
+  @model.actuals[service] = amount
+  if @model.invoices.swap_remove(service) is not none { @outcomes.add("actual: replacing") }
+}
+
+fn History.enter_invoice(edit self, service: Int) {
+  invoice = @some_invoice(service)
+  var entered = copy @model
+  entered.invoices[service] = invoice
+  entered.actuals.swap_remove(service)
+  is_known = @model.usage.has(service) and invoice.draws.all(((name, _)) => @model.gifts.has(name))
+  refusal: Str? = if not is_known {
+    "missing"
+  } else if not entered.allows_invoices() {
+    "conflict"
+  } else {
+    none
+  }
+
+  draws = invoice.draws.map(((name, amount)) => "{name} {dollars(amount)}").join(" ")
+  words = "{month_name(@model.open)} {service_names[service]} {dollars(invoice.usage)} {draws}"
+  if not @attempt("invoice", words, refusal) { return }
+
+  if invoice.draws.size > 1 { @outcomes.add("invoice: several") }
+  if @model.invoices.has(service) { @outcomes.add("invoice: replacing") }
+  @model = entered
 }
 
 fn History.propose(edit self) {
@@ -364,11 +461,12 @@ fn History.decide(edit self, verb: Str) {
 fn History.close(edit self) {
   month = @model.open
   for service in @model.usage.keys() {
-    if not @model.actuals.has(service) and @rng.below(8) > 0 { @enter_actual(service) }
+    if @model.actual(service) is none and @rng.below(8) > 0 { @enter_actual(service) }
   }
 
-  is_ready =
-    @model.usage.all((service, amounts) => amounts[month] == 0 or @model.actuals.has(service))
+  is_ready = @model.usage.all(
+    (service, amounts) => amounts[month] == 0 or @model.actual(service) is not none
+  )
   refusal: Str? = if is_ready { none } else { "conflict" }
   if not @attempt("close", month_name(month), refusal) { return }
 
@@ -378,6 +476,7 @@ fn History.close(edit self) {
   waste = @model.waste_by_gift(month_count - 1)
   expect settle(edit @model, month, @reply) == best.cash_by_service[month]
   @model.closed[month] = @reply
+  @model.invoices.clear()
   @model.open += 1
 
   // Freezing the month hasn't cost any of the later ones anything, or left a gift to waste more.
@@ -388,7 +487,7 @@ fn History.close(edit self) {
 }
 
 fn History.step(edit self) {
-  match @rng.below(24) {
+  match @rng.below(30) {
     0..=3 => @add_gift()
     4..=6 => @amend_gift()
     7 => @remove_gift()
@@ -398,13 +497,14 @@ fn History.step(edit self) {
     13..=16 if @model.closed.size < 12 => @close()
     17 | 18 => @decide("accept")
     19 => @decide("discard")
+    24..=29 => @enter_invoice(@rng.below(service_names.size))
     else => @propose()
   }
 }
 
 fn run_history(seed: Int) -> Set<Text> {
   var history = History(seed)
-  for _ in 0..40 {
+  for _ in 0..50 {
     history.step()
     history.check()
   }
@@ -420,11 +520,13 @@ test "whatever the history, credit keeps to its terms, cash is least, and closed
   // Each command has been accepted, and refused for each of its reasons.
   for (verb, endings) in [
     ("gift add", "ok conflict"),
-    ("gift amend", "ok missing closed"),
-    ("gift remove", "ok missing closed"),
+    ("gift amend", "ok missing closed conflict"),
+    ("gift remove", "ok missing closed conflict"),
     ("service set", "ok closed"),
     ("service remove", "ok missing conflict"),
-    ("actual", "ok missing"),
+    ("actual", "ok missing replacing"),
+    ("invoice", "ok missing conflict several replacing"),
+    ("reconcile", "ok missing"),
     ("close", "ok conflict"),
     ("propose", "ok closed"),
     // Some had several changes, and some were still open when their first month closed.
@@ -448,5 +550,24 @@ test "in crowded books, no gift lapses while one that expires later is spent in 
 
     history.check()
     for _ in 0..3 { history.close() }
+  }
+}
+
+test "in crowded books, the same holds of what the invoices leave" {
+  set_time_limit(120s)
+  for seed in 0..150 {
+    var history = History(seed)
+    while history.model.gifts.size < 6 { history.add_gift() }
+    while history.model.usage.size < service_names.size { history.set_usage() }
+
+    for _ in 0..3 {
+      for _ in 0..4 {
+        history.enter_invoice(history.rng.below(service_names.size))
+        history.amend_gift()
+      }
+
+      history.check()
+      history.close()
+    }
   }
 }

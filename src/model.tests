@@ -59,13 +59,18 @@ pub fn usage_by_day(usage: Int, month: Int) -> List<Int> {
 
 pub data ModelChange { service: Int, amount: Int, from: Int, through: Int? }
 
+pub data ModelInvoice { usage: Int, draws: List<(Text, Int)> }
+
+pub fn ModelInvoice.cash(self) -> Int { @usage - @draws.sum(((_, amount)) => amount) }
+
 pub data Model {
   open: Int,
   gifts: Map<Text, ModelGift> = Map(),
   usage: Map<Int, List<Int>> = Map(),  // By service, and then by month.
   proposals: Map<Text, List<ModelChange>> = Map(),
-  actuals: Map<Int, Int> = Map(),  // By service, for the open month.
-  closed: Map<Int, Text> = Map(),  // Each closed month, as it was first printed.
+  actuals: Map<Int, Int> = Map(),            // By service, for the open month.
+  invoices: Map<Int, ModelInvoice> = Map(),  // Likewise.
+  closed: Map<Int, Text> = Map(),            // Each closed month, as it was first printed.
 }
 
 pub fn Model.apply(edit self, change: ModelChange) {
@@ -83,7 +88,47 @@ pub fn Model.with_proposal(self, name: Str) -> Model {
 }
 
 pub fn Model.usage_in(self, month: Int) -> List<Int> {
-  List.filled_by(service_names.size, service => @usage.get(service).map(each => each[month]) else 0)
+  List.filled_by(service_names.size, service => {
+    @invoice_for(service, month)?.usage else @usage.get(service).map(each => each[month]) else 0
+  })
+}
+
+pub fn Model.invoice_for(self, service: Int, month: Int) -> ModelInvoice? {
+  if month == @open { @invoices.get(service) } else { none }
+}
+
+pub fn Model.actual(self, service: Int) -> Int? {
+  @invoices.get(service)?.usage else @actuals.get(service)
+}
+
+pub fn Model.drawn_from(self, name: Str) -> Int {
+  draws = @invoices.values().flat_map(invoice => invoice.draws)
+  draws.sum(((gift, amount)) => if gift == name { amount } else { 0 })
+}
+
+// What a gift has left after the closed months and the invoices.
+pub fn Model.left_of(self, name: Str) -> Int {
+  @gifts[name].amount - @gifts[name].spent - @drawn_from(name)
+}
+
+pub fn Model.may_draw(self, name: Str, service: Int) -> Bool {
+  gift = @gifts.get(name) else return false
+  gift.purpose.services.has(service) and gift.starts.0 <= @open <= gift.expires.0
+}
+
+// Whether each invoice would be accepted, if it were entered again now.
+pub fn Model.allows_invoices(self) -> Bool {
+  @invoices.all((service, invoice) => {
+    invoice.cash() >= 0
+      and invoice.draws.all(((name, _)) => @may_draw(name, service) and @left_of(name) >= 0)
+  })
+}
+
+// The same usage, with no payer fixed.
+pub fn Model.without_invoices(self) -> Model {
+  var ours = Model { ..self, invoices: Map() }
+  for service, invoice in @invoices { ours.usage[service][@open] = invoice.usage }
+  ours
 }
 
 // What the best plan comes to, up to some last month.
@@ -101,13 +146,13 @@ fn set_of(gifts: [ModelGift], is_in: fn(ModelGift) -> Bool) -> Int {
 
 // Whatever only some set of gifts may pay, beyond what that set has left, has to be cash. By Hall's
 // theorem, the largest such shortfall up to a month is the least that can be owed by then. Within a
-// month, the same goes for the services in order of name.
+// month, the same goes for the services in order of name. An invoice owes just what it says.
 pub fn Model.figures(self, last: Int) -> Figures {
-  gifts = @gifts.values()
+  (gifts, left) = (@gifts.values(), @gifts.keys().map(name => @left_of(name)))
   var shortfalls = List.filled(1 << gifts.size, 0)
   for set, edit shortfall in shortfalls {
-    for at, gift in gifts {
-      if (set >> at) & 1 == 1 { shortfall -= gift.amount - gift.spent }
+    for at, amount in left {
+      if (set >> at) & 1 == 1 { shortfall -= amount }
     }
   }
 
@@ -119,6 +164,11 @@ pub fn Model.figures(self, last: Int) -> Figures {
     )
     var bills = List<Int>()
     for service, usage in @usage_in(month) {
+      if @invoice_for(service, month) is some(invoice) {
+        bills.push(invoice.cash())
+        continue
+      }
+
       used += usage
       meant = set_of(gifts, gift => gift.purpose.services.has(service))
       var by_payers = Map<Int, Int>()
@@ -143,17 +193,13 @@ pub fn Model.figures(self, last: Int) -> Figures {
     cash_by_service[month] = bills
   }
 
-  Figures {
-    cash,
-    cash_by_service,
-    wasted: gifts.sum(gift => gift.amount - gift.spent) - (used - owed),
-  }
+  Figures { cash, cash_by_service, wasted: left.sum() - (used - owed) }
 }
 
 // What each gift has to waste, if none is ever spent in place of one that expires sooner. The gifts
 // that expire first then waste no more than they would if there were no others.
 pub fn Model.waste_by_gift(self, last: Int) -> Map<Text, Int> {
-  var sooner = Model { open: @open, usage: @usage }, waste = Map<Text, Int>()
+  var sooner = Model { open: @open, usage: @usage, invoices: @invoices }, waste = Map<Text, Int>()
   for name in @gifts.keys().sorted_by(each => (@gifts[each].expires, each[..])) {
     sooner.gifts[name] = @gifts[name]
     waste[name] = sooner.figures(last).wasted - waste.values().sum()
