@@ -54,6 +54,8 @@ const entries: List<Text> = [
   "actual 2027-01 web/site 90",
   "close 2027-01",
   "actual 2027-02 web/site 80",
+  "service set web/db 5 2027-02",
+  "invoice 2027-02 web/db 6 cloud 4",
   "propose p web/shop 10 2027-02",
 ]
 
@@ -72,6 +74,8 @@ const changes: List<Text> = [
   "accept p",
   "discard p",
   "actual 2027-02 web/site 81",
+  "actual 2027-02 web/db 7",  // This replaces an invoice, and the next a plain figure.
+  "invoice 2027-02 web/site 82 cloud 50",
   "close 2027-02",
 ]
 
@@ -90,7 +94,16 @@ test "without the token, the connection ends and nothing is read or changed" {
 test "what a stranger is told depends on neither the books nor how close the guess was" {
   with_server(() => {
     if each(false, true) { fill_books() }
-    for line in ["gifts", "plan", "history", "review p", "month 2027-01", "help", token] + changes {
+    for line in [
+      "gifts",
+      "plan",
+      "history",
+      "review p",
+      "month 2027-01",
+      "reconcile",
+      "help",
+      token,
+    ] + changes {
       expect send("stranger {line}", line) == "error denied: begin with login TOKEN\n"
     }
 
@@ -199,11 +212,15 @@ test "a gift keeps the days that it had when a month closed, and days added late
 //     close 2027-01
 const old_books: [(Str, [u8])] = embed "../test/old_books/"
 
-test "old books keep their closed months, and their open ones are prorated" {
+fn with_saved(books: [(Str, [u8])], scenario: fn()) {
   settings: List<Text> = ["RUNWAY_TOKEN={token}", "--listen", "127.0.0.1:8090"]
-  paths = old_books.map(((name, _)) => "data/{name}")
-  files = List.filled_by(paths.size, at => (paths[at][..], old_books[at].1))
-  scenarios.run(main, settings: settings, files: files, () => {
+  paths = books.map(((name, _)) => "data/{name}")
+  files = List.filled_by(paths.size, at => (paths[at][..], books[at].1))
+  scenarios.run(main, settings: settings, files: files, scenario)
+}
+
+test "old books keep their closed months, and their open ones are prorated" {
+  with_saved(old_books, () => {
     log_in("a")
     january = send("a", "month 2027-01")
     expect shows(january, [
@@ -230,6 +247,87 @@ test "old books keep their closed months, and their open ones are prorated" {
     restart()
     expect send("after", "month 2027-01") == january
     expect shows(send("after", "history"), ["2027-02 280.00 140.00 140.00"])
+  })
+}
+
+// The program wrote these files before it had invoices, from these commands:
+//
+//     begin 2027-01
+//     gift add g 300 2027-01-01 2027-12-31 */*
+//     service set clinic/db 100 2027-01
+//     service set web/site 100 2027-01
+//     actual 2027-01 clinic/db 100
+//     actual 2027-01 web/site 100
+//     close 2027-01
+//     actual 2027-02 clinic/db 70
+const books_before_invoices: [(Str, [u8])] = embed "../test/books_before_invoices/"
+
+test "books from before invoices open, and take one for what their closed months left" {
+  with_saved(books_before_invoices, () => {
+    log_in("a")
+    expect send("a", "month 2027-01") == protocol.success("""
+      2027-01 is closed
+      service     usage  credit  cash  gifts
+      clinic/db  100.00  100.00  0.00  g 100.00
+      web/site   100.00  100.00  0.00  g 100.00
+      total      200.00  200.00  0.00
+      """)
+    expect send("a", "invoice 2027-02 web/site 120 g 100.01").starts_with("error conflict")
+    expect is_ok(send("a", "invoice 2027-02 web/site 120 g 60"))
+    expect shows(send("a", "close 2027-02"), [
+      "clinic/db 70.00 40.00 30.00 g 40.00",
+      "web/site 120.00 60.00 60.00 g 60.00",
+    ])
+  })
+}
+
+test "an invoice is closed as entered after a restart, and is still marked after another" {
+  with_server(() => {
+    for line in [
+      "gift add cloud 900 2027-01-01 2027-12-31 */*",
+      "gift add health 300 2027-01-01 2027-03-31 clinic/*",
+      "service set clinic/db 100 2027-01",
+      "invoice 2027-01 clinic/db 100 cloud 100",
+    ] {
+      expect is_ok(send("a", line))
+    }
+
+    restart()
+    january = send("after", "close 2027-01")
+    expect shows(january, ["clinic/db 100.00 100.00 0.00 cloud 100.00"])
+    expect january.ends_with("\n  invoiced: clinic/db\nok\n")
+    expect shows(send("after", "plan"), ["cloud 2027-12-31 900.00 100.00 800.00 0.00"])
+
+    power_loss()
+    start([])
+    log_in("later")
+    expect send("later", "month 2027-01") == january
+  })
+}
+
+test "when an invoice races another use of its gift, only one of them happens" {
+  rival = each(
+    "invoice 2027-01 web/shop 60 cloud 50.01",
+    "gift amend cloud 199.99 2027-01-01 2027-06-30 */*",
+    "gift remove cloud",
+    "close 2027-01",
+  )
+  with_server(() => {
+    prepare_january()
+    expect is_ok(send("a", "service set web/shop 0 2027-01"))
+    (invoice, other) = simulate(
+      only: [],
+      () => tasks.all(
+        () => send("a", "invoice 2027-01 web/site 310 cloud 200"),
+        () => send("b", rival),
+      ),
+    )
+
+    // A close is the exception, since it goes ahead with the invoice if that came first.
+    expect if rival == "close 2027-01" { is_ok(other) } else { is_ok(invoice) != is_ok(other) }
+    january = send("c", "month 2027-01")
+    expect is_ok(january)
+    expect shows(january, ["web/site 310.00 200.00 110.00 cloud 200.00"]) == is_ok(invoice)
   })
 }
 
@@ -352,7 +450,7 @@ test "whatever fails, the first month is chosen as its reply says" {
   })
 }
 
-// Each of these has already edited its draft when it meets the quota.
+// Each of these has already edited its draft when it's refused.
 test "a command that's refused partway leaves nothing behind, even after a restart" {
   with_server(() => {
     for n in 0..199 { expect is_ok(send("a", "service set old/{n} 0 2027-01")) }
@@ -364,6 +462,7 @@ test "a command that's refused partway leaves nothing behind, even after a resta
 
     books = whole_books("a")
     for line in ["accept p", add_cloud] { expect send("a", line).starts_with("error limit") }
+    expect send("a", "invoice 2027-01 old/0 2 0 1.01").starts_with("error conflict")
     expect whole_books("b") == books
 
     expect is_ok(send("a", "service set old/0 0 2027-01"))  // A later save doesn't carry it along.

@@ -95,6 +95,14 @@ fn try_part_months(edit connection: listener.Connection) {
   )
   expect_line(edit connection, "month 2037-01 p", "total 6231.00 1005.00 5226.00")
 
+  // Gift 000 has all but the first day of January, and an invoice may draw on it for that day too.
+  for n in 0..count {
+    _ = send(edit connection, "invoice 2027-01 {service(n)} 62 000 62")
+  }
+
+  expect_line(edit connection, "reconcile", "cash through 2037-02 11800.00 11400.00 -400.00")
+  for n in 0..count { _ = send(edit connection, "actual 2027-01 {service(n)} 62") }
+
   // Now gift 000 goes on one early bill, and has to hand a little of that to 003 for each later
   // one.
   for n in 0..count {
@@ -112,7 +120,34 @@ fn try_part_months(edit connection: listener.Connection) {
   expect_line(edit connection, "close 2027-01", "total 12400.00 12000.00 400.00")
 }
 
-type Stage = fill | restart | part_months
+// Every service's invoice draws a dollar from each of 32 gifts, and leaves the rest in cash.
+fn enter_invoices(edit connection: listener.Connection, month: Str, usage: Int) {
+  for n in 0..count {
+    draws = List.filled_by(32, step => "{((n + count - step) % count).zero_pad(3)} 1").join(" ")
+    _ = send(edit connection, "invoice {month} {service(n)} {usage} {draws}")
+  }
+}
+
+// Each gift keeps the 68.00 that February's invoices didn't draw, which goes on the last month.
+fn invoice_books(edit connection: listener.Connection) {
+  enter_invoices(edit connection, "2027-02", 100)
+  expect_line(edit connection, "plan", "first cash bill 13600.00 in 2027-02")
+  expect_line(
+    edit connection,
+    "reconcile",
+    "first cash bill 20000.00 in 2037-01 13600.00 in 2027-02",
+  )
+  expect_line(edit connection, "month 2037-01", "total 20000.00 13600.00 6400.00")
+  expect_line(
+    edit connection,
+    "propose q {service(0)} 101 2027-02 2027-03",
+    "it begins to cost real money in 2037-01",
+  )
+  _ = send(edit connection, "gift amend 000 12000 2027-01-01 2037-01-31 */*")
+  expect_line(edit connection, "close 2027-02", "total 20000.00 6400.00 13600.00")
+}
+
+type Stage = fill | restart | invoices | part_months
 
 fn main() {
   program = Env.get("PROGRAM") else panic("PROGRAM isn't set")
@@ -136,6 +171,7 @@ fn main() {
     match stage {
       :fill => fill_books(edit connection)
       :restart => check_books(edit connection)
+      :invoices => invoice_books(edit connection)
       :part_months => try_part_months(edit connection)
     }
 

@@ -1,0 +1,2 @@
+
+3296780639 2683 12 2 2079
