@@ -25,7 +25,17 @@ pub fn run(edit state: State, command: Command) -> Text {
         state.has_recorded(service, 0, old state) and (old state).actual(service) == 0
       :close(_) => true
       else => identical(state.actuals, old state.actuals)
-        and identical(state.invoices, old state.invoices)
+    }
+  }
+
+  // An invoice stays just as it was entered, until it's replaced, or its month or service goes.
+  claim if succeeds {
+    match command {
+      :record_invoice(_, service, _, draws) => state.has_invoiced(service, draws, old state)
+      :record_actual(_, service, _) | :remove_service(service) =>
+        state.has_withdrawn(service, old state)
+      :close(_) => true
+      else => identical(state.invoices, old state.invoices)
     }
   }
 

@@ -1,10 +1,10 @@
 // Plans the open months. A plan is never stored, so it can't be out of date.
-part proofs/plans, proofs/reassignments
+part proofs/invoiced, proofs/plans, proofs/reassignments
 
 import time { YearMonth }
 import ./allocation
 import ./days { Days, used_during }
-import ./gifts { Gift }
+import ./gifts { Gift, has_spent }
 import ./invoices { Invoice }
 import ./money { Cents }
 import ./months
@@ -77,7 +77,7 @@ pub fn Outlook.horizon(self) -> YearMonth {
 // Each service that uses anything in this month is billed once, for just that.
 pub spec fn Outlook.is_billed_by(self, month: YearMonth, statement: Statement) -> Bool {
   statement.lines.all_distinct(line => line.service)
-    and (every line in statement.lines { line.usage == @usage_of(line.service, month) })
+    and (every line in statement.lines { 0 < line.usage == @usage_of(line.service, month) })
     and (every service: ServiceId {
       if @usage_of(service, month) > 0 {
         any line in statement.lines { line.service == service }
@@ -194,10 +194,14 @@ pub fn Outlook.plan_through(self, last: YearMonth) -> Plan {
     }
   }
 
-  var plan = @left_by_invoices().pick_payers(last)
-  edit lines = plan.statements[@open_month].lines
-  lines.append(@invoiced_lines())
-  lines.sort_by(line => line.service)
+  rest = @left_by_invoices()
+  var plan = rest.pick_payers(last)
+  spec picked = plan
+  invoiced = @invoiced_lines()
+  plan.add_lines(@open_month, invoiced)
+  proof invoices_complete_the_bills(self, rest, invoiced, picked, plan)
+  proof invoices_keep_terms(self, rest, invoiced, picked, plan)
+  proof leftovers_permit_as_much(self, rest)
   plan
 }
 
@@ -205,6 +209,28 @@ pub fn Outlook.plan_through(self, last: YearMonth) -> Plan {
 fn Outlook.pick_payers(self, last: YearMonth) -> Plan {
   require last >= @horizon()
   proved require @invoices.is_empty()
+
+  claim every month: YearMonth {
+    result.statements.has(month) == (@open_month <= month <= last)
+  }
+
+  claim every month, statement in result.statements { @is_billed_by(month, statement) }
+  claim every month, statement in result.statements {
+    every line in statement.lines { @keeps_terms(month, line) }
+  }
+
+  claim every name: Name { result.wasted.has(name) == @gifts.has(name) }
+  claim every name, gift in @gifts {
+    result.wasted.get(name) is some(wasted)
+      and wasted >= 0
+      and gift.spent + result.paid_by(name) + wasted == gift.amount
+  }
+
+  claim every other: List<Spending> {
+    every month: YearMonth {
+      if @permits(other) { spent_through(other, month) <= result.credit_through(month) }
+    }
+  }
 
   usable = @usable_gifts()
   span = months.span(@open_month, last)
@@ -230,38 +256,121 @@ pub fn Outlook.with_our_payers(self) -> Outlook {
   }
 
   var ours = Outlook { ..self, invoices: Map() }
-  for service, invoice in @invoices { ours.set_open_usage(service, invoice.usage) }
+  for service, invoice in @invoices {
+    invariant identical(ours, Outlook { ..self, services: ours.services, invoices: Map() })
+    invariant every each: ServiceId {
+      every month: YearMonth {
+        ours.estimate_of(each, month)
+          == if _rest.has(each) { @estimate_of(each, month) } else { @usage_of(each, month) }
+      }
+    }
+
+    ours.set_open_usage(service, invoice.usage)
+  }
 
   ours
 }
 
 // Their draws count as spent, and their services have nothing more to pay in the open month.
 fn Outlook.left_by_invoices(self) -> Outlook {
-  var rest = Outlook { ..self, invoices: Map() }
-  for service, invoice in @invoices {
+  claim @leaves(result)
+
+  var rest = Outlook { ..self, gifts: @gifts_after_draws(), invoices: Map() }
+  spec start = rest
+  for service, _ in @invoices {
+    invariant identical(rest, Outlook { ..start, services: rest.services })
+    invariant every each: ServiceId {
+      every month: YearMonth {
+        rest.estimate_of(each, month)
+          == if _rest.has(each) { @estimate_of(each, month) } else { @uninvoiced(each, month) }
+      }
+    }
+
     rest.set_open_usage(service, 0)
-    for draw in invoice.draws { rest.gifts[draw.gift].spent += draw.amount }
   }
 
   rest
 }
 
+fn Outlook.gifts_after_draws(self) -> Map<Name, Gift> {
+  claim every name: Name {
+    has_spent(@gifts.get(name), result.get(name), @drawn_from(name))
+  }
+
+  var drawn = copy @gifts
+  entries = @invoices.entry_list()
+  for done, entry in entries {
+    invariant every name: Name {
+      has_spent(
+        @gifts.get(name),
+        drawn.get(name),
+        entries[..done].sum(each => each.value.paid_by(name)),
+      )
+    }
+
+    spend(edit drawn, entry.value)
+  }
+
+  drawn
+}
+
+fn spend(edit books: Map<Name, Gift>, invoice: Invoice) {
+  claim every name: Name {
+    has_spent((old books).get(name), books.get(name), invoice.paid_by(name))
+  }
+
+  for done, draw in invoice.draws {
+    invariant every name: Name {
+      has_spent(
+        (old books).get(name),
+        books.get(name),
+        invoice.draws[..done].sum(each => if each.gift == name { each.amount } else { 0 }),
+      )
+    }
+
+    books[draw.gift].spent += draw.amount
+  }
+}
+
 fn Outlook.set_open_usage(edit self, service: ServiceId, amount: Cents) {
+  claim identical(self, Outlook { ..old self, services: @services })
+  claim every each: ServiceId {
+    every month: YearMonth {
+      @estimate_of(each, month)
+        == if each == service and month == @open_month {
+          amount
+        } else {
+          (old self).estimate_of(each, month)
+        }
+    }
+  }
+
   estimate = Estimate { amount, from: @open_month, through: @open_month }
   @services.get_or_insert(service, Schedule.new()).apply(estimate)
 }
 
 fn Outlook.invoiced_lines(self) -> List<Line> {
-  var lines = List<Line>()
-  for service, invoice in @invoices {
-    if invoice.usage > 0 { lines.push(@invoiced_line(service, invoice)) }
+  claim @are_all_invoices(result)
+
+  entries = @invoices.entry_list()
+  lines = entries.map(entry => @invoiced_line(entry.key, entry.value))
+  prove lines.all_distinct(line => line.service)
+  prove lines.sum(line => line.paid()) == @drawn()
+  prove every name: Name { lines.sum(line => line.paid_by(name)) == @drawn_from(name) }
+  prove every line in lines {
+    if line.usage == 0 { line.credits.is_empty() }
   }
 
-  lines
+  lines.filter(line => line.usage > 0)
 }
 
 // A gift may have been amended since the invoice came, so its days are the ones that it has now.
 fn Outlook.invoiced_line(self, service: ServiceId, invoice: Invoice) -> Line {
+  proved require @invoices.get(service) is some(entered) and identical(entered, invoice)
+  claim result.service == service and @keeps_terms(@open_month, result)
+  claim result.paid() == invoice.draws.sum(draw => draw.amount)
+  claim every name: Name { result.paid_by(name) == invoice.paid_by(name) }
+
   var credits = List<Credit>()
   for draw in invoice.draws {
     gift = @gifts[draw.gift]
@@ -271,6 +380,24 @@ fn Outlook.invoiced_line(self, service: ServiceId, invoice: Invoice) -> Line {
   }
 
   Line { service, usage: invoice.usage, credits, is_invoiced: true }
+}
+
+fn Plan.add_lines(edit self, month: YearMonth, added: [Line]) {
+  claim has_gained(old self, self, month, added)
+  claim identical(@wasted, old @wasted)
+  claim every name: Name {
+    @paid_by(name) == (old self).paid_by(name) + added.sum(line => line.paid_by(name))
+  }
+
+  claim every last: YearMonth {
+    if month <= last {
+      @credit_through(last) == (old self).credit_through(last) + added.sum(line => line.paid())
+    }
+  }
+
+  edit lines = @statements[month].lines
+  lines.append(added)
+  lines.sort_by(line => line.service)
 }
 
 // ## What the solver is handed
@@ -306,11 +433,11 @@ spec fn Outlook.is_all_usage(self, span: [YearMonth], charges: [MonthlyCharge]) 
   (every charge in charges {
     span.has(charge.month)
       and charge.amount > 0
-      and charge.amount == @usage_of(charge.service, charge.month)
+      and charge.amount == @estimate_of(charge.service, charge.month)
   })
     and (every month in span {
       every service: ServiceId {
-        if @usage_of(service, month) > 0 {
+        if @estimate_of(service, month) > 0 {
           any charge in charges { charge.service == service and charge.month == month }
         }
       }

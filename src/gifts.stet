@@ -47,6 +47,22 @@ pub spec fn Gift.allows_as(self, other: Gift) -> Bool {
   }
 }
 
+pub spec fn are_same_terms(one: Gift?, other: Gift?) -> Bool {
+  match (one, other) {
+    (some(a), some(b)) => a.amount == b.amount
+      and a.starts == b.starts
+      and a.expires == b.expires
+      and identical(a.purpose, b.purpose)
+    (none, none) => true
+    else => false
+  }
+}
+
+// The gift has spent this much more, and its terms are the same.
+pub spec fn has_spent(was: Gift?, now: Gift?, amount: Int) -> Bool {
+  are_same_terms(was, now) and (now?.spent else 0) == (was?.spent else 0) + amount
+}
+
 pub proof fn only_terms_matter(was: Gift, now: Gift) {
   require was.starts == now.starts and was.expires == now.expires and was.purpose == now.purpose
   claim now.allows_as(was)

@@ -11,11 +11,7 @@ pub data Invoice { usage: Cents, draws: List<Draw> }
     every i in 0..j { draws[i].gift != draws[j].gift }
   }
 
-pub fn total(draws: [Draw]) -> Int {
-  claim result == draws.sum(draw => draw.amount)
-
-  draws.sum(draw => draw.amount)
-}
+pub fn total(draws: [Draw]) -> Int { draws.sum(draw => draw.amount) }
 
 pub spec fn Invoice.paid_by(self, gift: Name) -> Int {
   @draws.sum(draw => if draw.gift == gift { draw.amount } else { 0 })

@@ -6,7 +6,7 @@ import time { YearMonth }
 import server/saved_state
 import server/store
 import ./forecast { Outlook, Spending, spent_through }
-import ./gifts { Gift }
+import ./gifts { Gift, are_same_terms, has_spent }
 import ./invoices { Draw, Invoice }
 import ./money { Cents }
 import ./months
@@ -114,6 +114,12 @@ fn State.payments_fit(self, name: Name, terms: Gift?) -> Bool {
 }
 
 pub fn State.outlook(self) -> Outlook {
+  claim if succeeds {
+    every service: ServiceId {
+      identical(result.invoices.get(service), @invoices.row(service))
+    }
+  }
+
   claim if succeeds {
     every service: ServiceId {
       result.services.has(service) == (@services.row(service) is not none)
@@ -380,6 +386,8 @@ pub fn State.record_invoice(
   usage: Cents,
   draws: [Draw],
 ) {
+  claim if succeeds and (old self).is_sound() { @is_sound() }
+
   @check_next_to_close(month)
   @check_service(service)
   for draw in draws { _ = @gift(draw.gift) }
@@ -390,11 +398,21 @@ pub fn State.record_invoice(
   @actuals.remove(service)
   @invoices.put(service, Invoice { usage, draws })
   for draw in draws { @check_draws_on(draw.gift) }
+  prove every name: Name {
+    if (old self).allows_draws_on(name) { @allows_draws_on(name) }
+  } by {
+    if not draws.any(draw => draw.gift == name) {
+      prove @invoices.row(service) is some(invoice) and invoice.paid_by(name) == 0
+      prove @total_drawn(name) <= (old self).total_drawn(name)
+    }
+  }
 }
 
 // The gift has to allow all that the invoices draw from it. The provider knows better than our even
 // spread, so one day in the month is enough for any amount.
 fn State.check_draws_on(self, name: Name) {
+  claim if succeeds { @allows_draws_on(name) }
+
   (gift, month) = (@gift(name), @open_month())
   for row in @invoices.all() {
     if row.value().drawn_from(name) == 0 { continue }
@@ -418,10 +436,12 @@ fn State.check_draws_on(self, name: Name) {
 }
 
 fn State.drawn_from(self, name: Name) -> Int {
-  var drawn = 0
-  for row in @invoices.all() { drawn += row.value().drawn_from(name) }
+  claim result == @total_drawn(name)
+  claim result >= 0 and every service: ServiceId {
+    if @invoices.row(service) is some(invoice) { invoice.paid_by(name) <= result }
+  }
 
-  drawn
+  @invoices.all().to_list().sum(((_, invoice)) => invoice.drawn_from(name))
 }
 
 // ## Closing a month
@@ -504,6 +524,12 @@ fn State.check_next_to_close(self, month: YearMonth) {
 
 // A month can't be reopened, so a forgotten figure is refused rather than guessed.
 fn State.outlook_with_actuals(self) -> Outlook {
+  claim if succeeds {
+    every service: ServiceId {
+      identical(result.invoices.get(service), @invoices.row(service))
+    }
+  }
+
   claim if succeeds { @is_open(result.open_month) }
   claim if succeeds {
     every name: Name { result.gifts.get(name) == @gifts.row(name) }

@@ -6,6 +6,7 @@ spec fn State.is_sound(self) -> Bool {
     and @has_counted_spending()
     and @has_closed_in_order()
     and @has_service_for_each_actual()
+    and @has_fair_invoices()
 }
 
 // `State.rules` has the other half: every change keeps the books sound.
@@ -50,6 +51,32 @@ spec fn State.has_service_for_each_actual(self) -> Bool {
   }
 }
 
+// Every gift allows all that the invoices draw from it.
+spec fn State.has_fair_invoices(self) -> Bool {
+  every name: Name { @allows_draws_on(name) }
+}
+
+// A gift that's drawn on is in the books, is meant for the service, has a day in the open month,
+// and has enough left after the closed months for all the invoices together.
+spec fn State.allows_draws_on(self, name: Name) -> Bool {
+  (every service: ServiceId {
+    if @invoices.row(service) is some(invoice) and invoice.paid_by(name) > 0 {
+      @gifts.row(name) is some(gift) and gift.is_meant_for(service) and every month: YearMonth {
+        if @is_open(month) { gift.days_in(month) is not none }
+      }
+    }
+  })
+    and if @gifts.row(name) is some(gift) {
+      gift.spent + @total_drawn(name) <= gift.amount
+    } else {
+      @total_drawn(name) == 0
+    }
+}
+
+spec fn State.total_drawn(self, name: Name) -> Int {
+  @invoices.entries().sum(((_, invoice)) => invoice.paid_by(name))
+}
+
 // ## Terms for the commands' claims
 
 spec fn State.expected(self, service: ServiceId, month: YearMonth) -> Int {
@@ -77,17 +104,6 @@ pub spec fn State.has_terms_of(self, before: State) -> Bool {
   every name: Name { are_same_terms(@gifts.row(name), before.gifts.row(name)) }
 }
 
-spec fn are_same_terms(one: Gift?, other: Gift?) -> Bool {
-  match (one, other) {
-    (some(a), some(b)) => a.amount == b.amount
-      and a.starts == b.starts
-      and a.expires == b.expires
-      and identical(a.purpose, b.purpose)
-    (none, none) => true
-    else => false
-  }
-}
-
 pub spec fn State.actual(self, service: ServiceId) -> Int {
   @invoices.row(service)?.usage else @actuals.row(service) else 0
 }
@@ -97,6 +113,18 @@ pub spec fn State.has_recorded(self, service: ServiceId, amount: Int, before: St
   every each: ServiceId {
     @actual(each) == if each == service { amount } else { before.actual(each) }
   }
+}
+
+// The invoices are as they were `before`, except that this service has none.
+pub spec fn State.has_withdrawn(self, service: ServiceId, before: State) -> Bool {
+  @invoices.row(service) is none and @invoices.differs_only_at(before.invoices, service)
+}
+
+// The invoices are as they were `before`, except that this service has one with these draws.
+pub spec fn State.has_invoiced(self, service: ServiceId, draws: [Draw], before: State) -> Bool {
+  @invoices.row(service) is some(invoice)
+    and invoice.draws == draws
+    and @invoices.differs_only_at(before.invoices, service)
 }
 
 // The statement bills each service once for its actual usage, and has nothing else.
@@ -122,11 +150,6 @@ spec fn fits_terms(month: YearMonth, statement: Statement, name: Name, terms: Gi
       if credit.gift == name { terms.allows(line.service, month, credit.days_in(month)) }
     }
   }
-}
-
-// The gift has spent this much more, and its terms are the same.
-spec fn has_spent(was: Gift?, now: Gift?, amount: Int) -> Bool {
-  are_same_terms(was, now) and (now?.spent else 0) == (was?.spent else 0) + amount
 }
 
 proof fn closing_keeps_terms(before: State, after: State, month: YearMonth, statement: Statement) {

@@ -31,6 +31,7 @@ spec fn is_itemized(
       bill.month == charges[at].month
         and bill.line.service == charges[at].service
         and bill.line.usage == charges[at].amount
+        and not bill.line.is_invoiced
     })
     and (every at, bill in bills { bill.line.paid() == allocation.paid_for(payments, at) })
     and (every at, bill in bills {
@@ -68,7 +69,7 @@ proof fn bills_keep_terms(
 ) {
   require outlook.is_all_credit(usable)
   require proration.is_allowed(usable.map(entry => entry.value), charges, payments)
-  require is_itemized(usable, charges, payments, bills)
+  require is_itemized(usable, charges, payments, bills) and outlook.invoices.is_empty()
   claim every bill in bills { outlook.keeps_terms(bill.month, bill.line) }
 }
 
@@ -103,7 +104,7 @@ proof fn statements_are_whole(
   bills: [Bill],
   statements: Map<YearMonth, Statement>,
 ) {
-  require outlook.is_all_usage(span, charges)
+  require outlook.is_all_usage(span, charges) and outlook.invoices.is_empty()
   require bills.size == charges.size
   require every at, bill in bills {
     bill.month == charges[at].month

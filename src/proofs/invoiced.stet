@@ -1,0 +1,136 @@
+// Why the invoices' lines, added to a plan for what they leave, make a plan for the whole outlook.
+// None of this runs.
+part of forecast
+
+spec fn Outlook.leaves(self, rest: Outlook) -> Bool {
+  rest.open_month == @open_month
+    and rest.invoices.is_empty()
+    and (every service: ServiceId {
+      every month: YearMonth {
+        rest.estimate_of(service, month) == @uninvoiced(service, month)
+      }
+    })
+    and (every name: Name {
+      has_spent(@gifts.get(name), rest.gifts.get(name), @drawn_from(name))
+    })
+}
+
+// Each invoice that has any usage has one line, and those come to all that's drawn.
+spec fn Outlook.are_all_invoices(self, lines: [Line]) -> Bool {
+  lines.all_distinct(line => line.service)
+    and (every line in lines {
+      line.usage > 0 and @invoices.has(line.service) and @keeps_terms(@open_month, line)
+    })
+    and (every service, invoice in @invoices {
+      if invoice.usage > 0 {
+        any line in lines { line.service == service }
+      }
+    })
+    and lines.sum(line => line.paid()) == @drawn()
+    and (every name: Name { lines.sum(line => line.paid_by(name)) == @drawn_from(name) })
+}
+
+// One month has these lines too, and the others are as they were.
+spec fn has_gained(before: Plan, after: Plan, month: YearMonth, added: [Line]) -> Bool {
+  before.statements.get(month) is some(was)
+    and after.statements.get(month) is some(now)
+    and is_permutation(now.lines, was.lines + added)
+    and every other: YearMonth {
+      if other != month {
+        identical(after.statements.get(other), before.statements.get(other))
+      }
+    }
+}
+
+proof fn invoices_complete_the_bills(
+  outlook: Outlook,
+  rest: Outlook,
+  invoiced: [Line],
+  picked: Plan,
+  plan: Plan,
+) {
+  require outlook.leaves(rest) and outlook.are_all_invoices(invoiced)
+  require has_gained(picked, plan, outlook.open_month, invoiced)
+  require every month, statement in picked.statements { rest.is_billed_by(month, statement) }
+  claim every month, statement in plan.statements { outlook.is_billed_by(month, statement) } by {
+    if month == outlook.open_month {
+      open_month_is_whole(outlook, rest, invoiced, picked.statements[month], statement)
+    } else {
+      prove rest.is_billed_by(month, statement)
+      prove every service: ServiceId {
+        rest.usage_of(service, month) == outlook.usage_of(service, month)
+      }
+    }
+  }
+}
+
+proof fn open_month_is_whole(
+  outlook: Outlook,
+  rest: Outlook,
+  invoiced: [Line],
+  was: Statement,
+  now: Statement,
+) {
+  require outlook.leaves(rest) and outlook.are_all_invoices(invoiced)
+  require rest.is_billed_by(outlook.open_month, was)
+    and is_permutation(now.lines, was.lines + invoiced)
+  claim outlook.is_billed_by(outlook.open_month, now)
+
+  prove every line in was.lines { not outlook.invoices.has(line.service) }
+  prove (was.lines + invoiced).all_distinct(line => line.service)
+
+  permutation_distinct(now.lines, was.lines + invoiced, line => line.service)
+  prove every line in now.lines { was.lines.has(line) or invoiced.has(line) }
+  prove every line in was.lines { now.lines.has(line) }
+  prove every line in invoiced { now.lines.has(line) }
+}
+
+proof fn invoices_keep_terms(
+  outlook: Outlook,
+  rest: Outlook,
+  invoiced: [Line],
+  picked: Plan,
+  plan: Plan,
+) {
+  require outlook.leaves(rest) and outlook.are_all_invoices(invoiced)
+  require has_gained(picked, plan, outlook.open_month, invoiced)
+  require every month, statement in picked.statements { rest.is_billed_by(month, statement) }
+  require every month, statement in picked.statements {
+    every line in statement.lines { rest.keeps_terms(month, line) }
+  }
+
+  claim every month, statement in plan.statements {
+    every line in statement.lines { outlook.keeps_terms(month, line) }
+  } by {
+    was = picked.statements[month]
+    prove every each in was.lines { outlook.keeps_terms(month, each) } by {
+      picked_line_keeps_terms(outlook, rest, month, each)
+    }
+
+    prove every each in statement.lines {
+      was.lines.has(each) or month == outlook.open_month and invoiced.has(each)
+    }
+  }
+}
+
+proof fn picked_line_keeps_terms(outlook: Outlook, rest: Outlook, month: YearMonth, line: Line) {
+  require outlook.leaves(rest) and rest.keeps_terms(month, line)
+  require rest.usage_of(line.service, month) > 0
+  claim outlook.keeps_terms(month, line)
+
+  prove outlook.invoice_for(line.service, month) is none
+  prove every credit in line.credits {
+    outlook.gifts.get(credit.gift) is some(gift)
+      and credit.days == gift.days_in(month)
+      and gift.allows(line.service, month, credit.days_in(month))
+  } by {
+    gifts.only_terms_matter(rest.gifts[credit.gift], outlook.gifts[credit.gift])
+  }
+}
+
+proof fn leftovers_permit_as_much(outlook: Outlook, rest: Outlook) {
+  require outlook.leaves(rest)
+  claim every other: List<Spending> {
+    if outlook.permits(other) { rest.permits(other) }
+  }
+}
