@@ -257,7 +257,6 @@ pub fn Outlook.with_our_payers(self) -> Outlook {
 
   var ours = Outlook { ..self, invoices: Map() }
   for service, invoice in @invoices {
-    invariant identical(ours, Outlook { ..self, services: ours.services, invoices: Map() })
     invariant every each: ServiceId {
       every month: YearMonth {
         ours.estimate_of(each, month)

@@ -80,9 +80,7 @@ proof fn open_month_is_whole(
   prove (was.lines + invoiced).all_distinct(line => line.service)
 
   permutation_distinct(now.lines, was.lines + invoiced, line => line.service)
-  prove every line in now.lines { was.lines.has(line) or invoiced.has(line) }
   prove every line in was.lines { now.lines.has(line) }
-  prove every line in invoiced { now.lines.has(line) }
 }
 
 proof fn invoices_keep_terms(
@@ -106,10 +104,6 @@ proof fn invoices_keep_terms(
     prove every each in was.lines { outlook.keeps_terms(month, each) } by {
       picked_line_keeps_terms(outlook, rest, month, each)
     }
-
-    prove every each in statement.lines {
-      was.lines.has(each) or month == outlook.open_month and invoiced.has(each)
-    }
   }
 }
 
@@ -118,7 +112,6 @@ proof fn picked_line_keeps_terms(outlook: Outlook, rest: Outlook, month: YearMon
   require rest.usage_of(line.service, month) > 0
   claim outlook.keeps_terms(month, line)
 
-  prove outlook.invoice_for(line.service, month) is none
   prove every credit in line.credits {
     outlook.gifts.get(credit.gift) is some(gift)
       and credit.days == gift.days_in(month)

@@ -159,6 +159,7 @@ proof fn parts_add_up(
   decreases count
 
   if count == 0 {
+    // No part has been counted, and no run of days uses less than nothing.
     days.usage_grows(charges[at].amount, charges[at].month, first - 1, last)
   } else if is_within(parts, count - 1, at, first, last) {
     run = parts[count - 1].days

@@ -113,7 +113,11 @@ proof fn statements_are_whole(
   }
 
   require statements.keys() == span and is_grouped(bills, statements)
-  claim every month, statement in statements { outlook.is_billed_by(month, statement) }
+  claim every month, statement in statements { outlook.is_billed_by(month, statement) } by {
+    // A service has one charge in a month, so that month's bills are all for different ones.
+    prove bills.filter(bill => bill.month == month).all_distinct(bill => bill.line.service)
+    prove statement.lines.all_distinct(line => line.service)
+  }
 }
 
 // The credit up to a plan's first month is just that month's.
