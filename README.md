@@ -49,7 +49,7 @@ The video service has a gift of its own until March. After that it uses up credi
 | `begin MONTH` | Chooses the first month of the books. It can be corrected until anything else is entered. |
 | `gift add NAME AMOUNT STARTS EXPIRES PATTERN...` | Enters a gift. Both dates are included. |
 | `gift amend NAME AMOUNT STARTS EXPIRES PATTERN...` | Replaces its terms. The amount includes what it has already paid. |
-| `gift remove NAME` | Removes a gift that has paid nothing in a closed month. |
+| `gift remove NAME` | Removes a gift that has paid nothing in a closed month, and that no invoice draws on. |
 | `service set SERVICE AMOUNT FROM [THROUGH]` | Sets the expected monthly usage for those months, or from FROM on. |
 | `service remove SERVICE` | Drops a service from the open months. |
 | `plan [PROPOSAL]` | Shows the first cash bill, each gift's waste and each month's totals. |
@@ -58,28 +58,33 @@ The video service has a gift of its own until March. After that it uses up credi
 | `review PROPOSAL` | Compares it with the current plan. It begins to cost money in the first month whose cash bill it raises. |
 | `accept PROPOSAL`, `discard PROPOSAL` | Puts it in the books, or forgets it. |
 | `actual MONTH SERVICE AMOUNT` | Enters what a service really used in the earliest open month. |
-| `close MONTH` | Settles that month by its actual usage, **for good**. Every service that was expected to cost something needs a figure first, even if it's 0. |
+| `invoice MONTH SERVICE USAGE [GIFT AMOUNT]...` | Enters that usage along with what the provider drew from each gift. The rest is cash. An `invoice` or an `actual` replaces the service's earlier one of either kind. |
+| `reconcile` | Compares the current plan with the one in which we pick every payer for the same usage, to show what the provider's choices cost. |
+| `close MONTH` | Settles that month by its invoices and actual usage, **for good**. Every service that was expected to cost something needs a figure first, even if it's 0. |
 | `gifts`, `services`, `proposals`, `history` | List the gifts, services, open proposals and closed months. |
 | `help`, `quit` | List the commands, or disconnect. |
 
 - A name is 1 to 40 of `a-z 0-9 - _ .`, and a service is `project/name`. Amounts are in one currency, with up to two decimal places and no sign or separators.
 - A gift covers the services that match any of its patterns: `clinic/db`, `clinic/*`, `*/db` or `*/*`.
 - **A gift pays for the days that are within its dates, and part months are prorated.** In a month of D days, days 1 through K use the month's usage times K / D, rounded down to the cent. So of 400.00 in March, a gift that expires on the 14th can pay 180.64, and its renewal from the 15th the other 219.36.
-- **The even spread is an assumption.** We can't know on which days the usage really fell, so a provider's invoice for a part month may differ.
+- **The even spread is an assumption.** We can't know on which days the usage really fell, so a provider's invoice for a part month may differ. An invoice may draw any part of the usage from a gift that has any day in the month.
+- **An invoice counts at once, and is closed as entered,** even where other payers would have left less cash. All else is planned from what the invoices leave. Draws show as `planned` until the close, and a statement ends by listing its invoiced services. A gift can't be amended so that an invoice would be refused.
 - If a gift paid anything in a closed month, an amendment has to keep every day of that month that its dates included at the close.
 - A plan covers at least a year, and goes on until every gift has expired and no estimate changes. Wasted credit is whatever is left at expiry, and includes gifts that have already expired.
 - A reply is any number of indented lines, and then `ok` or `error CODE: message`. A change is on disk before its `ok`. An error changes nothing, except that after `error uncertain`, or no reply, you should look before you repeat the command.
 
-The books hold up to 200 services, 200 unexpired gifts (5,000 in all), 100 proposals of 50 changes and 1,200 closed months. A gift has up to 32 patterns, an amount is at most ten billion, and dates reach ten years past the earliest open month. A gift counts as unexpired until the month of its expiry has closed. At those sizes a plan takes a second or two.
+The books hold up to 200 services, 200 unexpired gifts (5,000 in all), 100 proposals of 50 changes and 1,200 closed months. A gift has up to 32 patterns, an invoice draws on up to 32 gifts, an amount is at most ten billion, and dates reach ten years past the earliest open month. A gift counts as unexpired until the month of its expiry has closed. At those sizes a plan takes a second or two.
 
-Books that were saved before part months were prorated still open, and their closed months stay as they are. They may have more than 200 unexpired gifts until their open month closes, and with thousands, a plan can take most of a minute. Once a month has been closed with credit, the earlier program can't open the books.
+Books that were saved before part months were prorated still open, and their closed months stay as they are. They may have more than 200 unexpired gifts until their open month closes, and with thousands, a plan can take most of a minute. Once a month has been closed with credit, the earlier program can't open the books. Books from before invoices open too, and the program from then can't open books that hold an invoice or an invoiced month.
 
 ## What's proved, checked and tested
 
 **Proved of the saved books,** after any series of commands
 - No command changes or removes a closed month's statement. Months close in order, and none is skipped.
-- A close pays no day's usage twice, and records with each payment the days of the month that its gift had.
+- A close freezes each invoice as entered, with its gifts in order. It pays no day of any other usage twice, and records with each payment the days of the month that its gift had.
 - Every payment in a closed month keeps to its gift's purpose, and the gift keeps those days, even after it's amended. A gift's `spent` is the sum of those payments.
+- An invoice stays as it was entered until it's replaced, its month closes, or it has no usage and its service is removed.
+- A gift that an invoice draws on is in the books, covers the service and has a day in the open month, even after it's amended. Closed months and invoices together take no more than its amount.
 - Each gift has just the terms that were last entered for it, until it's removed.
 - Closing a month bills each service once, for just the actual usage that was last entered.
 - Opening, adding to or discarding a proposal edits nothing but the proposals. Accepting one sets just the usage that it was planned with.
@@ -88,8 +93,10 @@ Books that were saved before part months were prorated still open, and their clo
 **Proved of a plan**
 - A run of days is charged just its share of the month by the rule above, and a whole month loses no cent.
 - A gift may pay for a service on a run of days exactly when it's good on every one of them, and one of its patterns allows both the project and the name.
-- The solver is handed every gift that can still pay, and all the usage through the plan's last month, in order of month, and cut into runs of days wherever a gift for that service starts or expires. That month is after every gift has expired.
-- Each month's statement bills each service once, for just its expected usage, and its credits add up to the solver's payments. A line names each gift once.
+- The solver is handed every gift that can still pay, with what the invoices leave of it, and all the usage that has no invoice through the plan's last month, in order of month, and cut into runs of days wherever a gift for that service starts or expires. That month is after every gift has expired.
+- Each month's statement bills each service once, for just its invoiced or else its expected usage, and its credits add up to the invoices' draws and the solver's payments. A line names each gift once.
+- An invoiced service's line in the open month is its invoice, whatever is estimated or proposed, and no other line is marked as invoiced.
+- The `ours` of `reconcile` is planned from the same gifts and usage as the current plan, and no invoices.
 - Each gift's amount is what it has spent, plus what the statements show, plus its waste.
 - The first cash bill is in the earliest month whose statement owes cash. A proposal begins to cost money in the earliest month that owes more with it than without. The totals of cash and waste are the sums of their parts.
 
@@ -97,8 +104,8 @@ Books that were saved before part months were prorated still open, and their clo
 - Nothing on it reads or changes the books until its token has been accepted.
 
 **Checked on every call**
-- No plan spends credit outside a gift's dates or purpose, or beyond what it has left, and none pays a day's usage twice. That is, the gifts on a line that are good only within some run of days together pay no more than those days used.
-- No reassignment of the gifts in the books, day by day, would owe less cash, in total or up to any month. So none would put the first cash bill later, or leave less cash in a month that's being closed.
+- No plan spends credit outside a gift's purpose, in a month in which it has no day, or beyond what it has left. Where there's no invoice, none pays for a day outside a gift's dates, or pays a day's usage twice. That is, the gifts on such a line that are good only within some run of days together pay no more than those days used.
+- No reassignment of what the invoices leave, day by day, would owe less cash, in total or up to any month. So none would put the first cash bill later, or leave less cash in a month that's being closed.
 - A gift's `spent` never passes its amount.
 - Each change is checked before it's saved: closed months are as they were, their payments keep to the gifts' terms, and each gift's `spent` agrees with them.
 
@@ -111,13 +118,13 @@ The solver itself isn't proved. What's proved is that if its payments pass the c
 
 **Only tested**
 - That the solver always passes its checks, that fair commands are accepted, and that others are refused with the right code.
-- That each report is made from the right plan and prints its figures, and that closing a month costs the later ones nothing. Random histories are compared with an independent model that goes day by day, line by line. They have cents, gifts for part of a month, amendments, removals, and proposals of several changes that stay open across a close.
-- That no gift lapses while one that expires later is spent in its place, and that within a month services get credit in order of name.
-- That books saved by the earlier program open, and that replies on the largest books come within ten seconds.
+- That each report is made from the right plan and prints its figures, and that closing a month costs the later ones nothing. Random histories are compared with an independent model that goes day by day, line by line. They have cents, gifts for part of a month, invoices, amendments, removals, and proposals of several changes that stay open across a close.
+- That, invoices aside, no gift lapses while one that expires later is spent in its place, and that within a month services get credit in order of name.
+- That books saved by the earlier programs open, and that replies on the largest books come within ten seconds, with or without an invoice for every service.
 - That every kind of change is kept once it's confirmed, and made whole or not at all, through crashes and disk faults. That a refused command changes nothing.
 - That a wrong token is refused, in words that depend on neither the books nor the guess.
 - Parsing, quotas, and clients that act at once.
 
 ## The code
 
-In src/, talk and protocol read a line, and commands and queries carry it out on the books in state. forecast turns the books into charges, proration cuts those into runs of days, allocation pays them with the help of solver, and reports prints the result. least_cash has the proof that the solver's checks are enough, and src/proofs/ has the other long proofs. The random histories are in forecast.tests, and their model is in model.tests. NOTES.md has the open questions about the spec.
+In src/, talk and protocol read a line, and commands and queries carry it out on the books in state. forecast sets the invoices aside and turns the rest into charges, proration cuts those into runs of days, allocation pays them with the help of solver, and reports prints the result. least_cash has the proof that the solver's checks are enough, and src/proofs/ has the other long proofs. The random histories are in forecast.tests, and their model is in model.tests. NOTES.md has the open questions about the spec.

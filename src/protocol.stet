@@ -56,7 +56,7 @@ const forms: List<(Text, Text)> = [
   ("discard PROPOSAL", "forget it"),
   ("proposals", "list the open proposals"),
   ("actual MONTH SERVICE AMOUNT", "enter what it really used"),
-  ("invoice MONTH SERVICE USAGE [GIFT AMOUNT]...", "enter that, and what the provider drew"),
+  ("invoice MONTH SERVICE USAGE [GIFT AMOUNT]...", "enter its usage and what the provider drew"),
   ("reconcile", "compare the invoices with our own choice of payers"),
   ("close MONTH", "settle the month by its actual usage, for good"),
   ("history", "list the closed months"),
