@@ -80,7 +80,6 @@ proof fn open_month_is_whole(
   prove (was.lines + invoiced).all_distinct(line => line.service)
 
   permutation_distinct(now.lines, was.lines + invoiced, line => line.service)
-  prove every line in was.lines { now.lines.has(line) }
 }
 
 proof fn invoices_keep_terms(

@@ -116,11 +116,6 @@ proof fn statements_are_whole(
   claim every month, statement in statements { outlook.is_billed_by(month, statement) } by {
     // A service has one charge in a month, so that month's bills are all for different ones.
     prove bills.filter(bill => bill.month == month).all_distinct(bill => bill.line.service)
-    prove statement.lines.all_distinct(line => line.service)
-    prove every line in statement.lines { 0 < line.usage == outlook.usage_of(line.service, month) }
-    prove every bill in bills {
-      if bill.month == month { statement.lines.has(bill.line) }
-    }
 
     prove every service: ServiceId {
       if outlook.usage_of(service, month) > 0 {
