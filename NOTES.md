@@ -1,17 +1,19 @@
 # Notes
 
 ## Open questions about the spec
-None.
+- What should a rename do if the service's invoice draws on a gift that doesn't cover the new name? The ticket has the service keep its invoice, and lists no refusal for this. But the gift would then pay outside its purpose (rule 1), and dropping the draw would change the invoice (rule 8). So today it's `error conflict`. To get past it, close the month first, replace the invoice, or amend the gift to cover both names.
 
 ## Rules that must always hold
 1. No gift pays for a service outside its purpose, or in a month in which it has no day. Where there's no invoice, no gift pays for the usage of a day outside its dates, and no day's usage is paid twice.
 2. No gift pays out more than its amount, over closed months, invoices and plans together.
 3. Beyond what invoices say, we're asked for cash only when no reassignment of eligible credits, day by day, could reduce the total owed.
-4. A closed month never changes, whatever gift arrives later, and no amendment puts one of its payments outside the gift's terms.
+4. A closed month never changes, whatever gift arrives or service is renamed later, and no amendment puts one of its payments outside the gift's terms.
 5. A proposal changes nothing until it's accepted.
 6. What the server has confirmed is never lost, and a refused command changes nothing.
 7. Nobody without the administrator's token can read or change the books.
-8. An invoice is planned and closed exactly as entered. Until it's replaced, no later gift, amendment, estimate or proposal changes its usage or who paid.
+8. An invoice is planned and closed exactly as entered. Until it's replaced, no later gift, amendment, estimate, proposal or rename changes its usage or who paid.
+9. A rename loses no usage. In every open month, with or without any proposal, the new name uses just what the old one did, and every other service uses what it did before.
+10. A rename is made whole or not at all.
 
 ## Other rules
 - A service's usage is spread evenly over its month, whether it's estimated, proposed or actual, unless it has an invoice. In a month of D days, days 1 through K use the month's usage times K divided by D, rounded down to the cent. A later run of days has the difference of two such figures.
@@ -31,6 +33,9 @@ None.
 - A gift that an invoice draws on can't be removed, or amended so that the invoice would be refused. That's `error conflict`, unless `error closed` applies too. Until the close it needs only one day of the month, and from then on it keeps the days that it had at the close.
 - `reconcile` uses the invoices' usage in both columns, and the estimate for every other service, even one that has a plain `actual`. Before `begin` it's `error conflict`, as `plan` is.
 - A gift can be amended, even after it has expired, but only to terms that allow all that it has paid in closed months. If it paid anything in a closed month, it has to keep every day of that month that its dates included at the close. Days that are added to a closed month pay for nothing there, and can be taken away again.
+- A rename moves a service's estimates, its `actual` or invoice, and the changes that open proposals make to it. Gifts' patterns stay as they are, so the plan goes by the new name. The old name is free again, and two services are never merged.
+- A rename is refused for the first of these: its syntax, an old name that isn't in the books (`error missing`, even before `begin`), and then `error conflict` for a new name that's a service, that an open proposal names, or that a gift on the service's invoice doesn't cover.
+- Closed months keep the name that a service had at the close. So a gift that paid for it there has to go on covering that name, and a name that's only in closed months is free to take.
 - A month that was closed before part months were prorated stays as it is, even where a part month went to cash.
 - The token is all that follows `login`, and may have spaces inside. It has to fit in a line of 4,096 bytes.
 - A connection is dropped after a minute of silence before it logs in, and after half an hour of silence from then on.
