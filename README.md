@@ -52,6 +52,7 @@ The video service has a gift of its own until March. After that it uses up credi
 | `gift remove NAME` | Removes a gift that has paid nothing in a closed month, and that no invoice draws on. |
 | `service set SERVICE AMOUNT FROM [THROUGH]` | Sets the expected monthly usage for those months, or from FROM on. |
 | `service remove SERVICE` | Drops a service from the open months. |
+| `service rename OLD NEW` | Gives a service another project or name. It keeps its estimates, its `actual` or `invoice`, and its place in open proposals. NEW can't be a service already, or be named by an open proposal. |
 | `plan [PROPOSAL]` | Shows the first cash bill, each gift's waste and each month's totals. |
 | `month MONTH [PROPOSAL]` | Shows which gift pays for what, in a planned or a closed month. |
 | `propose PROPOSAL SERVICE AMOUNT FROM [THROUGH]` | Opens a proposal to add or resize a service, or adds to one, and reviews it. |
@@ -69,6 +70,7 @@ The video service has a gift of its own until March. After that it uses up credi
 - **A gift pays for the days that are within its dates, and part months are prorated.** In a month of D days, days 1 through K use the month's usage times K / D, rounded down to the cent. So of 400.00 in March, a gift that expires on the 14th can pay 180.64, and its renewal from the 15th the other 219.36.
 - **The even spread is an assumption.** We can't know on which days the usage really fell, so a provider's invoice for a part month may differ. An invoice may draw any part of the usage from a gift that has any day in the month.
 - **An invoice counts at once, and is closed as entered,** even where other payers would have left less cash. All else is planned from what the invoices leave. Draws show as `planned` until the close, and a statement ends by listing its invoiced services. A gift can't be amended so that an invoice would be refused.
+- **A rename changes neither gifts' patterns nor closed months.** The plan pays for the service from the gifts that cover its new name. If its invoice draws on a gift that doesn't, the rename is refused: close the month first, replace the invoice, or amend the gift to cover both names.
 - If a gift paid anything in a closed month, an amendment has to keep every day of that month that its dates included at the close.
 - A plan covers at least a year, and goes on until every gift has expired and no estimate changes. Wasted credit is whatever is left at expiry, and includes gifts that have already expired.
 - A reply is any number of indented lines, and then `ok` or `error CODE: message`. A change is on disk before its `ok`. An error changes nothing, except that after `error uncertain`, or no reply, you should look before you repeat the command.

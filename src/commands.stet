@@ -46,6 +46,7 @@ pub fn run(edit state: State, command: Command) -> Text {
     :remove_gift(name) => state.remove_gift(name)
     :set_usage(service, estimate) => state.set_usage(service, estimate)
     :remove_service(service) => state.remove_service(service)
+    :rename_service(from, to) => state.rename_service(from, to)
     :propose(name, change) => {
       state.propose(name, change)
       return reports.comparison(state.outlook(), state.proposal(name))

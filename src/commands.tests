@@ -142,6 +142,7 @@ test "an odd word anywhere in a command is refused, or leaves books that can be 
     "gift add new 1 2027-01-01 2027-12-31 */*",
     "gift amend cloud 1 2027-01-01 2027-12-31 */*",
     "service set web/site 1 2027-01 2027-02",
+    "service rename web/site web/home",
     "propose p web/site 1 2027-01 2027-02",
     "month 2027-01 p",
     "actual 2027-01 web/site 1",

@@ -9,6 +9,18 @@ pub data Change { service: ServiceId, estimate: Estimate }
 // Where two changes overlap, the later one wins.
 pub data Proposal { changes: List<Change> = [] }
 
+pub fn Proposal.mentions(self, service: ServiceId) -> Bool {
+  @changes.any(change => change.service == service)
+}
+
+pub fn Proposal.with_renamed(self, from: ServiceId, to: ServiceId) -> Proposal {
+  Proposal {
+    changes: @changes.map(change => {
+      if change.service == from { Change { ..change, service: to } } else { change }
+    }),
+  }
+}
+
 // What a service uses in a month once these changes are made, if it used `before` until then.
 pub spec fn usage_after(
   changes: [Change],

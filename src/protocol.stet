@@ -32,6 +32,7 @@ pub type Command =
   | remove_gift(name: Name)
   | set_usage(service: ServiceId, estimate: Estimate)
   | remove_service(service: ServiceId)
+  | rename_service(from: ServiceId, to: ServiceId)
   | propose(name: Name, change: Change)
   | accept(name: Name)
   | discard(name: Name)
@@ -47,6 +48,7 @@ const forms: List<(Text, Text)> = [
   ("gifts", "list the gifts"),
   ("service set SERVICE AMOUNT FROM [THROUGH]", "enter its expected monthly usage"),
   ("service remove SERVICE", "drop it from the open months"),
+  ("service rename OLD NEW", "give it another project or name"),
   ("services", "list the services"),
   ("plan [PROPOSAL]", "show the first cash bill, the waste and each month"),
   ("month MONTH [PROPOSAL]", "show which gift pays for what"),
@@ -83,6 +85,8 @@ pub fn parse(line: Str) -> Request {
     ["service", "set", service, amount, from, ..] if words.size <= 6 =>
       :command(:set_usage(parse_service(service), parse_estimate(amount, from, words.get(5))))
     ["service", "remove", service] => :command(:remove_service(parse_service(service)))
+    ["service", "rename", from, to] =>
+      :command(:rename_service(parse_service(from), parse_service(to)))
     ["services"] => :query(:services)
     ["plan"] => :query(:plan(none))
     ["plan", name] => :query(:plan(parse_name(name)))

@@ -313,6 +313,56 @@ pub fn State.remove_service(edit self, service: ServiceId) {
   @services.remove(service)
 }
 
+// Gifts' patterns are the donors' words and closed months are frozen, so both keep the old name.
+pub fn State.rename_service(edit self, from: ServiceId, to: ServiceId) {
+  @check_service(from)
+  @check_unused(to)
+  @check_invoice_may_move(from, to)
+
+  move_row(edit @services, from, to)
+  move_row(edit @actuals, from, to)
+  move_row(edit @invoices, from, to)
+  for (name, proposal) in @proposals.all().to_list() {
+    if proposal.mentions(from) { @proposals.put(name, proposal.with_renamed(from, to)) }
+  }
+}
+
+fn State.check_unused(self, service: ServiceId) {
+  if @services.has(service) {
+    fail Refusal(:conflict, "there is already a service {service.text()}")
+  }
+
+  for row in @proposals.all() {
+    if row.value().mentions(service) {
+      fail Refusal(:conflict, "the proposal {row.key()} names {service.text()}")
+    }
+  }
+}
+
+// An invoice is closed as entered, so a draw can't be dropped when its gift stops covering it.
+fn State.check_invoice_may_move(self, from: ServiceId, to: ServiceId) {
+  invoice = @invoices.get(from) else return
+  for draw in invoice.draws {
+    if not @gift(draw.gift).covers(to) {
+      fail Refusal(
+        :conflict,
+        "{draw.gift} has to cover {to.text()}, since the invoice for {from.text()} draws on it",
+      )
+    }
+  }
+}
+
+// The old row goes first, so that a full table has room.
+fn move_row<V: Copy + Owned>(
+  edit table: store.Table<ServiceId, V>,
+  from: ServiceId,
+  to: ServiceId,
+) {
+  row = table.get(from) else return
+  table.remove(from)
+  table.insert(to, row)
+}
+
 fn State.check_service(self, service: ServiceId) {
   if not @services.has(service) {
     fail Refusal(:missing, "there is no service {service.text()}")
