@@ -286,6 +286,13 @@ fn History.some_gift(edit self) -> ModelGift {
 
 fn History.some_gift_name(edit self) -> Text { "{@rng.below(6)}" }
 
+// Few gifts are drawn on at any time, so those are picked more often.
+fn History.some_gift_to_change(edit self) -> Text {
+  drawn = @model.gifts.keys().filter(name => @model.drawn_from(name) > 0)
+  if drawn.is_empty() or @rng.below(3) == 0 { return @some_gift_name() }
+  drawn[@rng.below(drawn.size)]
+}
+
 fn History.some_proposal_name(edit self) -> Text {
   if @rng.below(2) == 0 { "p" } else { "q" }
 }
@@ -337,7 +344,7 @@ fn History.add_gift(edit self) {
 
 // Changes one of the terms, so that a refusal can only be for that one.
 fn History.amend_gift(edit self) {
-  (name, other) = (@some_gift_name(), @some_gift())
+  (name, other) = (@some_gift_to_change(), @some_gift())
   var gift = @model.gifts.get(name) else other
   match @rng.below(8) {
     0 => gift.amount = other.amount
@@ -369,7 +376,7 @@ fn History.amend_gift(edit self) {
 }
 
 fn History.remove_gift(edit self) {
-  name = @some_gift_name()
+  name = @some_gift_to_change()
   refusal: Str? = match @model.gifts.get(name) {
     none => "missing"
     some(gift) if not gift.paid_for.is_empty() => "closed"
@@ -403,6 +410,40 @@ fn History.remove_service(edit self) {
     @model.actuals.swap_remove(service)
     @model.invoices.swap_remove(service)
   }
+}
+
+// Most renames are to a name that no service has.
+fn History.rename_service(edit self) {
+  var from = @rng.below(service_names.size), to = @rng.below(service_names.size)
+  for _ in 0..3 {
+    if not @model.usage.has(from) { from = @rng.below(service_names.size) }
+    if @model.usage.has(to) { to = @rng.below(service_names.size) }
+  }
+
+  var renamed = copy @model
+  renamed.rename(from, to)
+  (refusal, reason): (Str?, Str) = if not @model.usage.has(from) {
+    ("missing", "missing")
+  } else if @model.usage.has(to) {
+    ("conflict", "taken")
+  } else if @model.is_proposed(to) {
+    ("conflict", "reserved")
+  } else if not renamed.allows_invoices() {
+    ("conflict", "uncovered")
+  } else {
+    (none, "ok")
+  }
+
+  @outcomes.add("service rename: {reason}")
+  if not @attempt("service rename", "{service_names[from]} {service_names[to]}", refusal) { return }
+
+  if @model.actuals.has(from) { @outcomes.add("service rename: actual") }
+  if @model.invoices.get(from) is some(invoice) and not invoice.draws.is_empty() {
+    @outcomes.add("service rename: drawn")
+  }
+
+  if @model.is_proposed(from) { @outcomes.add("service rename: proposed") }
+  @model = renamed
 }
 
 fn History.enter_actual(edit self, service: Int) {
@@ -487,7 +528,7 @@ fn History.close(edit self) {
 }
 
 fn History.step(edit self) {
-  match @rng.below(30) {
+  match @rng.below(33) {
     0..=3 => @add_gift()
     4..=6 => @amend_gift()
     7 => @remove_gift()
@@ -498,13 +539,14 @@ fn History.step(edit self) {
     17 | 18 => @decide("accept")
     19 => @decide("discard")
     24..=29 => @enter_invoice(@rng.below(service_names.size))
+    30..=32 => @rename_service()
     else => @propose()
   }
 }
 
 fn run_history(seed: Int) -> Set<Text> {
   var history = History(seed)
-  for _ in 0..50 {
+  for _ in 0..55 {
     history.step()
     history.check()
   }
@@ -524,6 +566,7 @@ test "whatever the history, credit keeps to its terms, cash is least, and closed
     ("gift remove", "ok missing closed conflict"),
     ("service set", "ok closed"),
     ("service remove", "ok missing conflict"),
+    ("service rename", "ok missing taken reserved actual proposed"),
     ("actual", "ok missing replacing"),
     ("invoice", "ok missing conflict several replacing"),
     ("reconcile", "ok missing"),
@@ -569,5 +612,33 @@ test "in crowded books, the same holds of what the invoices leave" {
       history.check()
       history.close()
     }
+  }
+}
+
+test "in crowded books, the same holds when invoiced and proposed services are renamed" {
+  set_time_limit(120s)
+  var outcomes = Set<Text>()
+  for seed in 0..50 {
+    var history = History(seed)
+    while history.model.gifts.size < 6 { history.add_gift() }
+    while history.model.usage.size < 2 { history.set_usage() }
+
+    history.propose()
+    for _ in 0..3 {
+      for service in history.model.usage.keys() { history.enter_invoice(service) }
+      for _ in 0..2 {
+        history.rename_service()
+        history.amend_gift()
+      }
+
+      history.check()
+      history.close()
+    }
+
+    outcomes.add_all(history.outcomes)
+  }
+
+  for ending in ["drawn", "uncovered", "proposed"] {
+    expect outcomes.has("service rename: {ending}")
   }
 }

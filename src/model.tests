@@ -87,6 +87,22 @@ pub fn Model.with_proposal(self, name: Str) -> Model {
   changed
 }
 
+pub fn Model.is_proposed(self, service: Int) -> Bool {
+  @proposals.any((_, changes) => changes.any(change => change.service == service))
+}
+
+// Gifts, and what they've paid for, stay as they are.
+pub fn Model.rename(edit self, from: Int, to: Int) {
+  if @usage.swap_remove(from) is some(amounts) { @usage[to] = amounts }
+  if @actuals.swap_remove(from) is some(amount) { @actuals[to] = amount }
+  if @invoices.swap_remove(from) is some(invoice) { @invoices[to] = invoice }
+  for _, edit changes in @proposals {
+    for edit change in changes {
+      if change.service == from { change.service = to }
+    }
+  }
+}
+
 pub fn Model.usage_in(self, month: Int) -> List<Int> {
   List.filled_by(service_names.size, service => {
     @invoice_for(service, month)?.usage else @usage.get(service).map(each => each[month]) else 0
