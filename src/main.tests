@@ -57,6 +57,8 @@ const entries: List<Text> = [
   "service set web/db 5 2027-02",
   "invoice 2027-02 web/db 6 cloud 4",
   "propose p web/shop 10 2027-02",
+  "propose q web/site 110 2027-03",
+  "propose q web/db 8 2027-03",
 ]
 
 fn fill_books() {
@@ -70,6 +72,8 @@ const changes: List<Text> = [
   "gift remove spare",
   "service set web/site 120 2027-04",
   "service remove web/mail",
+  "service rename web/site web/home",  // This has a plain figure, and the next an invoice.
+  "service rename web/db clinic/db",
   "propose p web/site 50 2027-05",
   "accept p",
   "discard p",
@@ -302,6 +306,72 @@ test "an invoice is closed as entered after a restart, and is still marked after
     start([])
     log_in("later")
     expect send("later", "month 2027-01") == january
+  })
+}
+
+test "in old books, a service is renamed with its figure, and stays so after a restart" {
+  with_saved(books_before_invoices, () => {
+    log_in("a")
+    january = send("a", "month 2027-01")
+    expect send("a", "service rename clinic/db clinic/store") == "ok\n"
+
+    restart()
+    expect send("after", "services") == protocol.success("""
+      service       2027-02  actual  later
+      clinic/store   100.00   70.00
+      web/site       100.00       -
+      """)
+    expect send("after", "month 2027-01") == january
+  })
+}
+
+test "a mistyped service has its gift once it's renamed, and after a restart" {
+  with_server(() => {
+    for line in [
+      "gift add health 600 2027-01-01 2027-12-31 clinic/*",
+      "service set clinc/db 100 2027-01",
+      "service set clinc/db 150 2027-04",
+      "service rename clinc/db clinic/db",
+    ] {
+      expect is_ok(send("a", line))
+    }
+
+    books = whole_books("a")
+    restart()
+    expect whole_books("after") == books
+    expect shows(send("after", "plan"), ["first cash bill 150.00 in 2027-06", "credit wasted 0.00"])
+  })
+}
+
+// Which of these commands are accepted when they come in this order, and the books that they leave.
+fn outcome_of(lines: [Str]) -> (Set<Text>, List<Text>) {
+  var state = books_with(entries), accepted = List<Text>()
+  for line in lines {
+    if not console.send(edit state, line).starts_with("error ") { accepted.push(line) }
+  }
+
+  (Set.of(accepted), whole_books_after(entries + accepted))
+}
+
+test "when a rename races another command, the books are as if one had come first" {
+  rename = "service rename web/db clinic/db"
+  rival = each(
+    "service rename web/db web/store",
+    "service rename web/site clinic/db",
+    "service set web/db 9 2027-03",
+    "propose p clinic/db 9 2027-03",
+    "accept q",
+    "actual 2027-02 web/db 7",
+    "gift amend cloud 250 2027-01-01 2027-06-30 web/*",
+    "close 2027-02",
+  )
+  with_server(() => {
+    fill_books()
+    (renaming, other) =
+      simulate(only: [], () => tasks.all(() => send("a", rename), () => send("b", rival)))
+    accepted = [(rename, renaming), (rival, other)].filter(((_, reply)) => is_ok(reply))
+    outcome = (Set.of(accepted.map(((line, _)) => copy line)), whole_books("c"))
+    expect outcome == outcome_of([rename, rival]) or outcome == outcome_of([rival, rename])
   })
 }
 

@@ -147,7 +147,35 @@ fn invoice_books(edit connection: listener.Connection) {
   expect_line(edit connection, "close 2027-02", "total 20000.00 6400.00 13600.00")
 }
 
-type Stage = fill | restart | invoices | part_months
+// The largest rename rewrites an invoice on 32 gifts, and every change of every proposal.
+fn rename_in_full_books(edit connection: listener.Connection) {
+  _ = send(edit connection, "begin 2027-01")
+  for n in 0..100 {
+    for _ in 0..50 {
+      _ = send(edit connection, "propose {n.zero_pad(40)} {service(0)} 101 2027-02")
+    }
+  }
+
+  misses = List.filled_by(31, step => service(count + 1 + step)).join(" ")
+  for n in 0..count {
+    _ = send(edit connection, "gift add {n.zero_pad(3)} 12000 2027-01-01 2027-12-31 {misses} */*")
+    _ = send(edit connection, "service set {service(n)} 100 2027-01")
+  }
+
+  enter_invoices(edit connection, "2027-01", 90)
+  _ = send(edit connection, "service rename {service(0)} {service(count)}")
+}
+
+fn check_rename(edit connection: listener.Connection) {
+  expect_line(edit connection, "services", "{service(count)} 100.00 90.00")
+  if send(edit connection, "proposals").count("resize {service(count)} to") != 100 * 50 {
+    panic("a proposal wasn't renamed")
+  }
+
+  expect_line(edit connection, "close 2027-01", "total 18000.00 6400.00 11600.00")
+}
+
+type Stage = fill | restart | invoices | part_months | rename | renamed
 
 fn main() {
   program = Env.get("PROGRAM") else panic("PROGRAM isn't set")
@@ -159,7 +187,11 @@ fn main() {
       "--listen",
       "127.0.0.1:{port}",
       "--data",
-      if stage == :part_months { "parts" } else { "data" },
+      match stage {
+        :fill | :restart | :invoices => "data"
+        :part_months => "parts"
+        :rename | :renamed => "renames"
+      },
     ])
     :started(server) = exec.start(command, exec.Start { output: :pipe, error: :inherit })
       else panic("the server didn't start")
@@ -173,9 +205,11 @@ fn main() {
       :restart => check_books(edit connection)
       :invoices => invoice_books(edit connection)
       :part_months => try_part_months(edit connection)
+      :rename => rename_in_full_books(edit connection)
+      :renamed => check_rename(edit connection)
     }
 
-    if stage == :fill {
+    if stage is :fill | :rename {
       _ = exec.stop(server, :kill, 20s)
     } else if exec.stop(server, :term, 20s) is not :exited(0) {
       panic("the server didn't stop cleanly")
