@@ -1,7 +1,7 @@
 // Carries out the requests that change the books.
 import ./protocol { Command }
 import ./reports
-import ./state { State }
+import ./state { State, is_moved }
 
 // Returns the body of the reply.
 pub fn run(edit state: State, command: Command) -> Text {
@@ -23,17 +23,20 @@ pub fn run(edit state: State, command: Command) -> Text {
         state.has_recorded(service, amount, old state)
       :remove_service(service) =>
         state.has_recorded(service, 0, old state) and (old state).actual(service) == 0
+      :rename_service(from, to) => is_moved(old state.actuals, state.actuals, from, to)
       :close(_) => true
       else => identical(state.actuals, old state.actuals)
     }
   }
 
-  // An invoice stays just as it was entered, until it's replaced, or its month or service goes.
+  // An invoice stays just as it was entered, until it's replaced, or its month or service goes. A
+  // rename takes it along.
   claim if succeeds {
     match command {
       :record_invoice(_, service, _, draws) => state.has_invoiced(service, draws, old state)
       :record_actual(_, service, _) | :remove_service(service) =>
         state.has_withdrawn(service, old state)
+      :rename_service(from, to) => is_moved(old state.invoices, state.invoices, from, to)
       :close(_) => true
       else => identical(state.invoices, old state.invoices)
     }

@@ -14,10 +14,20 @@ pub fn Proposal.mentions(self, service: ServiceId) -> Bool {
 }
 
 pub fn Proposal.with_renamed(self, from: ServiceId, to: ServiceId) -> Proposal {
+  claim result.is_renaming_of(self, from, to)
+
   Proposal {
     changes: @changes.map(change => {
       if change.service == from { Change { ..change, service: to } } else { change }
     }),
+  }
+}
+
+// It has the same changes in the same order, except that those to `from` are now to `to`.
+pub spec fn Proposal.is_renaming_of(self, was: Proposal, from: ServiceId, to: ServiceId) -> Bool {
+  @changes.size == was.changes.size and every at, change in was.changes {
+    @changes[at].estimate == change.estimate
+      and @changes[at].service == if change.service == from { to } else { change.service }
   }
 }
 

@@ -47,7 +47,9 @@ spec fn State.has_closed_in_order(self) -> Bool {
 // Closing goes through the services, so it would miss a figure that had none.
 spec fn State.has_service_for_each_actual(self) -> Bool {
   every service: ServiceId {
-    if @actuals.row(service) is not none { @services.row(service) is not none }
+    if @actuals.row(service) is not none or @invoices.row(service) is not none {
+      @services.row(service) is not none
+    }
   }
 }
 
@@ -140,6 +142,64 @@ spec fn State.has_actuals_in(self, statement: Statement) -> Bool {
 
 spec fn State.is_open(self, month: YearMonth) -> Bool {
   @first_month is some(first) and months.number(month) == months.number(first) + @closed.size()
+}
+
+// ## Renaming a service
+
+// It isn't in the books, and no open proposal names it.
+spec fn State.is_unused(self, service: ServiceId) -> Bool {
+  @services.row(service) is none and every name: Name {
+    if @proposals.row(name) is some(proposal) {
+      every change in proposal.changes { change.service != service }
+    }
+  }
+}
+
+// Any row that `from` had is now under `to`, and the other rows are as they were.
+pub spec fn is_moved<V: Copy + Owned>(
+  before: store.Table<ServiceId, V>,
+  after: store.Table<ServiceId, V>,
+  from: ServiceId,
+  to: ServiceId,
+) -> Bool {
+  after.row(from) is none and every service: ServiceId {
+    if service == to and before.row(from) is not none {
+      identical(after.row(to), before.row(from))
+    } else if service != from {
+      identical(after.row(service), before.row(service))
+    }
+  }
+}
+
+spec fn are_renamed(
+  before: store.Table<Name, Proposal>,
+  after: store.Table<Name, Proposal>,
+  from: ServiceId,
+  to: ServiceId,
+) -> Bool {
+  every name: Name {
+    match (before.row(name), after.row(name)) {
+      (some(was), some(now)) => now.is_renaming_of(was, from, to)
+      (none, none) => true
+      else => false
+    }
+  }
+}
+
+// The service uses just what `former` did `before`, in every month, with or without any proposal.
+spec fn State.uses_as(self, service: ServiceId, before: State, former: ServiceId) -> Bool {
+  @actuals.row(service) == before.actuals.row(former)
+    and identical(@invoices.row(service), before.invoices.row(former))
+    and every month: YearMonth {
+      @expected(service, month) == before.expected(former, month) and every name: Name {
+        @proposed(name, service, month) == before.proposed(name, former, month)
+      }
+    }
+}
+
+spec fn State.proposed(self, name: Name, service: ServiceId, month: YearMonth) -> Int {
+  proposal = @proposals.row(name) else return @expected(service, month)
+  usage_after(proposal.changes, service, month, @expected(service, month))
 }
 
 // ## Amending a gift, and closing a month
