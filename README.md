@@ -85,12 +85,14 @@ Books that were saved before part months were prorated still open, and their clo
 - No command changes or removes a closed month's statement. Months close in order, and none is skipped.
 - A close freezes each invoice as entered, with its gifts in order. It pays no day of any other usage twice, and records with each payment the days of the month that its gift had.
 - Every payment in a closed month keeps to its gift's purpose, and the gift keeps those days, even after it's amended. A gift's `spent` is the sum of those payments.
-- An invoice stays as it was entered until it's replaced, its month closes, or it has no usage and its service is removed.
-- A gift that an invoice draws on is in the books, covers the service and has a day in the open month, even after it's amended. Closed months and invoices together take no more than its amount.
+- An invoice stays as it was entered, under its service's current name, until it's replaced, its month closes, or it has no usage and its service is removed.
+- A gift that an invoice draws on is in the books, covers the service and has a day in the open month, even after it's amended or the service is renamed. Closed months and invoices together take no more than its amount.
 - Each gift has just the terms that were last entered for it, until it's removed.
 - Closing a month bills each service once, for just the actual usage that was last entered.
 - Opening, adding to or discarding a proposal edits nothing but the proposals. Accepting one sets just the usage that it was planned with.
 - An estimate replaces the usage of its own months, and of no others.
+- A rename loses no usage. The new name has just the old one's estimates and `actual` or invoice, and the same usage in every month with any open proposal. Every other service's are as they were, and so are the gifts.
+- A rename never takes a name that's a service, or that an open proposal names. It leaves the old name in neither, and changes nothing else in a proposal. One that's refused edits nothing.
 
 **Proved of a plan**
 - A run of days is charged just its share of the month by the rule above, and a whole month loses no cent.
@@ -120,7 +122,7 @@ The solver itself isn't proved. What's proved is that if its payments pass the c
 
 **Only tested**
 - That the solver always passes its checks, that fair commands are accepted, and that others are refused with the right code.
-- That each report is made from the right plan and prints its figures, and that closing a month costs the later ones nothing. Random histories are compared with an independent model that goes day by day, line by line. They have cents, gifts for part of a month, invoices, amendments, removals, and proposals of several changes that stay open across a close.
+- That each report is made from the right plan and prints its figures, and that closing a month costs the later ones nothing. Random histories are compared with an independent model that goes day by day, line by line. They have cents, gifts for part of a month, invoices, amendments, removals, renames, and proposals of several changes that stay open across a close.
 - That, invoices aside, no gift lapses while one that expires later is spent in its place, and that within a month services get credit in order of name.
 - That books saved by the earlier programs open, and that replies on the largest books come within ten seconds, with or without an invoice for every service.
 - That every kind of change is kept once it's confirmed, and made whole or not at all, through crashes and disk faults. That a refused command changes nothing.
