@@ -92,7 +92,7 @@ Books that were saved before part months were prorated still open, and their clo
 - Opening, adding to or discarding a proposal edits nothing but the proposals. Accepting one sets just the usage that it was planned with.
 - An estimate replaces the usage of its own months, and of no others.
 - A rename loses no usage. The new name has just the old one's estimates and `actual` or invoice, and the same usage in every month with any open proposal. Every other service's are as they were, and so are the gifts.
-- A rename never takes a name that's a service, or that an open proposal names. It leaves the old name in neither, and changes nothing else in a proposal. One that's refused edits nothing.
+- A rename never takes a name that's a service, or that an open proposal names. Afterward no service or open proposal has the old name, and the proposals are otherwise the same. One that's refused edits nothing.
 
 **Proved of a plan**
 - A run of days is charged just its share of the month by the rule above, and a whole month loses no cent.
@@ -116,7 +116,7 @@ Books that were saved before part months were prorated still open, and their clo
 The solver itself isn't proved. What's proved is that if its payments pass the checks in src/allocation.stet, the finished plan has the first two of those properties. The proofs above about gifts' terms and amounts rest on those checks too. If one failed, the request would fail with nothing shown or saved.
 
 **Where the proofs stop**
-- They don't cover the text that's read or printed. Nor do they cover that a query, or a command about estimates, proposals or months, is passed to the right function. A plan's proofs end at its figures.
+- They don't cover the text that's read or printed. Nor do they cover that a query, a rename, or a command about estimates, proposals or months, is passed to the right function. A plan's proofs end at its figures.
 - They say what's true if a command succeeds, and not that it does.
 - They take the word of the store and of the library that compares tokens. They start from empty books, and old books aren't examined again when the server starts.
 
