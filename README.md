@@ -83,42 +83,44 @@ Books that were saved before part months were prorated still open, and their clo
 
 **Proved of the saved books,** after any series of commands
 - No command changes or removes a closed month's statement. Months close in order, and none is skipped.
-- A close freezes each invoice as entered, with its gifts in order. It pays no day of any other usage twice, and records with each payment the days of the month that its gift had.
-- Every payment in a closed month keeps to its gift's purpose, and the gift keeps those days, even after it's amended. A gift's `spent` is the sum of those payments.
-- An invoice stays as it was entered, under its service's current name, until it's replaced, its month closes, or it has no usage and its service is removed.
-- A gift that an invoice draws on is in the books, covers the service and has a day in the open month, even after it's amended or the service is renamed. Closed months and invoices together take no more than its amount.
+- A close bills each service once, for just the actual usage that was last entered. That it's refused while a figure is missing is only tested.
+- A close freezes each invoice as entered, with its gifts in order. For any other service, it pays no day's usage twice.
+- Every payment in a closed month is within its gift's purpose. The gift keeps the days of that month that it had at the close, even after it's amended. A gift's `spent` is the sum of those payments.
 - Each gift has just the terms that were last entered for it, until it's removed.
-- Closing a month bills each service once, for just the actual usage that was last entered.
-- Opening, adding to or discarding a proposal edits nothing but the proposals. Accepting one sets just the usage that it was planned with.
-- An estimate replaces the usage of its own months, and of no others.
-- A rename loses no usage. The new name has just the old one's estimates and `actual` or invoice, and the same usage in every month with any open proposal. Every other service's are as they were, and so are the gifts.
-- A rename never takes a name that's a service, or that an open proposal names. Afterward no service or open proposal has the old name, and the proposals are otherwise the same. One that's refused edits nothing.
+- An invoice stays as it was entered, under its service's current name, until it's replaced or its month closes. One for no usage also goes if its service is removed.
+- A gift that an invoice draws on is in the books, covers the service and has a day in the open month, even after it's amended or the service is renamed. Closed months and invoices together take no more than its amount.
+- `service set` replaces that service's estimate for the months given, and no other estimate.
+- Opening, adding to or discarding a proposal edits nothing but the proposals. Accepting one sets just the estimates that its review uses.
+- A rename loses no usage. The new name has just the old one's estimates and `actual` or invoice, and the same usage in every open month with any open proposal. Other services and the gifts are as they were.
+- A rename never takes a name that's a service, or that an open proposal names. Proposals that named the old one name the new one, and are otherwise the same. A refused rename edits nothing.
 
 **Proved of a plan**
-- A run of days is charged just its share of the month by the rule above, and a whole month loses no cent.
-- A gift may pay for a service on a run of days exactly when it's good on every one of them, and one of its patterns allows both the project and the name.
-- The solver is handed every gift that can still pay, with what the invoices leave of it, and all the usage that has no invoice through the plan's last month, in order of month, and cut into runs of days wherever a gift for that service starts or expires. That month is after every gift has expired.
-- Each month's statement bills each service once, for just its invoiced or else its expected usage, and its credits add up to the invoices' draws and the solver's payments. A line names each gift once.
+- Any run of days is charged just its prorated share of the month, and a whole month loses no cent.
+- A gift may pay for a service on a run of days exactly when all of them are within its dates, and one of its patterns allows both the project and the name.
+- A plan leaves out no gift that can still pay, and no usage. It goes on until after every gift has expired.
+- Each month's statement bills each service once, for just its invoice or else its estimate. A plain `actual` doesn't count until the close. A line names each gift once.
 - An invoiced service's line in the open month is its invoice, whatever is estimated or proposed, and no other line is marked as invoiced.
-- The `ours` of `reconcile` is planned from the same gifts and usage as the current plan, and no invoices.
-- Each gift's amount is what it has spent, plus what the statements show, plus its waste.
+- The `ours` column of `reconcile` is planned from the same gifts and usage as the current plan, but without the invoices' draws.
+- Each gift's amount is what it has spent, plus what the plan's statements draw from it, plus its waste.
 - The first cash bill is in the earliest month whose statement owes cash. A proposal begins to cost money in the earliest month that owes more with it than without. The totals of cash and waste are the sums of their parts.
 
 **Proved of a connection**
 - Nothing on it reads or changes the books until its token has been accepted.
 
 **Checked on every call**
-- No plan spends credit outside a gift's purpose, in a month in which it has no day, or beyond what it has left. Where there's no invoice, none pays for a day outside a gift's dates, or pays a day's usage twice. That is, the gifts on such a line that are good only within some run of days together pay no more than those days used.
-- No reassignment of what the invoices leave, day by day, would owe less cash, in total or up to any month. So none would put the first cash bill later, or leave less cash in a month that's being closed.
+- No plan spends credit outside a gift's purpose, in a month in which it has no day, or beyond what it has left. Where there's no invoice, none pays for a day outside a gift's dates, or pays a day's usage twice.
+- No other way of spending what the invoices leave would owe less cash, in total or up to any month. So none would put the first cash bill later, or leave less cash in a month that's being closed.
 - A gift's `spent` never passes its amount.
 - Each change is checked before it's saved: closed months are as they were, their payments keep to the gifts' terms, and each gift's `spent` agrees with them.
 
-The solver itself isn't proved. What's proved is that if its payments pass the checks in src/allocation.stet, the finished plan has the first two of those properties. The proofs above about gifts' terms and amounts rest on those checks too. If one failed, the request would fail with nothing shown or saved.
+The solver, which picks the gift that pays each charge, isn't proved. Its answer is checked instead, and it's proved that an answer that passes gives a plan with the first two of those properties. The proofs above about gifts' terms and amounts rest on the same checks. If a check failed, the request would fail with nothing shown or saved.
 
 **Where the proofs stop**
-- They don't cover the text that's read or printed. Nor do they cover that a query, a rename, or a command about estimates, proposals or months, is passed to the right function. A plan's proofs end at its figures.
+- They cover the figures, and not the text that's read or printed.
+- They don't cover the step from a request to the code that carries it out, except for `gift`, `actual` and `invoice`.
+- They don't show that estimates and proposals are kept from one command to the next. That `propose` records what you typed, or that a close or `service remove` leaves other estimates and proposals alone, is only tested.
 - They say what's true if a command succeeds, and not that it does.
-- They take the word of the store and of the library that compares tokens. They start from empty books, and old books aren't examined again when the server starts.
+- They trust the library that saves the books, and the one that compares tokens. They start from empty books, and old books aren't examined again when the server starts.
 
 **Only tested**
 - That the solver always passes its checks, that fair commands are accepted, and that others are refused with the right code.
