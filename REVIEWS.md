@@ -1,5 +1,48 @@
 # Reviews
 
+## 2027-01-08, at 9f27ce1 (a second look, where the review below didn't go)
+
+**One bug found.**
+
+### Bug: a close can spend the gift that expires last, where the first to expire would do
+
+    begin 2027-01
+    gift add april 400 2027-01-01 2027-04-30 */*
+    gift add may 500 2027-01-01 2027-05-31 */*
+    gift add september 300 2027-01-01 2027-09-30 web/*
+    service set clinic/db 100 2027-01
+    service set school/db 100 2027-01
+    service set web/site 100 2027-01
+    propose p clinic/db 0 2027-02
+    propose p school/db 0 2027-02
+    actual 2027-01 clinic/db 100
+    actual 2027-01 school/db 100
+    actual 2027-01 web/site 100
+    review p
+    close 2027-01
+    review p
+
+**The right answer** is that `april` pays all 300.00 of January. NOTES.md says "A close goes by expiry and then by name", and `april` expires first, covers all three services and has enough. No later month needs it kept back: with `invoice 2027-01 SERVICE 100 april 100` in place of each `actual`, every month's cash and every gift's waste in `plan` are the same, and `reconcile` shows no change. After that close, p still has its first cash bill in 2027-09, and wastes 200.00.
+
+**The program** closes January with web/site paid by `september`, for good. Though January came in just as estimated, p's first cash bill moves from 2027-09 to 2027-08, and its waste from 200.00 to 300.00. If the two services do stop, the charity owes 100.00 more, and 100.00 more of `may` lapses. Nothing warns of it.
+
+The order of names fails too: with all three gifts expiring on 2027-12-31, `september` still pays. This isn't gap 2 below, where the close does follow the written order. It isn't rare, either. In 24 of 1,500 small random books, with two to four gifts and two or three services, the close spent a later gift that could simply have traded places with an earlier one in a later month.
+
+### What else was tried, on the built server
+- All 1,200 closed months, each with 200 invoices on 32 gifts, and 5,000 gifts. The closes that were timed, and the queries at the end, took half a second or less. The 1,201st close was refused, and a restart after a kill took 3 seconds. Those books take 0.9 GB of memory and 0.7 GB of disk.
+- 126 books of the largest size, random or built to make the solver reassign as much as it can. The slowest plan took 2 seconds, and its review 4.
+- Eight clients racing closes, figures, amendments and proposals, and then a kill. All 4,665 confirmed closes were kept as printed, none twice, and each gift's `spent` agreed. A stop, a kill or a hang-up during a slow close left it whole or not made.
+- Writes that fail and then work again. Each refused change was absent after a restart, and each confirmed one was there.
+- Going back to the programs from before prorating and before invoices, and forward again. Each showed the same books or refused to start, as README.md says, and nothing was lost.
+- Replies piped back in as commands, a client that closes its sending side, one that doesn't read 13 MB replies, names whose order depends on punctuation, and a data folder that holds other files or other books.
+- Both silences, in real time. They're as NOTES.md says, except that a half-sent line gets one minute even after logging in.
+
+### More gaps for the owner to decide
+Neither breaks a written rule. Each begins with `begin 2027-01`.
+
+1. **A pasted `close` goes ahead after an earlier line was refused.** Send `service set web/site 100 2027-01`, `gift add g 1,200 2027-01-01 2027-12-31 */*`, `actual 2027-01 web/site 100` and `close 2027-01` together. The gift is refused for its comma, and January closes with 100.00 of cash, for good. Should a close need confirming, as gap 3 below also asks?
+2. **A proposal for months that no longer count looks free.** `propose late web/video 500 2027-01 2027-01` costs money. After `close 2027-01`, its review still begins "add web/video at 500.00 a month", but says "it never raises a cash bill", and `accept late` adds a service with no usage. Resizing a service in its invoiced month looks free too. Should a review say which changes have no effect?
+
 ## 2027-01-08, at 87a0fe5 (after renames)
 
 **No bug found.**
