@@ -86,6 +86,15 @@ fn settle(edit books: Model, month: Int, statement: Str) -> List<Int> {
   cash
 }
 
+// `after` has the gifts as the open month's statement leaves them.
+fn check_first_gifts(before: Model, after: Model, last: Int) {
+  taken = before.gifts.map((name, gift) => {
+    (name, after.gifts[name].spent - gift.spent - before.drawn_from(name))
+  })
+
+  expect before.gift_passed_over(Map.of_pairs(taken), last) is none
+}
+
 fn squeezed(reply: Str) -> List<Text> { reply.lines().map(line => line.words().list().join(" ")) }
 
 // A draw binds its gift to every day that it has in the month.
@@ -200,6 +209,7 @@ fn History.check_plan(edit self, books: Model, proposal: Str, reviewed: Int) {
     statement = @send("month {month_name(month)} {proposal}")
     expect statement.starts_with("{month_name(month)} is planned")
     expect settle(edit future, month, statement) == cash
+    if month == books.open { check_first_gifts(books, future, last) }
     if month <= last {
       wanted.push("{month_name(month)} {totals(books, month, cash.sum())}")
     }
@@ -515,7 +525,9 @@ fn History.close(edit self) {
   @model.actuals.clear()
   var best = @model.figures(month_count - 1)
   waste = @model.waste_by_gift(month_count - 1)
+  before = copy @model
   expect settle(edit @model, month, @reply) == best.cash_by_service[month]
+  check_first_gifts(before, @model, month_count - 1)
   @model.closed[month] = @reply
   @model.invoices.clear()
   @model.open += 1
@@ -593,6 +605,36 @@ test "in crowded books, no gift lapses while one that expires later is spent in 
 
     history.check()
     for _ in 0..3 { history.close() }
+  }
+}
+
+// Nearly every gift is used up within three months, so the months compete for each of them.
+test "in tight books, the open month passes over no gift that it could have had for nothing" {
+  set_time_limit(120s)
+  for seed in 0..600 {
+    var history = History(seed)
+    open = history.model.open
+    for n in 0..6 {
+      starts = history.some_day(open + [-1, -1, 0, 1][history.rng.below(4)])
+      gift = ModelGift {
+        ..history.some_gift(),
+        amount: 1 + history.rng.below(3_000),
+        starts,
+        expires: max(starts, history.some_day(open + 1 + history.rng.below(2))),
+      }
+
+      enter(edit history.state, ["gift add {n} {terms_words(gift)}"])
+      history.model.gifts["{n}"] = gift
+    }
+
+    for service in 0..service_names.size {
+      change = ModelChange { service, amount: history.rng.below(2_000), from: open, through: none }
+      enter(edit history.state, ["service set {change_words(change)}"])
+      history.model.apply(change)
+    }
+
+    history.check()
+    history.close()
   }
 }
 

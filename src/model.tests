@@ -212,16 +212,124 @@ pub fn Model.figures(self, last: Int) -> Figures {
   Figures { cash, cash_by_service, wasted: left.sum() - (used - owed) }
 }
 
+fn Model.gifts_in_order(self) -> List<Text> {
+  @gifts.keys().sorted_by(name => (@gifts[name].expires, name[..]))
+}
+
 // What each gift has to waste, if none is ever spent in place of one that expires sooner. The gifts
 // that expire first then waste no more than they would if there were no others.
 pub fn Model.waste_by_gift(self, last: Int) -> Map<Text, Int> {
   var sooner = Model { open: @open, usage: @usage, invoices: @invoices }, waste = Map<Text, Int>()
-  for name in @gifts.keys().sorted_by(each => (@gifts[each].expires, each[..])) {
+  for name in @gifts_in_order() {
     sooner.gifts[name] = @gifts[name]
     waste[name] = sooner.figures(last).wasted - waste.values().sum()
   }
 
   waste
+}
+
+// `taken` is what the open month takes from each gift, invoices aside. Returns a gift from which it
+// could take a cent more, with no less from the gifts before it, and the same cash and waste.
+pub fn Model.gift_passed_over(self, taken: Map<Text, Int>, last: Int) -> Text? {
+  (best, waste) = (@figures(last), @waste_by_gift(last))
+  var least = Map<Text, Int>()
+  for name in @gifts_in_order() {
+    if least.values().sum() == taken.values().sum() { break }
+    least[name] = taken[name] + 1
+    if @can_take(least, best, waste) { return name }
+    least[name] = taken[name]
+  }
+
+  none
+}
+
+// Whether some plan with this cash and waste has the open month take at least so much from each of
+// these gifts.
+fn Model.can_take(self, least: Map<Text, Int>, best: Figures, waste: Map<Text, Int>) -> Bool {
+  var pipes = Pipes {}, total = 0
+  for name in @gifts.keys() {
+    (spent, reserved) = (@left_of(name) - waste[name], least.get(name) else 0)
+    if reserved > spent { return false }
+    pipes.add("source", "{name} now", reserved)
+    pipes.add("source", "{name} later", spent - reserved)
+    pipes.add("{name} later", "{name} now", spent)
+    total += spent
+  }
+
+  for month, cash in best.cash_by_service {
+    for service, usage in @usage_in(month) {
+      if @invoice_for(service, month) is not none or usage == cash[service] { continue }
+
+      bill = "{service} in {month}"
+      pipes.add(bill, "sink", usage - cash[service])
+      for payers, amount in @usage_by_payers(service, month) {
+        pipes.add("{bill} from {payers}", bill, amount)
+        for at, name in @gifts.keys() {
+          if (payers >> at) & 1 == 0 { continue }
+          pool = if month == @open { "now" } else { "later" }
+          pipes.add("{name} {pool}", "{bill} from {payers}", amount)
+        }
+      }
+    }
+  }
+
+  pipes.max_flow() == total
+}
+
+// A service's usage in a month, by the set of gifts that may pay for each day.
+fn Model.usage_by_payers(self, service: Int, month: Int) -> Map<Int, Int> {
+  gifts = @gifts.values()
+  var usage = Map<Int, Int>()
+  for before, amount in usage_by_day(@usage_in(month)[service], month) {
+    usage.get_or_insert(set_of(gifts, gift => gift.allows(service, (month, before + 1))), 0) += amount
+  }
+
+  usage
+}
+
+// How much more can flow from each named node to each other. graph.Network's amounts are too small.
+type Pipes { room: Map<Text, Map<Text, Int>> = Map() }
+
+fn Pipes.add(edit self, from: Str, to: Str, amount: Int) {
+  @room.get_or_insert(from, Map()).get_or_insert(to, 0) += amount
+  @room.get_or_insert(to, Map()).get_or_insert(from, 0) += 0
+}
+
+fn Pipes.max_flow(edit self) -> Int {
+  var total = 0
+  while @find_path() is some(path) {
+    amount = path.map(((from, to)) => @room[from][to]).min() else panic("a path has a step")
+    for (from, to) in path {
+      @add(from, to, -amount)
+      @add(to, from, amount)
+    }
+
+    total += amount
+  }
+
+  total
+}
+
+fn Pipes.find_path(self) -> List<(Text, Text)>? {
+  var previous = Map<Text, Text>(), visited = 0
+  previous["source"] = "source"
+  while not previous.has("sink") {
+    if visited == previous.size { return none }
+    from = copy previous.key_at(visited)
+    for to, room in @room[from] {
+      if room > 0 and not previous.has(to) { previous[to] = from }
+    }
+
+    visited += 1
+  }
+
+  var path = List<(Text, Text)>(), to = "sink"
+  while to != "source" {
+    path.push((previous[to], to))
+    to = previous[to]
+  }
+
+  path
 }
 
 pub fn Figures.total_cash(self) -> Int { @cash.values().sum() }
