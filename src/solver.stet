@@ -8,6 +8,7 @@
 // graph.Network's flows don't serve here: they have 32-bit amounts, and don't give the cut for each
 // run of leading charges that `exhausted_at` does.
 import bitset { BitSet }
+import ./ledger { Ledger }
 
 pub data Payment { gift: Size, charge: Size, amount: Int }
 
@@ -18,37 +19,19 @@ pub data Solution {
   exhausted_at: List<Size>,
 }
 
-type Search {
-  eligible: [List<Bool>],  // By charge, and then by gift.
-  spare: List<Int>,
-  paid: List<Map<Size, Int>>,  // By gift, and then by charge.
-  movable: List<List<Int>>,    // `movable[a][b]` is how much of what a pays, b may pay instead.
-  links: List<BitSet>,         // `links[a]` has each b for which that isn't 0.
-  // Once a has handed anything to b, `shared[a][b]` has the positions in `paid[a]` that b may pay.
-  shared: List<Map<Size, BitSet>>,
-  exhausted_at: List<Size>,
-}
+type Search { ledger: Ledger, spare: List<Int>, exhausted_at: List<Size> }
 
 // `eligible[charge][gift]` is whether the gift may pay the charge.
 pub fn solve(balances: [Int], costs: [Int], eligible: [List<Bool>]) -> Solution {
   var search = Search {
-    eligible,
+    ledger: Ledger(balances.size, eligible),
     spare: balances,
-    paid: List.filled(balances.size, Map<Size, Int>()),
-    movable: List.filled(balances.size, List.filled(balances.size, 0)),
-    links: List.filled(balances.size, BitSet.new()),
-    shared: List.filled(balances.size, Map<Size, BitSet>()),
     exhausted_at: List.filled(balances.size, Size(costs.size)),
   }
 
   for charge, cost in costs { search.cover(charge, cost) }
 
-  var payments = List<Payment>()
-  for gift, paid in search.paid {
-    for charge, amount in paid { payments.push(Payment { gift, charge, amount }) }
-  }
-
-  Solution { payments, exhausted_at: search.exhausted_at }
+  Solution { payments: search.ledger.payments(), exhausted_at: search.exhausted_at }
 }
 
 fn Search.cover(edit self, charge: Size, cost: Int) {
@@ -56,11 +39,14 @@ fn Search.cover(edit self, charge: Size, cost: Int) {
   while unpaid > 0 {
     chain = @find_chain(charge) else return
     var amount = min(unpaid, @spare[chain[chain.size - 1]])
-    for i in 1..chain.size { amount = min(amount, @movable[chain[i - 1]][chain[i]]) }
+    for i in 1..chain.size {
+      amount = min(amount, @ledger.movable[chain[i - 1]][chain[i]])
+    }
 
-    for i in reverse 1..chain.size { @hand_over(chain[i - 1], chain[i], amount) }
-    @pay(chain[0], charge, amount)
-    for gift in chain { @relink(gift) }
+    for i in reverse 1..chain.size { @ledger.hand_over(chain[i - 1], chain[i], amount) }
+    @ledger.pay(chain[0], charge, amount)
+    for gift in chain { @ledger.relink(gift) }
+    @spare[chain[chain.size - 1]] -= amount
     unpaid -= amount
   }
 }
@@ -70,7 +56,7 @@ fn Search.cover(edit self, charge: Size, cost: Int) {
 // later searches skip it.
 fn Search.find_chain(edit self, charge: Size) -> List<Size>? {
   var reached = List<Size>(), unreached = BitSet.new(), payer: Size? = none
-  for gift, is_eligible in @eligible[charge] {
+  for gift, is_eligible in @ledger.eligible[charge] {
     if @exhausted_at[gift] < charge { continue }
     if is_eligible and @spare[gift] > 0 {
       payer = gift
@@ -86,9 +72,9 @@ fn Search.find_chain(edit self, charge: Size) -> List<Size>? {
   while visited < reached.size {
     from = reached[visited]
     visited += 1
-    if not @links[from].has_any(unreached) { continue }
+    if not @ledger.links[from].has_any(unreached) { continue }
 
-    var next = copy @links[from]
+    var next = copy @ledger.links[from]
     next.retain_all(unreached)
     unreached.remove_all(next)
     for to in next.iter() {
@@ -112,64 +98,4 @@ fn chain_to(last: Size, previous: [Size?]) -> List<Size> {
   var chain: List<Size> = [last]
   while previous[chain[chain.size - 1]] is some(gift) { chain.push(gift) }
   chain.reversed()
-}
-
-fn Search.hand_over(edit self, from: Size, to: Size, amount: Int) {
-  if not @shared[from].has(to) {
-    edit positions = @shared[from].get_or_insert(to, BitSet.new())
-    for position, charge in @paid[from].keys() {
-      if @eligible[charge][to] { positions.add(position) }
-    }
-  }
-
-  // This goes backward because removing an entry moves the last one into its place.
-  var left = amount, position = @paid[from].size
-  while left > 0 {
-    position -= 1
-    if not @shared[from][to].has(position) {
-      position = @shared[from][to].last() else panic("`movable` counts only what's shared")
-    }
-
-    charge = @paid[from].key_at(position)
-    share = min(left, @paid[from].value_at(position))
-    @pay(from, charge, -share)
-    @pay(to, charge, share)
-    left -= share
-  }
-}
-
-// A negative amount takes a payment back.
-fn Search.pay(edit self, gift: Size, charge: Size, amount: Int) {
-  @spare[gift] -= amount
-  @record(gift, charge, (@paid[gift].get(charge) else 0) + amount)
-
-  is_eligible = @eligible[charge]
-  for other, edit movable in @movable[gift] {
-    movable += if is_eligible[other] { amount } else { 0 }
-  }
-}
-
-fn Search.relink(edit self, gift: Size) {
-  @links[gift].clear()
-  for other, movable in @movable[gift] {
-    if movable > 0 { @links[gift].add(other) }
-  }
-}
-
-// Sets what the gift pays for the charge, and keeps `shared` in step.
-fn Search.record(edit self, gift: Size, charge: Size, total: Int) {
-  edit paid = @paid[gift]
-  position = paid.position(charge) else paid.size
-  if total > 0 {
-    paid[charge] = total
-    for other, edit positions in @shared[gift] {
-      if @eligible[charge][other] { positions.add(position) }
-    }
-  } else {
-    paid.swap_remove(charge)  // The last entry takes its place.
-    for _, edit positions in @shared[gift] {
-      positions.remove(position)
-      if positions.remove(paid.size) { positions.add(position) }
-    }
-  }
 }
