@@ -14,6 +14,7 @@
 8. An invoice is planned and closed exactly as entered. Until it's replaced, no later gift, amendment, estimate, proposal or rename changes its usage or who paid.
 9. A rename loses no usage. In every open month, with or without any proposal, the new name uses just what the old one did, and every other service uses what it did before.
 10. A rename is made whole or not at all.
+11. Invoices aside, a close never spends a later gift where an earlier one could have paid, with the same cash and the same waste.
 
 ## Other rules
 - A service's usage is spread evenly over its month, whether it's estimated, proposed or actual, unless it has an invoice. In a month of D days, days 1 through K use the month's usage times K divided by D, rounded down to the cent. A later run of days has the difference of two such figures.
@@ -21,7 +22,8 @@
 - An invoice may draw on a gift that has any day in the month, for any part of the usage. What it doesn't draw is cash, even if credit is left. All other usage is planned and closed from what the invoices leave, by the rules below.
 - Among plans with equal cash, we take the one that puts cash off longest. So credit is never held back while an earlier month's bill that it could pay goes to cash.
 - No gift is left with credit that reassigning could have spent in place of a gift that expires later, or on the same day with a later name. That never changes the plan's cash. Within a month, services get credit in order of name.
-- A close goes by expiry and then by name, and keeps nothing back for open proposals or other services that aren't in the books. So it may spend a `*/*` gift where a `clinic/*` one would do.
+- Among the plans in which each service owes that cash in each month, and each gift has that waste, the open month takes all that it can from the first gift by expiry and then name, then from the next, and so on. A service's cash may fall on any days of its month. Nothing fixes which of those gifts pays for which service, or who pays in later months.
+- A close keeps nothing back for open proposals or other services that aren't in the books. So it may spend a `*/*` gift where a `clinic/*` one would do.
 - A month may be closed whatever the calendar says. Only closing a month moves the books forward.
 - A gift that expired before the open month is accepted, and all of it is wasted.
 - A gift counts among the 200 unexpired gifts until the month of its expiry has closed. Older books that have more than 200 still open, plan and close, and refuse only a command that would add to a month's count beyond 200.

@@ -68,6 +68,7 @@ The video service has a gift of its own until March. After that it uses up credi
 - A name is 1 to 40 of `a-z 0-9 - _ .`, and a service is `project/name`. Amounts are in one currency, with up to two decimal places and no sign or separators.
 - A gift covers the services that match any of its patterns: `clinic/db`, `clinic/*`, `*/db` or `*/*`.
 - **A gift pays for the days that are within its dates, and part months are prorated.** In a month of D days, days 1 through K use the month's usage times K / D, rounded down to the cent. So of 400.00 in March, a gift that expires on the 14th can pay 180.64, and its renewal from the 15th the other 219.36.
+- **The open month takes all that it can from the gift that expires first,** then from the next, with ties going by name. But it never changes a service's cash in any month, or a gift's waste, to do so.
 - **The even spread is an assumption.** We can't know on which days the usage really fell, so a provider's invoice for a part month may differ. An invoice may draw any part of the usage from a gift that has any day in the month.
 - **An invoice counts at once, and is closed as entered,** even where other payers would have left less cash. All else is planned from what the invoices leave. Draws show as `planned` until the close, and a statement ends by listing its invoiced services. A gift can't be amended so that an invoice would be refused.
 - **A rename changes neither gifts' patterns nor closed months.** The plan pays for the service from the gifts that cover its new name. If its invoice draws on a gift that doesn't, the rename is refused: close the month first, replace the invoice, or amend the gift to cover both names.
@@ -133,4 +134,4 @@ The solver, which picks the gift that pays each charge, isn't proved. Its answer
 
 ## The code
 
-In src/, talk and protocol read a line, and commands and queries carry it out on the books in state. forecast sets the invoices aside and turns the rest into charges, proration cuts those into runs of days, allocation pays them with the help of solver, and reports prints the result. least_cash has the proof that the solver's checks are enough, and src/proofs/ has the other long proofs. The random histories are in forecast.tests, and their model is in model.tests. NOTES.md has the open questions about the spec.
+In src/, talk and protocol read a line, and commands and queries carry it out on the books in state. forecast sets the invoices aside and turns the rest into charges, proration cuts those into runs of days, allocation pays them with the help of solver, and reports prints the result. For a statement, trades then puts the open month on the first gifts. It and solver keep their payments in a ledger. least_cash has the proof that the solver's checks are enough, and src/proofs/ has the other long proofs. The random histories are in forecast.tests, and their model is in model.tests. NOTES.md has the open questions about the spec.

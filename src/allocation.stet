@@ -2,9 +2,11 @@
 // until they've passed the checks here.
 part least_cash
 
+import time { YearMonth }
 import ./gifts { Charge, Gift }
 import ./names { ServiceId }
 import ./solver { Payment, Solution }
+import ./trades
 
 // ## What an allocation has to be
 
@@ -89,6 +91,29 @@ pub fn allocate(credits: [Gift], charges: [Charge]) -> List<Payment> {
   solution.payments
 }
 
+// Trades the payers that `allocate` gave, so that the open month takes all that it can from each
+// gift in turn. Charges with the same number in `bills` may trade their cash.
+pub fn bring_forward(
+  credits: [Gift],
+  charges: [Charge],
+  bills: [Size],
+  open_month: YearMonth,
+  payments: [Payment],
+) -> List<Payment> {
+  claim is_allowed(credits, charges, result)
+
+  traded = trades.bring_forward(
+    credits.size,
+    charges.map(charge => Int(charge.amount)),
+    eligibility(credits, charges),
+    bills,
+    charges.count(charge => charge.month == open_month),
+    payments,
+  )
+  if not check_allowed(credits, charges, traded) { panic("a trade broke a gift's terms") }
+  traded
+}
+
 spec fn is_row_for(credits: [Gift], charge: Charge, row: [Bool]) -> Bool {
   row.size == credits.size and every at, gift in credits {
     row[at] == gift.allows(charge.service, charge.month, charge.days)
@@ -139,6 +164,21 @@ fn add_up(payments: [Payment], gift_count: Size, charge_count: Size) -> Totals {
   }
 
   Totals { by_gift, by_charge }
+}
+
+// Whether each gift pays the same in all, and each charge gets the same credit.
+pub fn have_same_totals(
+  one: [Payment],
+  other: [Payment],
+  gift_count: Size,
+  charge_count: Size,
+) -> Bool {
+  claim if result {
+    (every gift in 0..gift_count { paid_by(one, gift) == paid_by(other, gift) })
+      and (every charge in 0..charge_count { paid_for(one, charge) == paid_for(other, charge) })
+  }
+
+  add_up(one, gift_count, charge_count) == add_up(other, gift_count, charge_count)
 }
 
 fn check_allowed(credits: [Gift], charges: [Charge], payments: [Payment]) -> Bool {

@@ -164,8 +164,13 @@ pub spec fn spent_through(other: [Spending], last: YearMonth) -> Int {
 
 // ## Making one
 
+// Which gifts pay for which months, among the plans with the same cash and the same waste.
+pub type Payers =
+  | any_that_fit  // This is quicker, and enough for a report that shows only totals.
+  | in_order      // The open month takes all that it can from each gift, by expiry and then name.
+
 // A plan has to reach the horizon, or it would count credit that's still usable as wasted.
-pub fn Outlook.plan_through(self, last: YearMonth) -> Plan {
+pub fn Outlook.plan_through(self, last: YearMonth, payers: Payers) -> Plan {
   require last >= @horizon()
 
   claim every month: YearMonth {
@@ -195,7 +200,7 @@ pub fn Outlook.plan_through(self, last: YearMonth) -> Plan {
   }
 
   rest = @left_by_invoices()
-  var plan = rest.pick_payers(last)
+  var plan = rest.pick_payers(last, payers)
   spec picked = plan
   invoiced = @invoiced_lines()
   plan.add_lines(@open_month, invoiced)
@@ -206,7 +211,7 @@ pub fn Outlook.plan_through(self, last: YearMonth) -> Plan {
 }
 
 // The plan for an outlook with no invoices.
-fn Outlook.pick_payers(self, last: YearMonth) -> Plan {
+fn Outlook.pick_payers(self, last: YearMonth, payers: Payers) -> Plan {
   require last >= @horizon()
   proved require @invoices.is_empty()
 
@@ -235,7 +240,8 @@ fn Outlook.pick_payers(self, last: YearMonth) -> Plan {
   usable = @usable_gifts()
   span = months.span(@open_month, last)
   charges = @charges_during(span)
-  payments = proration.allocate(usable.map(entry => entry.value), charges)
+  open_month: YearMonth? = if payers is :in_order { @open_month } else { none }
+  payments = proration.allocate(usable.map(entry => entry.value), charges, open_month)
   bills = itemize(usable, charges, payments)
   plan = Plan { statements: by_month(span, bills), wasted: @leftovers(usable, payments) }
   proof bills_keep_terms(self, usable, charges, payments, bills)
@@ -606,14 +612,19 @@ pub fn Plan.total_wasted(self) -> Int {
 
 // The charity is never told to find cash for a month, if the invoices' draws and what's left of
 // its gifts could pay for everything up to then.
-pub proof fn no_cash_bill_comes_early(outlook: Outlook, last: YearMonth, other: List<Spending>) {
+pub proof fn no_cash_bill_comes_early(
+  outlook: Outlook,
+  last: YearMonth,
+  payers: Payers,
+  other: List<Spending>,
+) {
   require last >= outlook.horizon() and outlook.permits(other)
-  claim if outlook.plan_through(last) returns plan {
+  claim if outlook.plan_through(last, payers) returns plan {
     if plan.first_cash_month() returns some(first) {
       outlook.drawn() + spent_through(other, first) < plan.usage_through(first)
     }
   } by {
-    if outlook.plan_through(last) returns plan {
+    if outlook.plan_through(last, payers) returns plan {
       if plan.first_cash_month() returns some(first) {
         prove every _, statement in plan.statements { statement.paid() <= statement.used() }
         prove plan.credit_through(first) < plan.usage_through(first)

@@ -281,7 +281,10 @@ fn Model.usage_by_payers(self, service: Int, month: Int) -> Map<Int, Int> {
   gifts = @gifts.values()
   var usage = Map<Int, Int>()
   for before, amount in usage_by_day(@usage_in(month)[service], month) {
-    usage.get_or_insert(set_of(gifts, gift => gift.allows(service, (month, before + 1))), 0) += amount
+    usage.get_or_insert(
+      set_of(gifts, gift => gift.allows(service, (month, before + 1))),
+      0,
+    ) += amount
   }
 
   usage

@@ -99,8 +99,13 @@ pub spec fn paid_by_day_for_first(other: [DayPayment], count: Int) -> Int {
 
 // ## Making one
 
-// A gift may have several payments for one charge, each for different days.
-pub fn allocate(credits: [Gift], charges: [MonthlyCharge]) -> List<Payment> {
+// A gift may have several payments for one charge, each for different days. If the open month is
+// given, it takes all that it can from each gift in turn, with no change to any cash or waste.
+pub fn allocate(
+  credits: [Gift],
+  charges: [MonthlyCharge],
+  open_month: YearMonth?,
+) -> List<Payment> {
   claim is_allowed(credits, charges, result)
 
   // No way of paying day by day gives more credit to the first so many charges.
@@ -127,7 +132,15 @@ pub fn allocate(credits: [Gift], charges: [MonthlyCharge]) -> List<Payment> {
     days_do_no_better(credits, charges, parts, shares, payments, whole, other, count)
   }
 
-  whole
+  month = open_month else return whole
+  traded = allocation.bring_forward(credits, shares, parts.map(part => part.of), month, payments)
+  in_order = traded.map(payment => Payment { ..payment, charge: parts[payment.charge].of })
+  proof stays_within_days(credits, charges, parts, shares, traded, in_order)
+  if not allocation.have_same_totals(whole, in_order, credits.size, charges.size) {
+    panic("a trade changed a bill's cash or a gift's waste")
+  }
+
+  in_order
 }
 
 fn MonthlyCharge.during(self, run: Days) -> Charge {

@@ -10,7 +10,7 @@ import ./statements { Statement }
 
 pub fn runway(outlook: Outlook) -> Text {
   last = outlook.horizon()
-  plan = outlook.plan_through(last)
+  plan = outlook.plan_through(last, :any_that_fit)
   summary: List<List<Text>> = [
     ["first cash bill", first_bill(plan)],
     ["cash through {last}", dollars(plan.total_cash())],
@@ -27,7 +27,8 @@ pub fn runway(outlook: Outlook) -> Text {
 pub fn comparison(outlook: Outlook, proposal: Proposal) -> Text {
   changed = proposal.applied_to(outlook)
   last = max(outlook.horizon(), changed.horizon())
-  (current, proposed) = (outlook.plan_through(last), changed.plan_through(last))
+  (current, proposed) =
+    (outlook.plan_through(last, :any_that_fit), changed.plan_through(last, :any_that_fit))
   verdict: Text = match proposed.first_month_costing_more_than(current) {
     some(month) => "it begins to cost real money in {month}"
     none => "it never raises a cash bill"
@@ -43,8 +44,8 @@ pub fn reconciliation(outlook: Outlook) -> Text {
   }
 
   last = outlook.horizon()
-  ours = outlook.with_our_payers().plan_through(last)
-  comparison_table("ours", ours, "invoiced", outlook.plan_through(last), last)
+  ours = outlook.with_our_payers().plan_through(last, :any_that_fit)
+  comparison_table("ours", ours, "invoiced", outlook.plan_through(last, :any_that_fit), last)
 }
 
 fn comparison_table(left: Str, before: Plan, right: Str, after: Plan, last: YearMonth) -> Text {
@@ -107,7 +108,7 @@ pub fn planned_month(outlook: Outlook, month: YearMonth) -> Text {
     fail Refusal(:missing, "a plan can run from {first} through {last}")
   }
 
-  plan = outlook.plan_through(max(outlook.horizon(), month))
+  plan = outlook.plan_through(max(outlook.horizon(), month), :in_order)
   "{month} is planned\n{statement_table(plan.statements[month])}"
 }
 

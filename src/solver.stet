@@ -3,7 +3,8 @@
 // Charges are taken in order. For each, the solver looks for a chain that begins with one of its
 // own gifts, in which each gift hands some earlier charges to the next, and the last has credit to
 // spare. Earlier charges change payers but never lose credit, so cash falls as late as it can. The
-// chain ends at the first gift that it can, so no gift is spent in place of an earlier one.
+// chain ends at the first gift that it can, so no gift lapses while a later one is spent in its
+// place. Which months a gift pays for is left to trades.stet.
 //
 // graph.Network's flows don't serve here: they have 32-bit amounts, and don't give the cut for each
 // run of leading charges that `exhausted_at` does.

@@ -590,7 +590,7 @@ pub fn State.close(edit self, month: YearMonth) -> Statement {
 
   // The month is planned along with the later ones, so that it leaves them the gifts they need.
   outlook = @outlook_with_actuals()
-  plan = outlook.plan_through(outlook.horizon())
+  plan = outlook.plan_through(outlook.horizon(), :in_order)
   statement = plan.statements[month]
   proof forecast.first_month_stands_alone(plan, month)
   prove every line in statement.lines { outlook.keeps_terms(month, line) }

@@ -175,7 +175,38 @@ fn check_rename(edit connection: listener.Connection) {
   expect_line(edit connection, "close 2027-01", "total 18000.00 6400.00 11600.00")
 }
 
-type Stage = fill | restart | invoices | part_months | rename | renamed
+// The first 50 gifts can pay for January only if they hand on all ten years' later usage, the web
+// services' to the last 100 gifts and the clinic's to the 50 between.
+fn trade_every_charge(edit connection: listener.Connection) {
+  _ = send(edit connection, "begin 2027-01")
+  for n in 0..count {
+    terms = match n {
+      0..=49 => "12000 2027-01-01 2037-01-31 */*"
+      50..=99 => "12000 2027-01-01 2037-01-31 clinic/*"
+      else => "6000 2027-01-01 2037-01-31 web/*"
+    }
+
+    _ = send(edit connection, "gift add {n.zero_pad(3)} {terms}")
+  }
+
+  for n in 0..count / 2 {
+    _ = send(edit connection, "service set web/{n} 100 2027-02 2032-01")
+    _ = send(edit connection, "service set clinic/{n} 100 2032-02 2037-01")
+    _ = send(edit connection, "actual 2027-01 clinic/{n} 6000")
+  }
+
+  expect_line(edit connection, "close 2027-01", "total 600000.00 600000.00 0.00")
+  plan = send(edit connection, "plan")
+  for n in 0..50 {
+    if not plan.lines().has("{n.zero_pad(3)} 2037-01-31 12000.00 12000.00 0.00 0.00") {
+      panic("January passed over a gift")
+    }
+  }
+
+  expect_line(edit connection, "plan", "first cash bill none")
+}
+
+type Stage = fill | restart | invoices | part_months | rename | renamed | trades
 
 fn main() {
   program = Env.get("PROGRAM") else panic("PROGRAM isn't set")
@@ -191,6 +222,7 @@ fn main() {
         :fill | :restart | :invoices => "data"
         :part_months => "parts"
         :rename | :renamed => "renames"
+        :trades => "trades"
       },
     ])
     :started(server) = exec.start(command, exec.Start { output: :pipe, error: :inherit })
@@ -207,6 +239,7 @@ fn main() {
       :part_months => try_part_months(edit connection)
       :rename => rename_in_full_books(edit connection)
       :renamed => check_rename(edit connection)
+      :trades => trade_every_charge(edit connection)
     }
 
     if stage is :fill | :rename {
