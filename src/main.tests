@@ -285,6 +285,26 @@ test "books from before invoices open, and take one for what their closed months
   })
 }
 
+test "after a restart, an actual still counts in place of a newer estimate" {
+  with_server(() => {
+    for line in [
+      "gift add g 300 2027-01-01 2027-12-31 */*",
+      "service set web/site 100 2027-01 2027-03",
+      "actual 2027-01 web/site 500",
+      "service set web/site 50 2027-01 2027-01",
+    ] {
+      expect is_ok(send("a", line))
+    }
+
+    restart()
+    expect shows(send("after", "month 2027-01"), ["web/site 500.00 300.00 200.00 g 300.00"])
+    expect shows(send("after", "plan"), [
+      "first cash bill 200.00 in 2027-01",
+      "cash through 2028-01 400.00",
+    ])
+  })
+}
+
 test "an invoice is closed as entered after a restart, and is still marked after another" {
   with_server(() => {
     for line in [
