@@ -519,16 +519,17 @@ fn History.close(edit self) {
     (service, amounts) => amounts[month] == 0 or @model.actual(service) is not none
   )
   refusal: Str? = if is_ready { none } else { "conflict" }
+  planned = @send("month {month_name(month)}")
   if not @attempt("close", month_name(month), refusal) { return }
 
-  for service, amount in @model.actuals { @model.usage[service][month] = amount }
-  @model.actuals.clear()
+  expect @reply.lines()[1..] == planned.lines()[1..]
   var best = @model.figures(month_count - 1)
   waste = @model.waste_by_gift(month_count - 1)
   before = copy @model
   expect settle(edit @model, month, @reply) == best.cash_by_service[month]
   check_first_gifts(before, @model, month_count - 1)
   @model.closed[month] = @reply
+  @model.actuals.clear()
   @model.invoices.clear()
   @model.open += 1
 

@@ -105,7 +105,8 @@ pub fn Model.rename(edit self, from: Int, to: Int) {
 
 pub fn Model.usage_in(self, month: Int) -> List<Int> {
   List.filled_by(service_names.size, service => {
-    @invoice_for(service, month)?.usage else @usage.get(service).map(each => each[month]) else 0
+    entered = if month == @open { @actual(service) } else { none }
+    entered else @usage.get(service).map(each => each[month]) else 0
   })
 }
 
@@ -219,7 +220,7 @@ fn Model.gifts_in_order(self) -> List<Text> {
 // What each gift has to waste, if none is ever spent in place of one that expires sooner. The gifts
 // that expire first then waste no more than they would if there were no others.
 pub fn Model.waste_by_gift(self, last: Int) -> Map<Text, Int> {
-  var sooner = Model { open: @open, usage: @usage, invoices: @invoices }, waste = Map<Text, Int>()
+  var sooner = Model { ..self, gifts: Map() }, waste = Map<Text, Int>()
   for name in @gifts_in_order() {
     sooner.gifts[name] = @gifts[name]
     waste[name] = sooner.figures(last).wasted - waste.values().sum()
