@@ -15,6 +15,7 @@
 9. A rename loses no usage. In every open month, with or without any proposal, the new name uses just what the old one did, and every other service uses what it did before.
 10. A rename is made whole or not at all.
 11. Invoices aside, a close never spends a later gift where an earlier one could have paid, with the same cash and the same waste.
+12. Once every figure is in, `month` shows just the lines that `close` would freeze.
 
 ## Other rules
 - A service's usage is spread evenly over its month, whether it's estimated, proposed or actual, unless it has an invoice. In a month of D days, days 1 through K use the month's usage times K divided by D, rounded down to the cent. A later run of days has the difference of two such figures.
@@ -29,11 +30,11 @@
 - A gift counts among the 200 unexpired gifts until the month of its expiry has closed. Older books that have more than 200 still open, plan and close, and refuse only a command that would add to a month's count beyond 200.
 - `month` shows any open month up to ten years and a month ahead, even past the end of what `plan` prints.
 - A proposal is always weighed against the books as they are now, and never against other open proposals. If its service has been removed, accepting it adds the service again. If some of its months have closed, it applies to the rest.
-- A plain `actual` doesn't affect the plan until its month is closed, but an invoice counts at once. Until the close, either one replaces the service's earlier `actual` or invoice. A service that has some usage by either can't be removed before that.
+- Until the close, an `actual` or an invoice replaces the service's earlier one of either kind. A service that has some usage by either can't be removed before that.
 - An invoice for no usage takes the place of the month's estimate, and is enough for `reconcile` and `close`. It has no line, and goes with its service if that's removed.
 - An invoice with several faults is refused for the first of these: its syntax, over 32 gifts, its month, its service, an unknown gift, draws over its usage, and then each gift's terms in the order given.
 - A gift that an invoice draws on can't be removed, or amended so that the invoice would be refused. That's `error conflict`, unless `error closed` applies too. Until the close it needs only one day of the month, and from then on it keeps the days that it had at the close.
-- `reconcile` uses the invoices' usage in both columns, and the estimate for every other service, even one that has a plain `actual`. Before `begin` it's `error conflict`, as `plan` is.
+- `reconcile` uses the same usage in both columns: a service's invoice or `actual`, or else its estimate. Before `begin` it's `error conflict`, as `plan` is.
 - A gift can be amended, even after it has expired, but only to terms that allow all that it has paid in closed months. If it paid anything in a closed month, it has to keep every day of that month that its dates included at the close. Days that are added to a closed month pay for nothing there, and can be taken away again.
 - A rename moves a service's estimates, its `actual` or invoice, and the changes that open proposals make to it. Gifts' patterns stay as they are, so the plan goes by the new name. The old name is free again, and two services are never merged.
 - A rename is refused for the first of these: its syntax, an old name that isn't in the books (`error missing`, even before `begin`), and then `error conflict` for a new name that's a service, that an open proposal names, or that a gift on the service's invoice doesn't cover.

@@ -70,6 +70,7 @@ The video service has a gift of its own until March. After that it uses up credi
 - **A gift pays for the days that are within its dates, and part months are prorated.** In a month of D days, days 1 through K use the month's usage times K / D, rounded down to the cent. So of 400.00 in March, a gift that expires on the 14th can pay 180.64, and its renewal from the 15th the other 219.36.
 - **The open month takes all that it can from the gift that expires first,** then from the next, with ties going by name. But it never changes a service's cash in any month, or a gift's waste, to do so.
 - **The even spread is an assumption.** We can't know on which days the usage really fell, so a provider's invoice for a part month may differ. An invoice may draw any part of the usage from a gift that has any day in the month.
+- **An `actual` counts at once,** even if it's 0. It's the service's usage for that whole month in every plan and review, and the console picks its payers. An estimate or a proposal is still accepted, but doesn't change that month. So once every figure is in, `month` shows what `close` would freeze.
 - **An invoice counts at once, and is closed as entered,** even where other payers would have left less cash. All else is planned from what the invoices leave. Draws show as `planned` until the close, and a statement ends by listing its invoiced services. A gift can't be amended so that an invoice would be refused.
 - **A rename changes neither gifts' patterns nor closed months.** The plan pays for the service from the gifts that cover its new name. If its invoice draws on a gift that doesn't, the rename is refused: close the month first, replace the invoice, or amend the gift to cover both names.
 - If a gift paid anything in a closed month, an amendment has to keep every day of that month that its dates included at the close.
@@ -99,7 +100,7 @@ Books that were saved before part months were prorated still open, and their clo
 - Any run of days is charged just its prorated share of the month, and a whole month loses no cent.
 - A gift may pay for a service on a run of days exactly when all of them are within its dates, and one of its patterns allows both the project and the name.
 - A plan leaves out no gift that can still pay, and no usage. It goes on until after every gift has expired.
-- Each month's statement bills each service once, for just its invoice or else its estimate. A plain `actual` doesn't count until the close. A line names each gift once.
+- Each month's statement bills each service once, for just its invoice or `actual`, or else its estimate. A line names each gift once.
 - An invoiced service's line in the open month is its invoice, whatever is estimated or proposed, and no other line is marked as invoiced.
 - The `ours` column of `reconcile` is planned from the same gifts and usage as the current plan, but without the invoices' draws.
 - Each gift's amount is what it has spent, plus what the plan's statements draw from it, plus its waste.

@@ -21,7 +21,8 @@ pub data Outlook {
   open_month: YearMonth,
   gifts: Map<Name, Gift>,
   services: Map<ServiceId, Schedule>,
-  invoices: Map<ServiceId, Invoice>,  // For the open month.
+  actuals: Map<ServiceId, Cents>,     // For the open month.
+  invoices: Map<ServiceId, Invoice>,  // Likewise.
 }
 
 pub type Plan {
@@ -38,13 +39,21 @@ pub spec fn Outlook.invoice_for(self, service: ServiceId, month: YearMonth) -> I
   if month == @open_month { @invoices.get(service) } else { none }
 }
 
-pub spec fn Outlook.usage_of(self, service: ServiceId, month: YearMonth) -> Int {
-  @invoice_for(service, month)?.usage else @estimate_of(service, month)
+pub spec fn Outlook.actual_for(self, service: ServiceId, month: YearMonth) -> Cents? {
+  if month == @open_month { @actuals.get(service) } else { none }
 }
+
+pub spec fn Outlook.usage_of(self, service: ServiceId, month: YearMonth) -> Int {
+  @invoice_for(service, month)?.usage
+    else @actual_for(service, month)
+    else @estimate_of(service, month)
+}
+
+spec fn Outlook.has_only_estimates(self) -> Bool { @actuals.is_empty() and @invoices.is_empty() }
 
 // The usage whose payers are ours to pick.
 pub spec fn Outlook.uninvoiced(self, service: ServiceId, month: YearMonth) -> Int {
-  if @invoice_for(service, month) is none { @estimate_of(service, month) } else { 0 }
+  if @invoice_for(service, month) is none { @usage_of(service, month) } else { 0 }
 }
 
 pub spec fn Outlook.drawn_from(self, gift: Name) -> Int {
@@ -210,10 +219,25 @@ pub fn Outlook.plan_through(self, last: YearMonth, payers: Payers) -> Plan {
   plan
 }
 
-// The plan for an outlook with no invoices.
+// `month` shows this and `close` freezes it. The month is planned along with the later ones, so
+// that it leaves them the gifts they need.
+pub fn Outlook.statement_for(self, month: YearMonth) -> Statement {
+  claim @is_billed_by(month, result)
+  claim every line in result.lines { @keeps_terms(month, line) }
+  claim every other: List<Spending> {
+    if month == @open_month and @permits(other) {
+      @drawn() + spent_through(other, month) <= result.paid()
+    }
+  }
+
+  plan = @plan_through(max(@horizon(), month), :in_order)
+  proof first_month_stands_alone(plan, @open_month)
+  plan.statements[month]
+}
+
 fn Outlook.pick_payers(self, last: YearMonth, payers: Payers) -> Plan {
   require last >= @horizon()
-  proved require @invoices.is_empty()
+  proved require @has_only_estimates()
 
   claim every month: YearMonth {
     result.statements.has(month) == (@open_month <= month <= last)
@@ -262,27 +286,22 @@ pub fn Outlook.with_our_payers(self) -> Outlook {
   }
 
   var ours = Outlook { ..self, invoices: Map() }
-  for service, invoice in @invoices {
-    invariant every each: ServiceId {
-      every month: YearMonth {
-        ours.estimate_of(each, month)
-          == if _rest.has(each) { @estimate_of(each, month) } else { @usage_of(each, month) }
-      }
-    }
-
-    ours.set_open_usage(service, invoice.usage)
-  }
+  for service, invoice in @invoices { ours.actuals[service] = invoice.usage }
 
   ours
 }
 
-// Their draws count as spent, and their services have nothing more to pay in the open month.
+// Their draws count as spent, and their services have nothing more to pay in the open month. Any
+// other service's actual takes the place of its estimate there.
 fn Outlook.left_by_invoices(self) -> Outlook {
   claim @leaves(result)
 
-  var rest = Outlook { ..self, gifts: @gifts_after_draws(), invoices: Map() }
+  var rest = Outlook { ..self, gifts: @gifts_after_draws(), actuals: Map(), invoices: Map() }
   spec start = rest
-  for service, _ in @invoices {
+  var open_usage = copy @actuals
+  for service, _ in @invoices { open_usage[service] = 0 }
+
+  for service, amount in open_usage {
     invariant identical(rest, Outlook { ..start, services: rest.services })
     invariant every each: ServiceId {
       every month: YearMonth {
@@ -291,7 +310,7 @@ fn Outlook.left_by_invoices(self) -> Outlook {
       }
     }
 
-    rest.set_open_usage(service, 0)
+    rest.set_open_usage(service, amount)
   }
 
   rest

@@ -175,7 +175,7 @@ test "an invoice with no draws is all cash, until a plain figure replaces it" {
 
   enter(edit state, ["actual 2027-01 web/site 120"])
   january = send(edit state, "month 2027-01")
-  expect shows(january, ["web/site 100.00 100.00 0.00 cloud 100.00"])
+  expect shows(january, ["web/site 120.00 120.00 0.00 cloud 120.00"])
   expect not january.contains("invoiced")
   expect shows(send(edit state, "close 2027-01"), ["web/site 120.00 120.00 0.00 cloud 120.00"])
 }
@@ -207,12 +207,12 @@ test "a service with no invoice gets what the invoices leave, even if its name c
     "actual 2027-01 clinic/db 110",
     "invoice 2027-01 web/site 100 g 100",
   ])
-  for (line, clinic) in [
-    ("month 2027-01", "clinic/db 100.00 50.00 50.00 g 50.00"),
-    ("close 2027-01", "clinic/db 110.00 50.00 60.00 g 50.00"),
-  ] {
+  for line in ["month 2027-01", "close 2027-01"] {
     january = send(edit state, line)
-    expect shows(january, [clinic, "web/site 100.00 100.00 0.00 g 100.00"])
+    expect shows(january, [
+      "clinic/db 110.00 50.00 60.00 g 50.00",
+      "web/site 100.00 100.00 0.00 g 100.00",
+    ])
     expect january.lines().last() == "invoiced: web/site"
   }
 }

@@ -45,7 +45,7 @@ pub spec fn usage_after(
 
 pub fn Proposal.applied_to(self, outlook: Outlook) -> Outlook {
   claim result.open_month == outlook.open_month and identical(result.gifts, outlook.gifts)
-  claim identical(result.invoices, outlook.invoices)
+  claim identical(result.actuals, outlook.actuals) and identical(result.invoices, outlook.invoices)
   claim every service: ServiceId {
     every month: YearMonth {
       result.estimate_of(service, month)

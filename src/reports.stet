@@ -108,8 +108,7 @@ pub fn planned_month(outlook: Outlook, month: YearMonth) -> Text {
     fail Refusal(:missing, "a plan can run from {first} through {last}")
   }
 
-  plan = outlook.plan_through(max(outlook.horizon(), month), :in_order)
-  "{month} is planned\n{statement_table(plan.statements[month])}"
+  "{month} is planned\n{statement_table(outlook.statement_for(month))}"
 }
 
 pub fn closed_month(month: YearMonth, statement: Statement) -> Text {

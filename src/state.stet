@@ -116,7 +116,8 @@ fn State.payments_fit(self, name: Name, terms: Gift?) -> Bool {
 pub fn State.outlook(self) -> Outlook {
   claim if succeeds {
     every service: ServiceId {
-      identical(result.invoices.get(service), @invoices.row(service))
+      result.actuals.get(service) == @actuals.row(service)
+        and identical(result.invoices.get(service), @invoices.row(service))
     }
   }
 
@@ -143,6 +144,7 @@ pub fn State.outlook(self) -> Outlook {
     open_month: @open_month(),
     gifts: @gifts.all().to_map(),
     services: @services.all().to_map(),
+    actuals: @actuals.all().to_map(),
     invoices: @invoices.all().to_map(),
   }
 }
@@ -575,7 +577,7 @@ pub fn State.close(edit self, month: YearMonth) -> Statement {
   }
 
   // No reassignment would have paid more of the month's actual usage, and left less to cash.
-  claim if succeeds and (old self).outlook_with_actuals() returns actual {
+  claim if succeeds and (old self).outlook() returns actual {
     every other: List<Spending> {
       if actual.permits(other) {
         actual.drawn() + spent_through(other, month) <= result.paid()
@@ -588,11 +590,9 @@ pub fn State.close(edit self, month: YearMonth) -> Statement {
     fail Refusal(:limit, "the books hold {max_closed_months} closed months at most")
   }
 
-  // The month is planned along with the later ones, so that it leaves them the gifts they need.
-  outlook = @outlook_with_actuals()
-  plan = outlook.plan_through(outlook.horizon(), :in_order)
-  statement = plan.statements[month]
-  proof forecast.first_month_stands_alone(plan, month)
+  @check_figures_are_in(month)
+  outlook = @outlook()
+  statement = outlook.statement_for(month)
   prove every line in statement.lines { outlook.keeps_terms(month, line) }
   spec before = self
   spend(edit @gifts, statement.spending_by_gift())
@@ -624,51 +624,23 @@ fn State.check_next_to_close(self, month: YearMonth) {
 }
 
 // A month can't be reopened, so a forgotten figure is refused rather than guessed.
-fn State.outlook_with_actuals(self) -> Outlook {
+fn State.check_figures_are_in(self, month: YearMonth) {
   claim if succeeds {
     every service: ServiceId {
-      identical(result.invoices.get(service), @invoices.row(service))
-    }
-  }
-
-  claim if succeeds { @is_open(result.open_month) }
-  claim if succeeds {
-    every name: Name { result.gifts.get(name) == @gifts.row(name) }
-  }
-
-  claim if succeeds and @has_service_for_each_actual() {
-    every service: ServiceId {
-      result.usage_of(service, result.open_month) == @actual(service)
-    }
-  }
-
-  claim if succeeds {
-    every service: ServiceId {
-      every later: YearMonth {
-        if later > result.open_month {
-          result.usage_of(service, later) == @expected(service, later)
-        }
+      if @expected(service, month) > 0 {
+        @actuals.row(service) is not none or @invoices.row(service) is not none
       }
     }
   }
 
-  var outlook = @outlook(), missing = List<Text>()
-  month = outlook.open_month
-  for service, edit schedule in outlook.services {
-    invariant every each, done in outlook.services {
-      if missing.is_empty() and not _rest.has(each) { done.amount_in(month) == @actual(each) }
-    }
-
-    if @actual_usage(service) is some(amount) {
-      schedule.apply(Estimate { amount, from: month, through: month })
-    } else if schedule.amount_in(month) > 0 {
-      missing.push(service.text())
+  var missing = List<Text>()
+  for row in @services.all() {
+    if row.value().amount_in(month) > 0 and @actual_usage(row.key()) is none {
+      missing.push(row.key().text())
     }
   }
 
   if not missing.is_empty() {
     fail Refusal(:conflict, "enter the actual usage of {missing.join(", ")}")
   }
-
-  outlook
 }

@@ -87,7 +87,7 @@ fn try_part_months(edit connection: listener.Connection) {
   }
 
   // The gifts run from 2 January 2027 through 5 January 2037.
-  expect_line(edit connection, "plan", "cash through 2037-02 11600.00")
+  expect_line(edit connection, "plan", "cash through 2037-02 11800.00")
   expect_line(
     edit connection,
     "propose p {service(0)} 62 2027-02",
@@ -116,7 +116,7 @@ fn try_part_months(edit connection: listener.Connection) {
   }
 
   _ = send(edit connection, "service set {service(0)} 3000000 2027-02 2027-02")
-  expect_line(edit connection, "plan", "cash through 2037-02 12196.98")
+  expect_line(edit connection, "plan", "cash through 2037-02 12396.98")
   expect_line(edit connection, "close 2027-01", "total 12400.00 12000.00 400.00")
 }
 

@@ -4,7 +4,7 @@ part of forecast
 
 spec fn Outlook.leaves(self, rest: Outlook) -> Bool {
   rest.open_month == @open_month
-    and rest.invoices.is_empty()
+    and rest.has_only_estimates()
     and (every service: ServiceId {
       every month: YearMonth {
         rest.estimate_of(service, month) == @uninvoiced(service, month)

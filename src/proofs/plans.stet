@@ -69,7 +69,7 @@ proof fn bills_keep_terms(
 ) {
   require outlook.is_all_credit(usable)
   require proration.is_allowed(usable.map(entry => entry.value), charges, payments)
-  require is_itemized(usable, charges, payments, bills) and outlook.invoices.is_empty()
+  require is_itemized(usable, charges, payments, bills) and outlook.has_only_estimates()
   claim every bill in bills { outlook.keeps_terms(bill.month, bill.line) }
 }
 
@@ -104,7 +104,7 @@ proof fn statements_are_whole(
   bills: [Bill],
   statements: Map<YearMonth, Statement>,
 ) {
-  require outlook.is_all_usage(span, charges) and outlook.invoices.is_empty()
+  require outlook.is_all_usage(span, charges) and outlook.has_only_estimates()
   require bills.size == charges.size
   require every at, bill in bills {
     bill.month == charges[at].month
@@ -126,7 +126,7 @@ proof fn statements_are_whole(
 }
 
 // The credit up to a plan's first month is just that month's.
-pub proof fn first_month_stands_alone(plan: Plan, first: YearMonth) {
+proof fn first_month_stands_alone(plan: Plan, first: YearMonth) {
   require plan.statements.has(first)
   require every month: YearMonth {
     if plan.statements.has(month) { first <= month }
