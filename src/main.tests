@@ -157,6 +157,38 @@ test "a typing mistake keeps the connection, and quit ends it" {
   })
 }
 
+const warning = "error conflict: an earlier command was refused; send close again to go ahead\n"
+
+test "a pasted close waits if an earlier line was refused, on that connection only" {
+  with_server(() => {
+    pasted = send(
+      "a",
+      """
+        service set web/site 100 2027-01
+        gift add g 1,200 2027-01-01 2027-12-31 */*
+        actual 2027-01 web/site 100
+        close 2027-01
+        """,
+    )
+    expect pasted.lines().map(line => line.cut(':').0)
+      == ["ok", "error syntax", "ok", "error conflict"]
+    expect pasted.ends_with(warning) and send("a", "month 2027-01").contains("is planned")
+
+    expect is_ok(send("a", "gift add g 1200 2027-01-01 2027-12-31 */*"))
+    expect shows(send("a", "close 2027-01"), ["web/site 100.00 100.00 0.00 g 100.00"])
+
+    missing = "error conflict: enter the actual usage of web/site\n"
+    expect send("a", "close 2027-02") == missing
+    for line in ["actual 2027-02 web/site 100", "close 2027-02"] { expect is_ok(send("a", line)) }
+
+    expect send("a", "gfit").starts_with("error syntax")
+    expect is_ok(send("a", "actual 2027-03 web/site 100"))
+    expect is_ok(send("b", "close 2027-03"))
+    expect send("a", "close 2027-04") == warning
+    expect send("a", "close 2027-04") == missing
+  })
+}
+
 test "a line that's too long ends the connection" {
   with_server(() => {
     expect send("a", "x".repeat(5_000)) == "error limit: a line has 4096 bytes at most\n"
