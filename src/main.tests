@@ -1,9 +1,12 @@
 // These tests run the real main on a simulated network, disk and clock.
+import random
 import tasks
+import time { YearMonth }
 import server/scenarios {
   checkpoint, power_loss, send_sigterm, set_disk_fault, start, wait, write_bytes,
 }
 import ./console { books_with, shows }
+import ./months
 import ./protocol
 
 with scenarios
@@ -186,6 +189,58 @@ test "a pasted close waits if an earlier line was refused, on that connection on
     expect is_ok(send("b", "close 2027-03"))
     expect send("a", "close 2027-04") == warning
     expect send("a", "close 2027-04") == missing
+  })
+}
+
+// With the disk full, the last of these is refused too.
+const other_lines: List<Text> = [
+  "",
+  "gifts",
+  "plan",
+  "gfit",
+  "close",
+  "close 2027-13",
+  "close 2027-01 now",
+  "login {token}",
+  "review nobody",
+  "reconcile",
+  "gift remove nobody",
+  "begin 2027-01",
+  "service set web/site 1 2026-12",
+  "service set web/site 1 2099-01",
+  "service set web/site 1 2030-01",
+]
+
+test "whatever was refused, that connection's next close gets the warning, and no other does" {
+  var rng = random.new(each(0..20))
+  with_server(() => {
+    var open = YearMonth { year: 2027, month: 1 }, due_a_warning = Set<Text>()
+    for _ in 0..40 {
+      connection = ["a", "b"][rng.below(2)]
+      match rng.below(10) {
+        0..=3 => {
+          month = months.after(open, [0, 0, -1, 1][rng.below(4)])
+          reply = send(connection, "close {month}")
+          is_warned = due_a_warning.swap_remove(connection)
+          expect (reply == warning) == is_warned
+          expect is_ok(reply) == (month == open and not is_warned)
+          if is_ok(reply) { open = months.after(open) }
+          expect send("c", "month {open}").contains("is planned")
+        }
+        4 => {
+          scenarios.close(connection)
+          log_in(connection)
+          due_a_warning.swap_remove(connection)
+        }
+        else => {
+          if rng.below(3) == 0 { set_disk_fault(:full) }
+          reply = send(connection, other_lines[rng.below(other_lines.size)])
+          set_disk_fault(:ok)
+          expect reply != warning
+          if reply.starts_with("error ") { due_a_warning.add(connection) }
+        }
+      }
+    }
   })
 }
 
