@@ -16,6 +16,7 @@
 10. A rename is made whole or not at all.
 11. Invoices aside, a close never spends a later gift where an earlier one could have paid, with the same cash and the same waste.
 12. Once every figure is in, `month` shows just the lines that `close` would freeze.
+13. After some other command is refused, that connection closes no month without a warning.
 
 ## Other rules
 - A service's usage is spread evenly over its month, whether it's estimated, proposed or actual, unless it has an invoice. In a month of D days, days 1 through K use the month's usage times K divided by D, rounded down to the cent. A later run of days has the difference of two such figures.
@@ -25,6 +26,7 @@
 - No gift is left with credit that reassigning could have spent in place of a gift that expires later, or on the same day with a later name. That never changes the plan's cash. Within a month, services get credit in order of name.
 - Among the plans in which each service owes that cash in each month, and each gift has that waste, the open month takes all that it can from the first gift by expiry and then name, then from the next, and so on. A service's cash may fall on any days of its month. Nothing fixes which of those gifts pays for which service, or who pays in later months.
 - A close keeps nothing back for open proposals or other services that aren't in the books. So it may spend a `*/*` gift where a `clinic/*` one would do.
+- Any error but a well-formed `close`'s own calls for the warning, including a query's, a malformed `close`'s and a failed save's. A `close` is well formed if its month can be read, even if that isn't the open one.
 - A month may be closed whatever the calendar says. Only closing a month moves the books forward.
 - A gift that expired before the open month is accepted, and all of it is wasted.
 - A gift counts among the 200 unexpired gifts until the month of its expiry has closed. Older books that have more than 200 still open, plan and close, and refuse only a command that would add to a month's count beyond 200.

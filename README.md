@@ -73,9 +73,10 @@ The video service has a gift of its own until March. After that it uses up credi
 - **An `actual` counts at once,** even if it's 0. It's the service's usage for that whole month in every plan and review, and the console picks its payers. An estimate or a proposal is still accepted, but doesn't change that month. So once every figure is in, `month` shows what `close` would freeze.
 - **An invoice counts at once, and is closed as entered,** even where other payers would have left less cash. All else is planned from what the invoices leave. Draws show as `planned` until the close, and a statement ends by listing its invoiced services. A gift can't be amended so that an invoice would be refused.
 - **A rename changes neither gifts' patterns nor closed months.** The plan pays for the service from the gifts that cover its new name. If its invoice draws on a gift that doesn't, the rename is refused: close the month first, replace the invoice, or amend the gift to cover both names.
+- **After any other line gets an error, that connection's next `close` is refused with a warning,** in case the two were pasted together. Send it again to go ahead. Nothing else clears the warning, and other connections aren't affected.
 - If a gift paid anything in a closed month, an amendment has to keep every day of that month that its dates included at the close.
 - A plan covers at least a year, and goes on until every gift has expired and no estimate changes. Wasted credit is whatever is left at expiry, and includes gifts that have already expired.
-- A reply is any number of indented lines, and then `ok` or `error CODE: message`. A change is on disk before its `ok`. An error changes nothing, except that after `error uncertain`, or no reply, you should look before you repeat the command.
+- A reply is any number of indented lines, and then `ok` or `error CODE: message`. A change is on disk before its `ok`. An error changes nothing in the books, except that after `error uncertain`, or no reply, you should look before you repeat the command.
 
 The books hold up to 200 services, 200 unexpired gifts (5,000 in all), 100 proposals of 50 changes and 1,200 closed months. A gift has up to 32 patterns, an invoice draws on up to 32 gifts, an amount is at most ten billion, and dates reach ten years past the earliest open month. A gift counts as unexpired until the month of its expiry has closed. At those sizes a plan takes a second or two.
 

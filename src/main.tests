@@ -192,7 +192,6 @@ test "a pasted close waits if an earlier line was refused, on that connection on
   })
 }
 
-// With the disk full, the last of these is refused too.
 const other_lines: List<Text> = [
   "",
   "gifts",
@@ -217,7 +216,7 @@ test "whatever was refused, that connection's next close gets the warning, and n
     var open = YearMonth { year: 2027, month: 1 }, due_a_warning = Set<Text>()
     for _ in 0..40 {
       connection = ["a", "b"][rng.below(2)]
-      match rng.below(10) {
+      match rng.below(12) {
         0..=3 => {
           month = months.after(open, [0, 0, -1, 1][rng.below(4)])
           reply = send(connection, "close {month}")
@@ -232,10 +231,14 @@ test "whatever was refused, that connection's next close gets the warning, and n
           log_in(connection)
           due_a_warning.swap_remove(connection)
         }
-        else => {
-          if rng.below(3) == 0 { set_disk_fault(:full) }
-          reply = send(connection, other_lines[rng.below(other_lines.size)])
+        5 => {
+          set_disk_fault(:full)
+          expect send(connection, add_cloud).starts_with("error unavailable")
           set_disk_fault(:ok)
+          due_a_warning.add(connection)
+        }
+        else => {
+          reply = send(connection, other_lines[rng.below(other_lines.size)])
           expect reply != warning
           if reply.starts_with("error ") { due_a_warning.add(connection) }
         }
@@ -330,11 +333,12 @@ test "old books keep their closed months, and their open ones are prorated" {
       "gift amend health 100 2027-01-01 2027-01-31 clinic/*",
       "gift amend trial 500 2027-02-01 2027-02-14 */*",
       "actual 2027-02 web/site 280",
-      "close 2027-02",
     ] {
       expect is_ok(send("a", line))
     }
 
+    expect send("a", "close 2027-02") == warning
+    expect is_ok(send("a", "close 2027-02"))
     restart()
     expect send("after", "month 2027-01") == january
     expect shows(send("after", "history"), ["2027-02 280.00 140.00 140.00"])
@@ -365,6 +369,7 @@ test "books from before invoices open, and take one for what their closed months
       """)
     expect send("a", "invoice 2027-02 web/site 120 g 100.01").starts_with("error conflict")
     expect is_ok(send("a", "invoice 2027-02 web/site 120 g 60"))
+    expect send("a", "close 2027-02") == warning
     expect shows(send("a", "close 2027-02"), [
       "clinic/db 70.00 40.00 30.00 g 40.00",
       "web/site 120.00 60.00 60.00 g 60.00",

@@ -22,7 +22,7 @@ pub const options: listener.Options = listener.Options {
 
 pub fn handle_connection(edit connection: listener.Connection, tokens: config.Tokens) {
   // No request is carried out until the connection's token has been accepted.
-  claim before respond(_) { auth_throttle.verify_token_text returned :valid(_) }
+  claim before respond(_, _) { auth_throttle.verify_token_text returned :valid(_) }
 
   line = next_line(edit connection)
   check_login(connection.socket, line, tokens) catch reason {
@@ -50,22 +50,36 @@ fn check_login(socket: net.Conn, line: Str, tokens: config.Tokens) {
 }
 
 fn answer_requests(edit connection: listener.Connection) {
+  var owes_warning = false
   loop {
     line = next_line(edit connection)
     if line.is_blank() { continue }
-    reply = respond(line) else return connection.send(protocol.success(""))
+    reply = respond(line, edit owes_warning) else return connection.send(protocol.success(""))
     connection.send(reply)
   }
 }
 
 // Returns none if the client has asked to leave.
-fn respond(line: Str) -> Text? {
-  body = match protocol.parse(line) {
-    :quit => return none
-    :query(query) => answer(query)
-    :command(command) =>
-      database.change(rules.no_caller(), (state, _) => commands.run(edit state, command))
+//
+// A close is for good, and may have been pasted along with a line that it depends on. So once any
+// other line has been refused, the next close gets a warning instead.
+fn respond(line: Str, edit owes_warning: Bool) -> Text? {
+  var is_close = false
+  body = {
+    request = protocol.parse(line)
+    is_close = request is :command(:close(_))
+    if is_close and owes_warning {
+      fail Refusal(:conflict, "an earlier command was refused; send close again to go ahead")
+    }
+
+    match request {
+      :quit => return none
+      :query(query) => answer(query)
+      :command(command) =>
+        database.change(rules.no_caller(), (state, _) => commands.run(edit state, command))
+    }
   } catch e {
+    owes_warning = not is_close
     return protocol.failure(match e {
       Refusal(reason) => reason
       error.Error(failure) => report_unsaved(failure)
