@@ -104,3 +104,28 @@ test "the month in which a proposal begins to cost money can be looked at" {
   ])
   expect shows(send(edit state, "month 2029-06 keep"), ["web/site 100.00 0.00 100.00"])
 }
+
+test "of two proposals that look free on the same credit, the second is accepted with its cost" {
+  var state = books_with([
+    "gift add g 100 2027-01-01 2027-12-31 */*",
+    "propose a web/a 100 2027-01 2027-01",
+    "propose b web/b 100 2027-01 2027-01",
+  ])
+  expect shows(send(edit state, "accept a"), ["it never raises a cash bill"])
+
+  reply = send(edit state, "accept b")
+  expect reply.starts_with("add web/b at 100.00 a month from 2027-01 through 2027-01\n")
+  expect shows(reply, [
+    "it begins to cost real money in 2027-01",
+    "first cash bill none 100.00 in 2027-01",
+  ])
+  expect shows(send(edit state, "services"), [
+    "web/a 100.00 - 0.00 from 2027-02",
+    "web/b 100.00 - 0.00 from 2027-02",
+  ])
+}
+
+test "before the books begin, there's no proposal to accept" {
+  var state = State.new()
+  expect send(edit state, "accept p") == "error missing: there is no proposal named p"
+}
