@@ -500,8 +500,10 @@ fn History.propose(edit self) {
 fn History.decide(edit self, verb: Str) {
   name = @some_proposal_name()
   refusal: Str? = if @model.proposals.has(name) { none } else { "missing" }
+  review = @send("review {name}")
   if not @attempt(verb, name, refusal) { return }
 
+  expect @reply == if verb == "accept" { review } else { "" }
   changes = @model.proposals[name]
   if changes.size > 1 { @outcomes.add("{verb}: several") }
   if changes.any(change => change.from < @model.open) { @outcomes.add("{verb}: overtaken") }

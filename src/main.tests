@@ -558,6 +558,22 @@ test "when a proposal is accepted and discarded at once, only one of them happen
   })
 }
 
+test "when proposals are accepted at once, each reply is its review just as it went in" {
+  with_server(() => {
+    expect is_ok(send("a", "gift add g 100 2027-01-01 2027-12-31 */*"))
+    clients = ["a", "b", "c"]
+    for name in clients {
+      expect is_ok(send(name, "propose {name} web/{name} 100 2027-01 2027-01"))
+    }
+
+    replies = simulate(only: [], () => tasks.map(clients, name => send(name, "accept {name}")))
+    expect replies.all(reply => is_ok(reply))
+    for cash in ["0.00 0.00 0.00", "0.00 100.00 +100.00", "100.00 200.00 +100.00"] {
+      expect replies.count(reply => shows(reply, ["cash through 2028-01 {cash}"])) == 1
+    }
+  })
+}
+
 test "whatever fails, a month is closed whole or not at all, and a confirmed close is kept" {
   with_server(() => {
     prepare_january()
