@@ -30,6 +30,7 @@ In this session, the lines that you type are marked with `>`.
       credit wasted                    400.00             200.00  -200.00
     ok
     > accept pilot
+      (the same review, as the books stand now)
     ok
     > actual 2027-01 web/site 112.40
     ok
@@ -57,7 +58,7 @@ The video service has a gift of its own until March. After that it uses up credi
 | `month MONTH [PROPOSAL]` | Shows which gift pays for what, in a planned or a closed month. |
 | `propose PROPOSAL SERVICE AMOUNT FROM [THROUGH]` | Opens a proposal to add or resize a service, or adds to one, and reviews it. |
 | `review PROPOSAL` | Compares it with the current plan. It begins to cost money in the first month whose cash bill it raises. |
-| `accept PROPOSAL`, `discard PROPOSAL` | Puts it in the books, or forgets it. |
+| `accept PROPOSAL`, `discard PROPOSAL` | Puts it in the books, or forgets it. `accept` replies with what `review` would have printed the moment before. |
 | `actual MONTH SERVICE AMOUNT` | Enters what a service really used in the earliest open month. |
 | `invoice MONTH SERVICE USAGE [GIFT AMOUNT]...` | Enters that usage along with what the provider drew from each gift. The rest is cash. An `invoice` or an `actual` replaces the service's earlier one of either kind. |
 | `reconcile` | Compares the current plan with the one in which we pick every payer for the same usage, to show what the provider's choices cost. |

@@ -54,7 +54,11 @@ pub fn run(edit state: State, command: Command) -> Text {
       state.propose(name, change)
       return reports.comparison(state.outlook(), state.proposal(name))
     }
-    :accept(name) => state.accept(name)
+    :accept(name) => {
+      (proposal, before) = (state.proposal(name), state.outlook())
+      state.accept(name)
+      return reports.comparison(before, proposal)
+    }
     :discard(name) => state.discard(name)
     :record_actual(month, service, amount) => state.record_actual(month, service, amount)
     :record_invoice(month, service, usage, draws) =>

@@ -62,7 +62,7 @@ fn fill_books(edit connection: listener.Connection) {
 fn check_books(edit connection: listener.Connection) {
   expect_line(edit connection, "history", "2027-01 20000.00 20000.00 0.00")
   expect_line(edit connection, "plan", "first cash bill 20000.00 in 2037-01")
-  _ = send(edit connection, "accept p")
+  expect_line(edit connection, "accept p", "it begins to cost real money in 2036-12")
   expect_line(edit connection, "plan", "first cash bill 0.01 in 2036-12")
 }
 
@@ -117,7 +117,9 @@ fn try_part_months(edit connection: listener.Connection) {
 
   _ = send(edit connection, "service set {service(0)} 3000000 2027-02 2027-02")
   expect_line(edit connection, "plan", "cash through 2037-02 12396.98")
+  expect_line(edit connection, "month 2027-01", "total 12400.00 12000.00 400.00")
   expect_line(edit connection, "close 2027-01", "total 12400.00 12000.00 400.00")
+  expect_line(edit connection, "accept p", "resize {service(0)} to 62.00 a month from 2027-02")
 }
 
 // Every service's invoice draws a dollar from each of 32 gifts, and leaves the rest in cash.
