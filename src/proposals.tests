@@ -129,3 +129,33 @@ test "before the books begin, there's no proposal to accept" {
   var state = State.new()
   expect send(edit state, "accept p") == "error missing: there is no proposal named p"
 }
+
+test "a change says so if some or all of its months no longer count" {
+  var state = books_with([
+    "service set web/site 100 2027-01",
+    "propose late web/video 500 2027-01 2027-01",
+    "propose big web/site 900 2027-01 2027-03",
+    "actual 2027-01 web/site 100",
+  ])
+  big = "resize web/site to 900.00 a month from 2027-01 through 2027-03"
+  late = "add web/video at 500.00 a month from 2027-01 through 2027-01"
+  expect shows(send(edit state, "review big"), [
+    "{big} (counts from 2027-02)",
+    "it begins to cost real money in 2027-02",
+    "cash through 2027-12 1200.00 2800.00 +1600.00",
+  ])
+  expect shows(send(edit state, "review late"), [late])
+
+  enter(edit state, ["close 2027-01"])
+  expect shows(send(edit state, "review late"), ["{late} (counts in no month)"])
+
+  enter(edit state, ["invoice 2027-02 web/site 100"])
+  expect shows(send(edit state, "review big"), [
+    "{big} (counts from 2027-03)",
+    "cash through 2028-01 1200.00 2000.00 +800.00",
+  ])
+  expect send(edit state, "proposals") == """
+    big   {big} (counts from 2027-03)
+    late  {late} (counts in no month)
+    """
+}
