@@ -168,7 +168,13 @@ fn History.check(edit self) {
     expect services.any(words => words[0] == service_names[service] and words[2] == actual)
   }
 
-  expect @send("proposals").lines().size == @model.proposals.values().sum(changes => changes.size)
+  proposals = @send("proposals")
+  expect squeezed(proposals) == @model.proposals.keys().sorted().flat_map(name => {
+    @model.proposals[name].map(change => "{name} {description(@model, change)}")
+  })
+
+  if proposals.contains("(counts from") { @outcomes.add("proposals: partly") }
+  if proposals.contains("(counts in no") { @outcomes.add("proposals: never") }
 
   var reviewed = 0
   for name in @model.proposals.keys() {
@@ -254,7 +260,14 @@ fn description(books: Model, change: ModelChange) -> Text {
   service = service_names[change.service]
   action = if books.usage.has(change.service) { "resize {service} to" } else { "add {service} at" }
   ending = change.through.map(last => " through {month_name(last)}") else ""
-  "{action} {dollars(change.amount)} a month from {month_name(change.from)}{ending}"
+  counted = books.months_counted(change)
+  note: Text = match counted.first() {
+    none => " (counts in no month)"
+    some(_) if counted.size == (change.through else month_count - 1) - change.from + 1 => ""
+    some(first) => " (counts from {month_name(first)})"
+  }
+
+  "{action} {dollars(change.amount)} a month from {month_name(change.from)}{ending}{note}"
 }
 
 fn compared(current: Int, proposed: Int) -> Text {
@@ -587,6 +600,7 @@ test "whatever the history, credit keeps to its terms, cash is least, and closed
     ("reconcile", "ok missing"),
     ("close", "ok conflict"),
     ("propose", "ok closed"),
+    ("proposals", "partly never"),  // Some changes had lost some of their months, and some all.
     // Some had several changes, and some were still open when their first month closed.
     ("accept", "ok missing several overtaken"),
     ("discard", "ok missing several overtaken"),

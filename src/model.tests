@@ -87,6 +87,14 @@ pub fn Model.with_proposal(self, name: Str) -> Model {
   changed
 }
 
+// The months in which the change would make a difference to a plan, if it were for another amount.
+pub fn Model.months_counted(self, change: ModelChange) -> List<Int> {
+  var low = copy self, high = copy self
+  low.apply(ModelChange { ..change, amount: 1 })
+  high.apply(ModelChange { ..change, amount: 2 })
+  List.filled_by(month_count, month => Int(month)).filter(month => month >= @open and low.usage_in(month) != high.usage_in(month))
+}
+
 pub fn Model.is_proposed(self, service: Int) -> Bool {
   @proposals.any((_, changes) => changes.any(change => change.service == service))
 }
