@@ -31,7 +31,7 @@
 - A gift that expired before the open month is accepted, and all of it is wasted.
 - A gift counts among the 200 unexpired gifts until the month of its expiry has closed. Older books that have more than 200 still open, plan and close, and refuse only a command that would add to a month's count beyond 200.
 - `month` shows any open month up to ten years and a month ahead, even past the end of what `plan` prints.
-- A proposal is always weighed against the books as they are now, and never against other open proposals. If its service has been removed, accepting it adds the service again. If some of its months have closed, it applies to the rest.
+- A proposal is always weighed against the books as they are now, and never against other open proposals. If its service has been removed, accepting it adds the service again. If some of its months have closed, it applies to the rest. A change isn't marked as not counting just because a later one in the same proposal overrides it.
 - Until the close, an `actual` or an invoice replaces the service's earlier one of either kind. A service that has some usage by either can't be removed before that.
 - An invoice for no usage takes the place of the month's estimate, and is enough for `reconcile` and `close`. It has no line, and goes with its service if that's removed.
 - An invoice with several faults is refused for the first of these: its syntax, over 32 gifts, its month, its service, an unknown gift, draws over its usage, and then each gift's terms in the order given.

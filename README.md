@@ -73,6 +73,7 @@ The video service has a gift of its own until March. After that it uses up credi
 - **The even spread is an assumption.** We can't know on which days the usage really fell, so a provider's invoice for a part month may differ. An invoice may draw any part of the usage from a gift that has any day in the month.
 - **An `actual` counts at once,** even if it's 0. It's the service's usage for that whole month in every plan and review, and the console picks its payers. An estimate or a proposal is still accepted, but doesn't change that month. So once every figure is in, `month` shows what `close` would freeze.
 - **An invoice counts at once, and is closed as entered,** even where other payers would have left less cash. All else is planned from what the invoices leave. Draws show as `planned` until the close, and a statement ends by listing its invoiced services. A gift can't be amended so that an invoice would be refused.
+- **A proposal's change doesn't count in a closed month,** or in one for which its service has an `actual` or an invoice. In a review and in `proposals`, its line then ends `(counts from MONTH)` or `(counts in no month)`.
 - **A rename changes neither gifts' patterns nor closed months.** The plan pays for the service from the gifts that cover its new name. If its invoice draws on a gift that doesn't, the rename is refused: close the month first, replace the invoice, or amend the gift to cover both names.
 - **After any other line gets an error, that connection's next `close` is refused with a warning,** in case the two were pasted together. Send it again to go ahead. Nothing else clears the warning, and other connections aren't affected.
 - If a gift paid anything in a closed month, an amendment has to keep every day of that month that its dates included at the close.

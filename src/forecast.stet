@@ -49,6 +49,13 @@ pub spec fn Outlook.usage_of(self, service: ServiceId, month: YearMonth) -> Int 
     else @estimate_of(service, month)
 }
 
+// The month is open, and the service has no figure for it yet.
+pub spec fn Outlook.goes_by_estimate(self, service: ServiceId, month: YearMonth) -> Bool {
+  month >= @open_month
+    and @invoice_for(service, month) is none
+    and @actual_for(service, month) is none
+}
+
 spec fn Outlook.has_only_estimates(self) -> Bool { @actuals.is_empty() and @invoices.is_empty() }
 
 // The usage whose payers are ours to pick.

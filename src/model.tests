@@ -92,7 +92,9 @@ pub fn Model.months_counted(self, change: ModelChange) -> List<Int> {
   var low = copy self, high = copy self
   low.apply(ModelChange { ..change, amount: 1 })
   high.apply(ModelChange { ..change, amount: 2 })
-  List.filled_by(month_count, month => Int(month)).filter(month => month >= @open and low.usage_in(month) != high.usage_in(month))
+  List
+    .filled_by(month_count, month => Int(month))
+    .filter(month => month >= @open and low.usage_in(month) != high.usage_in(month))
 }
 
 pub fn Model.is_proposed(self, service: Int) -> Bool {

@@ -1,10 +1,25 @@
 // Changes to services that are being weighed, and aren't in the books yet.
 import time { YearMonth }
 import ./forecast { Outlook }
+import ./months
 import ./names { ServiceId }
 import ./usage { Estimate, Schedule }
 
 pub data Change { service: ServiceId, estimate: Estimate }
+
+// It counts from this month to its last, or in none.
+pub fn Change.counts_from(self, outlook: Outlook) -> YearMonth? {
+  claim if result is some(first) { @estimate.covers(first) }
+  claim every month: YearMonth {
+    if @estimate.covers(month) {
+      outlook.goes_by_estimate(@service, month) == (result is some(first) and first <= month)
+    }
+  }
+
+  has_figure = outlook.actuals.has(@service) or outlook.invoices.has(@service)
+  first = max(@estimate.from, months.after(outlook.open_month, if has_figure { 1 } else { 0 }))
+  if first <= (@estimate.through else first) { first } else { none }
+}
 
 // Where two changes overlap, the later one wins.
 pub data Proposal { changes: List<Change> = [] }

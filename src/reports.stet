@@ -73,7 +73,12 @@ pub fn describe_change(outlook: Outlook, change: Change) -> Text {
   }
 
   ending = estimate.through.map(last => " through {last}") else ""
-  "{action} {dollars(estimate.amount)} a month from {estimate.from}{ending}"
+  note: Text = match change.counts_from(outlook) {
+    none => " (counts in no month)"
+    some(first) => if first > estimate.from { " (counts from {first})" } else { "" }
+  }
+
+  "{action} {dollars(estimate.amount)} a month from {estimate.from}{ending}{note}"
 }
 
 fn first_bill(plan: Plan) -> Text {
