@@ -377,6 +377,40 @@ test "books from before invoices open, and take one for what their closed months
   })
 }
 
+// The program wrote these files before the open month took the first gifts, from these commands:
+//
+//     begin 2027-01
+//     gift add april 400 2027-01-01 2027-04-30 */*
+//     gift add may 500 2027-01-01 2027-05-31 */*
+//     gift add september 300 2027-01-01 2027-09-30 web/*
+//     service set clinic/db 100 2027-01
+//     service set school/db 100 2027-01
+//     service set web/site 100 2027-01
+//     propose p web/site 50 2027-01
+//     actual 2027-01 clinic/db 100
+//     actual 2027-01 school/db 100
+//     actual 2027-01 web/site 100
+//     close 2027-01
+//     actual 2027-02 web/site 120
+const books_before_trades: [(Str, [u8])] = embed "../test/books_before_trades/"
+
+test "a month that was closed on a later gift stays so, and a saved actual counts" {
+  with_saved(books_before_trades, () => {
+    log_in("a")
+    january = send("a", "month 2027-01")
+    expect shows(january, [
+      "clinic/db 100.00 100.00 0.00 april 100.00",
+      "school/db 100.00 100.00 0.00 april 100.00",
+      "web/site 100.00 100.00 0.00 september 100.00",
+    ])
+    expect shows(send("a", "plan"), ["2027-02 320.00 320.00 0.00"])
+    expect shows(send("a", "accept p"), [
+      "resize web/site to 50.00 a month from 2027-01 (counts from 2027-03)",
+    ])
+    expect send("a", "month 2027-01") == january
+  })
+}
+
 test "after a restart, an actual still counts in place of a newer estimate" {
   with_server(() => {
     for line in [
