@@ -293,7 +293,19 @@ pub fn Outlook.with_our_payers(self) -> Outlook {
   }
 
   var ours = Outlook { ..self, invoices: Map() }
-  for service, invoice in @invoices { ours.actuals[service] = invoice.usage }
+  for service, invoice in @invoices {
+    invariant identical(ours, Outlook { ..self, actuals: ours.actuals, invoices: Map() })
+    invariant every each: ServiceId {
+      ours.actuals.get(each)
+        == if _rest.has(each) {
+          @actuals.get(each)
+        } else {
+          @invoices.get(each)?.usage else @actuals.get(each)
+        }
+    }
+
+    ours.actuals[service] = invoice.usage
+  }
 
   ours
 }
@@ -306,7 +318,18 @@ fn Outlook.left_by_invoices(self) -> Outlook {
   var rest = Outlook { ..self, gifts: @gifts_after_draws(), actuals: Map(), invoices: Map() }
   spec start = rest
   var open_usage = copy @actuals
-  for service, _ in @invoices { open_usage[service] = 0 }
+  for service, _ in @invoices {
+    invariant every each: ServiceId {
+      open_usage.get(each)
+        == if @invoices.has(each) and not _rest.has(each) {
+          some(Cents(0))
+        } else {
+          @actuals.get(each)
+        }
+    }
+
+    open_usage[service] = 0
+  }
 
   for service, amount in open_usage {
     invariant identical(rest, Outlook { ..start, services: rest.services })

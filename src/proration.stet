@@ -140,6 +140,12 @@ pub fn allocate(
     panic("a trade changed a bill's cash or a gift's waste")
   }
 
+  prove every count in 0..=charges.size {
+    credit_for_first(in_order, count) == credit_for_first(whole, count)
+  } by {
+    same_credit_for_first(whole, in_order, count)
+  }
+
   in_order
 }
 

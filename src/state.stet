@@ -451,6 +451,7 @@ pub fn State.propose(edit self, name: Name, change: Change) {
 }
 
 pub fn State.accept(edit self, name: Name) {
+  claim if succeeds and (old self).is_sound() { @is_sound() }
   claim identical(self, State { ..old self, services: @services, proposals: @proposals })
 
   // It makes just the changes that `Proposal.applied_to` showed.
@@ -574,6 +575,11 @@ pub fn State.close(edit self, month: YearMonth) -> Statement {
           (old @gifts).row(credit.gift) is some(gift) and credit.days == gift.days_in(month)
         }
     }
+  }
+
+  // It freezes just what `month` showed.
+  claim if succeeds and (old self).outlook() returns outlook {
+    if outlook.statement_for(month) returns planned { identical(result, planned) }
   }
 
   // No reassignment would have paid more of the month's actual usage, and left less to cash.

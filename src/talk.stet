@@ -64,6 +64,15 @@ fn answer_requests(edit connection: listener.Connection) {
 // A close is for good, and may have been pasted along with a line that it depends on. So once any
 // other line has been refused, the next close gets a warning instead.
 fn respond(line: Str, edit owes_warning: Bool) -> Text? {
+  // No month closes while a warning is owed. Every error but a close's own leaves one owed, and
+  // only a close clears it.
+  claim before commands.run(_, command) { not (command is :close(_) and old owes_warning) }
+  claim if protocol.parse(line) returns :command(:close(_)) {
+    not owes_warning
+  } else {
+    owes_warning == (old owes_warning or protocol.failure called)
+  }
+
   var is_close = false
   body = {
     request = protocol.parse(line)

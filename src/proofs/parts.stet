@@ -271,3 +271,20 @@ proof fn days_add_up(other: [DayPayment], at: Int, charge: MonthlyCharge, first:
 
   if first < last { days_add_up(other, at, charge, first, last - 1) }
 }
+
+// ## Trading payers costs nothing
+
+proof fn same_credit_for_first(one: [Payment], other: [Payment], count: Int) {
+  require count >= 0
+    and every charge in 0..count { paid_for(one, charge) == paid_for(other, charge) }
+  claim credit_for_first(one, count) == credit_for_first(other, count)
+  decreases count
+
+  if count > 0 {
+    same_credit_for_first(one, other, count - 1)
+    prove credit_for_first(one, count)
+      == credit_for_first(one, count - 1) + paid_for(one, count - 1)
+    prove credit_for_first(other, count)
+      == credit_for_first(other, count - 1) + paid_for(other, count - 1)
+  }
+}
