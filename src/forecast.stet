@@ -294,7 +294,6 @@ pub fn Outlook.with_our_payers(self) -> Outlook {
 
   var ours = Outlook { ..self, invoices: Map() }
   for service, invoice in @invoices {
-    invariant identical(ours, Outlook { ..self, actuals: ours.actuals, invoices: Map() })
     invariant every each: ServiceId {
       ours.actuals.get(each)
         == if _rest.has(each) {

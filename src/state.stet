@@ -406,7 +406,6 @@ fn rename_in_proposals(edit open: store.Table<Name, Proposal>, from: ServiceId, 
 
   rows = open.all().to_list()
   for done, (name, proposal) in rows {
-    invariant every each: Name { (open.row(each) is none) == ((old open).row(each) is none) }
     invariant every at, (each, was) in rows {
       open.row(each) is some(now)
         and if at < done { now.is_renaming_of(was, from, to) } else { identical(now, was) }

@@ -282,8 +282,12 @@ proof fn same_credit_for_first(one: [Payment], other: [Payment], count: Int) {
 
   if count > 0 {
     same_credit_for_first(one, other, count - 1)
+
+    // One more charge adds just its own credit.
     prove credit_for_first(one, count)
       == credit_for_first(one, count - 1) + paid_for(one, count - 1)
+
+    // It's the same for the other payments.
     prove credit_for_first(other, count)
       == credit_for_first(other, count - 1) + paid_for(other, count - 1)
   }
