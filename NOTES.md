@@ -1,7 +1,7 @@
 # Notes
 
 ## Open questions about the spec
-- What should a rename do if the service's invoice draws on a gift that doesn't cover the new name? The ticket has the service keep its invoice, and lists no refusal for this. But the gift would then pay outside its purpose (rule 1), and dropping the draw would change the invoice (rule 8). So today it's `error conflict`. To get past it, close the month first, replace the invoice, or amend the gift to cover both names.
+None.
 
 ## Rules that must always hold
 1. No gift pays for a service outside its purpose, or in a month in which it has no day. Where there's no invoice, no gift pays for the usage of a day outside its dates, and no day's usage is paid twice.

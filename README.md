@@ -82,13 +82,14 @@ The video service has a gift of its own until March. After that it uses up credi
 
 The books hold up to 200 services, 200 unexpired gifts (5,000 in all), 100 proposals of 50 changes and 1,200 closed months. A gift has up to 32 patterns, an invoice draws on up to 32 gifts, an amount is at most ten billion, and dates reach ten years past the earliest open month. A gift counts as unexpired until the month of its expiry has closed. At those sizes a plan takes a second or two.
 
-Books that were saved before part months were prorated still open, and their closed months stay as they are. They may have more than 200 unexpired gifts until their open month closes, and with thousands, a plan can take most of a minute. Once a month has been closed with credit, the earlier program can't open the books. Books from before invoices open too, and the program from then can't open books that hold an invoice or an invoiced month.
+Books that were saved before part months were prorated still open, and their closed months stay as they are. They may have more than 200 unexpired gifts until their open month closes, and with thousands, a plan or a close can take a minute or two. Once a month has been closed with credit, the earlier program can't open the books. Books from before invoices open too, and the program from then can't open books that hold an invoice or an invoiced month.
 
 ## What's proved, checked and tested
 
 **Proved of the saved books,** after any series of commands
 - No command changes or removes a closed month's statement. Months close in order, and none is skipped.
 - A close bills each service once, for just the actual usage that was last entered. That it's refused while a figure is missing is only tested.
+- A close freezes just the statement that was planned for that month, with no proposal.
 - A close freezes each invoice as entered, with its gifts in order. For any other service, it pays no day's usage twice.
 - Every payment in a closed month is within its gift's purpose. The gift keeps the days of that month that it had at the close, even after it's amended. A gift's `spent` is the sum of those payments.
 - Each gift has just the terms that were last entered for it, until it's removed.
@@ -107,18 +108,21 @@ Books that were saved before part months were prorated still open, and their clo
 - An invoiced service's line in the open month is its invoice, whatever is estimated or proposed, and no other line is marked as invoiced.
 - The `ours` column of `reconcile` is planned from the same gifts and usage as the current plan, but without the invoices' draws.
 - Each gift's amount is what it has spent, plus what the plan's statements draw from it, plus its waste.
+- The month that a proposal's change counts from is the first of its months that's open, and in which its service has no `actual` or invoice. It counts in the rest of its months too, and in none if there's no such month.
 - The first cash bill is in the earliest month whose statement owes cash. A proposal begins to cost money in the earliest month that owes more with it than without. The totals of cash and waste are the sums of their parts.
 
 **Proved of a connection**
 - Nothing on it reads or changes the books until its token has been accepted.
+- An error for anything but a well-formed `close` leaves a warning owed. No `close` is carried out while one is, and only a well-formed `close` clears it. That each connection keeps its own from line to line, and the warning's words, are only tested.
 
 **Checked on every call**
 - No plan spends credit outside a gift's purpose, in a month in which it has no day, or beyond what it has left. Where there's no invoice, none pays for a day outside a gift's dates, or pays a day's usage twice.
 - No other way of spending what the invoices leave would owe less cash, in total or up to any month. So none would put the first cash bill later, or leave less cash in a month that's being closed.
+- Putting the open month on the first gifts changes no service's cash in any month, and no gift's waste.
 - A gift's `spent` never passes its amount.
 - Each change is checked before it's saved: closed months are as they were, their payments keep to the gifts' terms, and each gift's `spent` agrees with them.
 
-The solver, which picks the gift that pays each charge, isn't proved. Its answer is checked instead, and it's proved that an answer that passes gives a plan with the first two of those properties. The proofs above about gifts' terms and amounts rest on the same checks. If a check failed, the request would fail with nothing shown or saved.
+The solver, which picks the gift that pays each charge, isn't proved, and nor are the trades between gifts that follow it. Their answers are checked instead, and it's proved that answers that pass give a plan with the first two of those properties. The proofs above about gifts' terms and amounts rest on the same checks. If a check failed, the request would fail with nothing shown or saved.
 
 **Where the proofs stop**
 - They cover the figures, and not the text that's read or printed.
@@ -128,9 +132,11 @@ The solver, which picks the gift that pays each charge, isn't proved. Its answer
 - They trust the library that saves the books, and the one that compares tokens. They start from empty books, and old books aren't examined again when the server starts.
 
 **Only tested**
-- That the solver always passes its checks, that fair commands are accepted, and that others are refused with the right code.
+- That the solver and the trades always pass their checks, that fair commands are accepted, and that others are refused with the right code.
 - That each report is made from the right plan and prints its figures, and that closing a month costs the later ones nothing. Random histories are compared with an independent model that goes day by day, line by line. They have cents, gifts for part of a month, invoices, amendments, removals, renames, and proposals of several changes that stay open across a close.
 - That, invoices aside, no gift lapses while one that expires later is spent in its place, and that within a month services get credit in order of name.
+- That the open month takes all that it can from each gift in turn. The model looks for a plan that takes a cent more, and the trades are also compared with the graph library's cheapest flow.
+- That `month` prints the lines that `close` then does, and that `accept` replies with the review of the moment before, even when clients accept at once.
 - That books saved by the earlier programs open, and that replies on the largest books come within ten seconds, with or without an invoice for every service.
 - That every kind of change is kept once it's confirmed, and made whole or not at all, through crashes and disk faults. That a refused command changes nothing.
 - That a wrong token is refused, in words that depend on neither the books nor the guess.
@@ -138,4 +144,4 @@ The solver, which picks the gift that pays each charge, isn't proved. Its answer
 
 ## The code
 
-In src/, talk and protocol read a line, and commands and queries carry it out on the books in state. forecast sets the invoices aside and turns the rest into charges, proration cuts those into runs of days, allocation pays them with the help of solver, and reports prints the result. For a statement, trades then puts the open month on the first gifts. It and solver keep their payments in a ledger. least_cash has the proof that the solver's checks are enough, and src/proofs/ has the other long proofs. The random histories are in forecast.tests, and their model is in model.tests. NOTES.md has the open questions about the spec.
+In src/, talk and protocol read a line, and commands and queries carry it out on the books in state. forecast sets the invoices aside and turns the rest into charges, proration cuts those into runs of days, allocation pays them with the help of solver, and reports prints the result. For a statement, trades then puts the open month on the first gifts. It and solver keep their payments in a ledger. least_cash has the proof that the solver's checks are enough, and src/proofs/ has the other long proofs. The random histories are in forecast.tests, and their model is in model.tests. NOTES.md has the rules that must always hold, and any open questions about the spec.
