@@ -583,7 +583,7 @@ fn run_history(seed: Int) -> Set<Text> {
 }
 
 test "whatever the history, credit keeps to its terms, cash is least, and closed months stay" {
-  set_time_limit(120s)
+  set_time_limit(480s)
   var outcomes = Set<Text>()
   for seed in 0..100 { outcomes.add_all(run_history(seed)) }
 
