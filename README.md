@@ -53,7 +53,7 @@ The video service has a gift of its own until March. After that it uses up credi
 | `gift remove NAME` | Removes a gift that has paid nothing in a closed month, and that no invoice draws on. |
 | `service set SERVICE AMOUNT FROM [THROUGH]` | Sets the expected monthly usage for those months, or from FROM on. |
 | `service remove SERVICE` | Drops a service from the open months. |
-| `service rename OLD NEW` | Gives a service another project or name. It keeps its estimates, its `actual` or `invoice`, and its place in open proposals. NEW can't be a service already, or be named by an open proposal. |
+| `service rename OLD NEW` | Gives a service another project or name. It keeps its estimates, its `actual` or `invoice`, and its place in open proposals. NEW can't be a service already, or be named by an open proposal. OLD is then free again. |
 | `plan [PROPOSAL]` | Shows the first cash bill, each gift's waste and each month's totals. |
 | `month MONTH [PROPOSAL]` | Shows which gift pays for what, in a planned or a closed month. |
 | `propose PROPOSAL SERVICE AMOUNT FROM [THROUGH]` | Opens a proposal to add or resize a service, or adds to one, and reviews it. |
@@ -68,7 +68,8 @@ The video service has a gift of its own until March. After that it uses up credi
 
 - A name is 1 to 40 of `a-z 0-9 - _ .`, and a service is `project/name`. Amounts are in one currency, with up to two decimal places and no sign or separators.
 - A gift covers the services that match any of its patterns: `clinic/db`, `clinic/*`, `*/db` or `*/*`.
-- **A gift pays for the days that are within its dates, and part months are prorated.** In a month of D days, days 1 through K use the month's usage times K / D, rounded down to the cent. So of 400.00 in March, a gift that expires on the 14th can pay 180.64, and its renewal from the 15th the other 219.36.
+- **A gift pays for the days that are within its dates, and part months are prorated.** In a month of D days, days 1 through K use the month's usage times K / D, rounded down to the cent, and a later run of days uses the difference of two such amounts. So of 400.00 in March, a gift that expires on the 14th can pay 180.64, and its renewal from the 15th the other 219.36.
+- **Cash is put off as long as it can be.** Within a month, services get credit in order of name. No gift lapses with credit that could have been spent in place of a gift that expires later, or on the same day with a later name.
 - **The open month takes all that it can from the gift that expires first,** then from the next, with ties going by name. But it never changes a service's cash in any month, or a gift's waste, to do so.
 - **The even spread is an assumption.** We can't know on which days the usage really fell, so a provider's invoice for a part month may differ. An invoice may draw any part of the usage from a gift that has any day in the month.
 - **An `actual` counts at once,** even if it's 0. It's the service's usage for that whole month in every plan and review, and the console picks its payers. An estimate or a proposal is still accepted, but doesn't change that month. So once every figure is in, `month` shows what `close` would freeze.
@@ -76,7 +77,7 @@ The video service has a gift of its own until March. After that it uses up credi
 - **A proposal's change doesn't count in a closed month,** or in one for which its service has an `actual` or an invoice. In a review and in `proposals`, its line then ends `(counts from MONTH)` or `(counts in no month)`.
 - **A rename changes neither gifts' patterns nor closed months.** The plan pays for the service from the gifts that cover its new name. If its invoice draws on a gift that doesn't, the rename is refused: close the month first, replace the invoice, or amend the gift to cover both names.
 - **After any other line gets an error, that connection's next `close` is refused with a warning,** in case the two were pasted together. Send it again to go ahead. Nothing else clears the warning, and other connections aren't affected.
-- If a gift paid anything in a closed month, an amendment has to keep every day of that month that its dates included at the close.
+- An amendment has to allow all that the gift has paid in closed months. If it paid anything in a closed month, it has to keep every day of that month that its dates included at the close.
 - A plan covers at least a year, and goes on until every gift has expired and no estimate changes. Wasted credit is whatever is left at expiry, and includes gifts that have already expired.
 - A reply is any number of indented lines, and then `ok` or `error CODE: message`. A change is on disk before its `ok`. An error changes nothing in the books, except that after `error uncertain`, or no reply, you should look before you repeat the command.
 
@@ -144,4 +145,4 @@ The solver, which picks the gift that pays each charge, isn't proved, and nor ar
 
 ## The code
 
-In src/, talk and protocol read a line, and commands and queries carry it out on the books in state. forecast sets the invoices aside and turns the rest into charges, proration cuts those into runs of days, allocation pays them with the help of solver, and reports prints the result. For a statement, trades then puts the open month on the first gifts. It and solver keep their payments in a ledger. least_cash has the proof that the solver's checks are enough, and src/proofs/ has the other long proofs. The random histories are in forecast.tests, and their model is in model.tests. NOTES.md has the rules that must always hold, and any open questions about the spec.
+In src/, talk and protocol read a line, and commands and queries carry it out on the books in state. forecast sets the invoices aside and turns the rest into charges, proration cuts those into runs of days, allocation pays them with the help of solver, and reports prints the result. For a statement, trades then puts the open month on the first gifts. It and solver keep their payments in a ledger. least_cash has the proof that the solver's checks are enough, and src/proofs/ has the other long proofs. The random histories are in forecast.tests, and their model is in model.tests. NOTES.md has the rules that must always hold, and the finer points that this page leaves out.
