@@ -65,3 +65,35 @@ test "an actual doesn't change how far a plan goes" {
   var state = books_with(["service set web/site 0 2030-01", "actual 2027-01 web/site 0"])
   expect shows(send(edit state, "plan"), ["cash through 2030-01 0.00"])
 }
+
+test "an estimate, an actual and an invoice share a month, and a proposal changes only the first" {
+  var state = books_with([
+    "gift add g 250 2027-01-01 2027-01-31 */*",
+    "service set a/est 100 2027-01 2027-01",
+    "service set b/act 100 2027-01 2027-01",
+    "service set c/inv 100 2027-01 2027-01",
+    "actual 2027-01 b/act 130",
+    "invoice 2027-01 c/inv 90 g 50",
+    "propose p a/est 120 2027-01 2027-01",
+    "propose p b/act 10 2027-01 2027-01",
+    "propose p c/inv 10 2027-01 2027-01",
+  ])
+  expect shows(send(edit state, "month 2027-01"), [
+    "a/est 100.00 100.00 0.00 g 100.00",
+    "b/act 130.00 100.00 30.00 g 100.00",
+    "c/inv 90.00 50.00 40.00 g 50.00",
+  ])
+
+  review = send(edit state, "review p")
+  expect review.lines()[..3] == [
+    "resize a/est to 120.00 a month from 2027-01 through 2027-01",
+    "resize b/act to 10.00 a month from 2027-01 through 2027-01 (counts in no month)",
+    "resize c/inv to 10.00 a month from 2027-01 through 2027-01 (counts in no month)",
+  ]
+  expect shows(review, ["first cash bill 70.00 in 2027-01 90.00 in 2027-01"])
+  expect shows(send(edit state, "month 2027-01 p"), [
+    "a/est 120.00 120.00 0.00 g 120.00",
+    "b/act 130.00 80.00 50.00 g 80.00",
+    "c/inv 90.00 50.00 40.00 g 50.00",
+  ])
+}

@@ -151,6 +151,17 @@ test "a silent stranger is dropped long before the administrator is" {
   })
 }
 
+test "a half-sent line gets one minute, even after logging in" {
+  with_server(() => {
+    expect not write_bytes("a", "gif", 1s).is_closed()
+    wait(55s)
+    expect not write_bytes("a", "", 1s).is_closed()
+    wait(5s)
+    expect write_bytes("a", "", 1s).is_closed()
+    expect is_ok(send("b", "gifts"))
+  })
+}
+
 test "a typing mistake keeps the connection, and quit ends it" {
   with_server(() => {
     expect send("a", "\ngfits\r") == "error syntax: no such command; try help\n"
@@ -189,6 +200,44 @@ test "a pasted close waits if an earlier line was refused, on that connection on
     expect is_ok(send("b", "close 2027-03"))
     expect send("a", "close 2027-04") == warning
     expect send("a", "close 2027-04") == missing
+  })
+}
+
+test "of two months that are pasted after a slip, neither closes" {
+  with_server(() => {
+    expect is_ok(send("a", "service set web/site 100 2027-01"))
+    pasted = send(
+      "a",
+      """
+        gfit
+        actual 2027-01 web/site 100
+        close 2027-01
+        actual 2027-02 web/site 100
+        close 2027-02
+        """,
+    )
+    too_soon = "error conflict: close 2027-01 first\n"
+    expect pasted == "error syntax: no such command; try help\nok\n{warning}{too_soon}{warning}"
+    expect send("a", "history") == "  month  usage  credit  cash\nok\n"
+
+    expect send("a", "close 2027-02") == too_soon
+    expect shows(send("a", "close 2027-01"), ["2027-01 is closed", "total 100.00 0.00 100.00"])
+  })
+}
+
+test "before the books begin, most queries are refused, and that calls for the warning too" {
+  with_token(token, () => {
+    log_in("a")
+    expect send("a", "gifts") == "  gift  amount  starts  expires  covers\nok\n"
+    expect send("a", "history") == "  month  usage  credit  cash\nok\n"
+
+    not_begun = "error conflict: choose the first month with begin MONTH\n"
+    for line in ["services", "proposals", "plan", "month 2027-01", "review p"] {
+      expect send("a", line) == not_begun
+    }
+
+    expect send("a", "close 2027-01") == warning
+    expect send("a", "close 2027-01") == not_begun
   })
 }
 

@@ -159,3 +159,38 @@ test "a change says so if some or all of its months no longer count" {
     late  {late} (counts in no month)
     """
 }
+
+test "a month counts again once its figure goes" {
+  var state = books_with([
+    "service set web/site 100 2027-01",
+    "propose p web/site 40 2027-01 2027-02",
+    "actual 2027-01 web/site 0",
+  ])
+  terms = "40.00 a month from 2027-01 through 2027-02"
+  expect send(edit state, "proposals") == "p  resize web/site to {terms} (counts from 2027-02)"
+
+  enter(edit state, ["service remove web/site"])
+  expect send(edit state, "proposals") == "p  add web/site at {terms}"
+  expect shows(send(edit state, "accept p"), [
+    "it begins to cost real money in 2027-01",
+    "cash through 2027-12 0.00 80.00 +80.00",
+  ])
+}
+
+test "an overridden change is marked only for the month that has closed" {
+  var state = books_with([
+    "gift add g 500 2027-01-01 2027-03-31 */*",
+    "propose p web/site 900 2027-01 2027-03",
+    "propose p web/site 100 2027-02 2027-03",
+    "close 2027-01",
+  ])
+  review = send(edit state, "review p")
+  expect review.lines()[..3] == [
+    "add web/site at 900.00 a month from 2027-01 through 2027-03 (counts from 2027-02)",
+    "add web/site at 100.00 a month from 2027-02 through 2027-03",
+    "it never raises a cash bill",
+  ]
+  expect shows(review, ["credit wasted 500.00 300.00 -200.00"])
+  expect shows(send(edit state, "month 2027-01 p"), ["2027-01 is closed", "total 0.00 0.00 0.00"])
+  expect send(edit state, "month 2027-01 q").starts_with("error missing")
+}

@@ -78,6 +78,28 @@ test "an open proposal follows the service" {
     == ["web/home 100.00 - 250.00 from 2027-02, 0.00 from 2027-04"]
 }
 
+test "a rename gives an actual another payer, and that frees a gift for a proposal" {
+  var state = books_with([
+    "gift add any 100 2027-01-01 2027-03-31 */*",
+    "gift add health 100 2027-01-01 2027-02-28 clinic/*",
+    "service set web/db 100 2027-01 2027-01",
+    "actual 2027-01 web/db 80",
+    "propose p web/db 50 2027-01 2027-02",
+  ])
+  expect shows(send(edit state, "month 2027-01"), ["web/db 80.00 80.00 0.00 any 80.00"])
+  expect shows(send(edit state, "review p"), ["first cash bill none 30.00 in 2027-02"])
+
+  enter(edit state, ["service rename web/db clinic/db"])
+  expect shows(send(edit state, "month 2027-01"), ["clinic/db 80.00 80.00 0.00 health 80.00"])
+  expect send(edit state, "review p").lines()[..2] == [
+    "resize clinic/db to 50.00 a month from 2027-01 through 2027-02 (counts from 2027-02)",
+    "it never raises a cash bill",
+  ]
+  expect shows(send(edit state, "month 2027-02 p"), [
+    "clinic/db 50.00 50.00 0.00 health 20.00, any 30.00",
+  ])
+}
+
 test "the new name decides the order, and the old one is free again" {
   var state = books_with([
     "gift add g 150 2027-01-01 2027-01-31 */*",
