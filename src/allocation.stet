@@ -3,10 +3,16 @@
 part least_cash
 
 import time { YearMonth }
-import ./gifts { Charge, Gift }
+import ./days { Days }
+import ./gifts { Gift }
+import ./ledger { Payment }
+import ./money { Cents }
 import ./names { ServiceId }
-import ./solver { Payment, Solution }
+import ./solver { Solution }
 import ./trades
+
+// What one service costs on some days of one month.
+pub data Charge { service: ServiceId, month: YearMonth, days: Days, amount: Cents }
 
 // ## What an allocation has to be
 

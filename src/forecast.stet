@@ -6,11 +6,11 @@ import ./allocation
 import ./days { Days, used_during }
 import ./gifts { Gift, has_spent }
 import ./invoices { Invoice }
+import ./ledger { Payment }
 import ./money { Cents }
 import ./months
 import ./names { Name, ServiceId }
 import ./proration { DayPayment, MonthlyCharge }
-import ./solver { Payment }
 import ./statements { Credit, Line, Statement }
 import ./usage { Estimate, Schedule }
 

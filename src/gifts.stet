@@ -12,9 +12,6 @@ pub data Gift {
   spent: Cents = 0,        // What it has paid in closed months.
 } where starts <= expires and spent <= amount
 
-// What one service costs on some days of one month.
-pub data Charge { service: ServiceId, month: YearMonth, days: Days, amount: Cents }
-
 pub fn Gift.balance(self) -> Int { @amount - @spent }
 
 // The donor's terms, for claims to use. They share no code with `may_pay`, so a slip there shows.

@@ -1,7 +1,8 @@
 // Which gift pays how much of which charge, kept so that it's quick to hand charges to other gifts.
 // Gifts and charges are known only by position.
 import bitset { BitSet }
-import ./solver { Payment }
+
+pub data Payment { gift: Size, charge: Size, amount: Int }
 
 pub type Ledger {
   pub readonly eligible: [List<Bool>],  // By charge, and then by gift.

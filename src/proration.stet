@@ -3,12 +3,12 @@
 part proofs/parts
 
 import time { YearMonth }
-import ./allocation { credit_for_first, paid_by, paid_for }
+import ./allocation { Charge, credit_for_first, paid_by, paid_for }
 import ./days { Days, used_during }
-import ./gifts { Charge, Gift }
+import ./gifts { Gift }
+import ./ledger { Payment }
 import ./money { Cents }
 import ./names { ServiceId }
-import ./solver { Payment }
 
 // What one service costs in one month.
 pub data MonthlyCharge { service: ServiceId, month: YearMonth, amount: Cents }

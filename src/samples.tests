@@ -1,7 +1,8 @@
 // Helpers that build values from the words that the console uses.
 import time { Date, YearMonth }
+import ./allocation { Charge }
 import ./days { Days }
-import ./gifts { Charge, Gift }
+import ./gifts { Gift }
 import ./money { Cents }
 import ./names { Pattern, ServiceId }
 

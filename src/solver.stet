@@ -9,9 +9,7 @@
 // graph.Network's flows don't serve here: they have 32-bit amounts, and don't give the cut for each
 // run of leading charges that `exhausted_at` does.
 import bitset { BitSet }
-import ./ledger { Ledger }
-
-pub data Payment { gift: Size, charge: Size, amount: Int }
+import ./ledger { Ledger, Payment }
 
 pub data Solution {
   payments: List<Payment>,

@@ -7,8 +7,7 @@
 // to keep its share of the open month, so it hands on charges only from the side that it took them
 // on. Once no trade is left, the gift has all that it can, as in any maximum flow.
 import bitset { BitSet }
-import ./ledger { Ledger }
-import ./solver { Payment }
+import ./ledger { Ledger, Payment }
 
 // The two sides of a plan, each of which has its own ledger.
 const open = 0
