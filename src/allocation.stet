@@ -25,19 +25,19 @@ pub spec fn paid_for(payments: [Payment], charge: Int) -> Int {
 }
 
 // No credit is spent outside its dates or purpose or beyond its amount, and no charge is overpaid.
-pub spec fn is_allowed(credits: [Gift], charges: [Charge], payments: [Payment]) -> Bool {
+pub spec fn is_allowed(gifts: [Gift], charges: [Charge], payments: [Payment]) -> Bool {
   (every payment in payments {
     payment.amount > 0
-      and payment.gift < credits.size
+      and payment.gift < gifts.size
       and payment.charge < charges.size
-      and credits[payment.gift].allows(
+      and gifts[payment.gift].allows(
         charges[payment.charge].service,
         charges[payment.charge].month,
         charges[payment.charge].days,
       )
   })
-    and (every gift in 0..credits.size {
-      credits[gift].spent + paid_by(payments, gift) <= credits[gift].amount
+    and (every gift in 0..gifts.size {
+      gifts[gift].spent + paid_by(payments, gift) <= gifts[gift].amount
     })
     and (every charge in 0..charges.size { paid_for(payments, charge) <= charges[charge].amount })
 }
@@ -56,97 +56,94 @@ pub spec fn credit_for_first(payments: [Payment], count: Int) -> Int {
 // ## Making one
 
 // Where it makes no difference to the cash, earlier gifts are spent first.
-pub fn allocate(credits: [Gift], charges: [Charge]) -> List<Payment> {
-  claim is_allowed(credits, charges, result)
+pub fn allocate(gifts: [Gift], charges: [Charge]) -> List<Payment> {
+  claim is_allowed(gifts, charges, result)
 
   // No other allowed way of paying owes less cash, in total or up to any charge. So if the charges
   // are in order of time, no other way has a later first cash bill either.
   claim every other: List<Payment> {
     every count in 0..=charges.size {
-      if is_allowed(credits, charges, other) {
+      if is_allowed(gifts, charges, other) {
         cash_owed(charges, result, count) <= cash_owed(charges, other, count)
       }
     }
   }
 
-  eligible = eligibility(credits, charges)
+  eligible = eligibility(gifts, charges)
   solution = solver.solve(
-    credits.map(gift => gift.balance()),
+    gifts.map(gift => gift.balance()),
     charges.map(charge => Int(charge.amount)),
     eligible,
   )
-  if not check_allowed(credits, charges, solution.payments) {
+  if not check_allowed(gifts, charges, solution.payments) {
     panic("the solver broke a gift's terms")
   }
 
   stranded_at = eligible.map(row => last_exhausted(row, solution.exhausted_at))
-  if not check_tight(credits, charges, solution, stranded_at) {
+  if not check_tight(gifts, charges, solution, stranded_at) {
     panic("the solver couldn't show that its plan owes the least cash")
   }
 
   prove every other: List<Payment> {
     every count in 0..=charges.size {
-      if is_allowed(credits, charges, other) {
+      if is_allowed(gifts, charges, other) {
         credit_for_first(other, count) <= credit_for_first(solution.payments, count)
       }
     }
   } by {
-    tight_is_best(credits, charges, solution, stranded_at, other, count)
+    tight_is_best(gifts, charges, solution, stranded_at, other, count)
   }
 
   solution.payments
 }
 
 // Trades the payers that `allocate` gave, so that the open month takes all that it can from each
-// gift in turn. Charges with the same number in `bills` may trade their cash.
+// gift in turn. Charges with the same number in `bill_of` may trade their cash.
 pub fn bring_forward(
-  credits: [Gift],
+  gifts: [Gift],
   charges: [Charge],
-  bills: [Size],
+  bill_of: [Size],
   open_month: YearMonth,
   payments: [Payment],
 ) -> List<Payment> {
-  claim is_allowed(credits, charges, result)
+  claim is_allowed(gifts, charges, result)
 
   traded = trades.bring_forward(
-    credits.size,
+    gifts.size,
     charges.map(charge => Int(charge.amount)),
-    eligibility(credits, charges),
-    bills,
+    eligibility(gifts, charges),
+    bill_of,
     charges.count(charge => charge.month == open_month),
     payments,
   )
-  if not check_allowed(credits, charges, traded) { panic("a trade broke a gift's terms") }
+  if not check_allowed(gifts, charges, traded) { panic("a trade broke a gift's terms") }
   traded
 }
 
-spec fn is_row_for(credits: [Gift], charge: Charge, row: [Bool]) -> Bool {
-  row.size == credits.size and every at, gift in credits {
+spec fn is_row_for(gifts: [Gift], charge: Charge, row: [Bool]) -> Bool {
+  row.size == gifts.size and every at, gift in gifts {
     row[at] == gift.allows(charge.service, charge.month, charge.days)
   }
 }
 
 // Matching patterns is most of the work, so that's done once for each service.
-fn eligibility(credits: [Gift], charges: [Charge]) -> List<List<Bool>> {
+fn eligibility(gifts: [Gift], charges: [Charge]) -> List<List<Bool>> {
   claim result.size == charges.size
-  claim every at, row in result { is_row_for(credits, charges[at], row) }
+  claim every at, row in result { is_row_for(gifts, charges[at], row) }
 
   var covered = Map<ServiceId, List<Bool>>(), rows = List<List<Bool>>()
   for done, charge in charges {
     invariant rows.size == done
     invariant every service, row in covered {
-      row.size == credits.size
-        and every at, gift in credits { row[at] == gift.is_meant_for(service) }
+      row.size == gifts.size and every at, gift in gifts { row[at] == gift.is_meant_for(service) }
     }
 
-    is_covered = covered.get_or_insert_by(
-      charge.service,
-      () => credits.map(gift => gift.covers(charge.service)),
-    )
+    is_covered =
+      covered.get_or_insert_by(charge.service, () => gifts.map(gift => gift.covers(charge.service)))
     rows.push(
       List.filled_by(
-        credits.size,
-        at => is_covered[at] and credits[at].is_good_for(charge.month, charge.days),
+        gifts.size,
+        at => is_covered[at] and gifts[at].is_good_for(charge.month, charge.days),
       )
     )
   }
@@ -187,19 +184,19 @@ pub fn have_same_totals(
   add_up(one, gift_count, charge_count) == add_up(other, gift_count, charge_count)
 }
 
-fn check_allowed(credits: [Gift], charges: [Charge], payments: [Payment]) -> Bool {
-  claim if result { is_allowed(credits, charges, payments) }
+fn check_allowed(gifts: [Gift], charges: [Charge], payments: [Payment]) -> Bool {
+  claim if result { is_allowed(gifts, charges, payments) }
 
   for payment in payments {
-    gift = credits.get(payment.gift) else return false
+    gift = gifts.get(payment.gift) else return false
     charge = charges.get(payment.charge) else return false
     if payment.amount <= 0 or not gift.may_pay(charge.service, charge.month, charge.days) {
       return false
     }
   }
 
-  totals = add_up(payments, credits.size, charges.size)
-  for at, gift in credits {
+  totals = add_up(payments, gifts.size, charges.size)
+  for at, gift in gifts {
     if totals.by_gift[at] > gift.balance() { return false }
   }
 
@@ -225,22 +222,17 @@ fn last_exhausted(is_eligible: [Bool], exhausted_at: [Size]) -> Size {
   last
 }
 
-fn check_tight(
-  credits: [Gift],
-  charges: [Charge],
-  solution: Solution,
-  stranded_at: [Size],
-) -> Bool {
-  require solution.exhausted_at.size == credits.size and stranded_at.size == charges.size
-  claim if result { is_tight(credits, charges, solution, stranded_at) }
+fn check_tight(gifts: [Gift], charges: [Charge], solution: Solution, stranded_at: [Size]) -> Bool {
+  require solution.exhausted_at.size == gifts.size and stranded_at.size == charges.size
+  claim if result { is_tight(gifts, charges, solution, stranded_at) }
 
   for payment in solution.payments {
     exhausted_at = solution.exhausted_at[payment.gift]
     if payment.charge > exhausted_at or stranded_at[payment.charge] > exhausted_at { return false }
   }
 
-  totals = add_up(solution.payments, credits.size, charges.size)
-  for at, gift in credits {
+  totals = add_up(solution.payments, gifts.size, charges.size)
+  for at, gift in gifts {
     is_exhausted = solution.exhausted_at[at] < charges.size
     if is_exhausted and totals.by_gift[at] != gift.balance() { return false }
   }

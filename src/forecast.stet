@@ -273,11 +273,11 @@ fn Outlook.pick_payers(self, last: YearMonth, payers: Payers) -> Plan {
   charges = @charges_during(span)
   open_month: YearMonth? = if payers is :in_order { @open_month } else { none }
   payments = proration.allocate(usable.map(entry => entry.value), charges, open_month)
-  bills = itemize(usable, charges, payments)
-  plan = Plan { statements: by_month(span, bills), wasted: @leftovers(usable, payments) }
-  proof bills_keep_terms(self, usable, charges, payments, bills)
+  lines = itemize(usable, charges, payments)
+  plan = Plan { statements: by_month(span, lines), wasted: @leftovers(usable, payments) }
+  proof lines_keep_terms(self, usable, charges, payments, lines)
   proof gifts_last(self, usable, charges, payments)
-  proof statements_are_whole(self, span, charges, bills, plan.statements)
+  proof statements_are_whole(self, span, charges, lines, plan.statements)
   proof no_reassignment_is_better(self, last, usable, span, charges, payments)
   plan
 }
@@ -524,65 +524,66 @@ fn Outlook.charges_in(self, month: YearMonth) -> List<MonthlyCharge> {
 
 // ## What becomes of its payments
 
-data Bill { month: YearMonth, line: Line }
+// A line that hasn't been put on its month's statement yet.
+data DatedLine { month: YearMonth, line: Line }
 
-fn itemize(usable: [NamedGift], charges: [MonthlyCharge], payments: [Payment]) -> List<Bill> {
+fn itemize(usable: [NamedGift], charges: [MonthlyCharge], payments: [Payment]) -> List<DatedLine> {
   proved require usable.all_distinct(entry => entry.key)
   proved require proration.is_allowed(usable.map(entry => entry.value), charges, payments)
   claim is_itemized(usable, charges, payments, result)
   claim every name: Name {
-    result.sum(bill => bill.line.paid_by(name)) == paid_in_name(usable, payments, name)
+    result.sum(dated => dated.line.paid_by(name)) == paid_in_name(usable, payments, name)
   }
 
   claim every last: YearMonth {
-    credit_on_bills(result, last) == paid_through(charges, payments, last)
+    credit_on_lines(result, last) == paid_through(charges, payments, last)
   }
 
-  var bills = charges.map(charge => Bill {
+  var lines = charges.map(charge => DatedLine {
     month: charge.month,
     line: Line { service: charge.service, usage: charge.amount },
   })
 
   for done, payment in payments {
-    invariant is_itemized(usable, charges, payments[..done], bills)
+    invariant is_itemized(usable, charges, payments[..done], lines)
 
     payer = usable[payment.gift]
-    edit bill = bills[payment.charge]
-    bill.line.add(Credit {
+    edit dated = lines[payment.charge]
+    dated.line.add(Credit {
       gift: payer.key,
       amount: Cents(payment.amount),
-      days: payer.value.days_in(bill.month),
+      days: payer.value.days_in(dated.month),
     })
   }
 
-  bills
+  lines
 }
 
-fn by_month(span: [YearMonth], bills: [Bill]) -> Map<YearMonth, Statement> {
+fn by_month(span: [YearMonth], lines: [DatedLine]) -> Map<YearMonth, Statement> {
   proved require months.is_in_order(span)
   claim result.keys() == span
-  claim is_grouped(bills, result)
+  claim is_grouped(lines, result)
   claim every name: Name {
-    total_paid_by(result, name) == bills.sum(bill => bill.line.paid_by(name))
+    total_paid_by(result, name) == lines.sum(dated => dated.line.paid_by(name))
   }
 
   claim every last: YearMonth {
-    total_credit_through(result, last) == credit_on_bills(bills, last)
+    total_credit_through(result, last) == credit_on_lines(lines, last)
   }
 
   var statements = Map.of(span, month => (month, Statement {}))
-  for done, bill in bills {
+  for done, dated in lines {
     invariant statements.keys() == span
-    invariant is_grouped(bills[..done], statements)
+    invariant is_grouped(lines[..done], statements)
     invariant every name: Name {
-      total_paid_by(statements, name) == bills[..done].sum(each => each.line.paid_by(name))
+      total_paid_by(statements, name) == lines[..done].sum(each => each.line.paid_by(name))
     }
 
     invariant every last: YearMonth {
-      total_credit_through(statements, last) == credit_on_bills(bills[..done], last)
+      total_credit_through(statements, last) == credit_on_lines(lines[..done], last)
     }
 
-    statements[bill.month].lines.push(bill.line)
+    statements[dated.month].lines.push(dated.line)
   }
 
   statements

@@ -8,16 +8,16 @@ part of allocation
 
 // A charge is stranded once every gift that may pay it is exhausted.
 spec fn is_stranding(
-  credits: [Gift],
+  gifts: [Gift],
   charges: [Charge],
   exhausted_at: [Size],
   stranded_at: [Size],
 ) -> Bool {
-  exhausted_at.size == credits.size
+  exhausted_at.size == gifts.size
     and stranded_at.size == charges.size
     and every charge in 0..charges.size {
-      every gift in 0..credits.size {
-        if credits[gift].allows(
+      every gift in 0..gifts.size {
+        if gifts[gift].allows(
           charges[charge].service,
           charges[charge].month,
           charges[charge].days,
@@ -31,23 +31,23 @@ spec fn is_stranding(
 // An exhausted gift is fully spent, on charges that had come due and were stranded by then. Cash
 // goes only to a charge that was stranded by the time that it came due.
 spec fn is_tight(
-  credits: [Gift],
+  gifts: [Gift],
   charges: [Charge],
   solution: Solution,
   stranded_at: [Size],
 ) -> Bool {
   exhausted_at = solution.exhausted_at
-  exhausted_at.size == credits.size
+  exhausted_at.size == gifts.size
     and stranded_at.size == charges.size
     and (every payment in solution.payments {
-      payment.gift < credits.size
+      payment.gift < gifts.size
         and payment.charge < charges.size
         and payment.charge <= exhausted_at[payment.gift]
         and stranded_at[payment.charge] <= exhausted_at[payment.gift]
     })
-    and (every gift in 0..credits.size {
+    and (every gift in 0..gifts.size {
       if exhausted_at[gift] < charges.size {
-        credits[gift].spent + paid_by(solution.payments, gift) == credits[gift].amount
+        gifts[gift].spent + paid_by(solution.payments, gift) == gifts[gift].amount
       }
     })
     and (every charge in 0..charges.size {
@@ -58,16 +58,16 @@ spec fn is_tight(
 }
 
 proof fn tight_is_best(
-  credits: [Gift],
+  gifts: [Gift],
   charges: [Charge],
   solution: Solution,
   stranded_at: [Size],
   other: [Payment],
   count: Int,
 ) {
-  require is_allowed(credits, charges, solution.payments) and is_allowed(credits, charges, other)
-  require is_stranding(credits, charges, solution.exhausted_at, stranded_at)
-  require is_tight(credits, charges, solution, stranded_at)
+  require is_allowed(gifts, charges, solution.payments) and is_allowed(gifts, charges, other)
+  require is_stranding(gifts, charges, solution.exhausted_at, stranded_at)
+  require is_tight(gifts, charges, solution, stranded_at)
   require 0 <= count <= charges.size
   claim credit_for_first(other, count) <= credit_for_first(solution.payments, count)
 

@@ -17,22 +17,22 @@ pub data MonthlyCharge { service: ServiceId, month: YearMonth, amount: Cents }
 
 // No credit is spent outside its purpose or beyond its amount, and no charge is overpaid. Gifts
 // that are good only within some run of days together pay no more than was used on those days.
-pub spec fn is_allowed(credits: [Gift], charges: [MonthlyCharge], payments: [Payment]) -> Bool {
+pub spec fn is_allowed(gifts: [Gift], charges: [MonthlyCharge], payments: [Payment]) -> Bool {
   (every payment in payments {
     payment.amount > 0
-      and payment.gift < credits.size
+      and payment.gift < gifts.size
       and payment.charge < charges.size
-      and credits[payment.gift].is_meant_for(charges[payment.charge].service)
-      and credits[payment.gift].days_in(charges[payment.charge].month) is not none
+      and gifts[payment.gift].is_meant_for(charges[payment.charge].service)
+      and gifts[payment.gift].days_in(charges[payment.charge].month) is not none
   })
-    and (every gift in 0..credits.size {
-      credits[gift].spent + paid_by(payments, gift) <= credits[gift].amount
+    and (every gift in 0..gifts.size {
+      gifts[gift].spent + paid_by(payments, gift) <= gifts[gift].amount
     })
     and (every charge in 0..charges.size { paid_for(payments, charge) <= charges[charge].amount })
     and (every at, charge in charges {
       every run: Days {
         if run.last <= days.length(charge.month) {
-          paid_within(credits, payments, at, charge.month, run)
+          paid_within(gifts, payments, at, charge.month, run)
             <= used_during(charge.amount, charge.month, run.first, run.last)
         }
       }
@@ -40,7 +40,7 @@ pub spec fn is_allowed(credits: [Gift], charges: [MonthlyCharge], payments: [Pay
 }
 
 pub spec fn paid_within(
-  credits: [Gift],
+  gifts: [Gift],
   payments: [Payment],
   charge: Int,
   month: YearMonth,
@@ -48,7 +48,7 @@ pub spec fn paid_within(
 ) -> Int {
   payments.sum(
     payment => if payment.charge == charge
-        and credits.get(payment.gift) is some(gift)
+        and gifts.get(payment.gift) is some(gift)
         and gift.days_in(month) is some(good)
         and run.includes(good) {
       payment.amount
@@ -62,18 +62,18 @@ pub spec fn paid_within(
 pub data DayPayment { gift: Size, charge: Size, day: Int, amount: Int }
 
 pub spec fn is_allowed_by_day(
-  credits: [Gift],
+  gifts: [Gift],
   charges: [MonthlyCharge],
   other: [DayPayment],
 ) -> Bool {
   (every payment in other {
     payment.amount > 0
-      and payment.gift < credits.size
+      and payment.gift < gifts.size
       and payment.charge < charges.size
-      and credits[payment.gift].is_meant_for(charges[payment.charge].service)
-      and credits[payment.gift].is_good_on(charges[payment.charge].month, payment.day)
+      and gifts[payment.gift].is_meant_for(charges[payment.charge].service)
+      and gifts[payment.gift].is_good_on(charges[payment.charge].month, payment.day)
   })
-    and (every at, gift in credits { gift.spent + paid_by_day_from(other, at) <= gift.amount })
+    and (every at, gift in gifts { gift.spent + paid_by_day_from(other, at) <= gift.amount })
     and (every at, charge in charges {
       every day in 1..=days.length(charge.month) {
         paid_during(other, at, day, day) <= used_during(charge.amount, charge.month, day, day)
@@ -101,42 +101,38 @@ pub spec fn paid_by_day_for_first(other: [DayPayment], count: Int) -> Int {
 
 // A gift may have several payments for one charge, each for different days. If the open month is
 // given, it takes all that it can from each gift in turn, with no change to any cash or waste.
-pub fn allocate(
-  credits: [Gift],
-  charges: [MonthlyCharge],
-  open_month: YearMonth?,
-) -> List<Payment> {
-  claim is_allowed(credits, charges, result)
+pub fn allocate(gifts: [Gift], charges: [MonthlyCharge], open_month: YearMonth?) -> List<Payment> {
+  claim is_allowed(gifts, charges, result)
 
   // No way of paying day by day gives more credit to the first so many charges.
   claim every other: List<DayPayment> {
     every count in 0..=charges.size {
-      if is_allowed_by_day(credits, charges, other) {
+      if is_allowed_by_day(gifts, charges, other) {
         paid_by_day_for_first(other, count) <= credit_for_first(result, count)
       }
     }
   }
 
-  parts = split(credits, charges)
+  parts = split(gifts, charges)
   shares = parts.map(part => charges[part.of].during(part.days))
-  payments = allocation.allocate(credits, shares)
+  payments = allocation.allocate(gifts, shares)
   whole = payments.map(payment => Payment { ..payment, charge: parts[payment.charge].of })
-  proof stays_within_days(credits, charges, parts, shares, payments, whole)
+  proof stays_within_days(gifts, charges, parts, shares, payments, whole)
   prove every other: List<DayPayment> {
     every count in 0..=charges.size {
-      if is_allowed_by_day(credits, charges, other) {
+      if is_allowed_by_day(gifts, charges, other) {
         paid_by_day_for_first(other, count) <= credit_for_first(whole, count)
       }
     }
   } by {
-    days_do_no_better(credits, charges, parts, shares, payments, whole, other, count)
+    days_do_no_better(gifts, charges, parts, shares, payments, whole, other, count)
   }
 
   month = open_month else return whole
-  traded = allocation.bring_forward(credits, shares, parts.map(part => part.of), month, payments)
+  traded = allocation.bring_forward(gifts, shares, parts.map(part => part.of), month, payments)
   in_order = traded.map(payment => Payment { ..payment, charge: parts[payment.charge].of })
-  proof stays_within_days(credits, charges, parts, shares, traded, in_order)
-  if not allocation.have_same_totals(whole, in_order, credits.size, charges.size) {
+  proof stays_within_days(gifts, charges, parts, shares, traded, in_order)
+  if not allocation.have_same_totals(whole, in_order, gifts.size, charges.size) {
     panic("a trade changed a bill's cash or a gift's waste")
   }
 
@@ -157,27 +153,27 @@ fn MonthlyCharge.during(self, run: Days) -> Charge {
 data Part { of: Size, days: Days }
 
 // The parts keep the charges' order, so credit still goes first to the charges that come first.
-fn split(credits: [Gift], charges: [MonthlyCharge]) -> List<Part> {
-  claim are_parts(credits, charges, result, charges.size)
+fn split(gifts: [Gift], charges: [MonthlyCharge]) -> List<Part> {
+  claim are_parts(gifts, charges, result, charges.size)
 
   var parts = List<Part>()
   for at, charge in charges {
-    parts.append(runs_of(credits, charge).map(run => Part { of: at, days: run }))
+    parts.append(runs_of(gifts, charge).map(run => Part { of: at, days: run }))
   }
 
   parts
 }
 
 // Cuts the month into runs of days, so that each gift may pay for all of a run or for none of it.
-fn runs_of(credits: [Gift], charge: MonthlyCharge) -> List<Days> {
-  claim are_runs(credits, charge, result, days.length(charge.month))
+fn runs_of(gifts: [Gift], charge: MonthlyCharge) -> List<Days> {
+  claim are_runs(gifts, charge, result, days.length(charge.month))
 
-  is_cut_after = cuts_in(credits, charge)
+  is_cut_after = cuts_in(gifts, charge)
   last_day = days.length(charge.month)
   var runs = List<Days>(), first = 1
   for last in 1..last_day {
-    invariant 1 <= first <= last and are_runs(credits, charge, runs, first - 1)
-    invariant is_uncut(credits, charge, first, last)
+    invariant 1 <= first <= last and are_runs(gifts, charge, runs, first - 1)
+    invariant is_uncut(gifts, charge, first, last)
 
     if is_cut_after[last] {
       runs.push(Days { first, last })
@@ -190,13 +186,13 @@ fn runs_of(credits: [Gift], charge: MonthlyCharge) -> List<Days> {
 }
 
 // For each day, whether a gift for this service expires on it or starts on the next.
-fn cuts_in(credits: [Gift], charge: MonthlyCharge) -> [Bool; 32] {
+fn cuts_in(gifts: [Gift], charge: MonthlyCharge) -> [Bool; 32] {
   claim every day in 1..days.length(charge.month) {
-    if not result[day] { is_uncut(credits, charge, day, day + 1) }
+    if not result[day] { is_uncut(gifts, charge, day, day + 1) }
   }
 
   var is_cut_after = [false; 32]
-  for gift in credits {
+  for gift in gifts {
     if gift.starts.year_month() == charge.month and gift.covers(charge.service) {
       is_cut_after[gift.starts.day - 1] = true
     }

@@ -16,12 +16,12 @@ const later = 1
 data Payer { side: Size, gift: Size }
 
 // `payments` has to be what the solver gave for these costs, of which the first `open_count` are
-// the open month's. `bills[charge]` is the charge's bill.
+// the open month's. `bill_of[charge]` is the position of the charge's bill.
 pub fn bring_forward(
   gift_count: Size,
   costs: [Int],
   take eligible: List<List<Bool>>,
-  bills: [Size],
+  bill_of: [Size],
   open_count: Size,
   payments: [Payment],
 ) -> List<Payment> {
@@ -29,12 +29,12 @@ pub fn bring_forward(
   for payment in payments { unpaid[payment.charge] -= payment.amount }
 
   // A bill's cash may fall on any of its days, so it's traded like a last gift for just that bill.
-  loose = bills_with_loose_cash(gift_count, eligible, bills, unpaid)
+  loose = bills_with_loose_cash(gift_count, eligible, bill_of, unpaid)
   var cash = List<Payment>()
   for charge, edit row in eligible {
     for at, bill in loose {
-      row.push(bill == bills[charge])
-      if bill == bills[charge] and unpaid[charge] > 0 {
+      row.push(bill == bill_of[charge])
+      if bill == bill_of[charge] and unpaid[charge] > 0 {
         cash.push(Payment { gift: gift_count + at, charge, amount: unpaid[charge] })
       }
     }
@@ -62,7 +62,7 @@ pub fn bring_forward(
 fn bills_with_loose_cash(
   gift_count: Size,
   eligible: [List<Bool>],
-  bills: [Size],
+  bill_of: [Size],
   unpaid: [Int],
 ) -> List<Size> {
   var loose = List<Size>(), has_met_cash = List.filled(gift_count, false)
@@ -70,7 +70,7 @@ fn bills_with_loose_cash(
     if unpaid[charge] == 0 { continue }
     for gift, is_eligible in row {
       if is_eligible and not replace(edit has_met_cash[gift], true) {
-        loose.push_unique(bills[charge])
+        loose.push_unique(bill_of[charge])
       }
     }
   }

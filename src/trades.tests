@@ -6,7 +6,7 @@ data Problem {
   balances: List<Int>,
   costs: List<Int>,
   eligible: List<List<Bool>>,
-  bills: List<Size>,
+  bill_of: List<Size>,
   open_count: Size,
 }
 
@@ -14,16 +14,16 @@ data Problem {
 fn some_problem(seed: Int) -> Problem {
   var rng = random.new(seed)
   balances = List.filled_by(rng.below(12), _ => Int(rng.below(40)))
-  var bills = List<Size>()
-  for bill in 0..rng.below(15) { bills.grow_by(1 + rng.below(3), Size(bill)) }
+  var bill_of = List<Size>()
+  for bill in 0..rng.below(15) { bill_of.grow_by(1 + rng.below(3), Size(bill)) }
 
-  open_bills = rng.below(7)
+  open_bill_count = rng.below(7)
   Problem {
     balances,
-    costs: bills.map(_ => Int(rng.below(20))),
-    eligible: bills.map(_ => balances.map(_ => rng.below(3) == 0)),
-    bills,
-    open_count: bills.count(bill => bill < open_bills),
+    costs: bill_of.map(_ => Int(rng.below(20))),
+    eligible: bill_of.map(_ => balances.map(_ => rng.below(3) == 0)),
+    bill_of,
+    open_count: bill_of.count(bill => bill < open_bill_count),
   }
 }
 
@@ -48,7 +48,7 @@ fn Problem.library_takings(self, payments: [Payment]) -> List<Int> {
   }
 
   for charge, cost in @costs {
-    edges.push((first_charge + charge, first_bill + @bills[charge], cost, 0))
+    edges.push((first_charge + charge, first_bill + @bill_of[charge], cost, 0))
     first = if charge < @open_count { first_open } else { first_gift }
     for gift, is_eligible in @eligible[charge] {
       if is_eligible { edges.push((first + gift, first_charge + charge, cost, 0)) }
@@ -56,7 +56,7 @@ fn Problem.library_takings(self, payments: [Payment]) -> List<Int> {
   }
 
   for payment in payments {
-    edges.push((first_bill + @bills[payment.charge], sink, payment.amount, 0))
+    edges.push((first_bill + @bill_of[payment.charge], sink, payment.amount, 0))
   }
 
   network = graph.Network.from_edges(first_bill + @costs.size, edges.map(edge => (edge.0, edge.1)))
@@ -74,15 +74,15 @@ fn Problem.library_takings(self, payments: [Payment]) -> List<Int> {
 test "the open month takes from each gift just what the graph library finds, and no total changes" {
   for seed in 0..3_000 {
     problem = some_problem(seed)
-    Problem { balances, costs, eligible, bills, open_count } = problem
+    Problem { balances, costs, eligible, bill_of, open_count } = problem
     before = solver.solve(balances, costs, eligible).payments
-    after = bring_forward(balances.size, costs, eligible, bills, open_count, before)
+    after = bring_forward(balances.size, costs, eligible, bill_of, open_count, before)
 
     expect after.all(payment => payment.amount > 0 and eligible[payment.charge][payment.gift])
     for charge, cost in costs {
       expect total(after, payment => payment.charge == charge) <= cost
-      expect total(after, payment => bills[payment.charge] == bills[charge])
-        == total(before, payment => bills[payment.charge] == bills[charge])
+      expect total(after, payment => bill_of[payment.charge] == bill_of[charge])
+        == total(before, payment => bill_of[payment.charge] == bill_of[charge])
     }
 
     for gift, taken in problem.library_takings(before) {

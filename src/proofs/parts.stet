@@ -3,8 +3,8 @@
 part of proration
 
 // Each gift that's meant for the service is good on all of these days, or on none of them.
-spec fn is_uncut(credits: [Gift], charge: MonthlyCharge, first: Int, last: Int) -> Bool {
-  every gift in credits {
+spec fn is_uncut(gifts: [Gift], charge: MonthlyCharge, first: Int, last: Int) -> Bool {
+  every gift in gifts {
     every day in first..=last {
       if gift.is_meant_for(charge.service) {
         gift.is_good_on(charge.month, day) == gift.is_good_on(charge.month, first)
@@ -14,9 +14,9 @@ spec fn is_uncut(credits: [Gift], charge: MonthlyCharge, first: Int, last: Int) 
 }
 
 // The runs are in order, and each of the month's first `count` days is in just one.
-spec fn are_runs(credits: [Gift], charge: MonthlyCharge, runs: [Days], count: Int) -> Bool {
+spec fn are_runs(gifts: [Gift], charge: MonthlyCharge, runs: [Days], count: Int) -> Bool {
   (every run in runs {
-    run.last <= count and is_uncut(credits, charge, run.first, run.last)
+    run.last <= count and is_uncut(gifts, charge, run.first, run.last)
   })
     and (every j in 0..runs.size {
       every i in 0..j { runs[i].last < runs[j].first }
@@ -27,12 +27,12 @@ spec fn are_runs(credits: [Gift], charge: MonthlyCharge, runs: [Days], count: In
 }
 
 // The same goes for the parts of the first `count` charges.
-spec fn are_parts(credits: [Gift], charges: [MonthlyCharge], parts: [Part], count: Int) -> Bool {
+spec fn are_parts(gifts: [Gift], charges: [MonthlyCharge], parts: [Part], count: Int) -> Bool {
   count <= charges.size
     and (every part in parts {
       part.of < count
         and part.days.last <= days.length(charges[part.of].month)
-        and is_uncut(credits, charges[part.of], part.days.first, part.days.last)
+        and is_uncut(gifts, charges[part.of], part.days.first, part.days.last)
     })
     and (every j in 0..parts.size {
       every i in 0..j {
@@ -72,26 +72,26 @@ spec fn are_joined(parts: [Part], payments: [Payment], whole: [Payment]) -> Bool
 // ## No day is paid twice
 
 proof fn stays_within_days(
-  credits: [Gift],
+  gifts: [Gift],
   charges: [MonthlyCharge],
   parts: [Part],
   shares: [Charge],
   payments: [Payment],
   whole: [Payment],
 ) {
-  require are_parts(credits, charges, parts, charges.size) and are_shares(charges, parts, shares)
-  require allocation.is_allowed(credits, shares, payments) and are_joined(parts, payments, whole)
-  claim is_allowed(credits, charges, whole)
+  require are_parts(gifts, charges, parts, charges.size) and are_shares(charges, parts, shares)
+  require allocation.is_allowed(gifts, shares, payments) and are_joined(parts, payments, whole)
+  claim is_allowed(gifts, charges, whole)
 
   prove every payment in payments {
-    credits[payment.gift].is_meant_for(shares[payment.charge].service)
-      and credits[payment.gift].days_in(shares[payment.charge].month) is some(good)
+    gifts[payment.gift].is_meant_for(shares[payment.charge].service)
+      and gifts[payment.gift].days_in(shares[payment.charge].month) is some(good)
       and good.includes(parts[payment.charge].days)
   }
 
   prove every at, charge in charges { paid_for(whole, at) <= charge.amount } by {
     parts_add_up(
-      credits,
+      gifts,
       charges,
       parts,
       shares,
@@ -106,12 +106,12 @@ proof fn stays_within_days(
   prove every at, charge in charges {
     every run: Days {
       if run.last <= days.length(charge.month) {
-        paid_within(credits, whole, at, charge.month, run)
+        paid_within(gifts, whole, at, charge.month, run)
           <= used_during(charge.amount, charge.month, run.first, run.last)
       }
     }
   } by {
-    parts_add_up(credits, charges, parts, shares, payments, at, run.first, run.last, parts.size)
+    parts_add_up(gifts, charges, parts, shares, payments, at, run.first, run.last, parts.size)
   }
 }
 
@@ -141,7 +141,7 @@ spec fn is_within(parts: [Part], at: Int, charge: Int, first: Int, last: Int) ->
 }
 
 proof fn parts_add_up(
-  credits: [Gift],
+  gifts: [Gift],
   charges: [MonthlyCharge],
   parts: [Part],
   shares: [Charge],
@@ -151,8 +151,8 @@ proof fn parts_add_up(
   last: Int,
   count: Int,
 ) {
-  require are_parts(credits, charges, parts, charges.size) and are_shares(charges, parts, shares)
-  require allocation.is_allowed(credits, shares, payments)
+  require are_parts(gifts, charges, parts, charges.size) and are_shares(charges, parts, shares)
+  require allocation.is_allowed(gifts, shares, payments)
   require 0 <= at < charges.size and 0 <= first - 1 <= last and 0 <= count <= parts.size
   claim paid_for_parts(parts, payments, at, first, last, count)
     <= used_during(charges[at].amount, charges[at].month, first, last)
@@ -163,21 +163,21 @@ proof fn parts_add_up(
     days.usage_grows(charges[at].amount, charges[at].month, first - 1, last)
   } else if is_within(parts, count - 1, at, first, last) {
     run = parts[count - 1].days
-    parts_add_up(credits, charges, parts, shares, payments, at, first, run.first - 1, count - 1)
+    parts_add_up(gifts, charges, parts, shares, payments, at, first, run.first - 1, count - 1)
 
     // The earlier parts all end before this one begins, so the two shares add up to one run's.
     prove paid_for_parts(parts, payments, at, first, last, count)
       == paid_for_parts(parts, payments, at, first, run.first - 1, count - 1)
         + paid_for(payments, count - 1)
   } else {
-    parts_add_up(credits, charges, parts, shares, payments, at, first, last, count - 1)
+    parts_add_up(gifts, charges, parts, shares, payments, at, first, last, count - 1)
   }
 }
 
 // ## No way of paying day by day does better
 
 proof fn days_do_no_better(
-  credits: [Gift],
+  gifts: [Gift],
   charges: [MonthlyCharge],
   parts: [Part],
   shares: [Charge],
@@ -186,12 +186,12 @@ proof fn days_do_no_better(
   other: [DayPayment],
   count: Int,
 ) {
-  require are_parts(credits, charges, parts, charges.size) and are_shares(charges, parts, shares)
-  require are_joined(parts, payments, whole) and is_allowed_by_day(credits, charges, other)
+  require are_parts(gifts, charges, parts, charges.size) and are_shares(charges, parts, shares)
+  require are_joined(parts, payments, whole) and is_allowed_by_day(gifts, charges, other)
   require parts.size <= 1 << 48
   require every theirs: List<Payment> {
     every leading in 0..=shares.size {
-      if allocation.is_allowed(credits, shares, theirs) {
+      if allocation.is_allowed(gifts, shares, theirs) {
         allocation.cash_owed(shares, payments, leading)
           <= allocation.cash_owed(shares, theirs, leading)
       }
@@ -201,7 +201,7 @@ proof fn days_do_no_better(
   claim paid_by_day_for_first(other, count) <= credit_for_first(whole, count)
 
   theirs = by_part(parts, other)
-  days_are_allowed(credits, charges, parts, shares, other, theirs)
+  days_are_allowed(gifts, charges, parts, shares, other, theirs)
   leading = parts.find_where(part => part.of >= count) else parts.size
   prove credit_for_first(whole, count) == credit_for_first(payments, leading)
 }
@@ -236,19 +236,19 @@ spec fn by_part(parts: [Part], other: [DayPayment]) -> [Payment] {
 }
 
 proof fn days_are_allowed(
-  credits: [Gift],
+  gifts: [Gift],
   charges: [MonthlyCharge],
   parts: [Part],
   shares: [Charge],
   other: [DayPayment],
   payments: [Payment],
 ) {
-  require are_parts(credits, charges, parts, charges.size) and are_shares(charges, parts, shares)
-  require is_allowed_by_day(credits, charges, other) and are_placed(parts, other, payments)
-  claim allocation.is_allowed(credits, shares, payments)
+  require are_parts(gifts, charges, parts, charges.size) and are_shares(charges, parts, shares)
+  require is_allowed_by_day(gifts, charges, other) and are_placed(parts, other, payments)
+  claim allocation.is_allowed(gifts, shares, payments)
 
   prove every payment in payments {
-    credits[payment.gift].allows(
+    gifts[payment.gift].allows(
       shares[payment.charge].service,
       shares[payment.charge].month,
       shares[payment.charge].days,

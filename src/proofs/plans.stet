@@ -15,62 +15,62 @@ spec fn paid_through(charges: [MonthlyCharge], payments: [Payment], last: YearMo
   })
 }
 
-spec fn credit_on_bills(bills: [Bill], last: YearMonth) -> Int {
-  bills.sum(bill => if bill.month <= last { bill.line.paid() } else { 0 })
+spec fn credit_on_lines(lines: [DatedLine], last: YearMonth) -> Int {
+  lines.sum(dated => if dated.month <= last { dated.line.paid() } else { 0 })
 }
 
-// Each charge has its bill, whose credits are the payments for it.
+// Each charge has its line, whose credits are the payments for it.
 spec fn is_itemized(
   usable: [NamedGift],
   charges: [MonthlyCharge],
   payments: [Payment],
-  bills: [Bill],
+  lines: [DatedLine],
 ) -> Bool {
-  bills.size == charges.size
-    and (every at, bill in bills {
-      bill.month == charges[at].month
-        and bill.line.service == charges[at].service
-        and bill.line.usage == charges[at].amount
-        and not bill.line.is_invoiced
+  lines.size == charges.size
+    and (every at, dated in lines {
+      dated.month == charges[at].month
+        and dated.line.service == charges[at].service
+        and dated.line.usage == charges[at].amount
+        and not dated.line.is_invoiced
     })
-    and (every at, bill in bills { bill.line.paid() == allocation.paid_for(payments, at) })
-    and (every at, bill in bills {
+    and (every at, dated in lines { dated.line.paid() == allocation.paid_for(payments, at) })
+    and (every at, dated in lines {
       every run: Days {
-        bill.line.paid_within(bill.month, run)
-          == proration.paid_within(usable.map(entry => entry.value), payments, at, bill.month, run)
+        dated.line.paid_within(dated.month, run)
+          == proration.paid_within(usable.map(entry => entry.value), payments, at, dated.month, run)
       }
     })
-    and (every bill in bills { bill.line.names_gifts_once() })
-    and (every bill in bills {
-      every credit in bill.line.credits {
+    and (every dated in lines { dated.line.names_gifts_once() })
+    and (every dated in lines {
+      every credit in dated.line.credits {
         credit.amount > 0 and credit.days is not none and any entry in usable {
           entry.key == credit.gift
-            and entry.value.is_meant_for(bill.line.service)
-            and credit.days == entry.value.days_in(bill.month)
+            and entry.value.is_meant_for(dated.line.service)
+            and credit.days == entry.value.days_in(dated.month)
         }
       }
     })
 }
 
-spec fn lines_in(bills: [Bill], month: YearMonth) -> [Line] {
-  bills.filter(bill => bill.month == month).map(bill => bill.line)
+spec fn lines_in(lines: [DatedLine], month: YearMonth) -> [Line] {
+  lines.filter(dated => dated.month == month).map(dated => dated.line)
 }
 
-spec fn is_grouped(bills: [Bill], statements: Map<YearMonth, Statement>) -> Bool {
-  every month, statement in statements { statement.lines == lines_in(bills, month) }
+spec fn is_grouped(lines: [DatedLine], statements: Map<YearMonth, Statement>) -> Bool {
+  every month, statement in statements { statement.lines == lines_in(lines, month) }
 }
 
-proof fn bills_keep_terms(
+proof fn lines_keep_terms(
   outlook: Outlook,
   usable: [NamedGift],
   charges: [MonthlyCharge],
   payments: [Payment],
-  bills: [Bill],
+  lines: [DatedLine],
 ) {
   require outlook.is_all_credit(usable)
   require proration.is_allowed(usable.map(entry => entry.value), charges, payments)
-  require is_itemized(usable, charges, payments, bills) and outlook.has_only_estimates()
-  claim every bill in bills { outlook.keeps_terms(bill.month, bill.line) }
+  require is_itemized(usable, charges, payments, lines) and outlook.has_only_estimates()
+  claim every dated in lines { outlook.keeps_terms(dated.month, dated.line) }
 }
 
 proof fn same_gift(usable: [NamedGift], payments: [Payment], at: Int) {
@@ -101,25 +101,25 @@ proof fn statements_are_whole(
   outlook: Outlook,
   span: [YearMonth],
   charges: [MonthlyCharge],
-  bills: [Bill],
+  lines: [DatedLine],
   statements: Map<YearMonth, Statement>,
 ) {
   require outlook.is_all_usage(span, charges) and outlook.has_only_estimates()
-  require bills.size == charges.size
-  require every at, bill in bills {
-    bill.month == charges[at].month
-      and bill.line.service == charges[at].service
-      and bill.line.usage == charges[at].amount
+  require lines.size == charges.size
+  require every at, dated in lines {
+    dated.month == charges[at].month
+      and dated.line.service == charges[at].service
+      and dated.line.usage == charges[at].amount
   }
 
-  require statements.keys() == span and is_grouped(bills, statements)
+  require statements.keys() == span and is_grouped(lines, statements)
   claim every month, statement in statements { outlook.is_billed_by(month, statement) } by {
-    // A service has one charge in a month, so that month's bills are all for different ones.
-    prove bills.filter(bill => bill.month == month).all_distinct(bill => bill.line.service)
+    // A service has one charge in a month, so that month's lines are all for different ones.
+    prove lines.filter(dated => dated.month == month).all_distinct(dated => dated.line.service)
 
     prove every service: ServiceId {
       if outlook.usage_of(service, month) > 0 {
-        any bill in bills { bill.month == month and bill.line.service == service }
+        any dated in lines { dated.month == month and dated.line.service == service }
       }
     }
   }
