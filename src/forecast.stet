@@ -10,7 +10,7 @@ import ./ledger { Payment }
 import ./money { Cents }
 import ./months
 import ./names { Name, ServiceId }
-import ./proration { DayPayment, MonthlyCharge }
+import ./proration { DayPayment, MonthlyCharge, Payers }
 import ./statements { Credit, Line, Statement }
 import ./usage { Estimate, Schedule }
 
@@ -180,11 +180,6 @@ pub spec fn spent_through(other: [Spending], last: YearMonth) -> Int {
 
 // ## Making one
 
-// Which gifts pay for which months, among the plans with the same cash and the same waste.
-pub type Payers =
-  | any_that_fit  // This is quicker, and enough for a report that shows only totals.
-  | in_order      // The open month takes all that it can from each gift, by expiry and then name.
-
 // A plan has to reach the horizon, or it would count credit that's still usable as wasted.
 pub fn Outlook.plan_through(self, last: YearMonth, payers: Payers) -> Plan {
   require last >= @horizon()
@@ -271,8 +266,7 @@ fn Outlook.pick_payers(self, last: YearMonth, payers: Payers) -> Plan {
   usable = @usable_gifts()
   span = months.span(@open_month, last)
   charges = @charges_during(span)
-  open_month: YearMonth? = if payers is :in_order { @open_month } else { none }
-  payments = proration.allocate(usable.map(entry => entry.value), charges, open_month)
+  payments = proration.allocate(usable.map(entry => entry.value), charges, @open_month, payers)
   lines = itemize(usable, charges, payments)
   plan = Plan { statements: by_month(span, lines), wasted: @leftovers(usable, payments) }
   proof lines_keep_terms(self, usable, charges, payments, lines)

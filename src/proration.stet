@@ -99,9 +99,18 @@ pub spec fn paid_by_day_for_first(other: [DayPayment], count: Int) -> Int {
 
 // ## Making one
 
-// A gift may have several payments for one charge, each for different days. If the open month is
-// given, it takes all that it can from each gift in turn, with no change to any cash or waste.
-pub fn allocate(gifts: [Gift], charges: [MonthlyCharge], open_month: YearMonth?) -> List<Payment> {
+// Which gifts pay for which months, among the plans with the same cash and the same waste.
+pub type Payers =
+  | any_that_fit  // This is quicker, and enough for a report that shows only totals.
+  | in_order      // The open month takes all that it can from each gift, by expiry and then name.
+
+// A gift may have several payments for one charge, each for different days.
+pub fn allocate(
+  gifts: [Gift],
+  charges: [MonthlyCharge],
+  open_month: YearMonth,
+  payers: Payers,
+) -> List<Payment> {
   claim is_allowed(gifts, charges, result)
 
   // No way of paying day by day gives more credit to the first so many charges.
@@ -115,8 +124,14 @@ pub fn allocate(gifts: [Gift], charges: [MonthlyCharge], open_month: YearMonth?)
 
   parts = split(gifts, charges)
   shares = parts.map(part => charges[part.of].during(part.days))
-  payments = allocation.allocate(gifts, shares)
-  whole = payments.map(payment => Payment { ..payment, charge: parts[payment.charge].of })
+  cheapest = allocation.allocate(gifts, shares)
+  spec untraded = cheapest
+  payments = match payers {
+    :any_that_fit => cheapest
+    :in_order => put_in_order(gifts, charges, parts, shares, open_month, cheapest)
+  }
+
+  whole = join(parts, payments)
   proof stays_within_days(gifts, charges, parts, shares, payments, whole)
   prove every other: List<DayPayment> {
     every count in 0..=charges.size {
@@ -125,25 +140,39 @@ pub fn allocate(gifts: [Gift], charges: [MonthlyCharge], open_month: YearMonth?)
       }
     }
   } by {
-    days_do_no_better(gifts, charges, parts, shares, payments, whole, other, count)
+    days_do_no_better(gifts, charges, parts, shares, untraded, join(parts, untraded), other, count)
+    same_credit_for_first(join(parts, untraded), whole, count)
   }
 
-  month = open_month else return whole
-  traded = allocation.bring_forward(gifts, shares, parts.map(part => part.of), month, payments)
-  in_order = traded.map(payment => Payment { ..payment, charge: parts[payment.charge].of })
-  proof stays_within_days(gifts, charges, parts, shares, traded, in_order)
-  if not allocation.have_same_totals(whole, in_order, gifts.size, charges.size) {
+  whole
+}
+
+// Has the open month take all that it can from each gift in turn. Cash may move between the parts
+// of one charge, so it's the whole charges whose credit has to stay the same.
+fn put_in_order(
+  gifts: [Gift],
+  charges: [MonthlyCharge],
+  parts: [Part],
+  shares: [Charge],
+  open_month: YearMonth,
+  payments: [Payment],
+) -> List<Payment> {
+  proved require shares.size == parts.size and allocation.is_allowed(gifts, shares, payments)
+  claim allocation.is_allowed(gifts, shares, result)
+  claim every charge in 0..charges.size {
+    paid_for(join(parts, result), charge) == paid_for(join(parts, payments), charge)
+  }
+
+  traded = allocation.bring_forward(gifts, shares, parts.map(part => part.of), open_month, payments)
+  (before, after) = (join(parts, payments), join(parts, traded))
+  if not allocation.have_same_totals(before, after, gifts.size, charges.size) {
     panic("a trade changed a bill's cash or a gift's waste")
   }
 
-  prove every count in 0..=charges.size {
-    credit_for_first(in_order, count) == credit_for_first(whole, count)
-  } by {
-    same_credit_for_first(whole, in_order, count)
-  }
-
-  in_order
+  traded
 }
+
+// ## Cutting charges into parts, and joining them again
 
 fn MonthlyCharge.during(self, run: Days) -> Charge {
   Charge { service: @service, month: @month, days: run, amount: run.share_of(@amount, @month) }
@@ -162,6 +191,14 @@ fn split(gifts: [Gift], charges: [MonthlyCharge]) -> List<Part> {
   }
 
   parts
+}
+
+// Turns each payment for a part into one for its whole charge.
+fn join(parts: [Part], payments: [Payment]) -> List<Payment> {
+  proved require every payment in payments { payment.charge < parts.size }
+  claim are_joined(parts, payments, result)
+
+  payments.map(payment => Payment { ..payment, charge: parts[payment.charge].of })
 }
 
 // Cuts the month into runs of days, so that each gift may pay for all of a run or for none of it.
