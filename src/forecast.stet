@@ -6,7 +6,7 @@ import ./allocation
 import ./days { Days, used_during }
 import ./gifts { Gift, has_spent }
 import ./invoices { Invoice }
-import ./ledger { Payment }
+import ./ledger { Payment, max_list_size }
 import ./money { Cents }
 import ./months
 import ./names { Name, ServiceId }

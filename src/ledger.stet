@@ -4,6 +4,10 @@ import bitset { BitSet }
 
 pub data Payment { gift: Size, charge: Size, amount: Int }
 
+// The most items that a list can hold in Stet. A proof's lists have no limit, so a proof that makes
+// payments has to require this one, to show that each position fits in a Size.
+pub const max_list_size = 1 << 48
+
 pub type Ledger {
   pub readonly eligible: [List<Bool>],  // By charge, and then by gift.
   paid: List<Map<Size, Int>>,           // By gift, and then by charge.

@@ -6,7 +6,7 @@ import time { YearMonth }
 import ./allocation { Charge, credit_for_first, paid_by, paid_for }
 import ./days { Days, used_during }
 import ./gifts { Gift }
-import ./ledger { Payment }
+import ./ledger { Payment, max_list_size }
 import ./money { Cents }
 import ./names { ServiceId }
 

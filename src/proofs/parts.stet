@@ -188,7 +188,7 @@ proof fn days_do_no_better(
 ) {
   require are_parts(gifts, charges, parts, charges.size) and are_shares(charges, parts, shares)
   require are_joined(parts, payments, whole) and is_allowed_by_day(gifts, charges, other)
-  require parts.size <= 1 << 48
+  require parts.size <= max_list_size
   require every theirs: List<Payment> {
     every leading in 0..=shares.size {
       if allocation.is_allowed(gifts, shares, theirs) {
@@ -220,7 +220,7 @@ spec fn are_placed(parts: [Part], other: [DayPayment], payments: [Payment]) -> B
 spec fn by_part(parts: [Part], other: [DayPayment]) -> [Payment] {
   opaque
 
-  require parts.size <= 1 << 48
+  require parts.size <= max_list_size
   require every payment in other {
     any part in parts { part.of == payment.charge and part.days.has(payment.day) }
   }

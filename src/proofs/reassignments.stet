@@ -104,7 +104,7 @@ spec fn by_position(
 ) -> [DayPayment] {
   opaque
 
-  require usable.size <= 1 << 48 and charges.size <= 1 << 48
+  require usable.size <= max_list_size and charges.size <= max_list_size
   require every spending in other { has_place(usable, charges, spending) }
   claim are_same(usable, charges, other, result)
 
