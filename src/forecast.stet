@@ -10,6 +10,7 @@ import ./ledger { Payment, max_list_size }
 import ./money { Cents }
 import ./months
 import ./names { Name, ServiceId }
+import ./plans { Plan, has_gained, total_credit_through, total_paid_by }
 import ./proration { DayPayment, MonthlyCharge, Payers }
 import ./statements { Credit, Line, Statement }
 import ./usage { Estimate, Schedule }
@@ -24,12 +25,6 @@ pub data Outlook {
   actuals: Map<ServiceId, Cents>,     // For the open month.
   invoices: Map<ServiceId, Invoice>,  // Likewise.
 }
-
-pub type Plan {
-  pub readonly statements: Map<YearMonth, Statement>,
-  pub readonly wasted: Map<Name, Int>,  // What each gift has left when it expires.
-}
-  claim months.is_in_order(@statements.keys())
 
 pub spec fn Outlook.estimate_of(self, service: ServiceId, month: YearMonth) -> Int {
   if @services.get(service) is some(schedule) { schedule.amount_in(month) } else { 0 }
@@ -116,24 +111,6 @@ pub spec fn Outlook.keeps_terms(self, month: YearMonth, line: Line) -> Bool {
         and credit.days == gift.days_in(month)
         and gift.allows(line.service, month, credit.days_in(month))
     }
-}
-
-pub spec fn Plan.paid_by(self, gift: Name) -> Int { total_paid_by(@statements, gift) }
-
-spec fn total_paid_by(statements: Map<YearMonth, Statement>, gift: Name) -> Int {
-  statements.values().sum(statement => statement.paid_by(gift))
-}
-
-pub spec fn Plan.usage_through(self, last: YearMonth) -> Int {
-  @statements.entry_list().sum(entry => if entry.key <= last { entry.value.used() } else { 0 })
-}
-
-pub spec fn Plan.credit_through(self, last: YearMonth) -> Int {
-  total_credit_through(@statements, last)
-}
-
-spec fn total_credit_through(statements: Map<YearMonth, Statement>, last: YearMonth) -> Int {
-  statements.entry_list().sum(entry => if entry.key <= last { entry.value.paid() } else { 0 })
 }
 
 // One payment in some other way of using the gifts.
@@ -233,7 +210,7 @@ pub fn Outlook.statement_for(self, month: YearMonth) -> Statement {
   }
 
   plan = @plan_through(max(@horizon(), month), :in_order)
-  proof first_month_stands_alone(plan, @open_month)
+  proof plans.first_month_stands_alone(plan, @open_month)
   plan.statements[month]
 }
 
@@ -268,7 +245,7 @@ fn Outlook.pick_payers(self, last: YearMonth, payers: Payers) -> Plan {
   charges = @charges_during(span)
   payments = proration.allocate(usable.map(entry => entry.value), charges, @open_month, payers)
   lines = itemize(usable, charges, payments)
-  plan = Plan { statements: by_month(span, lines), wasted: @leftovers(usable, payments) }
+  plan = Plan(by_month(span, lines), @leftovers(usable, payments))
   proof lines_keep_terms(self, usable, charges, payments, lines)
   proof gifts_last(self, usable, charges, payments)
   proof statements_are_whole(self, span, charges, lines, plan.statements)
@@ -429,24 +406,6 @@ fn Outlook.invoiced_line(self, service: ServiceId, invoice: Invoice) -> Line {
   Line { service, usage: invoice.usage, credits, is_invoiced: true }
 }
 
-fn Plan.add_lines(edit self, month: YearMonth, added: [Line]) {
-  claim has_gained(old self, self, month, added)
-  claim identical(@wasted, old @wasted)
-  claim every name: Name {
-    @paid_by(name) == (old self).paid_by(name) + added.sum(line => line.paid_by(name))
-  }
-
-  claim every last: YearMonth {
-    if month <= last {
-      @credit_through(last) == (old self).credit_through(last) + added.sum(line => line.paid())
-    }
-  }
-
-  edit lines = @statements[month].lines
-  lines.append(added)
-  lines.sort_by(line => line.service)
-}
-
 // ## What the solver is handed
 
 type NamedGift = MapEntry<Name, Gift>
@@ -602,55 +561,6 @@ fn Outlook.leftovers(self, usable: [NamedGift], payments: [Payment]) -> Map<Name
   }
 
   leftovers
-}
-
-// ## Reading a plan
-
-pub fn Plan.cash_in(self, month: YearMonth) -> Int {
-  claim @statements.get(month) is some(statement) and result == statement.owed()
-
-  @statements[month].cash()
-}
-
-pub fn Plan.first_cash_month(self) -> YearMonth? {
-  claim if result is some(first) {
-    @statements.get(first) is some(statement) and statement.owed() > 0
-  }
-
-  claim every month, statement in @statements {
-    if statement.owed() > 0 { result is some(first) and first <= month }
-  }
-
-  @statements.keys().first_where(month => @cash_in(month) > 0)
-}
-
-spec fn Plan.costs_more_in(self, other: Plan, month: YearMonth) -> Bool {
-  @statements.get(month) is some(ours)
-    and other.statements.get(month) is some(theirs)
-    and ours.owed() > theirs.owed()
-}
-
-// A service can cost money without getting a cash bill itself, by using up credit that another
-// needed. So this compares whole months, and not one service's lines.
-pub fn Plan.first_month_costing_more_than(self, other: Plan) -> YearMonth? {
-  claim if result is some(first) { @costs_more_in(other, first) }
-  claim every month: YearMonth {
-    if @costs_more_in(other, month) { result is some(first) and first <= month }
-  }
-
-  @statements.keys().first_where(month => @cash_in(month) > other.cash_in(month))
-}
-
-pub fn Plan.total_cash(self) -> Int {
-  claim result == @statements.values().sum(statement => statement.owed())
-
-  @statements.keys().sum(month => @cash_in(month))
-}
-
-pub fn Plan.total_wasted(self) -> Int {
-  claim result == @wasted.entry_list().sum(entry => entry.value)
-
-  @wasted.values().sum()
 }
 
 // The charity is never told to find cash for a month, if the invoices' draws and what's left of

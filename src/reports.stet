@@ -1,9 +1,10 @@
 // Lays out plans and statements for people to read.
 import time { YearMonth }
 import unicode
-import ./forecast { Outlook, Plan }
+import ./forecast { Outlook }
 import ./money { dollars }
 import ./months
+import ./plans { Plan }
 import ./proposals { Change, Proposal }
 import ./refusal { Refusal }
 import ./statements { Statement }

@@ -30,18 +30,6 @@ spec fn Outlook.are_all_invoices(self, lines: [Line]) -> Bool {
     and (every name: Name { lines.sum(line => line.paid_by(name)) == @drawn_from(name) })
 }
 
-// One month has these lines too, and the others are as they were.
-spec fn has_gained(before: Plan, after: Plan, month: YearMonth, added: [Line]) -> Bool {
-  before.statements.get(month) is some(was)
-    and after.statements.get(month) is some(now)
-    and is_permutation(now.lines, was.lines + added)
-    and every other: YearMonth {
-      if other != month {
-        identical(after.statements.get(other), before.statements.get(other))
-      }
-    }
-}
-
 proof fn invoices_complete_the_bills(
   outlook: Outlook,
   rest: Outlook,

@@ -124,13 +124,3 @@ proof fn statements_are_whole(
     }
   }
 }
-
-// The credit up to a plan's first month is just that month's.
-proof fn first_month_stands_alone(plan: Plan, first: YearMonth) {
-  require plan.statements.has(first)
-  require every month: YearMonth {
-    if plan.statements.has(month) { first <= month }
-  }
-
-  claim plan.credit_through(first) == plan.statements[first].paid()
-}
