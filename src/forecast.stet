@@ -10,6 +10,9 @@ import ./ledger { Payment, max_list_size }
 import ./money { Cents }
 import ./months
 import ./names { Name, ServiceId }
+import ./plan_rules {
+  Spending, is_billed_by, is_plan_for, keeps_terms, permits, spent_on, spent_through,
+}
 import ./plans { Plan, has_gained, total_credit_through, total_paid_by }
 import ./proration { DayPayment, MonthlyCharge, Payers }
 import ./statements { Credit, Line, Statement }
@@ -83,105 +86,18 @@ pub fn Outlook.horizon(self) -> YearMonth {
   last
 }
 
-// ## What a plan has to be
-
-// Each service that uses anything in this month is billed once, for just that.
-pub spec fn Outlook.is_billed_by(self, month: YearMonth, statement: Statement) -> Bool {
-  statement.lines.all_distinct(line => line.service)
-    and (every line in statement.lines { 0 < line.usage == @usage_of(line.service, month) })
-    and (every service: ServiceId {
-      if @usage_of(service, month) > 0 {
-        any line in statement.lines { line.service == service }
-      }
-    })
-}
-
-// A line is its service's invoice, if there's one, and otherwise no day is overpaid. Each credit
-// has its gift's days, on which the terms allow it.
-pub spec fn Outlook.keeps_terms(self, month: YearMonth, line: Line) -> Bool {
-  line.paid() <= line.usage
-    and (match @invoice_for(line.service, month) {
-      some(invoice) => invoice.is_shown_by(line)
-      none => not line.is_invoiced and line.fits_days(month)
-    })
-    and line.names_gifts_once()
-    and every credit in line.credits {
-      credit.amount > 0
-        and @gifts.get(credit.gift) is some(gift)
-        and credit.days == gift.days_in(month)
-        and gift.allows(line.service, month, credit.days_in(month))
-    }
-}
-
-// One payment in some other way of using the gifts.
-pub data Spending { gift: Name, service: ServiceId, month: YearMonth, day: Int, amount: Int }
-
-// A reassignment may use what the invoices leave of any gift in the books, for any day's usage that
-// has no invoice, from the open month on, however late.
-pub spec fn Outlook.permits(self, other: [Spending]) -> Bool {
-  (every spending in other {
-    spending.amount > 0
-      and spending.month >= @open_month
-      and @gifts.get(spending.gift) is some(gift)
-      and gift.is_meant_for(spending.service)
-      and gift.is_good_on(spending.month, spending.day)
-  })
-    and (every name, gift in @gifts {
-      gift.spent + @drawn_from(name) + spent_from(other, name) <= gift.amount
-    })
-    and (every service: ServiceId {
-      every month: YearMonth {
-        every day in 1..=days.length(month) {
-          spent_on(other, service, month, day)
-            <= used_during(@uninvoiced(service, month), month, day, day)
-        }
-      }
-    })
-}
-
-pub spec fn spent_from(other: [Spending], gift: Name) -> Int {
-  other.sum(each => if each.gift == gift { each.amount } else { 0 })
-}
-
-pub spec fn spent_on(other: [Spending], service: ServiceId, month: YearMonth, day: Int) -> Int {
-  other.sum(each => if each.service == service and each.month == month and each.day == day {
-    each.amount
-  } else {
-    0
-  })
-}
-
-pub spec fn spent_through(other: [Spending], last: YearMonth) -> Int {
-  other.sum(each => if each.month <= last { each.amount } else { 0 })
-}
-
 // ## Making one
 
 // A plan has to reach the horizon, or it would count credit that's still usable as wasted.
 pub fn Outlook.plan_through(self, last: YearMonth, payers: Payers) -> Plan {
   require last >= @horizon()
 
-  claim every month: YearMonth {
-    result.statements.has(month) == (@open_month <= month <= last)
-  }
-
-  claim every month, statement in result.statements { @is_billed_by(month, statement) }
-  claim every month, statement in result.statements {
-    every line in statement.lines { @keeps_terms(month, line) }
-  }
-
-  // Each cent of each gift is already spent, or on one of the statements, or wasted.
-  claim every name: Name { result.wasted.has(name) == @gifts.has(name) }
-  claim every name, gift in @gifts {
-    result.wasted.get(name) is some(wasted)
-      and wasted >= 0
-      and gift.spent + result.paid_by(name) + wasted == gift.amount
-  }
+  claim is_plan_for(self, last, result)
 
   // No reassignment pays more of the usage up to any month, so none leaves less of it to cash.
   claim every other: List<Spending> {
     every month: YearMonth {
-      if @permits(other) and month >= @open_month {
+      if permits(self, other) and month >= @open_month {
         @drawn() + spent_through(other, month) <= result.credit_through(month)
       }
     }
@@ -201,10 +117,10 @@ pub fn Outlook.plan_through(self, last: YearMonth, payers: Payers) -> Plan {
 // `month` shows this and `close` freezes it. The month is planned along with the later ones, so
 // that it leaves them the gifts they need.
 pub fn Outlook.statement_for(self, month: YearMonth) -> Statement {
-  claim @is_billed_by(month, result)
-  claim every line in result.lines { @keeps_terms(month, line) }
+  claim is_billed_by(self, month, result)
+  claim every line in result.lines { keeps_terms(self, month, line) }
   claim every other: List<Spending> {
-    if month == @open_month and @permits(other) {
+    if month == @open_month and permits(self, other) {
       @drawn() + spent_through(other, month) <= result.paid()
     }
   }
@@ -218,25 +134,10 @@ fn Outlook.pick_payers(self, last: YearMonth, payers: Payers) -> Plan {
   require last >= @horizon()
   proved require @has_only_estimates()
 
-  claim every month: YearMonth {
-    result.statements.has(month) == (@open_month <= month <= last)
-  }
-
-  claim every month, statement in result.statements { @is_billed_by(month, statement) }
-  claim every month, statement in result.statements {
-    every line in statement.lines { @keeps_terms(month, line) }
-  }
-
-  claim every name: Name { result.wasted.has(name) == @gifts.has(name) }
-  claim every name, gift in @gifts {
-    result.wasted.get(name) is some(wasted)
-      and wasted >= 0
-      and gift.spent + result.paid_by(name) + wasted == gift.amount
-  }
-
+  claim is_plan_for(self, last, result)
   claim every other: List<Spending> {
     every month: YearMonth {
-      if @permits(other) { spent_through(other, month) <= result.credit_through(month) }
+      if permits(self, other) { spent_through(other, month) <= result.credit_through(month) }
     }
   }
 
@@ -391,7 +292,7 @@ fn Outlook.invoiced_lines(self) -> List<Line> {
 // A gift may have been amended since the invoice came, so its days are the ones that it has now.
 fn Outlook.invoiced_line(self, service: ServiceId, invoice: Invoice) -> Line {
   proved require @invoices.get(service) is some(entered) and identical(entered, invoice)
-  claim result.service == service and @keeps_terms(@open_month, result)
+  claim result.service == service and keeps_terms(self, @open_month, result)
   claim result.paid() == invoice.draws.sum(draw => draw.amount)
   claim every name: Name { result.paid_by(name) == invoice.paid_by(name) }
 
@@ -571,7 +472,7 @@ pub proof fn no_cash_bill_comes_early(
   payers: Payers,
   other: List<Spending>,
 ) {
-  require last >= outlook.horizon() and outlook.permits(other)
+  require last >= outlook.horizon() and permits(outlook, other)
   claim if outlook.plan_through(last, payers) returns plan {
     if plan.first_cash_month() returns some(first) {
       outlook.drawn() + spent_through(other, first) < plan.usage_through(first)

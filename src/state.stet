@@ -5,12 +5,13 @@ part proofs/books
 import time { YearMonth }
 import server/saved_state
 import server/store
-import ./forecast { Outlook, Spending, spent_through }
+import ./forecast { Outlook }
 import ./gifts { Gift, are_same_terms, has_spent }
 import ./invoices { Draw, Invoice }
 import ./money { Cents }
 import ./months
 import ./names { Name, ServiceId }
+import ./plan_rules { Spending, permits, spent_through }
 import ./proposals { Change, Proposal, usage_after }
 import ./refusal { Refusal }
 import ./statements { Statement }
@@ -584,7 +585,7 @@ pub fn State.close(edit self, month: YearMonth) -> Statement {
   // No reassignment would have paid more of the month's actual usage, and left less to cash.
   claim if succeeds and (old self).outlook() returns actual {
     every other: List<Spending> {
-      if actual.permits(other) {
+      if permits(actual, other) {
         actual.drawn() + spent_through(other, month) <= result.paid()
       }
     }
@@ -598,7 +599,7 @@ pub fn State.close(edit self, month: YearMonth) -> Statement {
   @check_figures_are_in(month)
   outlook = @outlook()
   statement = outlook.statement_for(month)
-  prove every line in statement.lines { outlook.keeps_terms(month, line) }
+  prove every line in statement.lines { plan_rules.keeps_terms(outlook, month, line) }
   spec before = self
   spend(edit @gifts, statement.spending_by_gift())
   @closed.insert(month, statement)

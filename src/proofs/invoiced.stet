@@ -19,7 +19,7 @@ spec fn Outlook.leaves(self, rest: Outlook) -> Bool {
 spec fn Outlook.are_all_invoices(self, lines: [Line]) -> Bool {
   lines.all_distinct(line => line.service)
     and (every line in lines {
-      line.usage > 0 and @invoices.has(line.service) and @keeps_terms(@open_month, line)
+      line.usage > 0 and @invoices.has(line.service) and keeps_terms(self, @open_month, line)
     })
     and (every service, invoice in @invoices {
       if invoice.usage > 0 {
@@ -39,12 +39,12 @@ proof fn invoices_complete_the_bills(
 ) {
   require outlook.leaves(rest) and outlook.are_all_invoices(invoiced)
   require has_gained(picked, plan, outlook.open_month, invoiced)
-  require every month, statement in picked.statements { rest.is_billed_by(month, statement) }
-  claim every month, statement in plan.statements { outlook.is_billed_by(month, statement) } by {
+  require every month, statement in picked.statements { is_billed_by(rest, month, statement) }
+  claim every month, statement in plan.statements { is_billed_by(outlook, month, statement) } by {
     if month == outlook.open_month {
       open_month_is_whole(outlook, rest, invoiced, picked.statements[month], statement)
     } else {
-      prove rest.is_billed_by(month, statement)
+      prove is_billed_by(rest, month, statement)
       prove every service: ServiceId {
         rest.usage_of(service, month) == outlook.usage_of(service, month)
       }
@@ -60,9 +60,9 @@ proof fn open_month_is_whole(
   now: Statement,
 ) {
   require outlook.leaves(rest) and outlook.are_all_invoices(invoiced)
-  require rest.is_billed_by(outlook.open_month, was)
+  require is_billed_by(rest, outlook.open_month, was)
     and is_permutation(now.lines, was.lines + invoiced)
-  claim outlook.is_billed_by(outlook.open_month, now)
+  claim is_billed_by(outlook, outlook.open_month, now)
 
   prove every line in was.lines { not outlook.invoices.has(line.service) }
   prove (was.lines + invoiced).all_distinct(line => line.service)
@@ -79,25 +79,25 @@ proof fn invoices_keep_terms(
 ) {
   require outlook.leaves(rest) and outlook.are_all_invoices(invoiced)
   require has_gained(picked, plan, outlook.open_month, invoiced)
-  require every month, statement in picked.statements { rest.is_billed_by(month, statement) }
+  require every month, statement in picked.statements { is_billed_by(rest, month, statement) }
   require every month, statement in picked.statements {
-    every line in statement.lines { rest.keeps_terms(month, line) }
+    every line in statement.lines { keeps_terms(rest, month, line) }
   }
 
   claim every month, statement in plan.statements {
-    every line in statement.lines { outlook.keeps_terms(month, line) }
+    every line in statement.lines { keeps_terms(outlook, month, line) }
   } by {
     was = picked.statements[month]
-    prove every each in was.lines { outlook.keeps_terms(month, each) } by {
+    prove every each in was.lines { keeps_terms(outlook, month, each) } by {
       picked_line_keeps_terms(outlook, rest, month, each)
     }
   }
 }
 
 proof fn picked_line_keeps_terms(outlook: Outlook, rest: Outlook, month: YearMonth, line: Line) {
-  require outlook.leaves(rest) and rest.keeps_terms(month, line)
+  require outlook.leaves(rest) and keeps_terms(rest, month, line)
   require rest.usage_of(line.service, month) > 0
-  claim outlook.keeps_terms(month, line)
+  claim keeps_terms(outlook, month, line)
 
   prove every credit in line.credits {
     outlook.gifts.get(credit.gift) is some(gift)
@@ -111,6 +111,6 @@ proof fn picked_line_keeps_terms(outlook: Outlook, rest: Outlook, month: YearMon
 proof fn leftovers_permit_as_much(outlook: Outlook, rest: Outlook) {
   require outlook.leaves(rest)
   claim every other: List<Spending> {
-    if outlook.permits(other) { rest.permits(other) }
+    if permits(outlook, other) { permits(rest, other) }
   }
 }

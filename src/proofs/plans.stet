@@ -70,7 +70,7 @@ proof fn lines_keep_terms(
   require outlook.is_all_credit(usable)
   require proration.is_allowed(usable.map(entry => entry.value), charges, payments)
   require is_itemized(usable, charges, payments, lines) and outlook.has_only_estimates()
-  claim every dated in lines { outlook.keeps_terms(dated.month, dated.line) }
+  claim every dated in lines { keeps_terms(outlook, dated.month, dated.line) }
 }
 
 proof fn same_gift(usable: [NamedGift], payments: [Payment], at: Int) {
@@ -113,7 +113,7 @@ proof fn statements_are_whole(
   }
 
   require statements.keys() == span and is_grouped(lines, statements)
-  claim every month, statement in statements { outlook.is_billed_by(month, statement) } by {
+  claim every month, statement in statements { is_billed_by(outlook, month, statement) } by {
     // A service has one charge in a month, so that month's lines are all for different ones.
     prove lines.filter(dated => dated.month == month).all_distinct(dated => dated.line.service)
 

@@ -27,7 +27,7 @@ proof fn no_reassignment_is_better(
 
   claim every other: List<Spending> {
     every month: YearMonth {
-      if outlook.permits(other) {
+      if permits(outlook, other) {
         spent_through(other, month) <= paid_through(charges, payments, month)
       }
     }
@@ -65,7 +65,7 @@ proof fn finds_place(
   require every month: YearMonth { span.has(month) == (outlook.open_month <= month <= last) }
   require outlook.is_all_credit(usable) and outlook.is_all_usage(span, charges)
   require outlook.has_only_estimates()
-  require outlook.permits(other) and other.has(spending)
+  require permits(outlook, other) and other.has(spending)
   claim has_place(usable, charges, spending)
 
   (service, month, day) = (spending.service, spending.month, spending.day)
@@ -128,7 +128,7 @@ proof fn stays_allowed(
 ) {
   require outlook.is_all_credit(usable) and outlook.is_all_usage(span, charges)
   require outlook.has_only_estimates()
-  require outlook.permits(other) and are_same(usable, charges, other, payments)
+  require permits(outlook, other) and are_same(usable, charges, other, payments)
   claim proration.is_allowed_by_day(usable.map(entry => entry.value), charges, payments)
 
   prove every at, charge in charges {
