@@ -1,8 +1,8 @@
 // What a plan has to be. forecast.stet is proved to keep these rules, and none of this runs.
 import time { YearMonth }
 import ./days { used_during }
-import ./forecast { Outlook }
 import ./names { Name, ServiceId }
+import ./outlooks { Outlook }
 import ./plans { Plan }
 import ./statements { Line, Statement }
 

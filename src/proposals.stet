@@ -1,8 +1,8 @@
 // Changes to services that are being weighed, and aren't in the books yet.
 import time { YearMonth }
-import ./forecast { Outlook }
 import ./months
 import ./names { ServiceId }
+import ./outlooks { Outlook }
 import ./usage { Estimate, Schedule }
 
 pub data Change { service: ServiceId, estimate: Estimate }

@@ -1,8 +1,8 @@
 // Answers the requests that only read the books.
 import unicode
-import ./forecast { Outlook }
 import ./money { dollars }
 import ./names { Name }
+import ./outlooks { Outlook }
 import ./protocol { Query }
 import ./reports
 import ./state { State }

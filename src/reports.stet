@@ -1,9 +1,10 @@
 // Lays out plans and statements for people to read.
 import time { YearMonth }
 import unicode
-import ./forecast { Outlook }
+import ./forecast { plan_through, statement_for }
 import ./money { dollars }
 import ./months
+import ./outlooks { Outlook }
 import ./plans { Plan }
 import ./proposals { Change, Proposal }
 import ./refusal { Refusal }
@@ -11,7 +12,7 @@ import ./statements { Statement }
 
 pub fn runway(outlook: Outlook) -> Text {
   last = outlook.horizon()
-  plan = outlook.plan_through(last, :any_that_fit)
+  plan = plan_through(outlook, last, :any_that_fit)
   summary: List<List<Text>> = [
     ["first cash bill", first_bill(plan)],
     ["cash through {last}", dollars(plan.total_cash())],
@@ -29,7 +30,7 @@ pub fn comparison(outlook: Outlook, proposal: Proposal) -> Text {
   changed = proposal.applied_to(outlook)
   last = max(outlook.horizon(), changed.horizon())
   (current, proposed) =
-    (outlook.plan_through(last, :any_that_fit), changed.plan_through(last, :any_that_fit))
+    (plan_through(outlook, last, :any_that_fit), plan_through(changed, last, :any_that_fit))
   verdict: Text = match proposed.first_month_costing_more_than(current) {
     some(month) => "it begins to cost real money in {month}"
     none => "it never raises a cash bill"
@@ -45,8 +46,8 @@ pub fn reconciliation(outlook: Outlook) -> Text {
   }
 
   last = outlook.horizon()
-  ours = outlook.with_our_payers().plan_through(last, :any_that_fit)
-  comparison_table("ours", ours, "invoiced", outlook.plan_through(last, :any_that_fit), last)
+  ours = plan_through(outlook.with_our_payers(), last, :any_that_fit)
+  comparison_table("ours", ours, "invoiced", plan_through(outlook, last, :any_that_fit), last)
 }
 
 fn comparison_table(left: Str, before: Plan, right: Str, after: Plan, last: YearMonth) -> Text {
@@ -114,7 +115,7 @@ pub fn planned_month(outlook: Outlook, month: YearMonth) -> Text {
     fail Refusal(:missing, "a plan can run from {first} through {last}")
   }
 
-  "{month} is planned\n{statement_table(outlook.statement_for(month))}"
+  "{month} is planned\n{statement_table(statement_for(outlook, month))}"
 }
 
 pub fn closed_month(month: YearMonth, statement: Statement) -> Text {

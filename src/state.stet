@@ -5,12 +5,13 @@ part proofs/books
 import time { YearMonth }
 import server/saved_state
 import server/store
-import ./forecast { Outlook }
+import ./forecast
 import ./gifts { Gift, are_same_terms, has_spent }
 import ./invoices { Draw, Invoice }
 import ./money { Cents }
 import ./months
 import ./names { Name, ServiceId }
+import ./outlooks { Outlook }
 import ./plan_rules { Spending, permits, spent_through }
 import ./proposals { Change, Proposal, usage_after }
 import ./refusal { Refusal }
@@ -579,7 +580,7 @@ pub fn State.close(edit self, month: YearMonth) -> Statement {
 
   // It freezes just what `month` showed.
   claim if succeeds and (old self).outlook() returns outlook {
-    if outlook.statement_for(month) returns planned { identical(result, planned) }
+    if forecast.statement_for(outlook, month) returns planned { identical(result, planned) }
   }
 
   // No reassignment would have paid more of the month's actual usage, and left less to cash.
@@ -598,7 +599,7 @@ pub fn State.close(edit self, month: YearMonth) -> Statement {
 
   @check_figures_are_in(month)
   outlook = @outlook()
-  statement = outlook.statement_for(month)
+  statement = forecast.statement_for(outlook, month)
   prove every line in statement.lines { plan_rules.keeps_terms(outlook, month, line) }
   spec before = self
   spend(edit @gifts, statement.spending_by_gift())

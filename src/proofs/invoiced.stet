@@ -2,32 +2,36 @@
 // None of this runs.
 part of forecast
 
-spec fn Outlook.leaves(self, rest: Outlook) -> Bool {
-  rest.open_month == @open_month
+spec fn leaves(outlook: Outlook, rest: Outlook) -> Bool {
+  rest.open_month == outlook.open_month
     and rest.has_only_estimates()
     and (every service: ServiceId {
       every month: YearMonth {
-        rest.estimate_of(service, month) == @uninvoiced(service, month)
+        rest.estimate_of(service, month) == outlook.uninvoiced(service, month)
       }
     })
     and (every name: Name {
-      has_spent(@gifts.get(name), rest.gifts.get(name), @drawn_from(name))
+      has_spent(outlook.gifts.get(name), rest.gifts.get(name), outlook.drawn_from(name))
     })
 }
 
 // Each invoice that has any usage has one line, and those come to all that's drawn.
-spec fn Outlook.are_all_invoices(self, lines: [Line]) -> Bool {
+spec fn are_all_invoices(outlook: Outlook, lines: [Line]) -> Bool {
   lines.all_distinct(line => line.service)
     and (every line in lines {
-      line.usage > 0 and @invoices.has(line.service) and keeps_terms(self, @open_month, line)
+      line.usage > 0
+        and outlook.invoices.has(line.service)
+        and keeps_terms(outlook, outlook.open_month, line)
     })
-    and (every service, invoice in @invoices {
+    and (every service, invoice in outlook.invoices {
       if invoice.usage > 0 {
         any line in lines { line.service == service }
       }
     })
-    and lines.sum(line => line.paid()) == @drawn()
-    and (every name: Name { lines.sum(line => line.paid_by(name)) == @drawn_from(name) })
+    and lines.sum(line => line.paid()) == outlook.drawn()
+    and (every name: Name {
+      lines.sum(line => line.paid_by(name)) == outlook.drawn_from(name)
+    })
 }
 
 proof fn invoices_complete_the_bills(
@@ -37,7 +41,7 @@ proof fn invoices_complete_the_bills(
   picked: Plan,
   plan: Plan,
 ) {
-  require outlook.leaves(rest) and outlook.are_all_invoices(invoiced)
+  require leaves(outlook, rest) and are_all_invoices(outlook, invoiced)
   require has_gained(picked, plan, outlook.open_month, invoiced)
   require every month, statement in picked.statements { is_billed_by(rest, month, statement) }
   claim every month, statement in plan.statements { is_billed_by(outlook, month, statement) } by {
@@ -59,7 +63,7 @@ proof fn open_month_is_whole(
   was: Statement,
   now: Statement,
 ) {
-  require outlook.leaves(rest) and outlook.are_all_invoices(invoiced)
+  require leaves(outlook, rest) and are_all_invoices(outlook, invoiced)
   require is_billed_by(rest, outlook.open_month, was)
     and is_permutation(now.lines, was.lines + invoiced)
   claim is_billed_by(outlook, outlook.open_month, now)
@@ -77,7 +81,7 @@ proof fn invoices_keep_terms(
   picked: Plan,
   plan: Plan,
 ) {
-  require outlook.leaves(rest) and outlook.are_all_invoices(invoiced)
+  require leaves(outlook, rest) and are_all_invoices(outlook, invoiced)
   require has_gained(picked, plan, outlook.open_month, invoiced)
   require every month, statement in picked.statements { is_billed_by(rest, month, statement) }
   require every month, statement in picked.statements {
@@ -95,7 +99,7 @@ proof fn invoices_keep_terms(
 }
 
 proof fn picked_line_keeps_terms(outlook: Outlook, rest: Outlook, month: YearMonth, line: Line) {
-  require outlook.leaves(rest) and keeps_terms(rest, month, line)
+  require leaves(outlook, rest) and keeps_terms(rest, month, line)
   require rest.usage_of(line.service, month) > 0
   claim keeps_terms(outlook, month, line)
 
@@ -109,7 +113,7 @@ proof fn picked_line_keeps_terms(outlook: Outlook, rest: Outlook, month: YearMon
 }
 
 proof fn leftovers_permit_as_much(outlook: Outlook, rest: Outlook) {
-  require outlook.leaves(rest)
+  require leaves(outlook, rest)
   claim every other: List<Spending> {
     if permits(outlook, other) { permits(rest, other) }
   }

@@ -67,7 +67,7 @@ proof fn lines_keep_terms(
   payments: [Payment],
   lines: [DatedLine],
 ) {
-  require outlook.is_all_credit(usable)
+  require is_all_credit(outlook, usable)
   require proration.is_allowed(usable.map(entry => entry.value), charges, payments)
   require is_itemized(usable, charges, payments, lines) and outlook.has_only_estimates()
   claim every dated in lines { keeps_terms(outlook, dated.month, dated.line) }
@@ -84,7 +84,7 @@ proof fn gifts_last(
   charges: [MonthlyCharge],
   payments: [Payment],
 ) {
-  require outlook.is_all_credit(usable)
+  require is_all_credit(outlook, usable)
   require proration.is_allowed(usable.map(entry => entry.value), charges, payments)
   claim every name, gift in outlook.gifts {
     gift.spent + paid_in_name(usable, payments, name) <= gift.amount
@@ -104,7 +104,7 @@ proof fn statements_are_whole(
   lines: [DatedLine],
   statements: Map<YearMonth, Statement>,
 ) {
-  require outlook.is_all_usage(span, charges) and outlook.has_only_estimates()
+  require is_all_usage(outlook, span, charges) and outlook.has_only_estimates()
   require lines.size == charges.size
   require every at, dated in lines {
     dated.month == charges[at].month

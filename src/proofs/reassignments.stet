@@ -14,7 +14,7 @@ proof fn no_reassignment_is_better(
 ) {
   require every _, gift in outlook.gifts { gift.expires.year_month() < last }
   require every month: YearMonth { span.has(month) == (outlook.open_month <= month <= last) }
-  require outlook.is_all_credit(usable) and outlook.is_all_usage(span, charges)
+  require is_all_credit(outlook, usable) and is_all_usage(outlook, span, charges)
   require outlook.has_only_estimates()
   require every other: List<DayPayment> {
     every count in 0..=charges.size {
@@ -63,7 +63,7 @@ proof fn finds_place(
 ) {
   require every _, gift in outlook.gifts { gift.expires.year_month() < last }
   require every month: YearMonth { span.has(month) == (outlook.open_month <= month <= last) }
-  require outlook.is_all_credit(usable) and outlook.is_all_usage(span, charges)
+  require is_all_credit(outlook, usable) and is_all_usage(outlook, span, charges)
   require outlook.has_only_estimates()
   require permits(outlook, other) and other.has(spending)
   claim has_place(usable, charges, spending)
@@ -126,7 +126,7 @@ proof fn stays_allowed(
   other: [Spending],
   payments: [DayPayment],
 ) {
-  require outlook.is_all_credit(usable) and outlook.is_all_usage(span, charges)
+  require is_all_credit(outlook, usable) and is_all_usage(outlook, span, charges)
   require outlook.has_only_estimates()
   require permits(outlook, other) and are_same(usable, charges, other, payments)
   claim proration.is_allowed_by_day(usable.map(entry => entry.value), charges, payments)
