@@ -34,14 +34,14 @@ pub fn plan_through(outlook: Outlook, last: YearMonth, payers: Payers) -> Plan {
     }
   }
 
-  rest = left_by_invoices(outlook)
+  rest = reduce_to_estimates(outlook)
   var plan = pick_payers(rest, last, payers)
   spec picked = plan
   invoiced = invoiced_lines(outlook)
   plan.add_lines(outlook.open_month, invoiced)
   proof invoices_complete_the_bills(outlook, rest, invoiced, picked, plan)
   proof invoices_keep_terms(outlook, rest, invoiced, picked, plan)
-  proof leftovers_permit_as_much(outlook, rest)
+  proof rest_permits_as_much(outlook, rest)
   plan
 }
 

@@ -2,10 +2,10 @@
 // plan, and gives each invoice its line.
 part of forecast
 
-// Their draws count as spent, and their services have nothing more to pay in the open month. Any
-// other service's actual takes the place of its estimate there.
-fn left_by_invoices(outlook: Outlook) -> Outlook {
-  claim leaves(outlook, result)
+// The invoices' draws count as spent, and each figure takes the place of its service's estimate for
+// the open month.
+fn reduce_to_estimates(outlook: Outlook) -> Outlook {
+  claim is_reduced_to(outlook, result)
 
   var rest = Outlook {
     ..outlook,
@@ -15,20 +15,7 @@ fn left_by_invoices(outlook: Outlook) -> Outlook {
   }
 
   spec start = rest
-  var open_usage = copy outlook.actuals
-  for service, _ in outlook.invoices {
-    invariant every each: ServiceId {
-      open_usage.get(each)
-        == if outlook.invoices.has(each) and not _rest.has(each) {
-          some(Cents(0))
-        } else {
-          outlook.actuals.get(each)
-        }
-    }
-
-    open_usage[service] = 0
-  }
-
+  open_usage = figures_left_to_pay(outlook)
   for service, amount in open_usage {
     invariant identical(rest, Outlook { ..start, services: rest.services })
     invariant every each: ServiceId {
@@ -46,6 +33,30 @@ fn left_by_invoices(outlook: Outlook) -> Outlook {
   }
 
   rest
+}
+
+// We pick the payers for all of an actual, and for none of an invoice.
+fn figures_left_to_pay(outlook: Outlook) -> Map<ServiceId, Cents> {
+  claim every each: ServiceId {
+    result.get(each)
+      == if outlook.invoices.has(each) { some(Cents(0)) } else { outlook.actuals.get(each) }
+  }
+
+  var left = copy outlook.actuals
+  for service, _ in outlook.invoices {
+    invariant every each: ServiceId {
+      left.get(each)
+        == if outlook.invoices.has(each) and not _rest.has(each) {
+          some(Cents(0))
+        } else {
+          outlook.actuals.get(each)
+        }
+    }
+
+    left[service] = 0
+  }
+
+  left
 }
 
 fn gifts_after_draws(outlook: Outlook) -> Map<Name, Gift> {

@@ -1,8 +1,10 @@
-// Why the invoices' lines, added to a plan for what they leave, make a plan for the whole outlook.
-// None of this runs.
+// Why a plan for an outlook that's reduced to estimates, with the invoices' lines added, is a plan
+// for the whole outlook. None of this runs.
 part of forecast
 
-spec fn leaves(outlook: Outlook, rest: Outlook) -> Bool {
+// `rest` has no figures. Its estimate for the open month is 0 where there's an invoice, and the
+// actual where there's one of those. Its gifts have spent what the invoices draw.
+spec fn is_reduced_to(outlook: Outlook, rest: Outlook) -> Bool {
   rest.open_month == outlook.open_month
     and rest.has_only_estimates()
     and (every service: ServiceId {
@@ -41,7 +43,7 @@ proof fn invoices_complete_the_bills(
   picked: Plan,
   plan: Plan,
 ) {
-  require leaves(outlook, rest) and are_all_invoices(outlook, invoiced)
+  require is_reduced_to(outlook, rest) and are_all_invoices(outlook, invoiced)
   require has_gained(picked, plan, outlook.open_month, invoiced)
   require every month, statement in picked.statements { is_billed_by(rest, month, statement) }
   claim every month, statement in plan.statements { is_billed_by(outlook, month, statement) } by {
@@ -63,7 +65,7 @@ proof fn open_month_is_whole(
   was: Statement,
   now: Statement,
 ) {
-  require leaves(outlook, rest) and are_all_invoices(outlook, invoiced)
+  require is_reduced_to(outlook, rest) and are_all_invoices(outlook, invoiced)
   require is_billed_by(rest, outlook.open_month, was)
     and is_permutation(now.lines, was.lines + invoiced)
   claim is_billed_by(outlook, outlook.open_month, now)
@@ -81,7 +83,7 @@ proof fn invoices_keep_terms(
   picked: Plan,
   plan: Plan,
 ) {
-  require leaves(outlook, rest) and are_all_invoices(outlook, invoiced)
+  require is_reduced_to(outlook, rest) and are_all_invoices(outlook, invoiced)
   require has_gained(picked, plan, outlook.open_month, invoiced)
   require every month, statement in picked.statements { is_billed_by(rest, month, statement) }
   require every month, statement in picked.statements {
@@ -99,7 +101,7 @@ proof fn invoices_keep_terms(
 }
 
 proof fn picked_line_keeps_terms(outlook: Outlook, rest: Outlook, month: YearMonth, line: Line) {
-  require leaves(outlook, rest) and keeps_terms(rest, month, line)
+  require is_reduced_to(outlook, rest) and keeps_terms(rest, month, line)
   require rest.usage_of(line.service, month) > 0
   claim keeps_terms(outlook, month, line)
 
@@ -112,8 +114,8 @@ proof fn picked_line_keeps_terms(outlook: Outlook, rest: Outlook, month: YearMon
   }
 }
 
-proof fn leftovers_permit_as_much(outlook: Outlook, rest: Outlook) {
-  require leaves(outlook, rest)
+proof fn rest_permits_as_much(outlook: Outlook, rest: Outlook) {
+  require is_reduced_to(outlook, rest)
   claim every other: List<Spending> {
     if permits(outlook, other) { permits(rest, other) }
   }
