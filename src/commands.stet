@@ -7,7 +7,7 @@ import ./state { State, is_moved }
 pub fn run(edit state: State, command: Command) -> Text {
   claim if command is :propose(_, _) | :discard(_) { state.differs_only_in_proposals(old state) }
 
-  // The gifts and the actual usage are just what was entered, and no other command edits them.
+  // The gifts and the figures are just what was entered, and no other command edits them.
   claim if succeeds {
     match command {
       :add_gift(name, terms) | :amend_gift(name, terms) => state.has_entered(name, terms, old state)
@@ -22,7 +22,7 @@ pub fn run(edit state: State, command: Command) -> Text {
       :record_actual(_, service, amount) | :record_invoice(_, service, amount, _) =>
         state.has_recorded(service, amount, old state)
       :remove_service(service) =>
-        state.has_recorded(service, 0, old state) and (old state).actual(service) == 0
+        state.has_recorded(service, 0, old state) and (old state).figure_or_zero(service) == 0
       :rename_service(from, to) => is_moved(old state.actuals, state.actuals, from, to)
       :close(_) => true
       else => identical(state.actuals, old state.actuals)

@@ -2,7 +2,7 @@
 import random
 import ./console { enter, send, shows }
 import ./model {
-  Day, Figures, Model, ModelChange, ModelGift, ModelInvoice, day_name, days_in, dollars,
+  Day, BestPlan, Model, ModelChange, ModelGift, ModelInvoice, day_name, days_in, dollars,
   month_count, month_name, purposes, service_names, usage_by_day,
 }
 import ./state { State }
@@ -164,8 +164,8 @@ fn History.check(edit self) {
   services = @send("services").lines().map(line => line.words().map(word => copy word))
   expect services.size == 1 + @model.usage.size
   for service in @model.usage.keys() {
-    actual = @model.actual(service).map(dollars) else "-"
-    expect services.any(words => words[0] == service_names[service] and words[2] == actual)
+    figure = @model.figure_of(service).map(dollars) else "-"
+    expect services.any(words => words[0] == service_names[service] and words[2] == figure)
   }
 
   proposals = @send("proposals")
@@ -194,7 +194,7 @@ fn History.check_reconciliation(edit self) {
   }
 
   last = last_month(@send("plan"))
-  (ours, invoiced) = (@model.without_invoices().figures(last), @model.figures(last))
+  (ours, invoiced) = (@model.without_invoices().best_plan(last), @model.best_plan(last))
   expect squeezed(@reply) == comparison("ours invoiced", ours, invoiced, last)
 }
 
@@ -204,14 +204,14 @@ fn History.check_plan(edit self, books: Model, proposal: Str, reviewed: Int) {
   last = last_month(plan)
   expect books.is_settled_by(last)
 
-  best = books.figures(last)
+  best = books.best_plan(last)
   var future = copy books
   var wanted: List<Text> = [
     "first cash bill {best.first_bill()}",
     "cash through {month_name(last)} {dollars(best.total_cash())}",
     "credit wasted {dollars(best.wasted)}",
   ]
-  for month, cash in books.figures(max(last, reviewed)).cash_by_service {
+  for month, cash in books.best_plan(max(last, reviewed)).cash_by_service {
     statement = @send("month {month_name(month)} {proposal}")
     expect statement.starts_with("{month_name(month)} is planned")
     expect settle(edit future, month, statement) == cash
@@ -236,7 +236,7 @@ fn check_review(books: Model, name: Str, review: Str) {
   (changed, last) = (books.with_proposal(name), last_month(review))
   expect books.is_settled_by(last) and changed.is_settled_by(last)
 
-  (current, proposed) = (books.figures(last), changed.figures(last))
+  (current, proposed) = (books.best_plan(last), changed.best_plan(last))
   raised = current.cash.keys().first_where(month => proposed.cash[month] > current.cash[month])
   verdict: Text = match raised {
     some(month) => "it begins to cost real money in {month_name(month)}"
@@ -247,7 +247,7 @@ fn check_review(books: Model, name: Str, review: Str) {
   expect squeezed(review) == wanted + comparison("current proposed", current, proposed, last)
 }
 
-fn comparison(headings: Str, before: Figures, after: Figures, last: Int) -> List<Text> {
+fn comparison(headings: Str, before: BestPlan, after: BestPlan, last: Int) -> List<Text> {
   [
     "{headings} change",
     "first cash bill {before.first_bill()} {after.first_bill()}",
@@ -422,7 +422,7 @@ fn History.remove_service(edit self) {
   service = @rng.below(service_names.size)
   refusal: Str? = if not @model.usage.has(service) {
     "missing"
-  } else if (@model.actual(service) else 0) > 0 {
+  } else if (@model.figure_of(service) else 0) > 0 {
     "conflict"
   } else {
     none
@@ -527,18 +527,18 @@ fn History.decide(edit self, verb: Str) {
 fn History.close(edit self) {
   month = @model.open
   for service in @model.usage.keys() {
-    if @model.actual(service) is none and @rng.below(8) > 0 { @enter_actual(service) }
+    if @model.figure_of(service) is none and @rng.below(8) > 0 { @enter_actual(service) }
   }
 
   is_ready = @model.usage.all(
-    (service, amounts) => amounts[month] == 0 or @model.actual(service) is not none
+    (service, amounts) => amounts[month] == 0 or @model.figure_of(service) is not none
   )
   refusal: Str? = if is_ready { none } else { "conflict" }
   planned = @send("month {month_name(month)}")
   if not @attempt("close", month_name(month), refusal) { return }
 
   expect @reply.lines()[1..] == planned.lines()[1..]
-  var best = @model.figures(month_count - 1)
+  var best = @model.best_plan(month_count - 1)
   waste = @model.waste_by_gift(month_count - 1)
   before = copy @model
   expect settle(edit @model, month, @reply) == best.cash_by_service[month]
@@ -551,7 +551,7 @@ fn History.close(edit self) {
   // Freezing the month hasn't cost any of the later ones anything, or left a gift to waste more.
   best.cash.swap_remove(month)
   best.cash_by_service.swap_remove(month)
-  expect @model.figures(month_count - 1) == best
+  expect @model.best_plan(month_count - 1) == best
   expect @model.waste_by_gift(month_count - 1) == waste
 }
 

@@ -35,7 +35,7 @@ test "a bad invoice is refused, with the reason" {
   for _ in 0..2 { enter(edit state, ["invoice 2027-01 web/site 100 g 70"]) }
 }
 
-test "an invoice's month, service and usage are refused just as a plain figure's are" {
+test "an invoice's month, service and usage are refused just as an actual's are" {
   var state = shared_gifts()
   rest = each(
     "2026-12 web/site 1",
@@ -61,7 +61,7 @@ test "an invoice draws on 32 gifts at most" {
   enter(edit state, [line])
 }
 
-test "an invoice and a plain figure replace each other, and that frees what was drawn" {
+test "an invoice and an actual replace each other, and that frees what was drawn" {
   var state = shared_gifts()
   enter(edit state, ["actual 2027-01 web/site 7", "invoice 2027-01 web/site 8"])
   expect shows(send(edit state, "services"), ["clinic/db 100.00 100.00", "web/site 100.00 8.00"])
@@ -169,7 +169,7 @@ fn no_credit_applied() -> State {
   ])
 }
 
-test "an invoice with no draws is all cash, until a plain figure replaces it" {
+test "an invoice with no draws is all cash, until an actual replaces it" {
   var state = no_credit_applied()
   expect shows(send(edit state, "month 2027-01"), ["web/site 120.00 0.00 120.00"])
 

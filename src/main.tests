@@ -75,13 +75,13 @@ const changes: List<Text> = [
   "gift remove spare",
   "service set web/site 120 2027-04",
   "service remove web/mail",
-  "service rename web/site web/home",  // This has a plain figure, and the next an invoice.
+  "service rename web/site web/home",  // This has an actual, and the next an invoice.
   "service rename web/db clinic/db",
   "propose p web/site 50 2027-05",
   "accept p",
   "discard p",
   "actual 2027-02 web/site 81",
-  "actual 2027-02 web/db 7",  // This replaces an invoice, and the next a plain figure.
+  "actual 2027-02 web/db 7",  // This replaces an invoice, and the next an actual.
   "invoice 2027-02 web/site 82 cloud 50",
   "close 2027-02",
 ]

@@ -1,7 +1,7 @@
 // A slow model of the books, written from the spec's words. It calls none of the program's code.
 // Amounts are in cents, and months count from January 2026, which is 0.
 
-// No history gets this far. A service's last figure stands for all later months.
+// No history gets this far. A service's last amount stands for all later months.
 pub const month_count = 60
 
 pub const service_names: List<Text> = ["clinic/db", "clinic/site", "web/db", "web/site"]
@@ -115,7 +115,7 @@ pub fn Model.rename(edit self, from: Int, to: Int) {
 
 pub fn Model.usage_in(self, month: Int) -> List<Int> {
   List.filled_by(service_names.size, service => {
-    entered = if month == @open { @actual(service) } else { none }
+    entered = if month == @open { @figure_of(service) } else { none }
     entered else @usage.get(service).map(each => each[month]) else 0
   })
 }
@@ -124,7 +124,7 @@ pub fn Model.invoice_for(self, service: Int, month: Int) -> ModelInvoice? {
   if month == @open { @invoices.get(service) } else { none }
 }
 
-pub fn Model.actual(self, service: Int) -> Int? {
+pub fn Model.figure_of(self, service: Int) -> Int? {
   @invoices.get(service)?.usage else @actuals.get(service)
 }
 
@@ -159,7 +159,7 @@ pub fn Model.without_invoices(self) -> Model {
 }
 
 // What the best plan comes to, up to some last month.
-pub data Figures { cash: Map<Int, Int>, cash_by_service: Map<Int, List<Int>>, wasted: Int }
+pub data BestPlan { cash: Map<Int, Int>, cash_by_service: Map<Int, List<Int>>, wasted: Int }
 
 // A set of gifts is a number, with a bit for each.
 fn set_of(gifts: [ModelGift], is_in: fn(ModelGift) -> Bool) -> Int {
@@ -174,7 +174,7 @@ fn set_of(gifts: [ModelGift], is_in: fn(ModelGift) -> Bool) -> Int {
 // Whatever only some set of gifts may pay, beyond what that set has left, has to be cash. By Hall's
 // theorem, the largest such shortfall up to a month is the least that can be owed by then. Within a
 // month, the same goes for the services in order of name. An invoice owes just what it says.
-pub fn Model.figures(self, last: Int) -> Figures {
+pub fn Model.best_plan(self, last: Int) -> BestPlan {
   (gifts, left) = (@gifts.values(), @gifts.keys().map(name => @left_of(name)))
   var shortfalls = List.filled(1 << gifts.size, 0)
   for set, edit shortfall in shortfalls {
@@ -220,7 +220,7 @@ pub fn Model.figures(self, last: Int) -> Figures {
     cash_by_service[month] = bills
   }
 
-  Figures { cash, cash_by_service, wasted: left.sum() - (used - owed) }
+  BestPlan { cash, cash_by_service, wasted: left.sum() - (used - owed) }
 }
 
 fn Model.gifts_in_order(self) -> List<Text> {
@@ -233,7 +233,7 @@ pub fn Model.waste_by_gift(self, last: Int) -> Map<Text, Int> {
   var sooner = Model { ..self, gifts: Map() }, waste = Map<Text, Int>()
   for name in @gifts_in_order() {
     sooner.gifts[name] = @gifts[name]
-    waste[name] = sooner.figures(last).wasted - waste.values().sum()
+    waste[name] = sooner.best_plan(last).wasted - waste.values().sum()
   }
 
   waste
@@ -242,7 +242,7 @@ pub fn Model.waste_by_gift(self, last: Int) -> Map<Text, Int> {
 // `taken` is what the open month takes from each gift, invoices aside. Returns a gift from which it
 // could take a cent more, with no less from the gifts before it, and the same cash and waste.
 pub fn Model.gift_passed_over(self, taken: Map<Text, Int>, last: Int) -> Text? {
-  (best, waste) = (@figures(last), @waste_by_gift(last))
+  (best, waste) = (@best_plan(last), @waste_by_gift(last))
   var least = Map<Text, Int>()
   for name in @gifts_in_order() {
     if least.values().sum() == taken.values().sum() { break }
@@ -256,7 +256,7 @@ pub fn Model.gift_passed_over(self, taken: Map<Text, Int>, last: Int) -> Text? {
 
 // Whether some plan with this cash and waste has the open month take at least so much from each of
 // these gifts.
-fn Model.can_take(self, least: Map<Text, Int>, best: Figures, waste: Map<Text, Int>) -> Bool {
+fn Model.can_take(self, least: Map<Text, Int>, best: BestPlan, waste: Map<Text, Int>) -> Bool {
   var pipes = Pipes {}, total = 0
   for name in @gifts.keys() {
     (spent, reserved) = (@left_of(name) - waste[name], least.get(name) else 0)
@@ -346,9 +346,9 @@ fn Pipes.find_path(self) -> List<(Text, Text)>? {
   path
 }
 
-pub fn Figures.total_cash(self) -> Int { @cash.values().sum() }
+pub fn BestPlan.total_cash(self) -> Int { @cash.values().sum() }
 
-pub fn Figures.first_bill(self) -> Text {
+pub fn BestPlan.first_bill(self) -> Text {
   month = @cash.keys().first_where(each => @cash[each] > 0) else return "none"
   "{dollars(@cash[month])} in {month_name(month)}"
 }

@@ -50,8 +50,8 @@ fn list_services(state: State) -> Text {
     later = schedule.steps
       .filter(step => step.from > open)
       .map(step => "{dollars(step.amount)} from {step.from}")
-    actual = state.actual_usage(service).map(amount => dollars(amount)) else "-"
-    rows.push([service.text(), dollars(schedule.amount_in(open)), actual, later.join(", ")])
+    figure = state.figure_of(service).map(amount => dollars(amount)) else "-"
+    rows.push([service.text(), dollars(schedule.amount_in(open)), figure, later.join(", ")])
   }
 
   unicode.format_table(rows, [:left, :right, :right])

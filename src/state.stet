@@ -30,8 +30,8 @@ pub type State {
   pub readonly gifts: store.Table<Name, Gift> = store.Table(max_rows: max_gifts),
   pub readonly services: store.Table<ServiceId, Schedule> = store.Table(max_rows: max_services),
   pub readonly proposals: store.Table<Name, Proposal> = store.Table(max_rows: max_proposals),
-  // The actual usage that has been entered so far for the open month. A service has a plain
-  // figure or an invoice, and not both.
+  // A figure is what a service really used in the open month. It's an actual, whose payers we pick,
+  // or an invoice, which names them. A service never has both.
   pub readonly actuals: store.Table<ServiceId, Cents> = store.Table(max_rows: max_services),
   pub readonly invoices: store.Table<ServiceId, Invoice> = store.Table(max_rows: max_services),
   pub readonly closed: store.Table<YearMonth, Statement> = store.Table(max_rows: max_closed_months),
@@ -308,7 +308,7 @@ fn State.check_estimate(self, estimate: Estimate) {
 
 pub fn State.remove_service(edit self, service: ServiceId) {
   @check_service(service)
-  if @actual_usage(service) is some(amount) and amount > 0 {
+  if @figure_of(service) is some(amount) and amount > 0 {
     fail Refusal(:conflict, "it has actual usage in {@open_month()}; close that month first")
   }
 
@@ -471,9 +471,9 @@ pub fn State.discard(edit self, name: Name) {
   @proposals.remove(name)
 }
 
-// ## Actual usage and invoices
+// ## Figures
 
-pub fn State.actual_usage(self, service: ServiceId) -> Cents? {
+pub fn State.figure_of(self, service: ServiceId) -> Cents? {
   @invoices.read(service, invoice => invoice.usage) else @actuals.get(service)
 }
 
@@ -557,7 +557,7 @@ pub fn State.close(edit self, month: YearMonth) -> Statement {
     (old self).is_open(month) and identical(@closed.row(month), some(result))
   }
 
-  claim if succeeds and (old self).is_sound() { (old self).has_actuals_in(result) }
+  claim if succeeds and (old self).is_sound() { (old self).has_figures_in(result) }
   claim if succeeds {
     every service: ServiceId {
       @actuals.row(service) is none and @invoices.row(service) is none
@@ -583,11 +583,11 @@ pub fn State.close(edit self, month: YearMonth) -> Statement {
     if forecast.statement_for(outlook, month) returns planned { identical(result, planned) }
   }
 
-  // No reassignment would have paid more of the month's actual usage, and left less to cash.
-  claim if succeeds and (old self).outlook() returns actual {
+  // No reassignment would have paid more of the month's usage, and left less to cash.
+  claim if succeeds and (old self).outlook() returns outlook {
     every other: List<Spending> {
-      if permits(actual, other) {
-        actual.drawn() + spent_through(other, month) <= result.paid()
+      if permits(outlook, other) {
+        outlook.drawn() + spent_through(other, month) <= result.paid()
       }
     }
   }
@@ -642,7 +642,7 @@ fn State.check_figures_are_in(self, month: YearMonth) {
 
   var missing = List<Text>()
   for row in @services.all() {
-    if row.value().amount_in(month) > 0 and @actual_usage(row.key()) is none {
+    if row.value().amount_in(month) > 0 and @figure_of(row.key()) is none {
       missing.push(row.key().text())
     }
   }

@@ -5,7 +5,7 @@ spec fn State.is_sound(self) -> Bool {
   @has_kept_terms()
     and @has_counted_spending()
     and @has_closed_in_order()
-    and @has_service_for_each_actual()
+    and @has_service_for_each_figure()
     and @has_fair_invoices()
 }
 
@@ -45,7 +45,7 @@ spec fn State.has_closed_in_order(self) -> Bool {
 }
 
 // Closing goes through the services, so it would miss a figure that had none.
-spec fn State.has_service_for_each_actual(self) -> Bool {
+spec fn State.has_service_for_each_figure(self) -> Bool {
   every service: ServiceId {
     if @actuals.row(service) is not none or @invoices.row(service) is not none {
       @services.row(service) is not none
@@ -106,14 +106,14 @@ pub spec fn State.has_terms_of(self, before: State) -> Bool {
   every name: Name { are_same_terms(@gifts.row(name), before.gifts.row(name)) }
 }
 
-pub spec fn State.actual(self, service: ServiceId) -> Int {
+pub spec fn State.figure_or_zero(self, service: ServiceId) -> Int {
   @invoices.row(service)?.usage else @actuals.row(service) else 0
 }
 
-// The actual usage is as it was `before`, except that this service has this figure.
+// The figures are as they were `before`, except that this service's is for this amount.
 pub spec fn State.has_recorded(self, service: ServiceId, amount: Int, before: State) -> Bool {
   every each: ServiceId {
-    @actual(each) == if each == service { amount } else { before.actual(each) }
+    @figure_or_zero(each) == if each == service { amount } else { before.figure_or_zero(each) }
   }
 }
 
@@ -129,12 +129,14 @@ pub spec fn State.has_invoiced(self, service: ServiceId, draws: [Draw], before: 
     and @invoices.differs_only_at(before.invoices, service)
 }
 
-// The statement bills each service once for its actual usage, and has nothing else.
-spec fn State.has_actuals_in(self, statement: Statement) -> Bool {
+// The statement bills each service once for its figure, and has nothing else.
+spec fn State.has_figures_in(self, statement: Statement) -> Bool {
   statement.lines.all_distinct(line => line.service)
-    and (every line in statement.lines { line.paid() <= line.usage == @actual(line.service) })
+    and (every line in statement.lines {
+      line.paid() <= line.usage == @figure_or_zero(line.service)
+    })
     and (every service: ServiceId {
-      if @actual(service) > 0 {
+      if @figure_or_zero(service) > 0 {
         any line in statement.lines { line.service == service }
       }
     })
