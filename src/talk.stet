@@ -14,6 +14,7 @@ import ./refusal { Refusal }
 import ./state { database }
 
 const max_line_size = 4_096
+const warning = Refusal(:conflict, "an earlier command was refused; send close again to go ahead")
 
 pub const options: listener.Options = listener.Options {
   request_read_timeout: 60s,
@@ -73,29 +74,41 @@ fn respond(line: Str, edit owes_warning: Bool) -> Text? {
     owes_warning == (old owes_warning or protocol.failure called)
   }
 
-  var is_close = false
-  body = {
-    request = protocol.parse(line)
-    is_close = request is :command(:close(_))
-    if is_close and owes_warning {
-      fail Refusal(:conflict, "an earlier command was refused; send close again to go ahead")
-    }
-
-    match request {
-      :quit => return none
-      :query(query) => answer(query)
-      :command(command) =>
-        database.change(rules.no_caller(), (state, _) => commands.run(edit state, command))
-    }
-  } catch e {
-    owes_warning = not is_close
-    return protocol.failure(match e {
-      Refusal(reason) => reason
-      error.Error(failure) => report_unsaved(failure)
-    })
+  request = protocol.parse(line) catch reason {
+    owes_warning = true
+    return protocol.failure(reason)
   }
 
-  protocol.success(body)
+  is_close = request is :command(:close(_))
+  if is_close and owes_warning {
+    owes_warning = false
+    return protocol.failure(warning)
+  }
+
+  body = carry_out(request) catch reason {
+    if not is_close { owes_warning = true }
+    return protocol.failure(reason)
+  }
+
+  protocol.success(try body)
+}
+
+// Returns the body of the reply, or none if the client has asked to leave.
+fn carry_out(request: protocol.Request) -> Text? {
+  match request {
+    :quit => none
+    :query(query) => answer(query)
+    :command(command) => change_books(command)
+  }
+}
+
+fn change_books(command: protocol.Command) -> Text {
+  database.change(
+    rules.no_caller(),
+    (state, _) => commands.run(edit state, command),
+  ) catch error.Error(failure) {
+    fail report_unsaved(failure)
+  }
 }
 
 // A large plan takes a while, and other clients are served meanwhile.
