@@ -34,7 +34,7 @@ pub fn enter(edit state: State, lines: [Str]) {
   for line in lines { expect not send(edit state, line).starts_with("error ") }
 }
 
-// Books that begin in January 2027.
+// Books that begin in January 2027, unless the first line is another `begin`.
 pub fn books_with(lines: [Str]) -> State {
   var state = State.new()
   enter(edit state, ["begin 2027-01"])
@@ -42,7 +42,13 @@ pub fn books_with(lines: [Str]) -> State {
   state
 }
 
+// The reply's lines, with one space between each word and the next.
+pub fn squeezed(reply: Str) -> List<Text> {
+  reply.lines().map(line => line.words().list().join(" "))
+}
+
 // Whether the reply has all of these lines, however its columns are padded.
 pub fn shows(reply: Str, wanted: [Str]) -> Bool {
-  wanted.all(line => reply.lines().any(found => found.words().list().join(" ") == line))
+  found = squeezed(reply)
+  wanted.all(line => found.any(each => each == line))
 }

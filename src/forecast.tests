@@ -1,6 +1,6 @@
 // Random histories, typed at the console. What it prints is checked against model.tests.
 import random
-import ./console { enter, send, shows }
+import ./console { books_with, enter, send, shows, squeezed }
 import ./model {
   Day, BestPlan, Model, ModelChange, ModelGift, ModelInvoice, day_name, days_in, dollars,
   month_count, month_name, purposes, service_names, usage_by_day,
@@ -18,10 +18,9 @@ type History {
 
 // The books begin at any time of 2027, so their plans run over a new year and a leap day.
 fn History.new(seed: Int) -> History {
-  var rng = random.new(seed), state = State.new()
+  var rng = random.new(seed)
   open = 12 + rng.below(12)
-  enter(edit state, ["begin {month_name(open)}"])
-  History { state, model: Model { open }, rng }
+  History { state: books_with(["begin {month_name(open)}"]), model: Model { open }, rng }
 }
 
 fn History.send(edit self, line: Str) -> Text { send(edit @state, line) }
@@ -94,8 +93,6 @@ fn check_first_gifts(before: Model, after: Model, last: Int) {
 
   expect before.gift_passed_over(Map.of_pairs(taken), last) is none
 }
-
-fn squeezed(reply: Str) -> List<Text> { reply.lines().map(line => line.words().list().join(" ")) }
 
 // A draw binds its gift to every day that it has in the month.
 fn spend_as_drawn(edit books: Model, service: Int, month: Int, draws: [(Text, Int)]) {
@@ -613,13 +610,17 @@ test "whatever the history, credit keeps to its terms, cash is least, and closed
 test "the same holds for a history from any seed" (seed: u32) { _ = run_history(seed) }
 
 // Those histories seldom have enough gifts and usage at once for the choice of payers to matter.
+fn crowded_books(seed: Int, service_count: Int) -> History {
+  var history = History(seed)
+  while history.model.gifts.size < 6 { history.add_gift() }
+  while history.model.usage.size < service_count { history.set_usage() }
+  history
+}
+
 test "in crowded books, no gift lapses while one that expires later is spent in its place" {
   set_time_limit(120s)
   for seed in 0..300 {
-    var history = History(seed)
-    while history.model.gifts.size < 6 { history.add_gift() }
-    while history.model.usage.size < service_names.size { history.set_usage() }
-
+    var history = crowded_books(seed, service_names.size)
     history.check()
     for _ in 0..3 { history.close() }
   }
@@ -658,10 +659,7 @@ test "in tight books, the open month passes over no gift that it could have had 
 test "in crowded books, the same holds of what the invoices leave" {
   set_time_limit(120s)
   for seed in 0..150 {
-    var history = History(seed)
-    while history.model.gifts.size < 6 { history.add_gift() }
-    while history.model.usage.size < service_names.size { history.set_usage() }
-
+    var history = crowded_books(seed, service_names.size)
     for _ in 0..3 {
       for _ in 0..4 {
         history.enter_invoice(history.rng.below(service_names.size))
@@ -678,10 +676,7 @@ test "in crowded books, the same holds when invoiced and proposed services are r
   set_time_limit(120s)
   var outcomes = Set<Text>()
   for seed in 0..50 {
-    var history = History(seed)
-    while history.model.gifts.size < 6 { history.add_gift() }
-    while history.model.usage.size < 2 { history.set_usage() }
-
+    var history = crowded_books(seed, 2)
     history.propose()
     for _ in 0..3 {
       for service in history.model.usage.keys() { history.enter_invoice(service) }

@@ -14,9 +14,15 @@ with scenarios
 const token = "0123456789abcdef0123456789abcdef"
 const add_cloud = "gift add cloud 250 2027-01-01 2027-06-30 */*"
 
-fn with_token(secret: Str, scenario: fn()) {
-  scenarios.run(main, settings: ["RUNWAY_TOKEN={secret}", "--listen", "127.0.0.1:8090"], scenario)
+// `books` are the files that the data folder starts with.
+fn run_server(secret: Str, books: [(Str, [u8])], scenario: fn()) {
+  settings: List<Text> = ["RUNWAY_TOKEN={secret}", "--listen", "127.0.0.1:8090"]
+  paths = books.map(((name, _)) => "data/{name}")
+  files = List.filled_by(paths.size, at => (paths[at][..], books[at].1))
+  scenarios.run(main, settings: settings, files: files, scenario)
 }
+
+fn with_token(secret: Str, scenario: fn()) { run_server(secret, [], scenario) }
 
 // The scenario starts in January 2027, with the connections a, b and c logged in.
 fn with_server(scenario: fn()) {
@@ -36,10 +42,16 @@ fn send(connection: Str, line: Str) -> Text {
 
 fn is_ok(reply: Str) -> Bool { reply.lines().last() == "ok" }
 
-fn restart() {
+// Sends commands that all have to succeed.
+fn enter(connection: Str, lines: [Str]) {
+  for line in lines { expect is_ok(send(connection, line)) }
+}
+
+// The power fails, and then this connection logs in.
+fn restart(connection: Str = "after") {
   power_loss()
   start([])
-  log_in("after")
+  log_in(connection)
 }
 
 // A change whose reply was lost may still be on its way to disk, and could land between two reads.
@@ -64,9 +76,7 @@ const entries: List<Text> = [
   "propose q web/db 8 2027-03",
 ]
 
-fn fill_books() {
-  for line in entries { expect is_ok(send("a", line)) }
-}
+fn fill_books() { enter("a", entries) }
 
 // One of each kind of change that those books allow.
 const changes: List<Text> = [
@@ -193,7 +203,7 @@ test "a pasted close waits if an earlier line was refused, on that connection on
 
     missing = "error conflict: enter the actual usage of web/site\n"
     expect send("a", "close 2027-02") == missing
-    for line in ["actual 2027-02 web/site 100", "close 2027-02"] { expect is_ok(send("a", line)) }
+    enter("a", ["actual 2027-02 web/site 100", "close 2027-02"])
 
     expect send("a", "gfit").starts_with("error syntax")
     expect is_ok(send("a", "actual 2027-03 web/site 100"))
@@ -312,14 +322,12 @@ test "a confirmed gift survives a power failure" {
 
 test "a gift keeps the days that it had when a month closed, and days added later can go again" {
   with_server(() => {
-    for line in [
+    enter("a", [
       "begin 2027-03",
       "gift add y1 5000 2027-01-01 2027-03-14 */*",
       "service set web/site 400 2027-03",
       "actual 2027-03 web/site 310",
-    ] {
-      expect is_ok(send("a", line))
-    }
+    ])
 
     march = send("a", "close 2027-03")
     expect shows(march, ["web/site 310.00 140.00 170.00 y1 140.00"])
@@ -355,12 +363,7 @@ test "a gift keeps the days that it had when a month closed, and days added late
 //     close 2027-01
 const old_books: [(Str, [u8])] = embed "../test/old_books/"
 
-fn with_saved(books: [(Str, [u8])], scenario: fn()) {
-  settings: List<Text> = ["RUNWAY_TOKEN={token}", "--listen", "127.0.0.1:8090"]
-  paths = books.map(((name, _)) => "data/{name}")
-  files = List.filled_by(paths.size, at => (paths[at][..], books[at].1))
-  scenarios.run(main, settings: settings, files: files, scenario)
-}
+fn with_saved(books: [(Str, [u8])], scenario: fn()) { run_server(token, books, scenario) }
 
 test "old books keep their closed months, and their open ones are prorated" {
   with_saved(old_books, () => {
@@ -378,13 +381,11 @@ test "old books keep their closed months, and their open ones are prorated" {
       expect send("a", "gift amend health 100 {dates} clinic/*").starts_with("error closed")
     }
 
-    for line in [
+    enter("a", [
       "gift amend health 100 2027-01-01 2027-01-31 clinic/*",
       "gift amend trial 500 2027-02-01 2027-02-14 */*",
       "actual 2027-02 web/site 280",
-    ] {
-      expect is_ok(send("a", line))
-    }
+    ])
 
     expect send("a", "close 2027-02") == warning
     expect is_ok(send("a", "close 2027-02"))
@@ -462,14 +463,12 @@ test "a month that was closed on a later gift stays so, and a saved actual count
 
 test "after a restart, an actual still counts in place of a newer estimate" {
   with_server(() => {
-    for line in [
+    enter("a", [
       "gift add g 300 2027-01-01 2027-12-31 */*",
       "service set web/site 100 2027-01 2027-03",
       "actual 2027-01 web/site 500",
       "service set web/site 50 2027-01 2027-01",
-    ] {
-      expect is_ok(send("a", line))
-    }
+    ])
 
     restart()
     expect shows(send("after", "month 2027-01"), ["web/site 500.00 300.00 200.00 g 300.00"])
@@ -482,14 +481,12 @@ test "after a restart, an actual still counts in place of a newer estimate" {
 
 test "an invoice is closed as entered after a restart, and is still marked after another" {
   with_server(() => {
-    for line in [
+    enter("a", [
       "gift add cloud 900 2027-01-01 2027-12-31 */*",
       "gift add health 300 2027-01-01 2027-03-31 clinic/*",
       "service set clinic/db 100 2027-01",
       "invoice 2027-01 clinic/db 100 cloud 100",
-    ] {
-      expect is_ok(send("a", line))
-    }
+    ])
 
     restart()
     january = send("after", "close 2027-01")
@@ -497,9 +494,7 @@ test "an invoice is closed as entered after a restart, and is still marked after
     expect january.ends_with("\n  invoiced: clinic/db\nok\n")
     expect shows(send("after", "plan"), ["cloud 2027-12-31 900.00 100.00 800.00 0.00"])
 
-    power_loss()
-    start([])
-    log_in("later")
+    restart("later")
     expect send("later", "month 2027-01") == january
   })
 }
@@ -522,14 +517,12 @@ test "in old books, a service is renamed with its figure, and stays so after a r
 
 test "a mistyped service has its gift once it's renamed, and after a restart" {
   with_server(() => {
-    for line in [
+    enter("a", [
       "gift add health 600 2027-01-01 2027-12-31 clinic/*",
       "service set clinc/db 100 2027-01",
       "service set clinc/db 150 2027-04",
       "service rename clinc/db clinic/db",
-    ] {
-      expect is_ok(send("a", line))
-    }
+    ])
 
     books = whole_books("a")
     restart()
@@ -606,9 +599,7 @@ test "when clients enter the same gift at once, it's counted once" {
 }
 
 fn prepare_january() {
-  for line in [add_cloud, "service set web/site 100 2027-01", "actual 2027-01 web/site 300"] {
-    expect is_ok(send("a", line))
-  }
+  enter("a", [add_cloud, "service set web/site 100 2027-01", "actual 2027-01 web/site 300"])
 }
 
 test "when two clients close a month as a gift arrives, it's closed once and stays as shown" {

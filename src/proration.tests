@@ -1,12 +1,4 @@
-import ./console { books_with, enter, send, shows }
-import ./state { State }
-
-fn books_from(month: Str, lines: [Str]) -> State {
-  var state = State.new()
-  enter(edit state, ["begin {month}"])
-  enter(edit state, lines)
-  state
-}
+import ./console { books_with, send, shows }
 
 test "a gift and its renewal share the month in which one follows the other" {
   var state = books_with([
@@ -26,7 +18,8 @@ test "a gift and its renewal share the month in which one follows the other" {
 }
 
 test "two gifts for the same ten days pay only those ten days' usage" {
-  var state = books_from("2027-04", [
+  var state = books_with([
+    "begin 2027-04",
     "gift add a 1000 2027-04-01 2027-04-10 */*",
     "gift add b 1000 2027-04-01 2027-04-10 */*",
     "service set web/site 300 2027-04 2027-04",
@@ -35,7 +28,8 @@ test "two gifts for the same ten days pay only those ten days' usage" {
 }
 
 test "credit is reassigned within a month, and a line names each gift once" {
-  var state = books_from("2027-04", [
+  var state = books_with([
+    "begin 2027-04",
     "gift add a 200 2027-04-01 2027-04-20 */*",
     "gift add b 200 2027-04-11 2027-04-30 clinic/*",
     "service set clinic/db 300 2027-04 2027-04",
@@ -49,7 +43,8 @@ test "credit is reassigned within a month, and a line names each gift once" {
 }
 
 test "a gift for one leap day pays for that day" {
-  var state = books_from("2028-02", [
+  var state = books_with([
+    "begin 2028-02",
     "gift add leap 50 2028-02-29 2028-02-29 */*",
     "service set web/site 100 2028-02 2028-02",
   ])
@@ -67,7 +62,8 @@ test "a proposal is prorated too" {
 }
 
 test "within a month, credit goes by the service's name and not by the day" {
-  var state = books_from("2027-04", [
+  var state = books_with([
+    "begin 2027-04",
     "gift add a 300 2027-04-01 2027-04-30 */*",
     "gift add empty 0 2027-04-11 2027-04-20 */*",
     "service set clinic/db 300 2027-04",
@@ -80,7 +76,8 @@ test "within a month, credit goes by the service's name and not by the day" {
 }
 
 test "a gift that paid anything in a closed month keeps all the days that it had there" {
-  var state = books_from("2027-04", [
+  var state = books_with([
+    "begin 2027-04",
     "gift add a 0.01 2027-04-06 2027-04-20 */*",
     "gift add b 10 2027-04-11 2027-04-12 clinic/*",  // It pays nothing.
     "service set web/site 300 2027-04",

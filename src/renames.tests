@@ -1,10 +1,5 @@
-import ./console { books_with, enter, send, shows }
+import ./console { books_with, enter, send, shows, squeezed }
 import ./state { State }
-
-// The rows of a listing, with their padding squeezed out.
-fn rows(reply: Str) -> List<Text> {
-  reply.lines()[1..].map(line => line.words().list().join(" "))
-}
 
 test "a mistyped service keeps its estimates, and gets the gift that was meant for it" {
   var state = books_with([
@@ -18,7 +13,7 @@ test "a mistyped service keeps its estimates, and gets the gift that was meant f
   ])
 
   expect send(edit state, "service rename clinc/db clinic/db") == ""
-  expect rows(send(edit state, "services")) == ["clinic/db 100.00 - 150.00 from 2027-04"]
+  expect squeezed(send(edit state, "services"))[1..] == ["clinic/db 100.00 - 150.00 from 2027-04"]
   expect shows(send(edit state, "plan"), [
     "first cash bill 150.00 in 2027-06",
     "credit wasted 0.00",
@@ -31,7 +26,7 @@ test "a gift that spells out the old name stays as it is" {
     "service set web/site 100 2027-01 2027-02",
     "service rename web/site web/home",
   ])
-  expect rows(send(edit state, "gifts")) == ["g 300.00 2027-01-01 2027-12-31 web/site"]
+  expect squeezed(send(edit state, "gifts"))[1..] == ["g 300.00 2027-01-01 2027-12-31 web/site"]
   expect shows(send(edit state, "plan"), [
     "first cash bill 100.00 in 2027-01",
     "credit wasted 300.00",
@@ -74,7 +69,7 @@ test "an open proposal follows the service" {
   expect shows(review, ["first cash bill none 100.00 in 2027-03"])
 
   enter(edit state, ["accept big"])
-  expect rows(send(edit state, "services"))
+  expect squeezed(send(edit state, "services"))[1..]
     == ["web/home 100.00 - 250.00 from 2027-02, 0.00 from 2027-04"]
 }
 
@@ -107,14 +102,14 @@ test "the new name decides the order, and the old one is free again" {
     "service set b/two 100 2027-01",
     "service rename a/one c/one",
   ])
-  expect rows(send(edit state, "month 2027-01"))[1..] == [
+  expect squeezed(send(edit state, "month 2027-01"))[2..] == [
     "b/two 100.00 100.00 0.00 g 100.00",
     "c/one 100.00 50.00 50.00 g 50.00",
     "total 200.00 150.00 50.00",
   ]
 
   enter(edit state, ["service set a/one 10 2027-01"])
-  expect rows(send(edit state, "month 2027-01"))[1..] == [
+  expect squeezed(send(edit state, "month 2027-01"))[2..] == [
     "a/one 10.00 10.00 0.00 g 10.00",
     "b/two 100.00 100.00 0.00 g 100.00",
     "c/one 100.00 40.00 60.00 g 40.00",
@@ -163,7 +158,7 @@ test "with the most services, one can be renamed, even if each has a figure" {
   }
 
   enter(edit state, ["service rename p/s1 q/s1"])
-  services = rows(send(edit state, "services"))
+  services = squeezed(send(edit state, "services"))[1..]
   expect services.size == 200
     and services[199] == "q/s1 1.00 {if figure == "" { "-" } else { "2.00" }}"
   expect send(edit state, "service set p/s1 1 2027-01").starts_with("error limit")
