@@ -1,4 +1,5 @@
-// Random histories, typed at the console. What it prints is checked against model.tests.
+// Random histories of every command, typed at the console. What it prints is checked against
+// model.tests.
 import random
 import ./console { books_with, enter, send, shows, squeezed }
 import ./model {
