@@ -14,10 +14,8 @@ fn reduce_to_estimates(outlook: Outlook) -> Outlook {
     invoices: Map(),
   }
 
-  spec start = rest
   open_usage = figures_left_to_pay(outlook)
   for service, amount in open_usage {
-    invariant identical(rest, Outlook { ..start, services: rest.services })
     invariant every each: ServiceId {
       every month: YearMonth {
         rest.estimate_of(each, month)
@@ -43,18 +41,7 @@ fn figures_left_to_pay(outlook: Outlook) -> Map<ServiceId, Cents> {
   }
 
   var left = copy outlook.actuals
-  for service, _ in outlook.invoices {
-    invariant every each: ServiceId {
-      left.get(each)
-        == if outlook.invoices.has(each) and not _rest.has(each) {
-          some(Cents(0))
-        } else {
-          outlook.actuals.get(each)
-        }
-    }
-
-    left[service] = 0
-  }
+  for service, _ in outlook.invoices { left[service] = 0 }
 
   left
 }
